@@ -1,0 +1,14 @@
+# Notes
+
+## Open questions about the spec
+- **What is an amount?** The spec doesn't say. Claims and the supply are whole numbers of the caller's smallest unit, such as cents or kilograms. Awards and supply levels are exact fractions of that unit.
+- **What is a claimant's "treatment"?** It's taken to be the part of the rule that sets their award: they get nothing, the equal award, half of their claim, their claim less the equal loss, a proportion, or all of it. Another claimant's change of treatment can alter how fast their award grows, but doesn't count as a change of theirs.
+- **What does a comparison between rules show?** For one supply, it gives each claimant's award under every rule, what they gain by a change of rule, and which rules are best and worst for them.
+
+## What must always hold
+1. The awards add up exactly to the supply or the total claimed, whichever is less.
+2. Nobody gets more than they claimed, or less than nothing.
+3. A larger claim never receives less, or loses less, than a smaller one. So equal claims get equal exact awards.
+4. More supply never lowers anyone's exact award.
+5. The awards are those of the rule that I picked.
+6. My treatment changes at the supply levels that I'm told, and nowhere else.

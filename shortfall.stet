@@ -1,0 +1,3 @@
+// Divides a supply among claims that add up to more than there is.
+
+pub module
