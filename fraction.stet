@@ -1,0 +1,109 @@
+// Exact fractions of any size.
+
+import big { Integer }
+
+// A fraction in lowest terms, so `==` compares values. It prints as "200/3", or as "50" if it's
+// whole.
+pub type Fraction { pub readonly numerator: Integer, pub readonly denominator: Integer }
+  claim @denominator.value() > 0
+
+Fraction is Equal
+
+Fraction is Shown {
+  fn text(self) -> Text {
+    if @is_whole() { "{@numerator}" } else { "{@numerator}/{@denominator}" }
+  }
+}
+
+pub fn Fraction.from_int(whole: Int) -> Fraction {
+  claim result.value().top == whole and result.value().bottom == 1
+
+  Fraction { numerator: Integer.from_int(whole), denominator: Integer.from_int(1) }
+}
+
+// Returns numerator / denominator, or none if the denominator is 0.
+pub fn Fraction.of(numerator: Int, denominator: Int) -> Fraction? {
+  claim (result is none) == (denominator == 0)
+  claim if result is some(fraction) { fraction.value().equals(ratio(numerator, denominator)) }
+
+  if denominator == 0 { return none }
+  top = Integer.from_int(numerator).mul_int(denominator.sign())
+  reduced(top, Integer.from_int(denominator).abs())
+}
+
+// Returns numerator / denominator in lowest terms.
+pub fn reduced(numerator: Integer, denominator: Integer) -> Fraction {
+  proved require denominator.value() > 0
+  claim result.value().equals(ratio(numerator.value(), denominator.value()))
+
+  common = numerator.magnitude.gcd(denominator.magnitude).to_integer()
+  Fraction {
+    numerator: exact_quotient(numerator, common),
+    denominator: exact_quotient(denominator, common),
+  }
+}
+
+// The library's gcd is only tested, so this checks that it leaves no remainder.
+fn exact_quotient(multiple: Integer, divisor: Integer) -> Integer {
+  claim result.value() * divisor.value() == multiple.value()
+
+  division = multiple.div_rem_floor(divisor) else panic("a common divisor isn't 0")
+  if not division.remainder.is_zero() { panic("a common divisor leaves no remainder") }
+  division.quotient
+}
+
+pub fn Fraction.add(self, other: Fraction) -> Fraction {
+  claim result.value().equals(@value().plus(other.value()))
+
+  top = @numerator.mul(other.denominator).add(other.numerator.mul(@denominator))
+  reduced(top, @denominator.mul(other.denominator))
+}
+
+pub fn Fraction.sub(self, other: Fraction) -> Fraction {
+  claim result.value().equals(@value().minus(other.value()))
+
+  top = @numerator.mul(other.denominator).sub(other.numerator.mul(@denominator))
+  reduced(top, @denominator.mul(other.denominator))
+}
+
+// Returns -1, 0 or 1, as this fraction is less than, equal to or greater than the other.
+pub fn Fraction.compare(self, other: Fraction) -> Int {
+  claim -1 <= result <= 1
+  claim (result <= 0) == @value().is_at_most(other.value())
+  claim (result >= 0) == other.value().is_at_most(@value())
+
+  @numerator.mul(other.denominator).compare(other.numerator.mul(@denominator))
+}
+
+pub fn Fraction.is_whole(self) -> Bool { @denominator.to_int() == 1 }
+
+// Returns none if the fraction isn't whole, or doesn't fit in an Int.
+pub fn Fraction.to_int(self) -> Int? {
+  if @is_whole() { @numerator.to_int() } else { none }
+}
+
+// Returns the nearest F64, or none if that would be infinite.
+pub fn Fraction.to_float(self) -> F64? { @numerator.divide_to_float(@denominator) }
+
+// Claims are written in terms of these definitions, which are never compiled.
+
+// The number top / bottom, which needn't be in lowest terms. Comparisons need a positive bottom.
+pub spec data Ratio { top: Int, bottom: Int }
+
+pub spec fn ratio(top: Int, bottom: Int) -> Ratio { Ratio { top, bottom } }
+
+pub spec fn Fraction.value(self) -> Ratio { ratio(@numerator.value(), @denominator.value()) }
+
+pub spec fn Ratio.equals(self, other: Ratio) -> Bool { @top * other.bottom == other.top * @bottom }
+
+pub spec fn Ratio.is_at_most(self, other: Ratio) -> Bool {
+  @top * other.bottom <= other.top * @bottom
+}
+
+pub spec fn Ratio.plus(self, other: Ratio) -> Ratio {
+  ratio(@top * other.bottom + other.top * @bottom, @bottom * other.bottom)
+}
+
+pub spec fn Ratio.minus(self, other: Ratio) -> Ratio {
+  ratio(@top * other.bottom - other.top * @bottom, @bottom * other.bottom)
+}
