@@ -1,7 +1,7 @@
 // The four rules. At a given supply, each comes down to one formula from a claim to its award.
 
 import big { Integer }
-import ./fraction { Fraction }
+import ./fraction { Fraction, Ratio, ratio }
 import ./ladder { Ladder, Level, held }
 
 // - equal_awards: everyone gets the same, except that nobody gets more than their claim.
@@ -53,7 +53,15 @@ pub fn solve(claims: Ladder, rule: Rule, supply: Fraction) -> Formula {
   formula
 }
 
+pub fn Formula.awards(self, claims: [Int]) -> List<Fraction> {
+  claim @gives(claims, result)
+
+  claims.map(claimed => @award(claimed))
+}
+
 pub fn Formula.award(self, claimed: Int) -> Fraction {
+  claim result.value().equals(@value(claimed))
+
   fraction.reduced(@numerator(claimed), @denominator())
 }
 
@@ -98,12 +106,19 @@ pub spec fn Formula.scaled_award(self, claimed: Int) -> Int {
   }
 }
 
+pub spec fn Formula.value(self, claimed: Int) -> Ratio { ratio(@scaled_award(claimed), @scale()) }
+
+pub spec fn Formula.gives(self, claims: [Int], awards: [Fraction]) -> Bool {
+  awards.size == claims.size
+    and every i in 0..claims.size { awards[i].value().equals(@value(claims[i])) }
+}
+
 pub spec fn Formula.scaled_total(self, claims: [Int]) -> Int {
   claims.sum(claimed => @scaled_award(claimed))
 }
 
 // Whether the awards add up to the supply or the total claimed, whichever is less.
-pub spec fn Formula.hands_out(self, claims: [Int], supply: fraction.Ratio) -> Bool {
+pub spec fn Formula.hands_out(self, claims: [Int], supply: Ratio) -> Bool {
   @scaled_total(claims) * supply.bottom == min(supply.top, claims.sum() * supply.bottom) * @scale()
 }
 

@@ -9,6 +9,8 @@ must only panic explicitly
 
 import ./fraction
 import ./ladder { Ladder }
+import ./promises { whole }
+import ./proofs/formulas
 import ./rules
 
 pub type Rule = rules.Rule
@@ -32,10 +34,18 @@ Refusal is Shown {
 // Returns each claim's exact award.
 pub fn divide(claims: [Int], supply: Int, rule: Rule) -> List<Fraction> fails Refusal {
   claim fails == (supply < 0 or claims.any(claimed => claimed < 0))
+  claim if succeeds { promises.add_up(claims, whole(supply), result) }
+  claim if succeeds {
+    promises.stay_within(claims, result) and promises.keep_order(claims, result)
+  }
 
   ladder = checked_ladder(claims)
   formula = rules.solve(ladder, rule, checked_supply(supply))
-  claims.map(claimed => formula.award(claimed))
+  awards = formula.awards(claims)
+  proof permutation_sum(ladder.rungs, claims, claimed => formula.scaled_award(claimed))
+  proof formulas.awards_add_up(formula, claims, whole(supply), awards)
+  proof formulas.awards_are_fair(formula, claims, awards)
+  awards
 }
 
 fn checked_ladder(claims: [Int]) -> Ladder fails Refusal {

@@ -1,0 +1,56 @@
+// What a division has to satisfy, stated about the claims and the awards alone. These definitions
+// are only for claims, and share nothing with the code that works the awards out.
+
+import ./fraction { Fraction, Ratio, ratio }
+
+// Whether the awards add up to the supply or the total claimed, whichever is less.
+pub spec fn add_up(claims: [Int], supply: Ratio, awards: [Fraction]) -> Bool {
+  total(awards)
+    .equals(if supply.is_at_most(whole(claims.sum())) { supply } else { whole(claims.sum()) })
+}
+
+// Whether each claim has an award, which is neither negative nor more than the claim.
+pub spec fn stay_within(claims: [Int], awards: [Fraction]) -> Bool {
+  awards.size == claims.size and every i in 0..claims.size { share(claims, awards, i).is_within() }
+}
+
+// Whether no claim receives less, or loses less, than one that's no larger.
+pub spec fn keep_order(claims: [Int], awards: [Fraction]) -> Bool {
+  awards.size == claims.size and every i in 0..claims.size {
+    every j in 0..claims.size {
+      share(claims, awards, i).is_in_order_with(share(claims, awards, j))
+    }
+  }
+}
+
+pub spec fn whole(amount: Int) -> Ratio { ratio(amount, 1) }
+
+pub spec fn total(awards: [Fraction]) -> Ratio {
+  claim result.bottom > 0
+
+  last = awards.last() else return whole(0)
+  total(awards[..awards.size - 1]).plus(last.value())
+}
+
+// One claimant's part in a division.
+pub spec data Share { claimed: Int, award: Ratio }
+
+pub spec fn share(claims: [Int], awards: [Fraction], at: Int) -> Share {
+  require 0 <= at < claims.size, awards.size == claims.size
+
+  Share { claimed: claims[at], award: awards[at].value() }
+}
+
+pub spec fn Share.loss(self) -> Ratio { whole(@claimed).minus(@award) }
+
+pub spec fn Share.is_within(self) -> Bool {
+  whole(0).is_at_most(@award) and @award.is_at_most(whole(@claimed))
+}
+
+pub spec fn Share.is_in_order_with(self, other: Share) -> Bool {
+  if @claimed <= other.claimed {
+    @award.is_at_most(other.award) and @loss().is_at_most(other.loss())
+  } else {
+    true
+  }
+}

@@ -1,0 +1,105 @@
+// Why the awards that a formula gives keep the promises. Each lemma argues about whole numbers, the
+// awards times their common denominator, and then carries that over to the fractions.
+
+import ../fraction { Fraction, Ratio, ratio }
+import ../promises { Share, share, total, whole }
+import ../rules { Formula }
+
+pub proof fn awards_add_up(formula: Formula, claims: [Int], supply: Ratio, awards: [Fraction]) {
+  require formula.gives(claims, awards), formula.hands_out(claims, supply), supply.bottom > 0
+  claim promises.add_up(claims, supply, awards)
+
+  total_is_scaled_total(formula, claims, awards)
+  scaled = ratio(formula.scaled_total(claims), formula.scale())
+  equals_is_transitive(
+    total(awards),
+    scaled,
+    if supply.is_at_most(whole(claims.sum())) { supply } else { whole(claims.sum()) },
+  )
+}
+
+pub proof fn awards_are_fair(formula: Formula, claims: [Int], awards: [Fraction]) {
+  require formula.gives(claims, awards), every claimed in claims { claimed >= 0 }
+  claim promises.stay_within(claims, awards) and promises.keep_order(claims, awards)
+
+  prove every i in 0..claims.size { share(claims, awards, i).is_within() } by {
+    share_is_within(formula, share(claims, awards, i))
+  }
+
+  prove every i in 0..claims.size {
+    every j in 0..claims.size {
+      share(claims, awards, i).is_in_order_with(share(claims, awards, j))
+    }
+  } by {
+    shares_are_in_order(formula, share(claims, awards, i), share(claims, awards, j))
+  }
+}
+
+spec fn comes_from(formula: Formula, part: Share) -> Bool {
+  part.claimed >= 0 and part.award.bottom > 0 and part.award.equals(formula.value(part.claimed))
+}
+
+proof fn share_is_within(formula: Formula, part: Share) {
+  require comes_from(formula, part)
+  claim part.is_within()
+
+  prove 0 <= formula.scaled_award(part.claimed) <= part.claimed * formula.scale()
+
+  same_order(part.award, formula.scaled_award(part.claimed), whole(0), 0, formula.scale())
+  same_order(
+    part.award,
+    formula.scaled_award(part.claimed),
+    whole(part.claimed),
+    part.claimed * formula.scale(),
+    formula.scale(),
+  )
+}
+
+proof fn shares_are_in_order(formula: Formula, a: Share, b: Share) {
+  require comes_from(formula, a), comes_from(formula, b)
+  claim a.is_in_order_with(b)
+
+  x = formula.scaled_award(a.claimed)
+  y = formula.scaled_award(b.claimed)
+  scale = formula.scale()
+  prove if a.claimed <= b.claimed { x <= y and a.claimed * scale - x <= b.claimed * scale - y }
+  same_order(a.award, x, b.award, y, scale)
+  same_order(a.loss(), a.claimed * scale - x, b.loss(), b.claimed * scale - y, scale)
+}
+
+proof fn total_is_scaled_total(formula: Formula, claims: [Int], awards: [Fraction]) {
+  require formula.gives(claims, awards)
+  claim total(awards).equals(ratio(formula.scaled_total(claims), formula.scale()))
+
+  if claims.size > 0 {
+    last = claims.size - 1
+    total_is_scaled_total(formula, claims[..last], awards[..last])
+    same_sum(
+      total(awards[..last]),
+      formula.scaled_total(claims[..last]),
+      awards[last].value(),
+      formula.scaled_award(claims[last]),
+      formula.scale(),
+    )
+  }
+}
+
+// If a is x / scale and b is y / scale, then they compare as x and y do.
+proof fn same_order(a: Ratio, x: Int, b: Ratio, y: Int, scale: Int) {
+  require a.bottom > 0, b.bottom > 0, scale > 0
+  require a.equals(ratio(x, scale)), b.equals(ratio(y, scale))
+  claim a.is_at_most(b) == (x <= y) and b.is_at_most(a) == (y <= x)
+
+  scaling_keeps_order(a.top * b.bottom, b.top * a.bottom, scale)
+  scaling_keeps_order(x, y, a.bottom * b.bottom)
+}
+
+proof fn same_sum(a: Ratio, x: Int, b: Ratio, y: Int, scale: Int) {
+  require a.equals(ratio(x, scale)), b.equals(ratio(y, scale))
+  claim a.plus(b).equals(ratio(x + y, scale))
+}
+
+proof fn equals_is_transitive(a: Ratio, b: Ratio, c: Ratio) {
+  require b.bottom > 0, a.equals(b), b.equals(c)
+  claim a.equals(c)
+}
