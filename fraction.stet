@@ -107,3 +107,5 @@ pub spec fn Ratio.plus(self, other: Ratio) -> Ratio {
 pub spec fn Ratio.minus(self, other: Ratio) -> Ratio {
   ratio(@top * other.bottom - other.top * @bottom, @bottom * other.bottom)
 }
+
+pub spec fn Ratio.times(self, factor: Int) -> Ratio { ratio(@top * factor, @bottom) }

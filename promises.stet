@@ -2,6 +2,7 @@
 // are only for claims, and share nothing with the code that works the awards out.
 
 import ./fraction { Fraction, Ratio, ratio }
+import ./rules { Rule }
 
 // Whether the awards add up to the supply or the total claimed, whichever is less.
 pub spec fn add_up(claims: [Int], supply: Ratio, awards: [Fraction]) -> Bool {
@@ -19,6 +20,15 @@ pub spec fn keep_order(claims: [Int], awards: [Fraction]) -> Bool {
   awards.size == claims.size and every i in 0..claims.size {
     every j in 0..claims.size {
       share(claims, awards, i).is_in_order_with(share(claims, awards, j))
+    }
+  }
+}
+
+// Whether the awards are equalized, or in proportion, as the rule says.
+pub spec fn follow(rule: Rule, claims: [Int], awards: [Fraction]) -> Bool {
+  awards.size == claims.size and every i in 0..claims.size {
+    every j in 0..claims.size {
+      share(claims, awards, i).follows(rule, share(claims, awards, j))
     }
   }
 }
@@ -52,5 +62,28 @@ pub spec fn Share.is_in_order_with(self, other: Share) -> Bool {
     @award.is_at_most(other.award) and @loss().is_at_most(other.loss())
   } else {
     true
+  }
+}
+
+// What this claimant may expect under a rule, when they look at any other.
+pub spec fn Share.follows(self, rule: Rule, other: Share) -> Bool {
+  half = ratio(@claimed, 2)
+  others_half = ratio(other.claimed, 2)
+  match rule {
+    // Unless I'm paid in full, nobody gets more than I do.
+    :equal_awards => whole(@claimed).is_at_most(@award) or other.award.is_at_most(@award)
+
+    // Unless I lose everything, nobody loses more than I do.
+    :equal_losses => whole(@claimed).is_at_most(@loss()) or other.loss().is_at_most(@loss())
+
+    // We both get the same fraction of our claims.
+    :proportional => @award.times(other.claimed).equals(other.award.times(@claimed))
+
+    // While I get less than half, nobody gets more than I do, or more than their own half. The same
+    // goes for losses.
+    :contested_garment => (half.is_at_most(@award)
+        or (other.award.is_at_most(@award) and other.award.is_at_most(others_half)))
+      and (half.is_at_most(@loss())
+        or (other.loss().is_at_most(@loss()) and other.loss().is_at_most(others_half)))
   }
 }

@@ -26,7 +26,7 @@ pub type Formula { pub readonly shape: Shape, pub readonly level: Level }
 // Returns the formula by which the rule divides this supply.
 pub fn solve(claims: Ladder, rule: Rule, supply: Fraction) -> Formula {
   proved require supply.value().top >= 0
-  claim result.hands_out(claims.rungs, supply.value())
+  claim result.suits(rule) and result.hands_out(claims.rungs, supply.value())
 
   // These three amounts are counted in parts of a unit, so that they're whole.
   parts = supply.denominator
@@ -88,6 +88,16 @@ pub fn Formula.denominator(self) -> Integer {
 }
 
 // Claims are written in terms of these definitions, which are never compiled.
+
+pub spec fn Formula.suits(self, rule: Rule) -> Bool {
+  match @shape {
+    :in_full => true
+    :proportion => rule == :proportional
+    :capped_award => rule == :equal_awards
+    :capped_loss => rule == :equal_losses
+    :half_capped_award | :half_capped_loss => rule == :contested_garment
+  }
+}
 
 pub spec fn Formula.scale(self) -> Int {
   bottom = @level.bottom.value()

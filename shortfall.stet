@@ -35,6 +35,7 @@ Refusal is Shown {
 pub fn divide(claims: [Int], supply: Int, rule: Rule) -> List<Fraction> fails Refusal {
   claim fails == (supply < 0 or claims.any(claimed => claimed < 0))
   claim if succeeds { promises.add_up(claims, whole(supply), result) }
+  claim if succeeds { promises.follow(rule, claims, result) }
   claim if succeeds {
     promises.stay_within(claims, result) and promises.keep_order(claims, result)
   }
@@ -45,6 +46,7 @@ pub fn divide(claims: [Int], supply: Int, rule: Rule) -> List<Fraction> fails Re
   proof permutation_sum(ladder.rungs, claims, claimed => formula.scaled_award(claimed))
   proof formulas.awards_add_up(formula, claims, whole(supply), awards)
   proof formulas.awards_are_fair(formula, claims, awards)
+  proof formulas.awards_follow(formula, rule, claims, awards)
   awards
 }
 

@@ -3,7 +3,7 @@
 
 import ../fraction { Fraction, Ratio, ratio }
 import ../promises { Share, share, total, whole }
-import ../rules { Formula }
+import ../rules { Formula, Rule }
 
 pub proof fn awards_add_up(formula: Formula, claims: [Int], supply: Ratio, awards: [Fraction]) {
   require formula.gives(claims, awards), formula.hands_out(claims, supply), supply.bottom > 0
@@ -32,6 +32,21 @@ pub proof fn awards_are_fair(formula: Formula, claims: [Int], awards: [Fraction]
     }
   } by {
     shares_are_in_order(formula, share(claims, awards, i), share(claims, awards, j))
+  }
+}
+
+pub proof fn awards_follow(formula: Formula, rule: Rule, claims: [Int], awards: [Fraction]) {
+  require formula.gives(claims, awards),
+    formula.suits(rule),
+    every claimed in claims { claimed >= 0 }
+  claim promises.follow(rule, claims, awards)
+
+  prove every i in 0..claims.size {
+    every j in 0..claims.size {
+      share(claims, awards, i).follows(rule, share(claims, awards, j))
+    }
+  } by {
+    shares_follow(formula, rule, share(claims, awards, i), share(claims, awards, j))
   }
 }
 
@@ -65,6 +80,49 @@ proof fn shares_are_in_order(formula: Formula, a: Share, b: Share) {
   prove if a.claimed <= b.claimed { x <= y and a.claimed * scale - x <= b.claimed * scale - y }
   same_order(a.award, x, b.award, y, scale)
   same_order(a.loss(), a.claimed * scale - x, b.loss(), b.claimed * scale - y, scale)
+}
+
+proof fn shares_follow(formula: Formula, rule: Rule, a: Share, b: Share) {
+  require formula.suits(rule), comes_from(formula, a), comes_from(formula, b)
+  claim a.follows(rule, b)
+
+  x = formula.scaled_award(a.claimed)
+  y = formula.scaled_award(b.claimed)
+  scale = formula.scale()
+  if rule == :proportional {
+    prove x * b.claimed == y * a.claimed
+    same_order(
+      a.award.times(b.claimed),
+      x * b.claimed,
+      b.award.times(a.claimed),
+      y * a.claimed,
+      scale,
+    )
+  } else {
+    same_order(a.award, x, b.award, y, scale)
+    same_order(a.loss(), a.claimed * scale - x, b.loss(), b.claimed * scale - y, scale)
+    same_landmarks(a, x, scale)
+    same_landmarks(b, y, scale)
+  }
+}
+
+// If an award is x / scale, then x tells whether it, or the loss, reaches half or all of the claim.
+proof fn same_landmarks(part: Share, x: Int, scale: Int) {
+  half = ratio(part.claimed, 2)
+  full = part.claimed * scale
+
+  require part.award.bottom > 0, scale > 0, part.award.equals(ratio(x, scale))
+
+  claim whole(part.claimed).is_at_most(part.award) == (full <= x)
+  claim whole(part.claimed).is_at_most(part.loss()) == (x <= 0)
+  claim half.is_at_most(part.award) == (full <= 2 * x)
+  claim part.award.is_at_most(half) == (2 * x <= full)
+  claim half.is_at_most(part.loss()) == (2 * x <= full)
+  claim part.loss().is_at_most(half) == (full <= 2 * x)
+
+  same_order(part.award, x, whole(part.claimed), full, scale)
+  same_order(part.award, x, whole(0), 0, scale)
+  same_order(part.award, 2 * x, half, full, 2 * scale)
 }
 
 proof fn total_is_scaled_total(formula: Formula, claims: [Int], awards: [Fraction]) {
