@@ -33,7 +33,17 @@ pub spec fn follow(rule: Rule, claims: [Int], awards: [Fraction]) -> Bool {
   }
 }
 
+// Whether everyone gets at least as much afterward as they did before.
+pub spec fn never_fall(before: [Fraction], after: [Fraction]) -> Bool {
+  before.size == after.size
+    and every i in 0..before.size { before[i].value().is_at_most(after[i].value()) }
+}
+
 pub spec fn whole(amount: Int) -> Ratio { ratio(amount, 1) }
+
+pub spec fn lesser(a: Ratio, b: Ratio) -> Ratio {
+  if a.is_at_most(b) { a } else { b }
+}
 
 pub spec fn total(awards: [Fraction]) -> Ratio {
   claim result.bottom > 0

@@ -75,3 +75,28 @@ fn conceded(garment: Fraction, claimed: Int) -> Fraction {
   rest = garment.sub(Fraction.from_int(claimed))
   if rest.numerator.sign() > 0 { rest } else { Fraction.from_int(0) }
 }
+
+type Amount = Int where it >= 0
+
+test "the promises hold at any size" (sizes: List<Amount>, a: Amount, b: Amount, rule: Rule) {
+  claims = sizes.map(size => Int(size))
+  before = divide(claims, min(a, b), rule)
+  after = divide(claims, max(a, b), rule)
+
+  var paid = over(0, 1), claimed = over(0, 1)
+  for i, award in after {
+    paid = paid.add(award)
+    claimed = claimed.add(over(claims[i], 1))
+    expect before[i].compare(over(0, 1)) >= 0 and award.compare(before[i]) >= 0
+    expect award.compare(over(claims[i], 1)) <= 0
+    if i > 0 {
+      direction = (claims[i] - claims[i - 1]).sign()
+      loss = over(claims[i], 1).sub(award)
+      expect award.compare(after[i - 1]) * direction >= 0
+      expect loss.compare(over(claims[i - 1], 1).sub(after[i - 1])) * direction >= 0
+    }
+  }
+
+  supply = over(max(a, b), 1)
+  expect paid == if supply.compare(claimed) < 0 { supply } else { claimed }
+}

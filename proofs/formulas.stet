@@ -4,18 +4,15 @@
 import ../fraction { Fraction, Ratio, ratio }
 import ../promises { Share, share, total, whole }
 import ../rules { Formula, Rule }
+import ./scaled { same_order, same_shares, same_sum }
 
 pub proof fn awards_add_up(formula: Formula, claims: [Int], supply: Ratio, awards: [Fraction]) {
   require formula.gives(claims, awards), formula.hands_out(claims, supply), supply.bottom > 0
   claim promises.add_up(claims, supply, awards)
 
   total_is_scaled_total(formula, claims, awards)
-  scaled = ratio(formula.scaled_total(claims), formula.scale())
-  equals_is_transitive(
-    total(awards),
-    scaled,
-    if supply.is_at_most(whole(claims.sum())) { supply } else { whole(claims.sum()) },
-  )
+  sum = ratio(formula.scaled_total(claims), formula.scale())
+  equals_is_transitive(total(awards), sum, promises.lesser(supply, whole(claims.sum())))
 }
 
 pub proof fn awards_are_fair(formula: Formula, claims: [Int], awards: [Fraction]) {
@@ -89,40 +86,8 @@ proof fn shares_follow(formula: Formula, rule: Rule, a: Share, b: Share) {
   x = formula.scaled_award(a.claimed)
   y = formula.scaled_award(b.claimed)
   scale = formula.scale()
-  if rule == :proportional {
-    prove x * b.claimed == y * a.claimed
-    same_order(
-      a.award.times(b.claimed),
-      x * b.claimed,
-      b.award.times(a.claimed),
-      y * a.claimed,
-      scale,
-    )
-  } else {
-    same_order(a.award, x, b.award, y, scale)
-    same_order(a.loss(), a.claimed * scale - x, b.loss(), b.claimed * scale - y, scale)
-    same_landmarks(a, x, scale)
-    same_landmarks(b, y, scale)
-  }
-}
-
-// If an award is x / scale, then x tells whether it, or the loss, reaches half or all of the claim.
-proof fn same_landmarks(part: Share, x: Int, scale: Int) {
-  half = ratio(part.claimed, 2)
-  full = part.claimed * scale
-
-  require part.award.bottom > 0, scale > 0, part.award.equals(ratio(x, scale))
-
-  claim whole(part.claimed).is_at_most(part.award) == (full <= x)
-  claim whole(part.claimed).is_at_most(part.loss()) == (x <= 0)
-  claim half.is_at_most(part.award) == (full <= 2 * x)
-  claim part.award.is_at_most(half) == (2 * x <= full)
-  claim half.is_at_most(part.loss()) == (2 * x <= full)
-  claim part.loss().is_at_most(half) == (full <= 2 * x)
-
-  same_order(part.award, x, whole(part.claimed), full, scale)
-  same_order(part.award, x, whole(0), 0, scale)
-  same_order(part.award, 2 * x, half, full, 2 * scale)
+  prove scaled.follows(rule, a.claimed * scale, x, b.claimed * scale, y)
+  same_shares(rule, a, x, b, y, scale)
 }
 
 proof fn total_is_scaled_total(formula: Formula, claims: [Int], awards: [Fraction]) {
@@ -140,21 +105,6 @@ proof fn total_is_scaled_total(formula: Formula, claims: [Int], awards: [Fractio
       formula.scale(),
     )
   }
-}
-
-// If a is x / scale and b is y / scale, then they compare as x and y do.
-proof fn same_order(a: Ratio, x: Int, b: Ratio, y: Int, scale: Int) {
-  require a.bottom > 0, b.bottom > 0, scale > 0
-  require a.equals(ratio(x, scale)), b.equals(ratio(y, scale))
-  claim a.is_at_most(b) == (x <= y) and b.is_at_most(a) == (y <= x)
-
-  scaling_keeps_order(a.top * b.bottom, b.top * a.bottom, scale)
-  scaling_keeps_order(x, y, a.bottom * b.bottom)
-}
-
-proof fn same_sum(a: Ratio, x: Int, b: Ratio, y: Int, scale: Int) {
-  require a.equals(ratio(x, scale)), b.equals(ratio(y, scale))
-  claim a.plus(b).equals(ratio(x + y, scale))
 }
 
 proof fn equals_is_transitive(a: Ratio, b: Ratio, c: Ratio) {

@@ -1,0 +1,16 @@
+// Laws that compare two calls of the package. This file is only here for its proofs.
+
+import ./promises { never_fall, whole }
+import ./proofs/growth
+import ./shortfall { Rule, divide }
+
+pub proof fn more_supply_never_lowers_an_award(claims: [Int], less: Int, more: Int, rule: Rule) {
+  require less <= more
+  claim if divide(claims, less, rule) returns before and divide(claims, more, rule) returns after {
+    never_fall(before, after)
+  }
+
+  if divide(claims, less, rule) returns before and divide(claims, more, rule) returns after {
+    growth.awards_grow(rule, claims, whole(less), whole(more), before, after)
+  }
+}
