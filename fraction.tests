@@ -1,6 +1,4 @@
-fn over(numerator: Int, denominator: Int) -> Fraction {
-  Fraction.of(numerator, denominator) else panic("the denominator isn't 0")
-}
+import ./helpers { over }
 
 test "a fraction prints in lowest terms, with its sign in front" {
   expect "{over(400, 6)}" == "200/3"

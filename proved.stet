@@ -2,7 +2,7 @@
 
 import ./promises { never_fall, whole }
 import ./proofs/growth
-import ./shortfall { Rule, divide }
+import ./shortfall { Fraction, Rule, Schedule, divide }
 
 pub proof fn more_supply_never_lowers_an_award(claims: [Int], less: Int, more: Int, rule: Rule) {
   require less <= more
@@ -12,5 +12,16 @@ pub proof fn more_supply_never_lowers_an_award(claims: [Int], less: Int, more: I
 
   if divide(claims, less, rule) returns before and divide(claims, more, rule) returns after {
     growth.awards_grow(rule, claims, whole(less), whole(more), before, after)
+  }
+}
+
+pub proof fn a_schedule_never_falls(schedule: Schedule, less: Fraction, more: Fraction) {
+  require less.value().is_at_most(more.value())
+  claim if schedule.awards_at(less) returns before and schedule.awards_at(more) returns after {
+    never_fall(before, after)
+  }
+
+  if schedule.awards_at(less) returns before and schedule.awards_at(more) returns after {
+    growth.awards_grow(schedule.rule, schedule.claims, less.value(), more.value(), before, after)
   }
 }

@@ -1,3 +1,4 @@
+import ./helpers { modeled, over }
 import ./model
 
 fn divided(claims: [Int], supply: Int, rule: Rule) -> Text { "{divide(claims, supply, rule)}" }
@@ -38,14 +39,6 @@ test "the largest amounts don't overflow" {
   expect divided([most, most, most], most, each(Rule.all)) == "[{third}, {third}, {third}]"
   expect divided([most, 1], most, :proportional)
     == "[85070591730234615847396907784232501249/9223372036854775808, {most}/9223372036854775808]"
-}
-
-fn modeled(claims: [Int], drops: Int, rule: Rule) -> List<Fraction> {
-  model.awards(claims, drops, rule).map(((top, bottom)) => over(top, bottom))
-}
-
-fn over(numerator: Int, denominator: Int) -> Fraction {
-  Fraction.of(numerator, denominator) else panic("the denominator isn't 0")
 }
 
 test "every small division matches the model" {

@@ -1,0 +1,69 @@
+// How one rule treats one set of claims, at every supply.
+
+import ./fraction { Fraction }
+import ./ladder { Ladder }
+import ./promises
+import ./proofs/formulas
+import ./rules { Formula, Rule }
+
+// negative_claim holds the position of the first claim that's below zero.
+pub type Refusal = negative_claim(Int) | negative_supply
+
+Refusal is Shown {
+  fn text(self) -> Text {
+    match self {
+      :negative_claim(at) => "the claim at position {at} is negative"
+      :negative_supply => "the supply is negative"
+    }
+  }
+}
+
+// A claimant is named by the position of their claim, from 0.
+pub type Schedule { pub readonly claims: List<Int>, pub readonly rule: Rule, ladder: Ladder }
+  claim is_permutation(@ladder.rungs, @claims)
+  claim every claimed in @claims { claimed >= 0 }
+
+pub fn Schedule.new(claims: [Int], rule: Rule) -> Schedule fails Refusal {
+  claim fails == claims.any(claimed => claimed < 0)
+  claim if succeeds { result.claims == claims and result.rule == rule }
+
+  if claims.find_where(claimed => claimed < 0) is some(at) { fail :negative_claim(at) }
+  Schedule { claims, rule, ladder: Ladder.new(claims) }
+}
+
+// Returns each claim's exact award at this supply, which needn't be whole.
+pub fn Schedule.awards_at(self, supply: Fraction) -> List<Fraction> fails Refusal {
+  claim fails == (supply.value().top < 0)
+  claim if succeeds { promises.add_up(@claims, supply.value(), result) }
+  claim if succeeds { promises.stay_within(@claims, result) }
+  claim if succeeds { promises.keep_order(@claims, result) }
+  claim if succeeds { promises.follow(@rule, @claims, result) }
+
+  formula = @formula_at(supply)
+  awards = formula.awards(@claims)
+  proof formulas.awards_add_up(formula, @claims, supply.value(), awards)
+  proof formulas.awards_are_fair(formula, @claims, awards)
+  proof formulas.awards_follow(formula, @rule, @claims, awards)
+  awards
+}
+
+// Returns one claimant's exact award, without working out the others.
+pub fn Schedule.award_at(self, claimant: Int, supply: Fraction) -> Fraction fails Refusal {
+  require 0 <= claimant < @claims.size
+  claim fails == (supply.value().top < 0)
+  claim if succeeds and @awards_at(supply) returns awards { result == awards[claimant] }
+
+  @formula_at(supply).award(@claims[claimant])
+}
+
+fn Schedule.formula_at(self, supply: Fraction) -> Formula fails Refusal {
+  claim fails == (supply.value().top < 0)
+  claim if succeeds {
+    result.suits(@rule) and result.hands_out(@claims, supply.value())
+  }
+
+  if supply.compare(Fraction.from_int(0)) < 0 { fail :negative_supply }
+  formula = rules.solve(@ladder, @rule, supply)
+  proof permutation_sum(@ladder.rungs, @claims, claimed => formula.scaled_award(claimed))
+  formula
+}
