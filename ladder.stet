@@ -33,13 +33,16 @@ pub fn Ladder.new(claims: [Int]) -> Ladder {
 
 pub fn Ladder.total(self) -> i128 {
   claim result == @rungs.sum()
+  claim 0 <= result <= 1 << 120
 
+  proof sum_bounds(@rungs, rung => rung, 0, Int.max_value())
   @running[@rungs.size]
 }
 
 // Returns the amount that brings the level up to this height.
 pub fn Ladder.amount_at(self, height: Int) -> i128 {
   claim result == held(@rungs, height, 1)
+  claim if height >= 0 { 0 <= result <= @rungs.sum() }
   claim never panics
 
   full = @rungs.partition_point(rung => rung < height)

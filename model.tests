@@ -3,9 +3,9 @@
 
 import ./rules { Rule }
 
-// With up to four claimants and a supply of whole or half units, every exact award of the three
+// With up to four claimants and a supply in quarters of a unit, every exact award of the three
 // rules that equalize something is a whole number of drops.
-pub const drops_per_unit = 24
+pub const drops_per_unit = 48
 
 // Every list of up to four claims of 0, 1, 2 or 5, which covers ties, odd claims and every order.
 pub fn small_worlds() -> List<List<Int>> {

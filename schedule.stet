@@ -5,6 +5,7 @@ import ./ladder { Ladder }
 import ./promises
 import ./proofs/formulas
 import ./rules { Formula, Rule }
+import ./stages { Stage, stages_of }
 
 // negative_claim holds the position of the first claim that's below zero.
 pub type Refusal = negative_claim(Int) | negative_supply
@@ -55,6 +56,18 @@ pub fn Schedule.award_at(self, claimant: Int, supply: Fraction) -> Fraction fail
 
   @formula_at(supply).award(@claims[claimant])
 }
+
+// Returns the stages that a claimant goes through as the supply grows. The first is from 0, each
+// has a different treatment from the one before, and in the last they're paid in full.
+pub fn Schedule.stages(self, claimant: Int) -> List<Stage> {
+  require 0 <= claimant < @claims.size
+
+  stages_of(@ladder, @rule, @claims[claimant])
+}
+
+// Returns 0, and then each supply at which anyone's treatment changes, up to the total claimed.
+// Between one and the next, every award moves in a straight line.
+pub fn Schedule.breakpoints(self) -> List<Fraction> { stages.breakpoints(@ladder, @rule) }
 
 fn Schedule.formula_at(self, supply: Fraction) -> Formula fails Refusal {
   claim fails == (supply.value().top < 0)

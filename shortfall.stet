@@ -11,11 +11,14 @@ import ./fraction
 import ./promises { whole }
 import ./rules
 import ./schedule
+import ./stages
 
 pub type Fraction = fraction.Fraction
 pub type Refusal = schedule.Refusal
 pub type Rule = rules.Rule
 pub type Schedule = schedule.Schedule
+pub type Stage = stages.Stage
+pub type Treatment = stages.Treatment
 
 // A fraction as claims see it. Code has no use for it.
 pub type Ratio = fraction.Ratio

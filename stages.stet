@@ -1,0 +1,78 @@
+// The supply levels at which a rule changes how it treats a claim.
+
+import big { Integer }
+import ./fraction { Fraction }
+import ./ladder { Ladder }
+import ./rules { Rule }
+
+// The part of a rule that sets a claimant's award.
+pub table Treatment | description: Str {
+  nothing           | "gets nothing"
+  equal_award       | "gets the equal award"
+  half_claim        | "gets half of the claim"
+  equal_loss        | "bears the equal loss"
+  proportion        | "gets a proportion"
+  paid_in_full      | "is paid in full"
+}
+
+// A treatment, and the supply at which it starts. It lasts until the next stage does.
+pub data Stage { from: Fraction, treatment: Treatment }
+
+// A stage whose start is counted in half units, which always makes it whole.
+data Turn { halves: i128, treatment: Treatment }
+
+// Returns the stages that one of the claims goes through as the supply grows from 0.
+pub fn stages_of(claims: Ladder, rule: Rule, claimed: Int) -> List<Stage> {
+  proved require claims.rungs.has(claimed)
+
+  turns(claims, rule, claimed).map(start => {
+    Stage { from: from_halves(start.halves), treatment: start.treatment }
+  })
+}
+
+// Returns 0 and every other supply at which a stage of any claim starts, in order.
+pub fn breakpoints(claims: Ladder, rule: Rule) -> List<Fraction> {
+  var starts: List<i128> = [0]
+  for claimed in claims.rungs {
+    for start in turns(claims, rule, claimed) { starts.push(start.halves) }
+  }
+
+  starts.sort()
+  starts.dedup()
+  starts.map(from_halves)
+}
+
+fn turns(claims: Ladder, rule: Rule, claimed: Int) -> List<Turn> {
+  proved require claims.rungs.has(claimed)
+
+  if claimed == 0 { return [turn(0, :paid_in_full)] }
+
+  // Shared equally, `filling` is just enough to meet this claim. For a largest claim it's the
+  // total, which leaves no room for the stage in which the award stands still.
+  total = claims.total()
+  filling = claims.amount_at(claimed)
+  paid = turn(2 * total, :paid_in_full)
+  match rule {
+    :equal_awards => [turn(0, :equal_award), turn(2 * filling, :paid_in_full)]
+    :equal_losses if filling == total => [turn(0, :equal_loss), paid]
+    :equal_losses => [turn(0, :nothing), turn(2 * (total - filling), :equal_loss), paid]
+    :proportional => [turn(0, :proportion), paid]
+    :contested_garment if filling == total => [
+      turn(0, :equal_award),
+      turn(total, :equal_loss),
+      paid,
+    ]
+    :contested_garment => [
+      turn(0, :equal_award),
+      turn(filling, :half_claim),
+      turn(2 * total - filling, :equal_loss),
+      paid,
+    ]
+  }
+}
+
+fn turn(halves: i128, treatment: Treatment) -> Turn { Turn { halves, treatment } }
+
+fn from_halves(halves: i128) -> Fraction {
+  fraction.reduced(Integer.from_i128(halves), Integer.from_int(2))
+}
