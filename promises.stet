@@ -3,6 +3,7 @@
 
 import ./fraction { Fraction, Ratio, ratio }
 import ./rules { Rule }
+import ./stages { Stage, Treatment }
 
 // Whether the awards add up to the supply or the total claimed, whichever is less.
 pub spec fn add_up(claims: [Int], supply: Ratio, awards: [Fraction]) -> Bool {
@@ -37,6 +38,26 @@ pub spec fn follow(rule: Rule, claims: [Int], awards: [Fraction]) -> Bool {
 pub spec fn never_fall(before: [Fraction], after: [Fraction]) -> Bool {
   before.size == after.size
     and every i in 0..before.size { before[i].value().is_at_most(after[i].value()) }
+}
+
+// Whether the stages start at 0, rise, change the treatment each time and end with full payment.
+pub spec fn progress(stages: [Stage]) -> Bool {
+  stages.size > 0
+    and stages[0].from.value().equals(whole(0))
+    and stages[stages.size - 1].treatment == :paid_in_full
+    and every k in 1..stages.size {
+      not stages[k].from.value().is_at_most(stages[k - 1].from.value())
+        and stages[k].treatment != stages[k - 1].treatment
+    }
+}
+
+// Whether a stage that has this supply strictly inside it names this treatment.
+pub spec fn foretell(stages: [Stage], supply: Ratio, treatment: Treatment) -> Bool {
+  every k in 0..stages.size {
+    supply.is_at_most(stages[k].from.value())
+      or (k + 1 < stages.size and stages[k + 1].from.value().is_at_most(supply))
+      or stages[k].treatment == treatment
+  }
 }
 
 pub spec fn whole(amount: Int) -> Ratio { ratio(amount, 1) }
@@ -95,5 +116,19 @@ pub spec fn Share.follows(self, rule: Rule, other: Share) -> Bool {
         or (other.award.is_at_most(@award) and other.award.is_at_most(others_half)))
       and (half.is_at_most(@loss())
         or (other.loss().is_at_most(@loss()) and other.loss().is_at_most(others_half)))
+  }
+}
+
+// The treatment that an award shows.
+pub spec fn Share.treatment(self, rule: Rule) -> Treatment {
+  if whole(@claimed).is_at_most(@award) { return :paid_in_full }
+  match rule {
+    :equal_awards => :equal_award
+    :equal_losses if @award.is_at_most(whole(0)) => :nothing
+    :equal_losses => :equal_loss
+    :proportional => :proportion
+    :contested_garment if not ratio(@claimed, 2).is_at_most(@award) => :equal_award
+    :contested_garment if @award.is_at_most(ratio(@claimed, 2)) => :half_claim
+    :contested_garment => :equal_loss
   }
 }

@@ -1,6 +1,6 @@
 // Laws that compare two calls of the package. This file is only here for its proofs.
 
-import ./promises { never_fall, whole }
+import ./promises { Share, foretell, never_fall, whole }
 import ./proofs/growth
 import ./shortfall { Fraction, Rule, Schedule, divide }
 
@@ -23,5 +23,14 @@ pub proof fn a_schedule_never_falls(schedule: Schedule, less: Fraction, more: Fr
 
   if schedule.awards_at(less) returns before and schedule.awards_at(more) returns after {
     growth.awards_grow(schedule.rule, schedule.claims, less.value(), more.value(), before, after)
+  }
+}
+
+pub proof fn the_stages_describe_the_awards(schedule: Schedule, claimant: Int, supply: Fraction) {
+  require 0 <= claimant < schedule.claims.size
+  claim if schedule.award_at(claimant, supply) returns award
+      and schedule.stages(claimant) returns stages {
+    part = Share { claimed: schedule.claims[claimant], award: award.value() }
+    foretell(stages, supply.value(), part.treatment(schedule.rule))
   }
 }

@@ -27,6 +27,8 @@ pub type Formula { pub readonly shape: Shape, pub readonly level: Level }
 pub fn solve(claims: Ladder, rule: Rule, supply: Fraction) -> Formula {
   proved require supply.value().top >= 0
   claim result.suits(rule) and result.hands_out(claims.rungs, supply.value())
+  claim (result.shape == :in_full)
+    == (supply.value().top >= claims.rungs.sum() * supply.value().bottom)
 
   // These three amounts are counted in parts of a unit, so that they're whole.
   parts = supply.denominator
@@ -132,7 +134,7 @@ pub spec fn Formula.hands_out(self, claims: [Int], supply: Ratio) -> Bool {
   @scaled_total(claims) * supply.bottom == min(supply.top, claims.sum() * supply.bottom) * @scale()
 }
 
-proof fn total_by_shape(formula: Formula, claims: [Int]) {
+pub proof fn total_by_shape(formula: Formula, claims: [Int]) {
   top = formula.level.top.value()
   bottom = formula.level.bottom.value()
 

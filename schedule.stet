@@ -1,11 +1,12 @@
 // How one rule treats one set of claims, at every supply.
 
-import ./fraction { Fraction }
+import ./fraction { Fraction, Ratio }
 import ./ladder { Ladder }
-import ./promises
+import ./promises { Share }
 import ./proofs/formulas
+import ./proofs/treatments
 import ./rules { Formula, Rule }
-import ./stages { Stage, stages_of }
+import ./stages { Stage, due, stages_of }
 
 // negative_claim holds the position of the first claim that's below zero.
 pub type Refusal = negative_claim(Int) | negative_supply
@@ -53,14 +54,31 @@ pub fn Schedule.award_at(self, claimant: Int, supply: Fraction) -> Fraction fail
   require 0 <= claimant < @claims.size
   claim fails == (supply.value().top < 0)
   claim if succeeds and @awards_at(supply) returns awards { result == awards[claimant] }
+  claim if succeeds {
+    Share { claimed: @claims[claimant], award: result.value() }.treatment(@rule)
+      == due(@ladder.rungs, @rule, @claims[claimant], supply.value())
+  }
 
-  @formula_at(supply).award(@claims[claimant])
+  formula = @formula_at(supply)
+  award = formula.award(@claims[claimant])
+  proof treatments.award_shows_what_is_due(formula, @rule, @ladder.rungs, supply.value(), Share {
+    claimed: @claims[claimant],
+    award: award.value(),
+  })
+
+  award
 }
 
 // Returns the stages that a claimant goes through as the supply grows. The first is from 0, each
 // has a different treatment from the one before, and in the last they're paid in full.
 pub fn Schedule.stages(self, claimant: Int) -> List<Stage> {
   require 0 <= claimant < @claims.size
+  claim promises.progress(result)
+  claim every supply: Ratio {
+    if supply.bottom > 0 {
+      promises.foretell(result, supply, due(@ladder.rungs, @rule, @claims[claimant], supply))
+    }
+  }
 
   stages_of(@ladder, @rule, @claims[claimant])
 }
@@ -73,6 +91,12 @@ fn Schedule.formula_at(self, supply: Fraction) -> Formula fails Refusal {
   claim fails == (supply.value().top < 0)
   claim if succeeds {
     result.suits(@rule) and result.hands_out(@claims, supply.value())
+  }
+
+  claim if succeeds { result.hands_out(@ladder.rungs, supply.value()) }
+  claim if succeeds {
+    (result.shape == :in_full)
+      == (supply.value().top >= @ladder.rungs.sum() * supply.value().bottom)
   }
 
   if supply.compare(Fraction.from_int(0)) < 0 { fail :negative_supply }

@@ -1,8 +1,11 @@
 // The supply levels at which a rule changes how it treats a claim.
 
+part proofs/stages
+
 import big { Integer }
-import ./fraction { Fraction }
-import ./ladder { Ladder }
+import ./fraction { Fraction, Ratio, ratio }
+import ./ladder { Ladder, held }
+import ./promises
 import ./rules { Rule }
 
 // The part of a rule that sets a claimant's award.
@@ -24,10 +27,26 @@ data Turn { halves: i128, treatment: Treatment }
 // Returns the stages that one of the claims goes through as the supply grows from 0.
 pub fn stages_of(claims: Ladder, rule: Rule, claimed: Int) -> List<Stage> {
   proved require claims.rungs.has(claimed)
+  claim promises.progress(result)
+  claim every supply: Ratio {
+    if supply.bottom > 0 {
+      promises.foretell(result, supply, due(claims.rungs, rule, claimed, supply))
+    }
+  }
 
-  turns(claims, rule, claimed).map(start => {
-    Stage { from: from_halves(start.halves), treatment: start.treatment }
-  })
+  starts = turns(claims, rule, claimed)
+  stages =
+    starts.map(start => Stage { from: from_halves(start.halves), treatment: start.treatment })
+  proof stages_progress(starts, stages)
+  prove every supply: Ratio {
+    if supply.bottom > 0 {
+      promises.foretell(stages, supply, due(claims.rungs, rule, claimed, supply))
+    }
+  } by {
+    stages_foretell(starts, stages, supply, due(claims.rungs, rule, claimed, supply))
+  }
+
+  stages
 }
 
 // Returns 0 and every other supply at which a stage of any claim starts, in order.
@@ -44,6 +63,12 @@ pub fn breakpoints(claims: Ladder, rule: Rule) -> List<Fraction> {
 
 fn turns(claims: Ladder, rule: Rule, claimed: Int) -> List<Turn> {
   proved require claims.rungs.has(claimed)
+  claim turns_progress(result)
+  claim every supply: Ratio {
+    if supply.bottom > 0 {
+      turns_foretell(result, supply, due(claims.rungs, rule, claimed, supply))
+    }
+  }
 
   if claimed == 0 { return [turn(0, :paid_in_full)] }
 
@@ -51,6 +76,7 @@ fn turns(claims: Ladder, rule: Rule, claimed: Int) -> List<Turn> {
   // total, which leaves no room for the stage in which the award stands still.
   total = claims.total()
   filling = claims.amount_at(claimed)
+  prove filling > 0
   paid = turn(2 * total, :paid_in_full)
   match rule {
     :equal_awards => [turn(0, :equal_award), turn(2 * filling, :paid_in_full)]
@@ -74,5 +100,21 @@ fn turns(claims: Ladder, rule: Rule, claimed: Int) -> List<Turn> {
 fn turn(halves: i128, treatment: Treatment) -> Turn { Turn { halves, treatment } }
 
 fn from_halves(halves: i128) -> Fraction {
+  claim result.value().equals(ratio(halves, 2))
+
   fraction.reduced(Integer.from_i128(halves), Integer.from_int(2))
+}
+
+// The treatment that a claim is due at a supply. Proofs use it to link the stages to the awards.
+pub spec fn due(claims: [Int], rule: Rule, claimed: Int, supply: Ratio) -> Treatment {
+  missing = claims.sum() * supply.bottom - supply.top
+  filling = held(claims, claimed, 1) * supply.bottom
+  if claimed == 0 or missing <= 0 { return :paid_in_full }
+  match rule {
+    :equal_awards => if supply.top < filling { :equal_award } else { :paid_in_full }
+    :equal_losses => if missing < filling { :equal_loss } else { :nothing }
+    :proportional => :proportion
+    :contested_garment if 2 * supply.top < filling => :equal_award
+    :contested_garment => if 2 * missing < filling { :equal_loss } else { :half_claim }
+  }
 }

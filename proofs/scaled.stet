@@ -44,7 +44,7 @@ pub proof fn same_shares(rule: Rule, a: Share, x: Int, b: Share, y: Int, scale: 
 }
 
 // If an award is x / scale, then x tells whether it, or the loss, reaches half or all of the claim.
-proof fn same_landmarks(part: Share, x: Int, scale: Int) {
+pub proof fn same_landmarks(part: Share, x: Int, scale: Int) {
   half = ratio(part.claimed, 2)
   full = part.claimed * scale
 

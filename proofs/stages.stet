@@ -1,0 +1,60 @@
+// The promises about stages, restated for turns, and why they carry over.
+
+part of stages
+
+spec fn turns_progress(starts: [Turn]) -> Bool {
+  starts.size > 0
+    and starts[0].halves == 0
+    and starts[starts.size - 1].treatment == :paid_in_full
+    and every k in 1..starts.size {
+      starts[k].halves > starts[k - 1].halves and starts[k].treatment != starts[k - 1].treatment
+    }
+}
+
+spec fn turns_foretell(starts: [Turn], supply: Ratio, treatment: Treatment) -> Bool {
+  every k in 0..starts.size {
+    2 * supply.top <= starts[k].halves * supply.bottom
+      or (k + 1 < starts.size and starts[k + 1].halves * supply.bottom <= 2 * supply.top)
+      or starts[k].treatment == treatment
+  }
+}
+
+spec fn correspond(starts: [Turn], stages: [Stage]) -> Bool {
+  starts.size == stages.size and every k in 0..starts.size {
+    stages[k].treatment == starts[k].treatment
+      and stages[k].from.value().equals(ratio(starts[k].halves, 2))
+  }
+}
+
+proof fn stages_progress(starts: [Turn], stages: [Stage]) {
+  require correspond(starts, stages), turns_progress(starts)
+  claim promises.progress(stages)
+
+  prove every k in 1..stages.size {
+    not stages[k].from.value().is_at_most(stages[k - 1].from.value())
+  } by {
+    compares_in_halves(stages[k].from.value(), starts[k].halves, stages[k - 1].from.value())
+  }
+}
+
+proof fn stages_foretell(starts: [Turn], stages: [Stage], supply: Ratio, treatment: Treatment) {
+  require correspond(starts, stages), supply.bottom > 0, turns_foretell(starts, supply, treatment)
+  claim promises.foretell(stages, supply, treatment)
+
+  prove every k in 0..stages.size {
+    supply.is_at_most(stages[k].from.value())
+        == (2 * supply.top <= starts[k].halves * supply.bottom)
+      and stages[k].from.value().is_at_most(supply)
+        == (starts[k].halves * supply.bottom <= 2 * supply.top)
+  } by {
+    compares_in_halves(stages[k].from.value(), starts[k].halves, supply)
+  }
+}
+
+proof fn compares_in_halves(start: Ratio, halves: Int, other: Ratio) {
+  require start.bottom > 0, other.bottom > 0, start.equals(ratio(halves, 2))
+  claim other.is_at_most(start) == (2 * other.top <= halves * other.bottom)
+  claim start.is_at_most(other) == (halves * other.bottom <= 2 * other.top)
+
+  scaling_keeps_order(2 * other.top, halves * other.bottom, start.bottom)
+}
