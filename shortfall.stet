@@ -7,12 +7,14 @@ pub module
 
 must only panic explicitly
 
+import ./comparison
 import ./fraction
 import ./promises { whole }
 import ./rules
 import ./schedule
 import ./stages
 
+pub type Comparison = comparison.Comparison
 pub type Fraction = fraction.Fraction
 pub type Refusal = schedule.Refusal
 pub type Rule = rules.Rule
@@ -32,4 +34,9 @@ pub fn divide(claims: [Int], supply: Int, rule: Rule) -> List<Fraction> fails Re
   claim if succeeds { promises.follow(rule, claims, result) }
 
   Schedule.new(claims, rule).awards_at(Fraction.from_int(supply))
+}
+
+// Returns each claim's exact award under every rule.
+pub fn compare(claims: [Int], supply: Int) -> List<Comparison> fails Refusal {
+  comparison.compare(claims, Fraction.from_int(supply))
 }
