@@ -5,6 +5,7 @@ import ./ladder { Ladder }
 import ./promises { Share }
 import ./proofs/formulas
 import ./proofs/treatments
+import ./rounding
 import ./rules { Formula, Rule }
 import ./stages { Stage, due, stages_of }
 
@@ -67,6 +68,12 @@ pub fn Schedule.award_at(self, claimant: Int, supply: Fraction) -> Fraction fail
   })
 
   award
+}
+
+// Returns each claim's award in whole units, rounded up or down so that they keep their total.
+pub fn Schedule.whole_awards_at(self, supply: Int) -> List<Int> fails Refusal {
+  formula = @formula_at(Fraction.from_int(supply))
+  rounding.round(formula, @claims, Int(min(i128(supply), @ladder.total())))
 }
 
 // Returns the stages that a claimant goes through as the supply grows. The first is from 0, each

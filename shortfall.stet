@@ -36,6 +36,12 @@ pub fn divide(claims: [Int], supply: Int, rule: Rule) -> List<Fraction> fails Re
   Schedule.new(claims, rule).awards_at(Fraction.from_int(supply))
 }
 
+// Returns each claim's award in whole units, for when a unit can't be split. Each is its exact
+// award rounded up or down. Unlike an exact award, it can drop by a unit when the supply grows.
+pub fn divide_whole(claims: [Int], supply: Int, rule: Rule) -> List<Int> fails Refusal {
+  Schedule.new(claims, rule).whole_awards_at(supply)
+}
+
 // Returns each claim's exact award under every rule.
 pub fn compare(claims: [Int], supply: Int) -> List<Comparison> fails Refusal {
   comparison.compare(claims, Fraction.from_int(supply))

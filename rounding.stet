@@ -1,0 +1,45 @@
+// Rounds exact awards to whole units by the largest remainder method. Each is rounded down, and the
+// units that are left go to those who were rounded down the most.
+
+import ./rules { Formula }
+
+// An exact award, as whole units and a remainder over the awards' common denominator.
+data Part { claimant: Int, units: Int, remainder: i128, priority: Int }
+
+// Returns the formula's awards in whole units. The exact ones have to add up to `payable`.
+pub fn round(formula: Formula, claims: [Int], payable: Int) -> List<Int> {
+  if claims.is_empty() { return [] }
+
+  var parts = List<Part>(), spare: i128 = payable
+  for claimant, claimed in claims {
+    part = split(formula, claimant, claimed)
+    spare -= part.units
+    parts.push(part)
+  }
+
+  var queue = copy parts
+  queue.sort_with(goes_before)
+  first_without = queue[Int(spare)]
+  parts.map(part => if goes_before(part, first_without) { part.units + 1 } else { part.units })
+}
+
+fn split(formula: Formula, claimant: Int, claimed: Int) -> Part {
+  division = formula.numerator(claimed).div_rem_floor(formula.denominator())
+    else panic("a denominator isn't 0")
+
+  // Where awards are equal, a spare unit has to go to the larger claim, or it would receive less.
+  // Where losses are equal it has to go to the smaller, or that one would lose more.
+  favors_smaller = formula.shape is :capped_loss | :half_capped_loss
+  Part {
+    claimant,
+    units: division.quotient.to_int() else panic("an award is at most its claim"),
+    remainder: division.remainder.to_i128() else panic("a whole supply's denominator is small"),
+    priority: if favors_smaller { -claimed } else { claimed },
+  }
+}
+
+fn goes_before(a: Part, b: Part) -> Bool {
+  if a.remainder != b.remainder { return a.remainder > b.remainder }
+  if a.priority != b.priority { return a.priority > b.priority }
+  a.claimant < b.claimant
+}
