@@ -60,6 +60,22 @@ pub spec fn foretell(stages: [Stage], supply: Ratio, treatment: Treatment) -> Bo
   }
 }
 
+// Whether a whole award is less than a unit from the exact one.
+pub spec fn is_rounding(award: Int, exact: Ratio) -> Bool {
+  not exact.is_at_most(whole(award - 1)) and not whole(award + 1).is_at_most(exact)
+}
+
+// Whether whole awards stay within their claims, and a larger claim never receives or loses less.
+pub spec fn whole_awards_are_fair(claims: [Int], awards: [Int]) -> Bool {
+  awards.size == claims.size and every i in 0..claims.size {
+    0 <= awards[i] <= claims[i] and every j in 0..claims.size {
+      if claims[i] < claims[j] {
+        awards[i] <= awards[j] and claims[i] - awards[i] <= claims[j] - awards[j]
+      }
+    }
+  }
+}
+
 pub spec fn whole(amount: Int) -> Ratio { ratio(amount, 1) }
 
 pub spec fn lesser(a: Ratio, b: Ratio) -> Ratio {

@@ -1,6 +1,9 @@
 // Rounds exact awards to whole units by the largest remainder method. Each is rounded down, and the
 // units that are left go to those who were rounded down the most.
 
+part proofs/rounding
+
+import ./promises
 import ./rules { Formula }
 
 // An exact award, as whole units and a remainder over the awards' common denominator.
@@ -8,22 +11,45 @@ data Part { claimant: Int, units: Int, remainder: i128, priority: Int }
 
 // Returns the formula's awards in whole units. The exact ones have to add up to `payable`.
 pub fn round(formula: Formula, claims: [Int], payable: Int) -> List<Int> {
+  proved require every claimed in claims { claimed >= 0 }
+  proved require formula.scaled_total(claims) == payable * formula.scale()
+  claim result.sum() == payable
+  claim result.size == claims.size
+  claim every i in 0..claims.size { promises.is_rounding(result[i], formula.value(claims[i])) }
+  claim promises.whole_awards_are_fair(claims, result)
+
   if claims.is_empty() { return [] }
 
   var parts = List<Part>(), spare: i128 = payable
   for claimant, claimed in claims {
+    invariant are_split(formula, claims[..claimant], parts)
+    invariant spare == payable - parts.sum(part => part.units)
+
     part = split(formula, claimant, claimed)
     spare -= part.units
     parts.push(part)
   }
 
+  proof remainders_make_the_spare_units(formula, claims, parts, spare)
   var queue = copy parts
   queue.sort_with(goes_before)
+  proof queue_is_served(parts, queue, spare, formula.scale())
   first_without = queue[Int(spare)]
-  parts.map(part => if goes_before(part, first_without) { part.units + 1 } else { part.units })
+  prove every i in 0..parts.size { parts[i].remainder == 0 or parts[i].units < claims[i] } by {
+    split_is_within(formula, claims[i], parts[i])
+  }
+
+  awards =
+    parts.map(part => if goes_before(part, first_without) { part.units + 1 } else { part.units })
+  proof rounding_keeps_the_total(parts, first_without, awards)
+  proof rounding_is_fair(formula, claims, parts, first_without, awards)
+  awards
 }
 
 fn split(formula: Formula, claimant: Int, claimed: Int) -> Part {
+  proved require claimed >= 0
+  claim result.claimant == claimant and is_split(formula, claimed, result)
+
   division = formula.numerator(claimed).div_rem_floor(formula.denominator())
     else panic("a denominator isn't 0")
 

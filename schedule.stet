@@ -72,6 +72,13 @@ pub fn Schedule.award_at(self, claimant: Int, supply: Fraction) -> Fraction fail
 
 // Returns each claim's award in whole units, rounded up or down so that they keep their total.
 pub fn Schedule.whole_awards_at(self, supply: Int) -> List<Int> fails Refusal {
+  claim fails == (supply < 0)
+  claim if succeeds { result.sum() == min(supply, @claims.sum()) }
+  claim if succeeds { promises.whole_awards_are_fair(@claims, result) }
+  claim if succeeds and @awards_at(Fraction.from_int(supply)) returns exact {
+    every i in 0..@claims.size { promises.is_rounding(result[i], exact[i].value()) }
+  }
+
   formula = @formula_at(Fraction.from_int(supply))
   rounding.round(formula, @claims, Int(min(i128(supply), @ladder.total())))
 }

@@ -39,6 +39,13 @@ pub fn divide(claims: [Int], supply: Int, rule: Rule) -> List<Fraction> fails Re
 // Returns each claim's award in whole units, for when a unit can't be split. Each is its exact
 // award rounded up or down. Unlike an exact award, it can drop by a unit when the supply grows.
 pub fn divide_whole(claims: [Int], supply: Int, rule: Rule) -> List<Int> fails Refusal {
+  claim fails == (supply < 0 or claims.any(claimed => claimed < 0))
+  claim if succeeds { result.sum() == min(supply, claims.sum()) }
+  claim if succeeds { promises.whole_awards_are_fair(claims, result) }
+  claim if succeeds and divide(claims, supply, rule) returns exact {
+    every i in 0..claims.size { promises.is_rounding(result[i], exact[i].value()) }
+  }
+
   Schedule.new(claims, rule).whole_awards_at(supply)
 }
 

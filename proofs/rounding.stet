@@ -1,0 +1,149 @@
+// Why rounding keeps the total, the bounds and the order of the awards.
+
+part of rounding
+
+spec fn is_split(formula: Formula, claimed: Int, part: Part) -> Bool {
+  part.units * formula.scale() + part.remainder == formula.scaled_award(claimed)
+    and 0 <= part.remainder < formula.scale()
+    and part.priority
+      == if formula.shape is :capped_loss | :half_capped_loss { -claimed } else { claimed }
+}
+
+spec fn are_split(formula: Formula, claims: [Int], parts: [Part]) -> Bool {
+  parts.size == claims.size and every i in 0..claims.size {
+    parts[i].claimant == i and is_split(formula, claims[i], parts[i])
+  }
+}
+
+spec fn rounded(part: Part, first_without: Part) -> Int {
+  if goes_before(part, first_without) { part.units + 1 } else { part.units }
+}
+
+proof fn remainders_make_the_spare_units(
+  formula: Formula,
+  claims: [Int],
+  parts: [Part],
+  spare: Int,
+) {
+  require are_split(formula, claims, parts), parts.size > 0
+  require formula.scaled_total(claims) == (spare + parts.sum(part => part.units)) * formula.scale()
+  claim parts.sum(part => part.remainder) == spare * formula.scale()
+  claim 0 <= spare < parts.size
+
+  parts_add_up(formula, claims, parts)
+  sum_bounds(parts, part => part.remainder, 0, formula.scale() - 1)
+  scaling_keeps_order(spare, parts.size, formula.scale())
+}
+
+proof fn parts_add_up(formula: Formula, claims: [Int], parts: [Part]) {
+  require are_split(formula, claims, parts)
+  claim formula.scaled_total(claims)
+    == parts.sum(part => part.units) * formula.scale() + parts.sum(part => part.remainder)
+
+  if parts.size > 0 {
+    parts_add_up(formula, claims[..parts.size - 1], parts[..parts.size - 1])
+  }
+}
+
+// As many parts are rounded up as there are spare units, and none of those was whole already.
+proof fn queue_is_served(parts: [Part], queue: [Part], spare: Int, scale: Int) {
+  require is_permutation(queue, parts), queue.sorted(goes_before), 0 <= spare < queue.size
+  require every i in 0..parts.size { parts[i].claimant == i and 0 <= parts[i].remainder < scale }
+  require parts.sum(part => part.remainder) == spare * scale
+  claim parts.count(part => goes_before(part, queue[spare])) == spare
+  claim every part in parts { part.remainder > 0 or not goes_before(part, queue[spare]) }
+
+  prove every i in 0..queue.size {
+    every j in 0..i { queue[i].claimant != queue[j].claimant }
+  }
+
+  prove every part in queue[..spare] { goes_before(part, queue[spare]) }
+  prove every part in queue[spare..] { not goes_before(part, queue[spare]) }
+
+  count_join(queue[..spare], queue[spare..], part => goes_before(part, queue[spare]))
+  prove queue.count(part => goes_before(part, queue[spare])) == spare
+  prove every part in queue { 0 <= part.remainder < scale }
+  if spare > 0 and queue[spare - 1].remainder == 0 {
+    permutation_sum(queue, parts, part => part.remainder)
+    sum_join(queue[..spare], queue[spare..], part => part.remainder)
+    sum_bounds(queue[..spare], part => part.remainder, 0, scale - 1)
+    sum_bounds(queue[spare..], part => part.remainder, 0, 0)
+  }
+
+  prove every part in queue { part.remainder > 0 or not goes_before(part, queue[spare]) }
+}
+
+proof fn rounding_keeps_the_total(parts: [Part], first_without: Part, awards: [Int]) {
+  require awards.size == parts.size
+  require every i in 0..parts.size { awards[i] == rounded(parts[i], first_without) }
+  claim awards.sum()
+    == parts.sum(part => part.units) + parts.count(part => goes_before(part, first_without))
+
+  if parts.size > 0 {
+    rounding_keeps_the_total(parts[..parts.size - 1], first_without, awards[..parts.size - 1])
+  }
+}
+
+proof fn rounding_is_fair(
+  formula: Formula,
+  claims: [Int],
+  parts: [Part],
+  first_without: Part,
+  awards: [Int],
+) {
+  require are_split(formula, claims, parts), every claimed in claims { claimed >= 0 }
+  require every part in parts { part.remainder > 0 or not goes_before(part, first_without) }
+  require awards.size == parts.size
+  require every i in 0..parts.size { awards[i] == rounded(parts[i], first_without) }
+  claim every i in 0..claims.size { promises.is_rounding(awards[i], formula.value(claims[i])) }
+  claim promises.whole_awards_are_fair(claims, awards)
+
+  prove every i in 0..claims.size { 0 <= awards[i] <= claims[i] } by {
+    split_is_within(formula, claims[i], parts[i])
+  }
+
+  prove every i in 0..claims.size {
+    every j in 0..claims.size {
+      if claims[i] < claims[j] {
+        awards[i] <= awards[j] and claims[i] - awards[i] <= claims[j] - awards[j]
+      }
+    }
+  } by {
+    splits_are_in_order(formula, claims[i], parts[i], claims[j], parts[j])
+  }
+}
+
+proof fn split_is_within(formula: Formula, claimed: Int, part: Part) {
+  require claimed >= 0, is_split(formula, claimed, part)
+  claim 0 <= part.units <= claimed and (part.remainder == 0 or part.units < claimed)
+
+  prove 0 <= formula.scaled_award(claimed) <= claimed * formula.scale()
+
+  scaling_keeps_order(part.units, claimed, formula.scale())
+  scaling_keeps_order(part.units, 0, formula.scale())
+}
+
+// Whole units could only put two claims out of order if their awards, or their losses, round down
+// to the same number. Then the right one is ahead in the queue, unless neither has a remainder.
+proof fn splits_are_in_order(formula: Formula, smaller: Int, a: Part, larger: Int, b: Part) {
+  require is_split(formula, smaller, a), is_split(formula, larger, b), 0 <= smaller < larger
+  claim a.units <= b.units and smaller - a.units <= larger - b.units
+  claim if a.units == b.units { a.remainder == 0 or goes_before(b, a) }
+  claim if smaller - a.units == larger - b.units { b.remainder == 0 or goes_before(a, b) }
+
+  scale = formula.scale()
+  x = formula.scaled_award(smaller)
+  y = formula.scaled_award(larger)
+  scaling_keeps_order(smaller, larger, formula.level.bottom.value())
+  scaling_keeps_order(smaller, larger, formula.level.top.value())
+  prove x <= y and smaller * scale - x <= larger * scale - y
+  prove if x == y { x == 0 or b.priority > a.priority }
+  prove if smaller * scale - x == larger * scale - y {
+    y == larger * scale or a.priority > b.priority
+  }
+
+  scaling_keeps_order(a.units, b.units, scale)
+  scaling_keeps_order(smaller - a.units, larger - b.units, scale)
+  scaling_keeps_order(a.units, 0, scale)
+  scaling_keeps_order(b.units, larger, scale)
+}
