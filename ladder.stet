@@ -22,7 +22,6 @@ pub fn Ladder.new(claims: [Int]) -> Ladder {
   var running: List<i128> = [0], total: i128 = 0
   for at, rung in rungs {
     invariant total == rungs[..at].sum() and running.size == at + 1
-    invariant every k in 0..running.size { running[k] == rungs[..k].sum() }
 
     total += rung
     running.push(total)
@@ -60,7 +59,6 @@ pub fn Ladder.level(self, top: Integer, bottom: Integer) -> Level {
     == top.value() * result.bottom.value()
 
   units = top.div_rem_floor(bottom)?.quotient.to_i128() else panic("the amount fits in the claims")
-  prove units * bottom.value() <= top.value() < (units + 1) * bottom.value()
 
   // The largest claim is never counted as full, so there's always someone to share what's left.
   smaller = @rungs[..@rungs.size - 1]
@@ -68,7 +66,6 @@ pub fn Ladder.level(self, top: Integer, bottom: Integer) -> Level {
   prove full == 0 or @amount_at(smaller[full - 1]) <= units
   prove full == smaller.size or @amount_at(smaller[full]) > units
   prove full == 0 or held(@rungs, @rungs[full - 1], 1) <= units
-  prove full == @rungs.size - 1 or held(@rungs, @rungs[full], 1) > units
   left = top.sub(Integer.from_i128(@running[full]).mul(bottom))
   proof rest_is_shared_equally(@rungs, full, top.value(), bottom.value())
   Level { top: left, bottom: bottom.mul_int(@rungs.size - full) }
@@ -85,7 +82,6 @@ proof fn held_in_two_parts(rungs: [Int], full: Int, top: Int, bottom: Int) {
   require every rung in rungs[full..] { rung * bottom >= top }
   claim held(rungs, top, bottom) == rungs[..full].sum() * bottom + top * (rungs.size - full)
 
-  sum_join(rungs[..full], rungs[full..], rung => min(rung * bottom, top))
   sum_scaled(rungs[..full], bottom, rung => rung, rung => min(rung * bottom, top))
   sum_bounds(rungs[full..], rung => min(rung * bottom, top), top, top)
 }
@@ -104,12 +100,10 @@ proof fn rest_is_shared_equally(rungs: [Int], full: Int, top: Int, bottom: Int) 
   claim left >= 0 and divisor > 0
   claim held(rungs, left, divisor) * bottom == top * divisor
 
-  if full > 0 {
-    held_in_two_parts(rungs, full, rungs[full - 1], 1)
-    prove rungs[full - 1] * divisor <= left
-  }
-
+  if full > 0 { held_in_two_parts(rungs, full, rungs[full - 1], 1) }
   held_in_two_parts(rungs, full, rungs[full], 1)
+
+  // The new level is no higher than the first vessel that isn't full.
   prove left <= rungs[full] * divisor
   held_in_two_parts(rungs, full, left, divisor)
 }

@@ -22,6 +22,7 @@ pub fn round(formula: Formula, claims: [Int], payable: Int) -> List<Int> {
 
   var parts = List<Part>(), spare: i128 = payable
   for claimant, claimed in claims {
+    // Each claim so far has its part, and `spare` is what their whole units leave over.
     invariant are_split(formula, claims[..claimant], parts)
     invariant spare == payable - parts.sum(part => part.units)
 
@@ -35,9 +36,6 @@ pub fn round(formula: Formula, claims: [Int], payable: Int) -> List<Int> {
   queue.sort_with(goes_before)
   proof queue_is_served(parts, queue, spare, formula.scale())
   first_without = queue[Int(spare)]
-  prove every i in 0..parts.size { parts[i].remainder == 0 or parts[i].units < claims[i] } by {
-    split_is_within(formula, claims[i], parts[i])
-  }
 
   awards =
     parts.map(part => if goes_before(part, first_without) { part.units + 1 } else { part.units })

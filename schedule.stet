@@ -114,7 +114,5 @@ fn Schedule.formula_at(self, supply: Fraction) -> Formula fails Refusal {
   }
 
   if supply.compare(Fraction.from_int(0)) < 0 { fail :negative_supply }
-  formula = rules.solve(@ladder, @rule, supply)
-  proof permutation_sum(@ladder.rungs, @claims, claimed => formula.scaled_award(claimed))
-  formula
+  rules.solve(@ladder, @rule, supply)
 }

@@ -76,7 +76,6 @@ fn turns(claims: Ladder, rule: Rule, claimed: Int) -> List<Turn> {
   // total, which leaves no room for the stage in which the award stands still.
   total = claims.total()
   filling = claims.amount_at(claimed)
-  prove filling > 0
   paid = turn(2 * total, :paid_in_full)
   match rule {
     :equal_awards => [turn(0, :equal_award), turn(2 * filling, :paid_in_full)]

@@ -54,17 +54,6 @@ spec fn comes_from(formula: Formula, part: Share) -> Bool {
 proof fn share_is_within(formula: Formula, part: Share) {
   require comes_from(formula, part)
   claim part.is_within()
-
-  prove 0 <= formula.scaled_award(part.claimed) <= part.claimed * formula.scale()
-
-  same_order(part.award, formula.scaled_award(part.claimed), whole(0), 0, formula.scale())
-  same_order(
-    part.award,
-    formula.scaled_award(part.claimed),
-    whole(part.claimed),
-    part.claimed * formula.scale(),
-    formula.scale(),
-  )
 }
 
 proof fn shares_are_in_order(formula: Formula, a: Share, b: Share) {
@@ -86,7 +75,6 @@ proof fn shares_follow(formula: Formula, rule: Rule, a: Share, b: Share) {
   x = formula.scaled_award(a.claimed)
   y = formula.scaled_award(b.claimed)
   scale = formula.scale()
-  prove scaled.follows(rule, a.claimed * scale, x, b.claimed * scale, y)
   same_shares(rule, a, x, b, y, scale)
 }
 

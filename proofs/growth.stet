@@ -61,13 +61,10 @@ proof fn move_together(rule: Rule, mine: Share, my_next: Share, theirs: Share, t
   b = mine.award.bottom * my_next.award.top * theirs.award.bottom * their_next.award.bottom
   c = mine.award.bottom * my_next.award.bottom * theirs.award.top * their_next.award.bottom
   d = mine.award.bottom * my_next.award.bottom * theirs.award.bottom * their_next.award.top
-  prove scale > 0
   scaled.same_shares(rule, mine, a, theirs, c, scale)
   scaled.same_shares(rule, theirs, c, mine, a, scale)
   scaled.same_shares(rule, my_next, b, their_next, d, scale)
   scaled.same_shares(rule, their_next, d, my_next, b, scale)
-  scaled.same_order(mine.award, a, my_next.award, b, scale)
-  scaled.same_order(theirs.award, c, their_next.award, d, scale)
   scaled_move_together(rule, mine.claimed * scale, a, b, theirs.claimed * scale, c, d)
 }
 

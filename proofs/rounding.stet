@@ -32,7 +32,6 @@ proof fn remainders_make_the_spare_units(
 
   parts_add_up(formula, claims, parts)
   sum_bounds(parts, part => part.remainder, 0, formula.scale() - 1)
-  scaling_keeps_order(spare, parts.size, formula.scale())
 }
 
 proof fn parts_add_up(formula: Formula, claims: [Int], parts: [Part]) {
@@ -53,24 +52,14 @@ proof fn queue_is_served(parts: [Part], queue: [Part], spare: Int, scale: Int) {
   claim parts.count(part => goes_before(part, queue[spare])) == spare
   claim every part in parts { part.remainder > 0 or not goes_before(part, queue[spare]) }
 
-  prove every i in 0..queue.size {
-    every j in 0..i { queue[i].claimant != queue[j].claimant }
-  }
-
-  prove every part in queue[..spare] { goes_before(part, queue[spare]) }
-  prove every part in queue[spare..] { not goes_before(part, queue[spare]) }
-
-  count_join(queue[..spare], queue[spare..], part => goes_before(part, queue[spare]))
   prove queue.count(part => goes_before(part, queue[spare])) == spare
   prove every part in queue { 0 <= part.remainder < scale }
+
+  // If a whole award were rounded up, the remainders would be too small to make the spare units.
   if spare > 0 and queue[spare - 1].remainder == 0 {
-    permutation_sum(queue, parts, part => part.remainder)
-    sum_join(queue[..spare], queue[spare..], part => part.remainder)
     sum_bounds(queue[..spare], part => part.remainder, 0, scale - 1)
     sum_bounds(queue[spare..], part => part.remainder, 0, 0)
   }
-
-  prove every part in queue { part.remainder > 0 or not goes_before(part, queue[spare]) }
 }
 
 proof fn rounding_keeps_the_total(parts: [Part], first_without: Part, awards: [Int]) {
@@ -98,10 +87,6 @@ proof fn rounding_is_fair(
   claim every i in 0..claims.size { promises.is_rounding(awards[i], formula.value(claims[i])) }
   claim promises.whole_awards_are_fair(claims, awards)
 
-  prove every i in 0..claims.size { 0 <= awards[i] <= claims[i] } by {
-    split_is_within(formula, claims[i], parts[i])
-  }
-
   prove every i in 0..claims.size {
     every j in 0..claims.size {
       if claims[i] < claims[j] {
@@ -111,16 +96,6 @@ proof fn rounding_is_fair(
   } by {
     splits_are_in_order(formula, claims[i], parts[i], claims[j], parts[j])
   }
-}
-
-proof fn split_is_within(formula: Formula, claimed: Int, part: Part) {
-  require claimed >= 0, is_split(formula, claimed, part)
-  claim 0 <= part.units <= claimed and (part.remainder == 0 or part.units < claimed)
-
-  prove 0 <= formula.scaled_award(claimed) <= claimed * formula.scale()
-
-  scaling_keeps_order(part.units, claimed, formula.scale())
-  scaling_keeps_order(part.units, 0, formula.scale())
 }
 
 // Whole units could only put two claims out of order if their awards, or their losses, round down
@@ -136,14 +111,7 @@ proof fn splits_are_in_order(formula: Formula, smaller: Int, a: Part, larger: In
   y = formula.scaled_award(larger)
   scaling_keeps_order(smaller, larger, formula.level.bottom.value())
   scaling_keeps_order(smaller, larger, formula.level.top.value())
-  prove x <= y and smaller * scale - x <= larger * scale - y
-  prove if x == y { x == 0 or b.priority > a.priority }
   prove if smaller * scale - x == larger * scale - y {
     y == larger * scale or a.priority > b.priority
   }
-
-  scaling_keeps_order(a.units, b.units, scale)
-  scaling_keeps_order(smaller - a.units, larger - b.units, scale)
-  scaling_keeps_order(a.units, 0, scale)
-  scaling_keeps_order(b.units, larger, scale)
 }

@@ -39,7 +39,6 @@ pub proof fn same_shares(rule: Rule, a: Share, x: Int, b: Share, y: Int, scale: 
     same_order(a.award, x, b.award, y, scale)
     same_order(a.loss(), a.claimed * scale - x, b.loss(), b.claimed * scale - y, scale)
     same_landmarks(a, x, scale)
-    same_landmarks(b, y, scale)
   }
 }
 
@@ -57,8 +56,6 @@ pub proof fn same_landmarks(part: Share, x: Int, scale: Int) {
   claim half.is_at_most(part.loss()) == (2 * x <= full)
   claim part.loss().is_at_most(half) == (full <= 2 * x)
 
-  same_order(part.award, x, whole(part.claimed), full, scale)
-  same_order(part.award, x, whole(0), 0, scale)
   same_order(part.award, 2 * x, half, full, 2 * scale)
 }
 
@@ -67,9 +64,6 @@ pub proof fn same_order(a: Ratio, x: Int, b: Ratio, y: Int, scale: Int) {
   require a.bottom > 0, b.bottom > 0, scale > 0
   require a.equals(ratio(x, scale)), b.equals(ratio(y, scale))
   claim a.is_at_most(b) == (x <= y) and b.is_at_most(a) == (y <= x)
-
-  scaling_keeps_order(a.top * b.bottom, b.top * a.bottom, scale)
-  scaling_keeps_order(x, y, a.bottom * b.bottom)
 }
 
 pub proof fn same_sum(a: Ratio, x: Int, b: Ratio, y: Int, scale: Int) {

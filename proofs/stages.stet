@@ -40,21 +40,10 @@ proof fn stages_progress(starts: [Turn], stages: [Stage]) {
 proof fn stages_foretell(starts: [Turn], stages: [Stage], supply: Ratio, treatment: Treatment) {
   require correspond(starts, stages), supply.bottom > 0, turns_foretell(starts, supply, treatment)
   claim promises.foretell(stages, supply, treatment)
-
-  prove every k in 0..stages.size {
-    supply.is_at_most(stages[k].from.value())
-        == (2 * supply.top <= starts[k].halves * supply.bottom)
-      and stages[k].from.value().is_at_most(supply)
-        == (starts[k].halves * supply.bottom <= 2 * supply.top)
-  } by {
-    compares_in_halves(stages[k].from.value(), starts[k].halves, supply)
-  }
 }
 
 proof fn compares_in_halves(start: Ratio, halves: Int, other: Ratio) {
   require start.bottom > 0, other.bottom > 0, start.equals(ratio(halves, 2))
   claim other.is_at_most(start) == (2 * other.top <= halves * other.bottom)
   claim start.is_at_most(other) == (halves * other.bottom <= 2 * other.top)
-
-  scaling_keeps_order(2 * other.top, halves * other.bottom, start.bottom)
 }

@@ -59,9 +59,6 @@ proof fn level_shows_amount(
 
   held_grows(claims, claimed, top, bottom)
   scaling_keeps_order(held(claims, top, bottom), held(claims, claimed, 1) * bottom, parts)
-  scaling_keeps_order(amount, held(claims, claimed, 1) * parts, bottom)
-  scaling_keeps_order(held(claims, top, bottom), claims.sum() * bottom, parts)
-  scaling_keeps_order(amount, claims.sum() * parts, bottom)
 }
 
 proof fn held_grows(claims: [Int], height: Int, top: Int, bottom: Int) {
@@ -75,8 +72,5 @@ proof fn held_grows(claims: [Int], height: Int, top: Int, bottom: Int) {
   claim if top >= height * bottom { at_level >= at_height } else { at_level <= at_height }
   claim if top < height * bottom and claims.has(height) { at_level < at_height }
 
-  if claims.size > 0 {
-    held_grows(claims[..claims.size - 1], height, top, bottom)
-    scaling_keeps_order(claims[claims.size - 1], height, bottom)
-  }
+  if claims.size > 0 { held_grows(claims[..claims.size - 1], height, top, bottom) }
 }
