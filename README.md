@@ -18,10 +18,9 @@ fn main() {
 
   schedule = Schedule.new(claims, :contested_garment)
   Console.print("{schedule.breakpoints()}")  // [0, 150, 250, 300, 350, 450, 600]
-  for stage in schedule.stages(0) {
-    // 0: equal_award, 150: half_claim, 450: equal_loss, 600: paid_in_full
-    Console.print("{stage.from}: {stage.treatment}")
-  }
+
+  // [equal_award from 0, half_claim from 150, equal_loss from 450, paid_in_full from 600]
+  Console.print("{schedule.stages(0)}")
 }
 ```
 

@@ -21,6 +21,10 @@ pub table Treatment | description: Str {
 // A treatment, and the supply at which it starts. It lasts until the next stage does.
 pub data Stage { from: Fraction, treatment: Treatment }
 
+Stage is Shown {
+  fn text(self) -> Text { "{@treatment.name} from {@from}" }
+}
+
 // A stage whose start is counted in half units, which always makes it whole.
 data Turn { halves: i128, treatment: Treatment }
 

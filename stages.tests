@@ -22,6 +22,11 @@ test "the other rules' stages" {
   expect story([100, 200, 300], :proportional, 1) == "0 proportion, 600 paid_in_full"
 }
 
+test "a stage prints its treatment and its start" {
+  expect "{Schedule.new([1, 4], :equal_awards).stages(0)}"
+    == "[equal_award from 0, paid_in_full from 2]"
+}
+
 test "a claim of nothing is paid in full from the start" {
   rule = each(Rule.all)
   expect story([0, 4], rule, 0) == "0 paid_in_full"
