@@ -35,7 +35,7 @@ demo/main.stet is a longer program, which prints these as tables.
 | `:contested_garment` | Awards are equal up to half of each claim, and losses are equal beyond that. | 50, 75, 75 |
 
 ## The calls
-Claims and the supply are Ints in your smallest unit, such as cents, and the claims' total may be more than an Int holds. Results are in the order of the claims, and a claimant is a position in that list. A negative claim or supply fails with a `Refusal`.
+Claims and the supply are Ints in your smallest unit, such as cents, and the claims' total may be more than an Int holds. Results are in the order of the claims, and a claimant is a position in that list. A negative claim or supply fails with a `Refusal`, and a position outside the list panics, as an index does. Dividing among a million claimants takes about a second or less.
 
 | Call | What it returns |
 |-|-|
