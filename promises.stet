@@ -5,6 +5,11 @@ import ./fraction { Fraction, Ratio, ratio }
 import ./rules { Rule }
 import ./stages { Stage, Treatment }
 
+// Whether the claim at this position is negative, and no earlier one is.
+pub spec fn is_first_negative(claims: [Int], at: Int) -> Bool {
+  0 <= at < claims.size and claims[at] < 0 and every i in 0..at { claims[i] >= 0 }
+}
+
 // Whether the awards add up to the supply or the total claimed, whichever is less.
 pub spec fn add_up(claims: [Int], supply: Ratio, awards: [Fraction]) -> Bool {
   total(awards)

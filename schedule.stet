@@ -28,6 +28,8 @@ pub type Schedule { pub readonly claims: List<Int>, pub readonly rule: Rule, lad
 
 pub fn Schedule.new(claims: [Int], rule: Rule) -> Schedule fails Refusal {
   claim fails == claims.any(claimed => claimed < 0)
+  claim if fails :negative_claim(at) { promises.is_first_negative(claims, at) }
+  claim never fails :negative_supply
   claim if succeeds { result.claims == claims and result.rule == rule }
 
   if claims.find_where(claimed => claimed < 0) is some(at) { fail :negative_claim(at) }
@@ -37,6 +39,7 @@ pub fn Schedule.new(claims: [Int], rule: Rule) -> Schedule fails Refusal {
 // Returns each claim's exact award at this supply, which needn't be whole.
 pub fn Schedule.awards_at(self, supply: Fraction) -> List<Fraction> fails Refusal {
   claim fails == (supply.value().top < 0)
+  claim never fails :negative_claim(_)
   claim if succeeds { promises.add_up(@claims, supply.value(), result) }
   claim if succeeds { promises.stay_within(@claims, result) }
   claim if succeeds { promises.keep_order(@claims, result) }
@@ -54,6 +57,7 @@ pub fn Schedule.awards_at(self, supply: Fraction) -> List<Fraction> fails Refusa
 pub fn Schedule.award_at(self, claimant: Int, supply: Fraction) -> Fraction fails Refusal {
   require 0 <= claimant < @claims.size
   claim fails == (supply.value().top < 0)
+  claim never fails :negative_claim(_)
   claim if succeeds and @awards_at(supply) returns awards { result == awards[claimant] }
   claim if succeeds {
     Share { claimed: @claims[claimant], award: result.value() }.treatment(@rule)
@@ -73,6 +77,7 @@ pub fn Schedule.award_at(self, claimant: Int, supply: Fraction) -> Fraction fail
 // Returns each claim's award in whole units, rounded up or down so that they keep their total.
 pub fn Schedule.whole_awards_at(self, supply: Int) -> List<Int> fails Refusal {
   claim fails == (supply < 0)
+  claim never fails :negative_claim(_)
   claim if succeeds { result.sum() == min(supply, @claims.sum()) }
   claim if succeeds { promises.whole_awards_are_fair(@claims, result) }
   claim if succeeds and @awards_at(Fraction.from_int(supply)) returns exact {
@@ -103,6 +108,7 @@ pub fn Schedule.breakpoints(self) -> List<Fraction> { stages.breakpoints(@ladder
 
 fn Schedule.formula_at(self, supply: Fraction) -> Formula fails Refusal {
   claim fails == (supply.value().top < 0)
+  claim never fails :negative_claim(_)
   claim if succeeds {
     result.suits(@rule) and result.hands_out(@claims, supply.value())
   }

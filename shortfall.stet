@@ -28,6 +28,11 @@ pub type Ratio = fraction.Ratio
 // Returns each claim's exact award.
 pub fn divide(claims: [Int], supply: Int, rule: Rule) -> List<Fraction> fails Refusal {
   claim fails == (supply < 0 or claims.any(claimed => claimed < 0))
+  claim if fails :negative_claim(at) { promises.is_first_negative(claims, at) }
+  claim if fails :negative_supply {
+    every claimed in claims { claimed >= 0 }
+  }
+
   claim if succeeds { promises.add_up(claims, whole(supply), result) }
   claim if succeeds { promises.stay_within(claims, result) }
   claim if succeeds { promises.keep_order(claims, result) }
@@ -40,6 +45,11 @@ pub fn divide(claims: [Int], supply: Int, rule: Rule) -> List<Fraction> fails Re
 // award rounded up or down. Unlike an exact award, it can drop by a unit when the supply grows.
 pub fn divide_whole(claims: [Int], supply: Int, rule: Rule) -> List<Int> fails Refusal {
   claim fails == (supply < 0 or claims.any(claimed => claimed < 0))
+  claim if fails :negative_claim(at) { promises.is_first_negative(claims, at) }
+  claim if fails :negative_supply {
+    every claimed in claims { claimed >= 0 }
+  }
+
   claim if succeeds { result.sum() == min(supply, claims.sum()) }
   claim if succeeds { promises.whole_awards_are_fair(claims, result) }
   claim if succeeds and divide(claims, supply, rule) returns exact {
@@ -51,5 +61,11 @@ pub fn divide_whole(claims: [Int], supply: Int, rule: Rule) -> List<Int> fails R
 
 // Returns each claim's exact award under every rule.
 pub fn compare(claims: [Int], supply: Int) -> List<Comparison> fails Refusal {
+  claim fails == (supply < 0 or claims.any(claimed => claimed < 0))
+  claim if fails :negative_claim(at) { promises.is_first_negative(claims, at) }
+  claim if fails :negative_supply {
+    every claimed in claims { claimed >= 0 }
+  }
+
   comparison.compare(claims, Fraction.from_int(supply))
 }

@@ -31,6 +31,16 @@ test "a negative claim or supply is refused" {
   expect divide([5, -1, -2], 3, each(Rule.all)) fails :negative_claim(1)
   expect divide([5], -1, each(Rule.all)) fails :negative_supply
   expect "{Refusal.negative_claim(1)}" == "the claim at position 1 is negative"
+  expect "{Refusal.negative_supply}" == "the supply is negative"
+}
+
+test "if a claim and the supply are both negative, the refusal names the first such claim" {
+  claims = [5, 0, each(-1, Int.min_value()), -2]
+  supply = each(-1, Int.min_value())
+  rule = each(Rule.all)
+  expect divide(claims, supply, rule) fails :negative_claim(2)
+  expect divide_whole(claims, supply, rule) fails :negative_claim(2)
+  expect compare(claims, supply) fails :negative_claim(2)
 }
 
 test "the largest amounts don't overflow" {
