@@ -1,6 +1,9 @@
 // How the four rules compare for each claimant, at one supply.
 
+part proofs/comparison
+
 import ./fraction { Fraction }
+import ./proofs/scaled
 import ./rules { Rule }
 import ./schedule { Refusal, Schedule }
 
@@ -28,6 +31,12 @@ pub fn compare(claims: [Int], supply: Fraction) -> List<Comparison> fails Refusa
 }
 
 pub fn Comparison.award(self, rule: Rule) -> Fraction {
+  // The fields are public, so each has to hold what its name says.
+  claim if rule == :equal_awards { result == @equal_awards }
+  claim if rule == :equal_losses { result == @equal_losses }
+  claim if rule == :proportional { result == @proportional }
+  claim if rule == :contested_garment { result == @contested_garment }
+
   match rule {
     :equal_awards => @equal_awards
     :equal_losses => @equal_losses
@@ -37,14 +46,38 @@ pub fn Comparison.award(self, rule: Rule) -> Fraction {
 }
 
 // Returns what the claimant gains if one rule is replaced by another. It's negative for a loss.
-pub fn Comparison.gain(self, from: Rule, to: Rule) -> Fraction { @award(to).sub(@award(from)) }
+pub fn Comparison.gain(self, from: Rule, to: Rule) -> Fraction {
+  claim result.value().equals(@award(to).value().minus(@award(from).value()))
+
+  @award(to).sub(@award(from))
+}
 
 // Returns the rules that award the most. There are several if they tie.
 pub fn Comparison.best_rules(self) -> List<Rule> {
+  claim result == Rule.all.filter(rule => @is_best(rule))
+  claim result.size > 0 by { some_rule_is_best_and_some_worst(self) }
+
   Rule.all.filter(rule => Rule.all.all(other => @award(rule).compare(@award(other)) >= 0))
 }
 
 // Returns the rules that award the least. There are several if they tie.
 pub fn Comparison.worst_rules(self) -> List<Rule> {
+  claim result == Rule.all.filter(rule => @is_worst(rule))
+  claim result.size > 0 by { some_rule_is_best_and_some_worst(self) }
+
   Rule.all.filter(rule => Rule.all.all(other => @award(rule).compare(@award(other)) <= 0))
+}
+
+// Claims are written in terms of these definitions, which are never compiled.
+
+pub spec fn Comparison.is_best(self, rule: Rule) -> Bool {
+  every other: Rule { @is_no_better(other, rule) }
+}
+
+pub spec fn Comparison.is_worst(self, rule: Rule) -> Bool {
+  every other: Rule { @is_no_better(rule, other) }
+}
+
+pub spec fn Comparison.is_no_better(self, rule: Rule, other: Rule) -> Bool {
+  @award(rule).value().is_at_most(@award(other).value())
 }

@@ -67,5 +67,12 @@ pub fn compare(claims: [Int], supply: Int) -> List<Comparison> fails Refusal {
     every claimed in claims { claimed >= 0 }
   }
 
+  claim if succeeds { result.map(row => row.claimed) == claims }
+  claim every rule: Rule {
+    if succeeds and divide(claims, supply, rule) returns awards {
+      result.map(row => row.award(rule)) == awards
+    }
+  }
+
   comparison.compare(claims, Fraction.from_int(supply))
 }

@@ -5,7 +5,7 @@
 import ../fraction { Fraction, Ratio, ratio }
 import ../promises { Share, add_up, follow, lesser, never_fall, share, stay_within, total, whole }
 import ../rules { Rule }
-import ./scaled
+import ./scaled { is_transitive }
 
 pub proof fn awards_grow(
   rule: Rule,
@@ -110,9 +110,4 @@ proof fn sums_keep_order(a: Ratio, b: Ratio, c: Ratio, d: Ratio) {
 
   scaling_keeps_order(a.top * c.bottom, c.top * a.bottom, b.bottom * d.bottom)
   scaling_keeps_order(b.top * d.bottom, d.top * b.bottom, a.bottom * c.bottom)
-}
-
-proof fn is_transitive(a: Ratio, b: Ratio, c: Ratio) {
-  require a.bottom > 0, b.bottom > 0, c.bottom > 0
-  claim if a.is_at_most(b) and b.is_at_most(c) { a.is_at_most(c) }
 }

@@ -70,3 +70,8 @@ pub proof fn same_sum(a: Ratio, x: Int, b: Ratio, y: Int, scale: Int) {
   require a.equals(ratio(x, scale)), b.equals(ratio(y, scale))
   claim a.plus(b).equals(ratio(x + y, scale))
 }
+
+pub proof fn is_transitive(a: Ratio, b: Ratio, c: Ratio) {
+  require a.bottom > 0, b.bottom > 0, c.bottom > 0
+  claim if a.is_at_most(b) and b.is_at_most(c) { a.is_at_most(c) }
+}
