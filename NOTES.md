@@ -15,7 +15,7 @@
 6. My treatment changes at the supply levels that I'm told, and nowhere else.
 
 ## Other rules
-- A spare unit goes to the largest remainder. If remainders tie, it goes to the smaller claim where the rule is equalizing losses, and otherwise to the larger. If the claims tie too, it goes to the earlier.
+- A spare unit goes to the largest remainder. If remainders tie, it goes to the smaller claim where the rule is equalizing losses, and otherwise to the larger. The contested-garment rule counts as equalizing losses once the supply is more than half of the total claimed. If the claims tie too, it goes to the earlier.
 - A claim of 0 counts as paid in full at every supply.
 - A stage that would have no length is left out. So a largest claim has no `nothing` or `half_claim` stage.
 - With no claims there are no awards, and the only breakpoint is 0.

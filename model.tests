@@ -39,3 +39,23 @@ fn turn(claimed: Int, got: Int, rule: Rule) -> (Int, Int) {
   by_award = rule == :equal_awards or (rule == :contested_garment and 2 * got < claimed)
   if by_award { (0, got) } else { (1, got - claimed) }
 }
+
+// Returns the awards in whole units. Each is rounded down, and then the spare units are handed out
+// one at a time, in the order that NOTES.md gives.
+pub fn whole_awards(claims: [Int], supply: Int, rule: Rule) -> List<Int> {
+  // If any award has a remainder, they all have the same denominator.
+  exact = awards(claims, supply * drops_per_unit, rule)
+  var paid = exact.map(((top, bottom)) => top / bottom)
+  var remainders = exact.map(((top, bottom)) => top % bottom)
+
+  by_loss = rule == :equal_losses or (rule == :contested_garment and 2 * supply > claims.sum())
+  direction = if by_loss { 1 } else { -1 }
+  while paid.sum() < min(supply, claims.sum()) {
+    places = List.filled_by(claims.size, i => (-remainders[i], direction * claims[i], i))
+    (_, _, next) = places.min() else panic("there's a claimant")
+    paid[next] += 1
+    remainders[next] = 0
+  }
+
+  paid
+}

@@ -81,6 +81,25 @@ pub spec fn whole_awards_are_fair(claims: [Int], awards: [Int]) -> Bool {
   }
 }
 
+// Whether everyone who was rounded up has a better right to a spare unit than anyone who wasn't.
+pub spec fn spare_units_go_in_order(
+  rule: Rule,
+  claims: [Int],
+  supply: Int,
+  exact: [Fraction],
+  awards: [Int],
+) -> Bool {
+  equalizes_losses =
+    rule == :equal_losses or (rule == :contested_garment and 2 * supply > claims.sum())
+  exact.size == claims.size and awards.size == claims.size and every i in 0..claims.size {
+    every j in 0..claims.size {
+      mine = Payment { claimant: i, claimed: claims[i], exact: exact[i].value(), paid: awards[i] }
+      theirs = Payment { claimant: j, claimed: claims[j], exact: exact[j].value(), paid: awards[j] }
+      mine.waits_its_turn(theirs, equalizes_losses)
+    }
+  }
+}
+
 pub spec fn whole(amount: Int) -> Ratio { ratio(amount, 1) }
 
 pub spec fn lesser(a: Ratio, b: Ratio) -> Ratio {
@@ -152,4 +171,20 @@ pub spec fn Share.treatment(self, rule: Rule) -> Treatment {
     :contested_garment if @award.is_at_most(ratio(@claimed, 2)) => :half_claim
     :contested_garment => :equal_loss
   }
+}
+
+// One claimant's exact award, and the whole units that they're paid for it.
+pub spec data Payment { claimant: Int, claimed: Int, exact: Ratio, paid: Int }
+
+pub spec fn Payment.is_rounded_up(self) -> Bool { not whole(@paid).is_at_most(@exact) }
+
+// If I'm rounded up and they aren't, my remainder is larger, or else the tie goes to me.
+pub spec fn Payment.waits_its_turn(self, other: Payment, favors_smaller: Bool) -> Bool {
+  if not @is_rounded_up() or other.is_rounded_up() { return true }
+
+  mine = @exact.minus(whole(@paid - 1))
+  theirs = other.exact.minus(whole(other.paid))
+  if not mine.equals(theirs) { return theirs.is_at_most(mine) }
+  if @claimed != other.claimed { return (@claimed < other.claimed) == favors_smaller }
+  @claimant < other.claimant
 }

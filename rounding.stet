@@ -3,8 +3,10 @@
 
 part proofs/rounding
 
-import ./promises
-import ./rules { Formula }
+import ./fraction { Fraction }
+import ./promises { Payment, whole }
+import ./proofs/scaled
+import ./rules { Formula, Rule }
 
 // An exact award, as whole units and a remainder over the awards' common denominator.
 data Part { claimant: Int, units: Int, remainder: i128, priority: Int }
@@ -17,6 +19,7 @@ pub fn round(formula: Formula, claims: [Int], payable: Int) -> List<Int> {
   claim result.size == claims.size
   claim every i in 0..claims.size { promises.is_rounding(result[i], formula.value(claims[i])) }
   claim promises.whole_awards_are_fair(claims, result)
+  claim are_served_in_order(formula, claims, result)
 
   if claims.is_empty() { return [] }
 
@@ -41,6 +44,7 @@ pub fn round(formula: Formula, claims: [Int], payable: Int) -> List<Int> {
     parts.map(part => if goes_before(part, first_without) { part.units + 1 } else { part.units })
   proof rounding_keeps_the_total(parts, first_without, awards)
   proof rounding_is_fair(formula, claims, parts, first_without, awards)
+  proof rounding_follows_the_queue(formula, claims, parts, first_without, awards)
   awards
 }
 
@@ -66,4 +70,18 @@ fn goes_before(a: Part, b: Part) -> Bool {
   if a.remainder != b.remainder { return a.remainder > b.remainder }
   if a.priority != b.priority { return a.priority > b.priority }
   a.claimant < b.claimant
+}
+
+// promises.spare_units_go_in_order, for a formula's awards.
+pub spec fn are_served_in_order(formula: Formula, claims: [Int], awards: [Int]) -> Bool {
+  awards.size == claims.size and every i in 0..claims.size {
+    every j in 0..claims.size {
+      payment(formula, i, claims[i], awards[i])
+        .waits_its_turn(payment(formula, j, claims[j], awards[j]), formula.caps_losses())
+    }
+  }
+}
+
+pub spec fn payment(formula: Formula, claimant: Int, claimed: Int, paid: Int) -> Payment {
+  Payment { claimant, claimed, exact: formula.value(claimed), paid }
 }

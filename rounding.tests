@@ -13,6 +13,12 @@ test "a tie is broken so that a larger claim neither receives nor loses less" {
   expect divide_whole([300, 200, 100], 599, :contested_garment) == [299, 200, 100]
 }
 
+test "the contested-garment rule favors the smaller claim only past half of the total" {
+  expect divide_whole([1, 3], 2, :contested_garment) == [0, 2]
+  expect divide_whole([1, 3, 9], 6, :contested_garment) == [0, 2, 4]
+  expect divide_whole([1, 3, 9], 7, :contested_garment) == [1, 1, 5]
+}
+
 test "between equal claims, the earlier gets the spare unit" {
   expect divide_whole([5, 5, 5], 4, each(Rule.all)) == [2, 1, 1]
 }
@@ -52,6 +58,15 @@ test "every small division is rounded fairly" {
   rule = each(Rule.all)
   for claims in model.small_worlds() {
     for supply in 0..=claims.sum() + 1 { expect_fair_rounding(claims, supply, rule) }
+  }
+}
+
+test "every small division gives the spare units to those that the model does" {
+  rule = each(Rule.all)
+  for claims in model.small_worlds() {
+    for supply in 0..=claims.sum() + 1 {
+      expect divide_whole(claims, supply, rule) == model.whole_awards(claims, supply, rule)
+    }
   }
 }
 

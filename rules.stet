@@ -29,6 +29,7 @@ pub fn solve(claims: Ladder, rule: Rule, supply: Fraction) -> Formula {
   claim result.suits(rule) and result.hands_out(claims.rungs, supply.value())
   claim (result.shape == :in_full)
     == (supply.value().top >= claims.rungs.sum() * supply.value().bottom)
+  claim result.suits_half(claims.rungs.sum(), supply.value())
 
   // These three amounts are counted in parts of a unit, so that they're whole.
   parts = supply.denominator
@@ -100,6 +101,17 @@ pub spec fn Formula.suits(self, rule: Rule) -> Bool {
     :half_capped_award | :half_capped_loss => rule == :contested_garment
   }
 }
+
+// Whether the contested-garment rule equalizes awards up to half of the total, and losses past it.
+pub spec fn Formula.suits_half(self, total: Int, supply: Ratio) -> Bool {
+  match @shape {
+    :half_capped_award => 2 * supply.top <= total * supply.bottom
+    :half_capped_loss => 2 * supply.top > total * supply.bottom
+    else => true
+  }
+}
+
+pub spec fn Formula.caps_losses(self) -> Bool { @shape is :capped_loss | :half_capped_loss }
 
 pub spec fn Formula.scale(self) -> Int {
   bottom = @level.bottom.value()

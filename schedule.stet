@@ -84,8 +84,17 @@ pub fn Schedule.whole_awards_at(self, supply: Int) -> List<Int> fails Refusal {
     every i in 0..@claims.size { promises.is_rounding(result[i], exact[i].value()) }
   }
 
+  claim if succeeds and @awards_at(Fraction.from_int(supply)) returns exact {
+    promises.spare_units_go_in_order(@rule, @claims, supply, exact, result)
+  }
+
   formula = @formula_at(Fraction.from_int(supply))
-  rounding.round(formula, @claims, Int(min(i128(supply), @ladder.total())))
+  awards = rounding.round(formula, @claims, Int(min(i128(supply), @ladder.total())))
+  proof if @awards_at(Fraction.from_int(supply)) returns exact {
+    rounding.spare_units_go_in_order(formula, @rule, @claims, supply, exact, awards)
+  }
+
+  awards
 }
 
 // Returns the stages that a claimant goes through as the supply grows. The first is from 0, each
@@ -114,6 +123,7 @@ fn Schedule.formula_at(self, supply: Fraction) -> Formula fails Refusal {
   }
 
   claim if succeeds { result.hands_out(@ladder.rungs, supply.value()) }
+  claim if succeeds { result.suits_half(@claims.sum(), supply.value()) }
   claim if succeeds {
     (result.shape == :in_full)
       == (supply.value().top >= @ladder.rungs.sum() * supply.value().bottom)

@@ -54,6 +54,7 @@ pub fn divide_whole(claims: [Int], supply: Int, rule: Rule) -> List<Int> fails R
   claim if succeeds { promises.whole_awards_are_fair(claims, result) }
   claim if succeeds and divide(claims, supply, rule) returns exact {
     every i in 0..claims.size { promises.is_rounding(result[i], exact[i].value()) }
+      and promises.spare_units_go_in_order(rule, claims, supply, exact, result)
   }
 
   Schedule.new(claims, rule).whole_awards_at(supply)

@@ -1,12 +1,12 @@
-// Why rounding keeps the total, the bounds and the order of the awards.
+// Why rounding keeps the total, the bounds and the order of the awards, and why the spare units
+// go to those who have the best right to them.
 
 part of rounding
 
 spec fn is_split(formula: Formula, claimed: Int, part: Part) -> Bool {
   part.units * formula.scale() + part.remainder == formula.scaled_award(claimed)
     and 0 <= part.remainder < formula.scale()
-    and part.priority
-      == if formula.shape is :capped_loss | :half_capped_loss { -claimed } else { claimed }
+    and part.priority == if formula.caps_losses() { -claimed } else { claimed }
 }
 
 spec fn are_split(formula: Formula, claims: [Int], parts: [Part]) -> Bool {
@@ -114,4 +114,113 @@ proof fn splits_are_in_order(formula: Formula, smaller: Int, a: Part, larger: In
   prove if smaller * scale - x == larger * scale - y {
     y == larger * scale or a.priority > b.priority
   }
+}
+
+proof fn rounding_follows_the_queue(
+  formula: Formula,
+  claims: [Int],
+  parts: [Part],
+  first_without: Part,
+  awards: [Int],
+) {
+  require are_split(formula, claims, parts), awards.size == parts.size
+  require every i in 0..parts.size { awards[i] == rounded(parts[i], first_without) }
+  claim are_served_in_order(formula, claims, awards)
+
+  prove every i in 0..claims.size {
+    every j in 0..claims.size {
+      payment(formula, i, claims[i], awards[i])
+        .waits_its_turn(payment(formula, j, claims[j], awards[j]), formula.caps_losses())
+    }
+  } by {
+    splits_wait_their_turn(formula, claims[i], parts[i], claims[j], parts[j], first_without)
+  }
+}
+
+proof fn splits_wait_their_turn(
+  formula: Formula,
+  my_claim: Int,
+  a: Part,
+  their_claim: Int,
+  b: Part,
+  first_without: Part,
+) {
+  mine = payment(formula, a.claimant, my_claim, rounded(a, first_without))
+  theirs = payment(formula, b.claimant, their_claim, rounded(b, first_without))
+
+  require is_split(formula, my_claim, a), is_split(formula, their_claim, b)
+
+  claim mine.waits_its_turn(theirs, formula.caps_losses())
+
+  prove mine.is_rounded_up() == goes_before(a, first_without)
+  prove theirs.is_rounded_up() == goes_before(b, first_without)
+  scaled.same_order(
+    mine.exact.minus(whole(a.units)),
+    a.remainder,
+    theirs.exact.minus(whole(b.units)),
+    b.remainder,
+    formula.scale(),
+  )
+}
+
+pub proof fn spare_units_go_in_order(
+  formula: Formula,
+  rule: Rule,
+  claims: [Int],
+  supply: Int,
+  exact: [Fraction],
+  awards: [Int],
+) {
+  equalizes_losses =
+    rule == :equal_losses or (rule == :contested_garment and 2 * supply > claims.sum())
+
+  require formula.suits(rule),
+    formula.suits_half(claims.sum(), whole(supply)),
+    formula.gives(claims, exact)
+  require are_served_in_order(formula, claims, awards),
+    promises.whole_awards_are_fair(claims, awards)
+
+  claim promises.spare_units_go_in_order(rule, claims, supply, exact, awards)
+
+  prove every i in 0..claims.size {
+    every j in 0..claims.size {
+      mine = Payment { claimant: i, claimed: claims[i], exact: exact[i].value(), paid: awards[i] }
+      theirs = Payment { claimant: j, claimed: claims[j], exact: exact[j].value(), paid: awards[j] }
+      mine.waits_its_turn(theirs, equalizes_losses)
+    }
+  } by {
+    turns_carry_over(
+      formula,
+      Payment { claimant: i, claimed: claims[i], exact: exact[i].value(), paid: awards[i] },
+      Payment { claimant: j, claimed: claims[j], exact: exact[j].value(), paid: awards[j] },
+      equalizes_losses,
+    )
+  }
+}
+
+// Who has the better right doesn't depend on how the exact awards are written.
+proof fn turns_carry_over(formula: Formula, a: Payment, b: Payment, favors_smaller: Bool) {
+  mine = payment(formula, a.claimant, a.claimed, a.paid)
+  theirs = payment(formula, b.claimant, b.claimed, b.paid)
+
+  require a.exact.bottom > 0, a.exact.equals(mine.exact), a.paid <= a.claimed
+  require b.exact.bottom > 0, b.exact.equals(theirs.exact)
+  require formula.shape == :in_full or favors_smaller == formula.caps_losses()
+  require mine.waits_its_turn(theirs, formula.caps_losses())
+
+  claim a.waits_its_turn(b, favors_smaller)
+
+  scale = formula.scale()
+  x = mine.exact.top - (a.paid - 1) * scale
+  y = theirs.exact.top - b.paid * scale
+  scaled.same_order(a.exact, mine.exact.top, whole(a.paid), a.paid * scale, scale)
+  scaled.same_order(b.exact, theirs.exact.top, whole(b.paid), b.paid * scale, scale)
+  scaled.same_order(a.exact.minus(whole(a.paid - 1)), x, b.exact.minus(whole(b.paid)), y, scale)
+  scaled.same_order(
+    mine.exact.minus(whole(a.paid - 1)),
+    x,
+    theirs.exact.minus(whole(b.paid)),
+    y,
+    scale,
+  )
 }
