@@ -65,6 +65,16 @@ pub spec fn foretell(stages: [Stage], supply: Ratio, treatment: Treatment) -> Bo
   }
 }
 
+// A claim's award at the very supply where a stage with this treatment starts.
+pub spec fn opening_award(rule: Rule, claimed: Int, treatment: Treatment) -> Ratio {
+  match treatment {
+    :nothing | :equal_award | :proportion => whole(0)
+    :half_claim => ratio(claimed, 2)
+    :equal_loss => if rule == :contested_garment { ratio(claimed, 2) } else { whole(0) }
+    :paid_in_full => whole(claimed)
+  }
+}
+
 // Whether a whole award is less than a unit from the exact one.
 pub spec fn is_rounding(award: Int, exact: Ratio) -> Bool {
   not exact.is_at_most(whole(award - 1)) and not whole(award + 1).is_at_most(exact)

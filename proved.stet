@@ -1,8 +1,8 @@
 // Laws that compare two calls of the package. This file is only here for its proofs.
 
-import ./promises { Share, foretell, never_fall, whole }
+import ./promises { Share, foretell, never_fall, opening_award, whole }
 import ./proofs/growth
-import ./shortfall { Fraction, Rule, Schedule, divide }
+import ./shortfall { Fraction, Rule, Schedule, Stage, divide }
 
 pub proof fn more_supply_never_lowers_an_award(claims: [Int], less: Int, more: Int, rule: Rule) {
   require less <= more
@@ -32,5 +32,16 @@ pub proof fn the_stages_describe_the_awards(schedule: Schedule, claimant: Int, s
       and schedule.stages(claimant) returns stages {
     part = Share { claimed: schedule.claims[claimant], award: award.value() }
     foretell(stages, supply.value(), part.treatment(schedule.rule))
+  }
+}
+
+pub proof fn a_stage_opens_with_its_award(schedule: Schedule, claimant: Int, stage: Stage) {
+  require 0 <= claimant < schedule.claims.size
+  claim if schedule.stages(claimant) returns stages and stages.has(stage) {
+    stage.from.value().top >= 0
+      and if schedule.award_at(claimant, stage.from) returns award {
+        award.value()
+          .equals(opening_award(schedule.rule, schedule.claims[claimant], stage.treatment))
+      }
   }
 }

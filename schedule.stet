@@ -64,12 +64,20 @@ pub fn Schedule.award_at(self, claimant: Int, supply: Fraction) -> Fraction fail
       == due(@ladder.rungs, @rule, @claims[claimant], supply.value())
   }
 
+  claim if succeeds {
+    Share { claimed: @claims[claimant], award: result.value() }.is_within()
+  }
+
+  claim if succeeds and supply.value().top == 0 { result.value().top == 0 }
+
   formula = @formula_at(supply)
   award = formula.award(@claims[claimant])
   proof treatments.award_shows_what_is_due(formula, @rule, @ladder.rungs, supply.value(), Share {
     claimed: @claims[claimant],
     award: award.value(),
   })
+
+  proof formulas.award_is_covered(formula, @claims, claimant, supply.value(), award.value())
 
   award
 }
@@ -106,6 +114,10 @@ pub fn Schedule.stages(self, claimant: Int) -> List<Stage> {
     if supply.bottom > 0 {
       promises.foretell(result, supply, due(@ladder.rungs, @rule, @claims[claimant], supply))
     }
+  }
+
+  claim every stage in result {
+    stages.opens(@ladder.rungs, @rule, @claims[claimant], stage.from.value(), stage.treatment)
   }
 
   stages_of(@ladder, @rule, @claims[claimant])

@@ -38,6 +38,10 @@ pub fn stages_of(claims: Ladder, rule: Rule, claimed: Int) -> List<Stage> {
     }
   }
 
+  claim every stage in result {
+    opens(claims.rungs, rule, claimed, stage.from.value(), stage.treatment)
+  }
+
   starts = turns(claims, rule, claimed)
   stages =
     starts.map(start => Stage { from: from_halves(start.halves), treatment: start.treatment })
@@ -48,6 +52,12 @@ pub fn stages_of(claims: Ladder, rule: Rule, claimed: Int) -> List<Stage> {
     }
   } by {
     stages_foretell(starts, stages, supply, due(claims.rungs, rule, claimed, supply))
+  }
+
+  prove every k, stage in stages {
+    opens(claims.rungs, rule, claimed, stage.from.value(), stage.treatment)
+  } by {
+    due_in_halves(claims.rungs, rule, claimed, stage.from.value(), starts[k].halves)
   }
 
   stages
@@ -72,6 +82,10 @@ fn turns(claims: Ladder, rule: Rule, claimed: Int) -> List<Turn> {
     if supply.bottom > 0 {
       turns_foretell(result, supply, due(claims.rungs, rule, claimed, supply))
     }
+  }
+
+  claim every start in result {
+    opens(claims.rungs, rule, claimed, ratio(start.halves, 2), start.treatment)
   }
 
   if claimed == 0 { return [turn(0, :paid_in_full)] }
@@ -119,5 +133,22 @@ pub spec fn due(claims: [Int], rule: Rule, claimed: Int, supply: Ratio) -> Treat
     :proportional => :proportion
     :contested_garment if 2 * supply.top < filling => :equal_award
     :contested_garment => if 2 * missing < filling { :equal_loss } else { :half_claim }
+  }
+}
+
+// Whether a stage with this treatment can start at this supply. One in which the award grows starts
+// at 0, or else at the last supply at which the award stands still.
+pub spec fn opens(
+  claims: [Int],
+  rule: Rule,
+  claimed: Int,
+  supply: Ratio,
+  treatment: Treatment,
+) -> Bool {
+  now = due(claims, rule, claimed, supply)
+  supply.top >= 0 and match treatment {
+    :nothing | :equal_award | :proportion => supply.top == 0
+    :half_claim | :paid_in_full => now == treatment
+    :equal_loss => now == if rule == :contested_garment { :half_claim } else { :nothing }
   }
 }

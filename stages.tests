@@ -39,6 +39,19 @@ test "a supply level can be a half, or larger than an Int" {
     == "[0, 3/2, 18446744073709551615/2, 36893488147419103227/2, 18446744073709551615]"
 }
 
+fn opening_awards(claims: [Int], rule: Rule, claimant: Int) -> Text {
+  schedule = Schedule.new(claims, rule)
+  "{schedule.stages(claimant).map(stage => schedule.award_at(claimant, stage.from))}"
+}
+
+test "at the very supply where a stage starts, the award is nothing, half or all of the claim" {
+  expect opening_awards([7, 20, 31], :equal_awards, 0) == "[0, 7]"
+  expect opening_awards([7, 20, 31], :equal_losses, 0) == "[0, 0, 7]"
+  expect opening_awards([7, 20, 31], :proportional, 0) == "[0, 7]"
+  expect opening_awards([7, 20, 31], :contested_garment, 0) == "[0, 7/2, 7/2, 7]"
+  expect opening_awards([7, 20, 31], :contested_garment, 2) == "[0, 31/2, 31]"
+}
+
 // Reads the treatment off an award.
 fn seen(rule: Rule, claimed: Int, award: Fraction) -> Treatment {
   if award == over(claimed, 1) { return :paid_in_full }

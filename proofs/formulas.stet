@@ -47,6 +47,25 @@ pub proof fn awards_follow(formula: Formula, rule: Rule, claims: [Int], awards: 
   }
 }
 
+// One award is within its claim, and it's nothing if there's no supply.
+pub proof fn award_is_covered(
+  formula: Formula,
+  claims: [Int],
+  at: Int,
+  supply: Ratio,
+  award: Ratio,
+) {
+  require 0 <= at < claims.size, every claimed in claims { claimed >= 0 }
+  require formula.hands_out(claims, supply), supply.bottom > 0
+  require award.bottom > 0, award.equals(formula.value(claims[at]))
+  claim Share { claimed: claims[at], award }.is_within()
+  claim if supply.top == 0 { award.top == 0 }
+
+  share_is_within(formula, Share { claimed: claims[at], award })
+  prove every claimed in claims { formula.scaled_award(claimed) >= 0 }
+  prove formula.scaled_award(claims[at]) <= formula.scaled_total(claims)
+}
+
 spec fn comes_from(formula: Formula, part: Share) -> Bool {
   part.claimed >= 0 and part.award.bottom > 0 and part.award.equals(formula.value(part.claimed))
 }

@@ -47,3 +47,18 @@ proof fn compares_in_halves(start: Ratio, halves: Int, other: Ratio) {
   claim other.is_at_most(start) == (2 * other.top <= halves * other.bottom)
   claim start.is_at_most(other) == (halves * other.bottom <= 2 * other.top)
 }
+
+proof fn due_in_halves(claims: [Int], rule: Rule, claimed: Int, supply: Ratio, halves: Int) {
+  require supply.bottom > 0, supply.equals(ratio(halves, 2))
+  claim due(claims, rule, claimed, supply) == due(claims, rule, claimed, ratio(halves, 2))
+  claim (supply.top >= 0) == (halves >= 0) and (supply.top == 0) == (halves == 0)
+
+  total = claims.sum()
+  filling = held(claims, claimed, 1)
+  scaling_keeps_order(halves, 0, supply.bottom)
+  scaling_keeps_order(halves, 2 * total, supply.bottom)
+  scaling_keeps_order(halves, filling, supply.bottom)
+  scaling_keeps_order(halves, 2 * filling, supply.bottom)
+  scaling_keeps_order(halves, 2 * total - filling, supply.bottom)
+  scaling_keeps_order(halves, 2 * total - 2 * filling, supply.bottom)
+}
