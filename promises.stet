@@ -65,6 +65,21 @@ pub spec fn foretell(stages: [Stage], supply: Ratio, treatment: Treatment) -> Bo
   }
 }
 
+// Whether the supplies start at 0, and each is more than the one before.
+pub spec fn rise_from_zero(supplies: [Fraction]) -> Bool {
+  supplies.size > 0
+    and supplies[0].value().equals(whole(0))
+    and every k in 1..supplies.size { not supplies[k].value().is_at_most(supplies[k - 1].value()) }
+}
+
+pub spec fn is_listed(supplies: [Fraction], supply: Ratio) -> Bool {
+  any listed in supplies { listed.value().equals(supply) }
+}
+
+pub spec fn starts_a_stage(stages: [Stage], supply: Ratio) -> Bool {
+  any stage in stages { stage.from.value().equals(supply) }
+}
+
 // A claim's award at the very supply where a stage with this treatment starts.
 pub spec fn opening_award(rule: Rule, claimed: Int, treatment: Treatment) -> Ratio {
   match treatment {

@@ -1,6 +1,6 @@
 // Laws that compare two calls of the package. This file is only here for its proofs.
 
-import ./promises { Share, foretell, never_fall, opening_award, whole }
+import ./promises { Share, foretell, is_listed, never_fall, opening_award, starts_a_stage, whole }
 import ./proofs/growth
 import ./shortfall { Fraction, Rule, Schedule, Stage, divide }
 
@@ -43,5 +43,24 @@ pub proof fn a_stage_opens_with_its_award(schedule: Schedule, claimant: Int, sta
         award.value()
           .equals(opening_award(schedule.rule, schedule.claims[claimant], stage.treatment))
       }
+  }
+}
+
+pub proof fn every_stage_starts_at_a_breakpoint(
+  schedule: Schedule,
+  claimant: Int,
+  supply: Fraction,
+) {
+  require 0 <= claimant < schedule.claims.size
+  claim if schedule.stages(claimant) returns stages and schedule.breakpoints() returns breakpoints {
+    if starts_a_stage(stages, supply.value()) { is_listed(breakpoints, supply.value()) }
+  }
+}
+
+pub proof fn every_breakpoint_starts_a_stage(schedule: Schedule, supply: Fraction) {
+  claim if schedule.breakpoints() returns breakpoints and is_listed(breakpoints, supply.value()) {
+    supply.value().top == 0 or any claimant in 0..schedule.claims.size {
+      if schedule.stages(claimant) returns stages { starts_a_stage(stages, supply.value()) }
+    }
   }
 }

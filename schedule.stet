@@ -120,12 +120,28 @@ pub fn Schedule.stages(self, claimant: Int) -> List<Stage> {
     stages.opens(@ladder.rungs, @rule, @claims[claimant], stage.from.value(), stage.treatment)
   }
 
+  claim every supply: Ratio {
+    if supply.bottom > 0 {
+      promises.starts_a_stage(result, supply)
+        == stages.is_start(@ladder.rungs, @rule, @claims[claimant], supply)
+    }
+  }
+
   stages_of(@ladder, @rule, @claims[claimant])
 }
 
 // Returns 0, and then each supply at which anyone's treatment changes, up to the total claimed.
 // Between one and the next, every award moves in a straight line.
-pub fn Schedule.breakpoints(self) -> List<Fraction> { stages.breakpoints(@ladder, @rule) }
+pub fn Schedule.breakpoints(self) -> List<Fraction> {
+  claim promises.rise_from_zero(result)
+  claim every supply: Ratio {
+    if supply.bottom > 0 {
+      promises.is_listed(result, supply) == stages.is_breakpoint(@ladder.rungs, @rule, supply)
+    }
+  }
+
+  stages.breakpoints(@ladder, @rule)
+}
 
 fn Schedule.formula_at(self, supply: Fraction) -> Formula fails Refusal {
   claim fails == (supply.value().top < 0)

@@ -42,6 +42,12 @@ pub fn stages_of(claims: Ladder, rule: Rule, claimed: Int) -> List<Stage> {
     opens(claims.rungs, rule, claimed, stage.from.value(), stage.treatment)
   }
 
+  claim every supply: Ratio {
+    if supply.bottom > 0 {
+      promises.starts_a_stage(result, supply) == is_start(claims.rungs, rule, claimed, supply)
+    }
+  }
+
   starts = turns(claims, rule, claimed)
   stages =
     starts.map(start => Stage { from: from_halves(start.halves), treatment: start.treatment })
@@ -60,19 +66,67 @@ pub fn stages_of(claims: Ladder, rule: Rule, claimed: Int) -> List<Stage> {
     due_in_halves(claims.rungs, rule, claimed, stage.from.value(), starts[k].halves)
   }
 
+  prove every supply: Ratio {
+    if supply.bottom > 0 {
+      promises.starts_a_stage(stages, supply) == is_start(claims.rungs, rule, claimed, supply)
+    }
+  } by {
+    stages_start_at_turns(starts, stages, supply)
+  }
+
   stages
 }
 
 // Returns 0 and every other supply at which a stage of any claim starts, in order.
 pub fn breakpoints(claims: Ladder, rule: Rule) -> List<Fraction> {
+  claim promises.rise_from_zero(result)
+  claim every supply: Ratio {
+    if supply.bottom > 0 {
+      promises.is_listed(result, supply) == is_breakpoint(claims.rungs, rule, supply)
+    }
+  }
+
+  var starts = all_starts(claims, rule)
+  spec unsorted = starts
+  starts.sort()
+  starts.dedup()
+  supplies = starts.map(from_halves)
+  proof supplies_rise(starts, supplies)
+  prove every supply: Ratio {
+    if supply.bottom > 0 {
+      promises.is_listed(supplies, supply) == has_halves(unsorted, supply)
+    }
+  } by {
+    supplies_are_the_starts(starts, supplies, supply)
+  }
+
+  supplies
+}
+
+// Returns 0 and the start of every claim's turns, in half units, with repeats.
+fn all_starts(claims: Ladder, rule: Rule) -> List<i128> {
+  claim result.has(0) and every halves in result { halves >= 0 }
+  claim every supply: Ratio {
+    if supply.bottom > 0 {
+      has_halves(result, supply) == is_breakpoint(claims.rungs, rule, supply)
+    }
+  }
+
   var starts: List<i128> = [0]
-  for claimed in claims.rungs {
+  for at, claimed in claims.rungs {
+    invariant starts.has(0) and every halves in starts { halves >= 0 }
+    invariant every supply: Ratio {
+      if supply.bottom > 0 {
+        has_halves(starts, supply)
+          == (supply.top == 0
+            or any done in claims.rungs[..at] { is_start(claims.rungs, rule, done, supply) })
+      }
+    }
+
     for start in turns(claims, rule, claimed) { starts.push(start.halves) }
   }
 
-  starts.sort()
-  starts.dedup()
-  starts.map(from_halves)
+  starts
 }
 
 fn turns(claims: Ladder, rule: Rule, claimed: Int) -> List<Turn> {
@@ -86,6 +140,13 @@ fn turns(claims: Ladder, rule: Rule, claimed: Int) -> List<Turn> {
 
   claim every start in result {
     opens(claims.rungs, rule, claimed, ratio(start.halves, 2), start.treatment)
+  }
+
+  claim every start in result { start.halves >= 0 }
+  claim every supply: Ratio {
+    if supply.bottom > 0 {
+      has_turn(result, supply) == is_start(claims.rungs, rule, claimed, supply)
+    }
   }
 
   if claimed == 0 { return [turn(0, :paid_in_full)] }
@@ -151,4 +212,22 @@ pub spec fn opens(
     :half_claim | :paid_in_full => now == treatment
     :equal_loss => now == if rule == :contested_garment { :half_claim } else { :nothing }
   }
+}
+
+// Whether one of a claim's stages starts at this supply. Proofs use it to link the stages to the
+// breakpoints.
+pub spec fn is_start(claims: [Int], rule: Rule, claimed: Int, supply: Ratio) -> Bool {
+  missing = claims.sum() * supply.bottom - supply.top
+  filling = held(claims, claimed, 1) * supply.bottom
+  if supply.top == 0 or claimed == 0 { return supply.top == 0 }
+  match rule {
+    :equal_awards => supply.top == filling
+    :equal_losses => missing == filling or missing == 0
+    :proportional => missing == 0
+    :contested_garment => 2 * supply.top == filling or 2 * missing == filling or missing == 0
+  }
+}
+
+pub spec fn is_breakpoint(claims: [Int], rule: Rule, supply: Ratio) -> Bool {
+  supply.top == 0 or any claimed in claims { is_start(claims, rule, claimed, supply) }
 }

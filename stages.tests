@@ -90,6 +90,19 @@ test "every small schedule changes where the model does, and nowhere else" {
   }
 }
 
+type Amount = Int where it >= 0
+
+test "the breakpoints are 0 and the stages' starts, at any size" (sizes: List<Amount>, rule: Rule) {
+  schedule = Schedule.new(sizes.map(size => Int(size)), rule)
+  var starts: List<Fraction> = [over(0, 1)]
+  for claimant in 0..sizes.size {
+    for stage in schedule.stages(claimant) { starts.push_unique(stage.from) }
+  }
+
+  starts.sort_with((a, b) => a.compare(b) < 0)
+  expect schedule.breakpoints() == starts
+}
+
 test "awards move in straight lines between breakpoints" (sizes: List<u32>, rule: Rule) {
   schedule = Schedule.new(sizes.first_items(12).map(size => Int(size)), rule)
   levels = schedule.breakpoints()

@@ -62,3 +62,52 @@ proof fn due_in_halves(claims: [Int], rule: Rule, claimed: Int, supply: Ratio, h
   scaling_keeps_order(halves, 2 * total - filling, supply.bottom)
   scaling_keeps_order(halves, 2 * total - 2 * filling, supply.bottom)
 }
+
+spec fn is_at(halves: Int, supply: Ratio) -> Bool { supply.equals(ratio(halves, 2)) }
+
+spec fn has_turn(starts: [Turn], supply: Ratio) -> Bool {
+  any start in starts { is_at(start.halves, supply) }
+}
+
+spec fn has_halves(starts: [i128], supply: Ratio) -> Bool {
+  any halves in starts { is_at(halves, supply) }
+}
+
+spec fn are_halved(starts: [i128], supplies: [Fraction]) -> Bool {
+  starts.size == supplies.size
+    and every k in 0..starts.size { is_at(starts[k], supplies[k].value()) }
+}
+
+proof fn stages_start_at_turns(starts: [Turn], stages: [Stage], supply: Ratio) {
+  require correspond(starts, stages), supply.bottom > 0
+  claim promises.starts_a_stage(stages, supply) == has_turn(starts, supply)
+
+  prove every k in 0..starts.size {
+    stages[k].from.value().equals(supply) == is_at(starts[k].halves, supply)
+  } by {
+    compares_in_halves(stages[k].from.value(), starts[k].halves, supply)
+  }
+}
+
+proof fn supplies_are_the_starts(starts: [i128], supplies: [Fraction], supply: Ratio) {
+  require are_halved(starts, supplies), supply.bottom > 0
+  claim promises.is_listed(supplies, supply) == has_halves(starts, supply)
+
+  prove every k in 0..starts.size {
+    supplies[k].value().equals(supply) == is_at(starts[k], supply)
+  } by {
+    compares_in_halves(supplies[k].value(), starts[k], supply)
+  }
+}
+
+proof fn supplies_rise(starts: [i128], supplies: [Fraction]) {
+  require are_halved(starts, supplies), starts.size > 0, starts[0] == 0
+  require every k in 1..starts.size { starts[k - 1] < starts[k] }
+  claim promises.rise_from_zero(supplies)
+
+  prove every k in 1..supplies.size {
+    not supplies[k].value().is_at_most(supplies[k - 1].value())
+  } by {
+    compares_in_halves(supplies[k].value(), starts[k], supplies[k - 1].value())
+  }
+}
