@@ -109,3 +109,7 @@ pub spec fn Ratio.minus(self, other: Ratio) -> Ratio {
 }
 
 pub spec fn Ratio.times(self, factor: Int) -> Ratio { ratio(@top * factor, @bottom) }
+
+pub spec fn Ratio.multiplied_by(self, other: Ratio) -> Ratio {
+  ratio(@top * other.top, @bottom * other.bottom)
+}

@@ -80,6 +80,13 @@ pub spec fn starts_a_stage(stages: [Stage], supply: Ratio) -> Bool {
   any stage in stages { stage.from.value().equals(supply) }
 }
 
+// Whether none of the supplies is strictly between these two.
+pub spec fn has_none_between(supplies: [Fraction], less: Ratio, more: Ratio) -> Bool {
+  every listed in supplies {
+    listed.value().is_at_most(less) or more.is_at_most(listed.value())
+  }
+}
+
 // A claim's award at the very supply where a stage with this treatment starts.
 pub spec fn opening_award(rule: Rule, claimed: Int, treatment: Treatment) -> Ratio {
   match treatment {
@@ -212,4 +219,18 @@ pub spec fn Payment.waits_its_turn(self, other: Payment, favors_smaller: Bool) -
   if not mine.equals(theirs) { return theirs.is_at_most(mine) }
   if @claimed != other.claimed { return (@claimed < other.claimed) == favors_smaller }
   @claimant < other.claimant
+}
+
+// A point on the graph of one claimant's award.
+pub spec data Point { supply: Ratio, award: Ratio }
+
+pub spec fn point(supply: Fraction, award: Fraction) -> Point {
+  Point { supply: supply.value(), award: award.value() }
+}
+
+// Whether the award grows at the same rate from a to b as it does from a to c.
+pub spec fn are_in_line(a: Point, b: Point, c: Point) -> Bool {
+  b.award.minus(a.award)
+    .multiplied_by(c.supply.minus(a.supply))
+    .equals(c.award.minus(a.award).multiplied_by(b.supply.minus(a.supply)))
 }

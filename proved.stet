@@ -1,7 +1,13 @@
 // Laws that compare two calls of the package. This file is only here for its proofs.
 
-import ./promises { Share, foretell, is_listed, never_fall, opening_award, starts_a_stage, whole }
+import ./promises {
+  Share, are_in_line, foretell, has_none_between, is_listed, never_fall, opening_award, point,
+  starts_a_stage, whole,
+}
 import ./proofs/growth
+import ./proofs/lines
+import ./proofs/scaled
+import ./schedule { award_is_on_its_line, line_from }
 import ./shortfall { Fraction, Rule, Schedule, Stage, divide }
 
 pub proof fn more_supply_never_lowers_an_award(claims: [Int], less: Int, more: Int, rule: Rule) {
@@ -62,5 +68,49 @@ pub proof fn every_breakpoint_starts_a_stage(schedule: Schedule, supply: Fractio
     supply.value().top == 0 or any claimant in 0..schedule.claims.size {
       if schedule.stages(claimant) returns stages { starts_a_stage(stages, supply.value()) }
     }
+  }
+}
+
+// `less` and `more` can be two neighboring breakpoints, or any supplies from one to the other.
+pub proof fn awards_move_in_straight_lines(
+  schedule: Schedule,
+  claimant: Int,
+  less: Fraction,
+  between: Fraction,
+  more: Fraction,
+) {
+  require 0 <= claimant < schedule.claims.size
+  require less.value().is_at_most(between.value()), between.value().is_at_most(more.value())
+  claim if schedule.breakpoints() returns breakpoints
+      and has_none_between(breakpoints, less.value(), more.value())
+      and schedule.award_at(claimant, less) returns first
+      and schedule.award_at(claimant, between) returns second
+      and schedule.award_at(claimant, more) returns third {
+    are_in_line(point(less, first), point(between, second), point(more, third))
+  }
+
+  if schedule.breakpoints() returns breakpoints
+      and has_none_between(breakpoints, less.value(), more.value())
+      and schedule.award_at(claimant, less) returns first
+      and schedule.award_at(claimant, between) returns second
+      and schedule.award_at(claimant, more) returns third {
+    from = less.value()
+    scaled.is_transitive(from, between.value(), more.value())
+    prove has_none_between(breakpoints, from, from)
+    prove every listed in breakpoints {
+      lines.is_outside(listed.value(), from, between.value())
+    } by {
+      scaled.is_transitive(between.value(), more.value(), listed.value())
+    }
+
+    award_is_on_its_line(schedule, claimant, from, less)
+    award_is_on_its_line(schedule, claimant, from, between)
+    award_is_on_its_line(schedule, claimant, from, more)
+    lines.points_are_in_line(
+      line_from(schedule, claimant, from),
+      point(less, first),
+      point(between, second),
+      point(more, third),
+    )
   }
 }

@@ -1,10 +1,15 @@
 // How one rule treats one set of claims, at every supply.
 
+part proofs/schedule
+
 import ./fraction { Fraction, Ratio }
 import ./ladder { Ladder }
 import ./promises { Share }
 import ./proofs/formulas
+import ./proofs/lines
+import ./proofs/scaled
 import ./proofs/treatments
+import ./proofs/vessels { Line }
 import ./rounding
 import ./rules { Formula, Rule }
 import ./stages { Stage, due, stages_of }

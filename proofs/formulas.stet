@@ -4,7 +4,7 @@
 import ../fraction { Fraction, Ratio, ratio }
 import ../promises { Share, share, total, whole }
 import ../rules { Formula, Rule }
-import ./scaled { same_order, same_shares, same_sum }
+import ./scaled { equals_is_transitive, same_order, same_shares, same_sum }
 
 pub proof fn awards_add_up(formula: Formula, claims: [Int], supply: Ratio, awards: [Fraction]) {
   require formula.gives(claims, awards), formula.hands_out(claims, supply), supply.bottom > 0
@@ -112,9 +112,4 @@ proof fn total_is_scaled_total(formula: Formula, claims: [Int], awards: [Fractio
       formula.scale(),
     )
   }
-}
-
-proof fn equals_is_transitive(a: Ratio, b: Ratio, c: Ratio) {
-  require b.bottom > 0, a.equals(b), b.equals(c)
-  claim a.equals(c)
 }

@@ -75,3 +75,8 @@ pub proof fn is_transitive(a: Ratio, b: Ratio, c: Ratio) {
   require a.bottom > 0, b.bottom > 0, c.bottom > 0
   claim if a.is_at_most(b) and b.is_at_most(c) { a.is_at_most(c) }
 }
+
+pub proof fn equals_is_transitive(a: Ratio, b: Ratio, c: Ratio) {
+  require b.bottom > 0, a.equals(b), b.equals(c)
+  claim a.equals(c)
+}

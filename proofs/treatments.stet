@@ -43,7 +43,7 @@ pub proof fn award_shows_what_is_due(
 }
 
 // The amount, amount / parts, reaches the level top / bottom.
-proof fn level_shows_amount(
+pub proof fn level_shows_amount(
   claims: [Int],
   claimed: Int,
   top: Int,

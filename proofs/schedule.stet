@@ -1,0 +1,70 @@
+// Carries the lemmas about straight lines over to a schedule's own calls.
+
+part of schedule
+
+// The line that a claimant's award follows, from this supply to the next breakpoint.
+pub spec fn line_from(schedule: Schedule, claimant: Int, from: Ratio) -> Line {
+  require 0 <= claimant < schedule.claims.size
+
+  lines.line_from(schedule.ladder.rungs, schedule.rule, schedule.claims[claimant], from)
+}
+
+pub proof fn award_is_on_its_line(schedule: Schedule, claimant: Int, from: Ratio, to: Fraction) {
+  require 0 <= claimant < schedule.claims.size
+  require from.top >= 0, from.bottom > 0, from.is_at_most(to.value())
+  claim if schedule.breakpoints() returns breakpoints
+      and promises.has_none_between(breakpoints, from, to.value())
+      and schedule.award_at(claimant, to) returns award {
+    lines.is_on(line_from(schedule, claimant, from), promises.point(to, award))
+  }
+
+  rungs = schedule.ladder.rungs
+  claimed = schedule.claims[claimant]
+  if schedule.breakpoints() returns breakpoints
+      and promises.has_none_between(breakpoints, from, to.value())
+      and schedule.award_at(claimant, to) returns award
+      and schedule.formula_at(to) returns formula {
+    all_are_steady(rungs, schedule.rule, breakpoints, from, to.value())
+    lines.award_is_on_its_line(formula, rungs, schedule.rule, claimed, from, to.value())
+    scaled.equals_is_transitive(
+      award.value(),
+      formula.value(claimed),
+      line_from(schedule, claimant, from).at(to.value()),
+    )
+  }
+}
+
+proof fn all_are_steady(
+  claims: [Int],
+  rule: Rule,
+  breakpoints: [Fraction],
+  from: Ratio,
+  to: Ratio,
+) {
+  require from.top >= 0,
+    from.bottom > 0,
+    to.bottom > 0,
+    promises.has_none_between(breakpoints, from, to)
+  require every supply: Ratio {
+    if supply.bottom > 0 {
+      promises.is_listed(breakpoints, supply) == stages.is_breakpoint(claims, rule, supply)
+    }
+  }
+
+  claim every claimed in claims { lines.is_steady(claims, rule, claimed, from, to) }
+
+  prove every supply: Ratio {
+    if supply.bottom > 0 and promises.is_listed(breakpoints, supply) {
+      lines.is_outside(supply, from, to)
+    }
+  } by {
+    if breakpoints.first_where(listed => listed.value().equals(supply)) is some(listed) {
+      scaled.is_transitive(supply, listed.value(), from)
+      scaled.is_transitive(to, listed.value(), supply)
+    }
+  }
+
+  prove every claimed in claims { lines.is_steady(claims, rule, claimed, from, to) } by {
+    lines.steady_without_starts(claims, rule, claimed, from, to)
+  }
+}
