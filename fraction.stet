@@ -1,11 +1,13 @@
 // Exact fractions of any size.
 
 import big { Integer }
+import ./gcd
 
 // A fraction in lowest terms, so `==` compares values. It prints as "200/3", or as "50" if it's
 // whole.
 pub type Fraction { pub readonly numerator: Integer, pub readonly denominator: Integer }
   claim @denominator.value() > 0
+  claim gcd.are_coprime(@numerator.value(), @denominator.value())
 
 Fraction is Equal
 
@@ -18,6 +20,7 @@ Fraction is Shown {
 pub fn Fraction.from_int(whole: Int) -> Fraction {
   claim result.value().top == whole and result.value().bottom == 1
 
+  proof gcd.divides_both(gcd.magnitude(whole), 1)
   Fraction { numerator: Integer.from_int(whole), denominator: Integer.from_int(1) }
 }
 
@@ -36,19 +39,27 @@ pub fn reduced(numerator: Integer, denominator: Integer) -> Fraction {
   proved require denominator.value() > 0
   claim result.value().equals(ratio(numerator.value(), denominator.value()))
 
-  common = numerator.magnitude.gcd(denominator.magnitude).to_integer()
-  Fraction {
-    numerator: exact_quotient(numerator, common),
-    denominator: exact_quotient(denominator, common),
-  }
+  common = gcd.of(numerator, denominator)
+  if common.to_int() == 1 { return Fraction { numerator, denominator } }
+
+  proof gcd.divides_both(gcd.magnitude(numerator.value()), denominator.value())
+  top = exact_quotient(numerator, common)
+  bottom = exact_quotient(denominator, common)
+  proof gcd.leaves_lowest_terms(numerator.value(), denominator.value(), top.value(), bottom.value())
+  Fraction { numerator: top, denominator: bottom }
 }
 
-// The library's gcd is only tested, so this checks that it leaves no remainder.
 fn exact_quotient(multiple: Integer, divisor: Integer) -> Integer {
+  proved require divisor.value() > 0 and gcd.magnitude(multiple.value()) % divisor.value() == 0
   claim result.value() * divisor.value() == multiple.value()
 
   division = multiple.div_rem_floor(divisor) else panic("a common divisor isn't 0")
-  if not division.remainder.is_zero() { panic("a common divisor leaves no remainder") }
+  proof gcd.leaves_no_remainder(
+    multiple.value(),
+    divisor.value(),
+    division.quotient.value(),
+    division.remainder.value(),
+  )
   division.quotient
 }
 

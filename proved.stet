@@ -1,5 +1,6 @@
 // Laws that compare two calls of the package. This file is only here for its proofs.
 
+import ./gcd
 import ./promises {
   Share, are_in_line, foretell, has_none_between, is_listed, never_fall, opening_award, point,
   starts_a_stage, whole,
@@ -8,7 +9,7 @@ import ./proofs/growth
 import ./proofs/lines
 import ./proofs/scaled
 import ./schedule { award_is_on_its_line, line_from }
-import ./shortfall { Fraction, Rule, Schedule, Stage, divide }
+import ./shortfall { Fraction, Ratio, Rule, Schedule, Stage, divide }
 
 pub proof fn more_supply_never_lowers_an_award(claims: [Int], less: Int, more: Int, rule: Rule) {
   require less <= more
@@ -112,5 +113,28 @@ pub proof fn awards_move_in_straight_lines(
       point(between, second),
       point(more, third),
     )
+  }
+}
+
+pub proof fn a_fraction_is_in_lowest_terms(fraction: Fraction, same: Ratio) {
+  require same.bottom > 0, same.equals(fraction.value())
+  claim 0 < fraction.value().bottom <= same.bottom
+
+  gcd.has_the_least_denominator(
+    fraction.value().top,
+    fraction.value().bottom,
+    same.top,
+    same.bottom,
+  )
+}
+
+pub proof fn fractions_are_equal_when_their_values_are(a: Fraction, b: Fraction) {
+  claim (a == b) == a.value().equals(b.value())
+
+  a.numerator.equals_by_value(b.numerator)
+  a.denominator.equals_by_value(b.denominator)
+  if a.value().equals(b.value()) {
+    a_fraction_is_in_lowest_terms(a, b.value())
+    a_fraction_is_in_lowest_terms(b, a.value())
   }
 }
