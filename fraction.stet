@@ -1,5 +1,7 @@
 // Exact fractions of any size.
 
+part proofs/fraction
+
 import big { Integer }
 import ./gcd
 
@@ -39,8 +41,13 @@ pub fn reduced(numerator: Integer, denominator: Integer) -> Fraction {
   proved require denominator.value() > 0
   claim result.value().equals(ratio(numerator.value(), denominator.value()))
 
-  common = gcd.of(numerator, denominator)
-  if common.to_int() == 1 { return Fraction { numerator, denominator } }
+  canceled(numerator, denominator, gcd.of(numerator, denominator))
+}
+
+fn canceled(numerator: Integer, denominator: Integer, common: Integer) -> Fraction {
+  proved require denominator.value() > 0
+  proved require common.value() == gcd.gcd(gcd.magnitude(numerator.value()), denominator.value())
+  claim result.value().equals(ratio(numerator.value(), denominator.value()))
 
   proof gcd.divides_both(gcd.magnitude(numerator.value()), denominator.value())
   top = exact_quotient(numerator, common)
@@ -53,6 +60,7 @@ fn exact_quotient(multiple: Integer, divisor: Integer) -> Integer {
   proved require divisor.value() > 0 and gcd.magnitude(multiple.value()) % divisor.value() == 0
   claim result.value() * divisor.value() == multiple.value()
 
+  if divisor.to_int() == 1 { return multiple }
   division = multiple.div_rem_floor(divisor) else panic("a common divisor isn't 0")
   proof gcd.leaves_no_remainder(
     multiple.value(),
@@ -66,15 +74,30 @@ fn exact_quotient(multiple: Integer, divisor: Integer) -> Integer {
 pub fn Fraction.add(self, other: Fraction) -> Fraction {
   claim result.value().equals(@value().plus(other.value()))
 
-  top = @numerator.mul(other.denominator).add(other.numerator.mul(@denominator))
-  reduced(top, @denominator.mul(other.denominator))
+  // Only a factor that the denominators share can cancel, so this never needs the gcd of their
+  // product, which is slow to find for large numbers.
+  shared = gcd.of(@denominator, other.denominator)
+  proof gcd.divides_both(@value().bottom, other.value().bottom)
+  mine = exact_quotient(@denominator, shared)
+  theirs = exact_quotient(other.denominator, shared)
+  top = @numerator.mul(theirs).add(other.numerator.mul(mine))
+  proof only_shared_factors_cancel(@value(), other.value(), mine.value(), theirs.value())
+  sum = canceled(top, mine.mul(other.denominator), gcd.of(top, shared))
+  proof is_the_sum(
+    @value(),
+    other.value(),
+    shared.value(),
+    mine.value(),
+    theirs.value(),
+    sum.value(),
+  )
+  sum
 }
 
 pub fn Fraction.sub(self, other: Fraction) -> Fraction {
   claim result.value().equals(@value().minus(other.value()))
 
-  top = @numerator.mul(other.denominator).sub(other.numerator.mul(@denominator))
-  reduced(top, @denominator.mul(other.denominator))
+  @add(Fraction { numerator: other.numerator.neg(), denominator: other.denominator })
 }
 
 // Returns -1, 0 or 1, as this fraction is less than, equal to or greater than the other.

@@ -25,6 +25,17 @@ test "subtracting undoes adding" (a: Int, b: Int, c: Int, d: Int) {
   expect over(a, b).add(over(c, d)).sub(over(c, d)) == over(a, b)
 }
 
+test "a long sum is what the textbook formula gives" (terms: List<(Int, Int)>) {
+  var sum = over(0, 1)
+  for (top, bottom) in terms {
+    term = Fraction.of(top, bottom) else continue
+    numerator = sum.numerator.mul(term.denominator).add(term.numerator.mul(sum.denominator))
+    expected = reduced(numerator, sum.denominator.mul(term.denominator))
+    sum = sum.add(term)
+    expect sum == expected
+  }
+}
+
 test "a fraction can outgrow an Int" {
   large = over(Int.min_value(), -1)
   expect "{large}" == "9223372036854775808"

@@ -128,3 +128,43 @@ pub proof fn has_the_least_denominator(a: Int, b: Int, c: Int, d: Int) {
   prove magnitude(a) * d == magnitude(c) * b
   is_greatest(magnitude(a) * d, b * d, b, magnitude(c), d)
 }
+
+pub proof fn is_symmetric(a: Int, b: Int) {
+  require a > 0, b > 0
+  claim gcd(a, b) == gcd(b, a)
+
+  steps_keep_the_gcd(0, -1, -1, 0, a, b, b, a)
+}
+
+pub proof fn ignores_coprime_factor(a: Int, factor: Int, b: Int) {
+  require a >= 0, factor > 0, b > 0, gcd(a, factor) == 1
+  claim gcd(a, factor * b) == gcd(a, b)
+
+  // A divisor of a and factor * b also divides gcd(a * b, factor * b), which is b.
+  common = gcd(a, factor * b)
+  divides_both(a, factor * b)
+  (x, y) = (a / common, factor * b / common)
+  scales(a, factor, b)
+  scales(x * b, y, common)
+  prove x * b * common == a * b
+  is_greatest(a, b, common, x, gcd(x * b, y))
+  sums_share_divisors(a, b, a, factor * b, 1, 0, 0, factor)
+}
+
+pub proof fn sum_is_coprime(a: Int, b: Int, mine: Int, theirs: Int, shared: Int) {
+  require mine > 0, theirs > 0, shared > 0, gcd(mine, theirs) == 1, are_coprime(a, mine * shared)
+  claim are_coprime(a * theirs + b * mine, mine)
+
+  sums_share_divisors(a, mine, a, mine * shared, 1, 0, 0, shared)
+  divides_both(magnitude(a), mine)
+  if a != 0 {
+    is_symmetric(magnitude(a), mine)
+    ignores_coprime_factor(mine, magnitude(a), theirs)
+    is_symmetric(magnitude(a) * theirs, mine)
+  }
+
+  prove magnitude(a * theirs) == magnitude(a) * theirs
+  prove are_coprime(a * theirs, mine)
+  sums_share_divisors(a * theirs + b * mine, mine, a * theirs, mine, 1, -b, 0, 1)
+  divides_both(magnitude(a * theirs + b * mine), mine)
+}

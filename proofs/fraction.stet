@@ -1,0 +1,34 @@
+// Why a sum is exact and in lowest terms. In these lemmas, `mine` and `theirs` are the two
+// denominators without the factor that they share.
+
+part of fraction
+
+proof fn only_shared_factors_cancel(a: Ratio, b: Ratio, mine: Int, theirs: Int) {
+  shared = gcd.gcd(a.bottom, b.bottom)
+  top = a.top * theirs + b.top * mine
+
+  require a.bottom > 0, b.bottom > 0, a.bottom == mine * shared, b.bottom == theirs * shared
+  require gcd.are_coprime(a.top, a.bottom), gcd.are_coprime(b.top, b.bottom)
+
+  claim mine * b.bottom > 0
+  claim gcd.gcd(gcd.magnitude(top), mine * b.bottom) == gcd.gcd(gcd.magnitude(top), shared)
+
+  gcd.divides_both(a.bottom, b.bottom)
+  gcd.leaves_lowest_terms(a.bottom, b.bottom, mine, theirs)
+  gcd.is_symmetric(mine, theirs)
+  gcd.sum_is_coprime(a.top, b.top, mine, theirs, shared)
+  gcd.sum_is_coprime(b.top, a.top, theirs, mine, shared)
+  gcd.ignores_coprime_factor(gcd.magnitude(top), mine, b.bottom)
+  gcd.ignores_coprime_factor(gcd.magnitude(top), theirs, shared)
+}
+
+proof fn is_the_sum(a: Ratio, b: Ratio, shared: Int, mine: Int, theirs: Int, sum: Ratio) {
+  top = a.top * theirs + b.top * mine
+
+  require a.bottom == mine * shared, b.bottom == theirs * shared
+  require sum.equals(ratio(top, mine * b.bottom))
+
+  claim sum.equals(a.plus(b))
+
+  multiply_both_sides(sum.top * (mine * b.bottom), top * sum.bottom, shared)
+}
