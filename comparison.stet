@@ -57,7 +57,7 @@ pub fn Comparison.best_rules(self) -> List<Rule> {
   claim result == Rule.all.filter(rule => @is_best(rule))
   claim result.size > 0 by { some_rule_is_best_and_some_worst(self) }
 
-  Rule.all.filter(rule => Rule.all.all(other => @award(rule).compare(@award(other)) >= 0))
+  Rule.all.filter(rule => @is_unbeaten(rule, 1))
 }
 
 // Returns the rules that award the least. There are several if they tie.
@@ -65,7 +65,15 @@ pub fn Comparison.worst_rules(self) -> List<Rule> {
   claim result == Rule.all.filter(rule => @is_worst(rule))
   claim result.size > 0 by { some_rule_is_best_and_some_worst(self) }
 
-  Rule.all.filter(rule => Rule.all.all(other => @award(rule).compare(@award(other)) <= 0))
+  Rule.all.filter(rule => @is_unbeaten(rule, -1))
+}
+
+// Whether no rule's award is past this one's in the direction, which is 1 for more or -1 for less.
+fn Comparison.is_unbeaten(self, rule: Rule, direction: Int) -> Bool {
+  claim if direction == 1 { result == @is_best(rule) }
+  claim if direction == -1 { result == @is_worst(rule) }
+
+  Rule.all.all(other => @award(other).compare(@award(rule)) != direction)
 }
 
 // Claims are written in terms of these definitions, which are never compiled.

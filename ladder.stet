@@ -54,7 +54,7 @@ pub fn Ladder.amount_at(self, height: Int) -> i128 {
 pub fn Ladder.level(self, top: Integer, bottom: Integer) -> Level {
   proved require @rungs.size > 0 and bottom.value() > 0
   proved require 0 <= top.value() <= @rungs.sum() * bottom.value()
-  claim result.top.value() >= 0 and result.bottom.value() > 0
+  claim result.top.value() >= 0 and 0 < result.bottom.value() <= @rungs.size * bottom.value()
   claim held(@rungs, result.top.value(), result.bottom.value()) * bottom.value()
     == top.value() * result.bottom.value()
 

@@ -15,6 +15,7 @@ data Part { claimant: Int, units: Int, remainder: i128, priority: Int }
 pub fn round(formula: Formula, claims: [Int], payable: Int) -> List<Int> {
   proved require every claimed in claims { claimed >= 0 }
   proved require formula.scaled_total(claims) == payable * formula.scale()
+  proved require formula.scale() <= i128.max_value()
   claim result.sum() == payable
   claim result.size == claims.size
   claim every i in 0..claims.size { promises.is_rounding(result[i], formula.value(claims[i])) }
@@ -49,7 +50,7 @@ pub fn round(formula: Formula, claims: [Int], payable: Int) -> List<Int> {
 }
 
 fn split(formula: Formula, claimant: Int, claimed: Int) -> Part {
-  proved require claimed >= 0
+  proved require claimed >= 0 and formula.scale() <= i128.max_value()
   claim result.claimant == claimant and is_split(formula, claimed, result)
 
   division = formula.numerator(claimed).div_rem_floor(formula.denominator())

@@ -30,6 +30,7 @@ pub fn solve(claims: Ladder, rule: Rule, supply: Fraction) -> Formula {
   claim (result.shape == :in_full)
     == (supply.value().top >= claims.rungs.sum() * supply.value().bottom)
   claim result.suits_half(claims.rungs.sum(), supply.value())
+  claim if supply.value().bottom == 1 { result.scale() <= i128.max_value() }
 
   // These three amounts are counted in parts of a unit, so that they're whole.
   parts = supply.denominator

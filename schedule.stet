@@ -32,6 +32,7 @@ pub type Schedule { pub readonly claims: List<Int>, pub readonly rule: Rule, lad
   claim every claimed in @claims { claimed >= 0 }
 
 pub fn Schedule.new(claims: [Int], rule: Rule) -> Schedule fails Refusal {
+  claim terminates
   claim fails == claims.any(claimed => claimed < 0)
   claim if fails :negative_claim(at) { promises.is_first_negative(claims, at) }
   claim never fails :negative_supply
@@ -43,6 +44,7 @@ pub fn Schedule.new(claims: [Int], rule: Rule) -> Schedule fails Refusal {
 
 // Returns each claim's exact award at this supply, which needn't be whole.
 pub fn Schedule.awards_at(self, supply: Fraction) -> List<Fraction> fails Refusal {
+  claim terminates
   claim fails == (supply.value().top < 0)
   claim never fails :negative_claim(_)
   claim if succeeds { promises.add_up(@claims, supply.value(), result) }
@@ -61,6 +63,7 @@ pub fn Schedule.awards_at(self, supply: Fraction) -> List<Fraction> fails Refusa
 // Returns one claimant's exact award, without working out the others.
 pub fn Schedule.award_at(self, claimant: Int, supply: Fraction) -> Fraction fails Refusal {
   require 0 <= claimant < @claims.size
+  claim terminates
   claim fails == (supply.value().top < 0)
   claim never fails :negative_claim(_)
   claim if succeeds and @awards_at(supply) returns awards { result == awards[claimant] }
@@ -89,6 +92,7 @@ pub fn Schedule.award_at(self, claimant: Int, supply: Fraction) -> Fraction fail
 
 // Returns each claim's award in whole units, rounded up or down so that they keep their total.
 pub fn Schedule.whole_awards_at(self, supply: Int) -> List<Int> fails Refusal {
+  claim terminates
   claim fails == (supply < 0)
   claim never fails :negative_claim(_)
   claim if succeeds { result.sum() == min(supply, @claims.sum()) }
@@ -114,6 +118,7 @@ pub fn Schedule.whole_awards_at(self, supply: Int) -> List<Int> fails Refusal {
 // has a different treatment from the one before, and in the last they're paid in full.
 pub fn Schedule.stages(self, claimant: Int) -> List<Stage> {
   require 0 <= claimant < @claims.size
+  claim terminates
   claim promises.progress(result)
   claim every supply: Ratio {
     if supply.bottom > 0 {
@@ -138,6 +143,7 @@ pub fn Schedule.stages(self, claimant: Int) -> List<Stage> {
 // Returns 0, and then each supply at which anyone's treatment changes, up to the total claimed.
 // Between one and the next, every award moves in a straight line.
 pub fn Schedule.breakpoints(self) -> List<Fraction> {
+  claim terminates
   claim promises.rise_from_zero(result)
   claim every supply: Ratio {
     if supply.bottom > 0 {
@@ -157,6 +163,7 @@ fn Schedule.formula_at(self, supply: Fraction) -> Formula fails Refusal {
 
   claim if succeeds { result.hands_out(@ladder.rungs, supply.value()) }
   claim if succeeds { result.suits_half(@claims.sum(), supply.value()) }
+  claim if succeeds and supply.value().bottom == 1 { result.scale() <= i128.max_value() }
   claim if succeeds {
     (result.shape == :in_full)
       == (supply.value().top >= @ladder.rungs.sum() * supply.value().bottom)

@@ -5,7 +5,7 @@
 
 pub module
 
-must only panic explicitly
+must not panic
 
 import ./comparison
 import ./fraction
@@ -27,6 +27,7 @@ pub type Ratio = fraction.Ratio
 
 // Returns each claim's exact award.
 pub fn divide(claims: [Int], supply: Int, rule: Rule) -> List<Fraction> fails Refusal {
+  claim terminates
   claim fails == (supply < 0 or claims.any(claimed => claimed < 0))
   claim if fails :negative_claim(at) { promises.is_first_negative(claims, at) }
   claim if fails :negative_supply {
@@ -44,6 +45,7 @@ pub fn divide(claims: [Int], supply: Int, rule: Rule) -> List<Fraction> fails Re
 // Returns each claim's award in whole units, for when a unit can't be split. Each is its exact
 // award rounded up or down. Unlike an exact award, it can drop by a unit when the supply grows.
 pub fn divide_whole(claims: [Int], supply: Int, rule: Rule) -> List<Int> fails Refusal {
+  claim terminates
   claim fails == (supply < 0 or claims.any(claimed => claimed < 0))
   claim if fails :negative_claim(at) { promises.is_first_negative(claims, at) }
   claim if fails :negative_supply {
@@ -62,6 +64,7 @@ pub fn divide_whole(claims: [Int], supply: Int, rule: Rule) -> List<Int> fails R
 
 // Returns each claim's exact award under every rule.
 pub fn compare(claims: [Int], supply: Int) -> List<Comparison> fails Refusal {
+  claim terminates
   claim fails == (supply < 0 or claims.any(claimed => claimed < 0))
   claim if fails :negative_claim(at) { promises.is_first_negative(claims, at) }
   claim if fails :negative_supply {

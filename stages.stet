@@ -86,20 +86,11 @@ pub fn breakpoints(claims: Ladder, rule: Rule) -> List<Fraction> {
     }
   }
 
-  var starts = all_starts(claims, rule)
+  starts = all_starts(claims, rule)
   spec unsorted = starts
-  starts.sort()
-  starts.dedup()
-  supplies = starts.map(from_halves)
-  proof supplies_rise(starts, supplies)
-  prove every supply: Ratio {
-    if supply.bottom > 0 {
-      promises.is_listed(supplies, supply) == has_halves(unsorted, supply)
-    }
-  } by {
-    supplies_are_the_starts(starts, supplies, supply)
-  }
-
+  rising = sorted_without_repeats(starts)
+  supplies = all_from_halves(rising)
+  proof supplies_are_the_starts(unsorted, rising, supplies)
   supplies
 }
 
@@ -126,6 +117,15 @@ fn all_starts(claims: Ladder, rule: Rule) -> List<i128> {
     for start in turns(claims, rule, claimed) { starts.push(start.halves) }
   }
 
+  starts
+}
+
+fn sorted_without_repeats(take starts: List<i128>) -> List<i128> {
+  claim result.sorted((a, b) => a < b) and every k in 1..result.size { result[k - 1] < result[k] }
+  claim have_the_same_items(old starts, result)
+
+  starts.sort()
+  starts.dedup()
   starts
 }
 
@@ -176,6 +176,12 @@ fn turns(claims: Ladder, rule: Rule, claimed: Int) -> List<Turn> {
 }
 
 fn turn(halves: i128, treatment: Treatment) -> Turn { Turn { halves, treatment } }
+
+fn all_from_halves(starts: [i128]) -> List<Fraction> {
+  claim are_halved(starts, result)
+
+  starts.map(from_halves)
+}
 
 fn from_halves(halves: i128) -> Fraction {
   claim result.value().equals(ratio(halves, 2))

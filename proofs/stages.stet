@@ -78,6 +78,10 @@ spec fn are_halved(starts: [i128], supplies: [Fraction]) -> Bool {
     and every k in 0..starts.size { is_at(starts[k], supplies[k].value()) }
 }
 
+spec fn have_the_same_items(a: [i128], b: [i128]) -> Bool {
+  (every item in a { b.has(item) }) and every item in b { a.has(item) }
+}
+
 proof fn stages_start_at_turns(starts: [Turn], stages: [Stage], supply: Ratio) {
   require correspond(starts, stages), supply.bottom > 0
   claim promises.starts_a_stage(stages, supply) == has_turn(starts, supply)
@@ -89,7 +93,34 @@ proof fn stages_start_at_turns(starts: [Turn], stages: [Stage], supply: Ratio) {
   }
 }
 
-proof fn supplies_are_the_starts(starts: [i128], supplies: [Fraction], supply: Ratio) {
+proof fn supplies_are_the_starts(starts: [i128], rising: [i128], supplies: [Fraction]) {
+  require starts.has(0), every halves in starts { halves >= 0 }, have_the_same_items(starts, rising)
+  require rising.sorted((a, b) => a < b), every k in 1..rising.size { rising[k - 1] < rising[k] }
+  require are_halved(rising, supplies)
+  claim promises.rise_from_zero(supplies)
+  claim every supply: Ratio {
+    if supply.bottom > 0 {
+      promises.is_listed(supplies, supply) == has_halves(starts, supply)
+    }
+  } by {
+    halving_keeps_the_items(rising, supplies, supply)
+    same_items_have_the_same_halves(starts, rising, supply)
+    same_items_have_the_same_halves(rising, starts, supply)
+  }
+
+  prove rising.has(0) and starts.has(rising[0])
+
+  supplies_rise(rising, supplies)
+}
+
+proof fn same_items_have_the_same_halves(a: [i128], b: [i128], supply: Ratio) {
+  require every item in a { b.has(item) }
+  claim if has_halves(a, supply) { has_halves(b, supply) }
+
+  if a.first_where(halves => is_at(halves, supply)) is some(halves) { prove b.has(halves) }
+}
+
+proof fn halving_keeps_the_items(starts: [i128], supplies: [Fraction], supply: Ratio) {
   require are_halved(starts, supplies), supply.bottom > 0
   claim promises.is_listed(supplies, supply) == has_halves(starts, supply)
 
