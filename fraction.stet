@@ -109,10 +109,18 @@ pub fn Fraction.compare(self, other: Fraction) -> Int {
   @numerator.mul(other.denominator).compare(other.numerator.mul(@denominator))
 }
 
-pub fn Fraction.is_whole(self) -> Bool { @denominator.to_int() == 1 }
+pub fn Fraction.is_whole(self) -> Bool {
+  claim result == (@value().top % @value().bottom == 0)
+
+  proof is_whole_over_one(@value())
+  @denominator.to_int() == 1
+}
 
 // Returns none if the fraction isn't whole, or doesn't fit in an Int.
 pub fn Fraction.to_int(self) -> Int? {
+  claim every n: Int { (result == n) == @value().equals(ratio(n, 1)) }
+
+  proof is_whole_over_one(@value())
   if @is_whole() { @numerator.to_int() } else { none }
 }
 

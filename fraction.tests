@@ -47,3 +47,9 @@ test "only a whole number converts to an Int, and any fraction to a float" {
   expect over(7, 2).to_int() is none
   expect over(7, 2).to_float() == 3.5
 }
+
+test "a fraction converts to a float even if its parts are too large for one" {
+  huge = Integer.from_int(10).pow(400)
+  expect reduced(huge.add_int(1), huge.mul_int(-4)).to_float() == -0.25
+  expect reduced(huge, Integer.from_int(3)).to_float() is none
+}

@@ -1,5 +1,5 @@
-// Why a sum is exact and in lowest terms. In these lemmas, `mine` and `theirs` are the two
-// denominators without the factor that they share.
+// Why a sum is exact and in lowest terms, and why a whole number's denominator is 1. In a sum,
+// `mine` and `theirs` are the two denominators without the factor that they share.
 
 part of fraction
 
@@ -31,4 +31,18 @@ proof fn is_the_sum(a: Ratio, b: Ratio, shared: Int, mine: Int, theirs: Int, sum
   claim sum.equals(a.plus(b))
 
   multiply_both_sides(sum.top * (mine * b.bottom), top * sum.bottom, shared)
+}
+
+proof fn is_whole_over_one(value: Ratio) {
+  require value.bottom > 0, gcd.are_coprime(value.top, value.bottom)
+  claim (value.top % value.bottom == 0) == (value.bottom == 1)
+  claim every n: Int {
+    if value.equals(ratio(n, 1)) { value.bottom == 1 }
+  } by {
+    if value.equals(ratio(n, 1)) { gcd.has_the_least_denominator(value.top, value.bottom, n, 1) }
+  }
+
+  if value.top % value.bottom == 0 {
+    gcd.has_the_least_denominator(value.top, value.bottom, value.top / value.bottom, 1)
+  }
 }
