@@ -3,7 +3,6 @@
 part proofs/comparison
 
 import ./fraction { Fraction }
-import ./proofs/scaled
 import ./rules { Rule }
 import ./schedule { Refusal, Schedule }
 

@@ -22,7 +22,6 @@ Fraction is Shown {
 pub fn Fraction.from_int(whole: Int) -> Fraction {
   claim result.value().top == whole and result.value().bottom == 1
 
-  proof gcd.divides_both(gcd.magnitude(whole), 1)
   Fraction { numerator: Integer.from_int(whole), denominator: Integer.from_int(1) }
 }
 
@@ -62,12 +61,6 @@ fn exact_quotient(multiple: Integer, divisor: Integer) -> Integer {
 
   if divisor.to_int() == 1 { return multiple }
   division = multiple.div_rem_floor(divisor) else panic("a common divisor isn't 0")
-  proof gcd.leaves_no_remainder(
-    multiple.value(),
-    divisor.value(),
-    division.quotient.value(),
-    division.remainder.value(),
-  )
   division.quotient
 }
 
@@ -82,16 +75,7 @@ pub fn Fraction.add(self, other: Fraction) -> Fraction {
   theirs = exact_quotient(other.denominator, shared)
   top = @numerator.mul(theirs).add(other.numerator.mul(mine))
   proof only_shared_factors_cancel(@value(), other.value(), mine.value(), theirs.value())
-  sum = canceled(top, mine.mul(other.denominator), gcd.of(top, shared))
-  proof is_the_sum(
-    @value(),
-    other.value(),
-    shared.value(),
-    mine.value(),
-    theirs.value(),
-    sum.value(),
-  )
-  sum
+  canceled(top, mine.mul(other.denominator), gcd.of(top, shared))
 }
 
 pub fn Fraction.sub(self, other: Fraction) -> Fraction {
@@ -120,7 +104,6 @@ pub fn Fraction.is_whole(self) -> Bool {
 pub fn Fraction.to_int(self) -> Int? {
   claim every n: Int { (result == n) == @value().equals(ratio(n, 1)) }
 
-  proof is_whole_over_one(@value())
   if @is_whole() { @numerator.to_int() } else { none }
 }
 

@@ -48,6 +48,7 @@ fn of_small(first: i128, second: i128) -> i128 {
 
   var a = first, b = second
   while b > 0 {
+    // Taking a remainder never changes the gcd.
     invariant a >= 0 and b >= 0 and gcd(a, b) == gcd(first, second)
     decreases b
 

@@ -65,7 +65,6 @@ pub fn Ladder.level(self, top: Integer, bottom: Integer) -> Level {
   full = smaller.partition_point(rung => @amount_at(rung) <= units)
   prove full == 0 or @amount_at(smaller[full - 1]) <= units
   prove full == smaller.size or @amount_at(smaller[full]) > units
-  prove full == 0 or held(@rungs, @rungs[full - 1], 1) <= units
   left = top.sub(Integer.from_i128(@running[full]).mul(bottom))
   proof rest_is_shared_equally(@rungs, full, top.value(), bottom.value())
   Level { top: left, bottom: bottom.mul_int(@rungs.size - full) }

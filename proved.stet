@@ -97,12 +97,6 @@ pub proof fn awards_move_in_straight_lines(
       and schedule.award_at(claimant, more) returns third {
     from = less.value()
     scaled.is_transitive(from, between.value(), more.value())
-    prove has_none_between(breakpoints, from, from)
-    prove every listed in breakpoints {
-      lines.is_outside(listed.value(), from, between.value())
-    } by {
-      scaled.is_transitive(between.value(), more.value(), listed.value())
-    }
 
     award_is_on_its_line(schedule, claimant, from, less)
     award_is_on_its_line(schedule, claimant, from, between)
@@ -133,6 +127,8 @@ pub proof fn fractions_are_equal_when_their_values_are(a: Fraction, b: Fraction)
 
   a.numerator.equals_by_value(b.numerator)
   a.denominator.equals_by_value(b.denominator)
+
+  // Neither denominator is greater than the other.
   if a.value().equals(b.value()) {
     a_fraction_is_in_lowest_terms(a, b.value())
     a_fraction_is_in_lowest_terms(b, a.value())

@@ -41,6 +41,11 @@ pub fn round(formula: Formula, claims: [Int], payable: Int) -> List<Int> {
   proof queue_is_served(parts, queue, spare, formula.scale())
   first_without = queue[Int(spare)]
 
+  // An award with a remainder is less than its claim, so one more unit can't overflow.
+  prove every at, part in parts { part.remainder == 0 or part.units < claims[at] } by {
+    has_room_to_round_up(formula, claims[at], part)
+  }
+
   awards =
     parts.map(part => if goes_before(part, first_without) { part.units + 1 } else { part.units })
   proof rounding_keeps_the_total(parts, first_without, awards)

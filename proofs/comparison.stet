@@ -11,8 +11,6 @@ proof fn some_rule_is_best_and_some_worst(row: Comparison) {
         if row.is_no_better(a, b) and row.is_no_better(b, c) { row.is_no_better(a, c) }
       }
     }
-  } by {
-    scaled.is_transitive(row.award(a).value(), row.award(b).value(), row.award(c).value())
   }
 
   prove every a: Rule {

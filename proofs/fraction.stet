@@ -13,24 +13,13 @@ proof fn only_shared_factors_cancel(a: Ratio, b: Ratio, mine: Int, theirs: Int) 
   claim mine * b.bottom > 0
   claim gcd.gcd(gcd.magnitude(top), mine * b.bottom) == gcd.gcd(gcd.magnitude(top), shared)
 
-  gcd.divides_both(a.bottom, b.bottom)
   gcd.leaves_lowest_terms(a.bottom, b.bottom, mine, theirs)
-  gcd.is_symmetric(mine, theirs)
   gcd.sum_is_coprime(a.top, b.top, mine, theirs, shared)
   gcd.sum_is_coprime(b.top, a.top, theirs, mine, shared)
+
+  // The sum's denominator is mine * theirs * shared, and the first two don't cancel at all.
   gcd.ignores_coprime_factor(gcd.magnitude(top), mine, b.bottom)
   gcd.ignores_coprime_factor(gcd.magnitude(top), theirs, shared)
-}
-
-proof fn is_the_sum(a: Ratio, b: Ratio, shared: Int, mine: Int, theirs: Int, sum: Ratio) {
-  top = a.top * theirs + b.top * mine
-
-  require a.bottom == mine * shared, b.bottom == theirs * shared
-  require sum.equals(ratio(top, mine * b.bottom))
-
-  claim sum.equals(a.plus(b))
-
-  multiply_both_sides(sum.top * (mine * b.bottom), top * sum.bottom, shared)
 }
 
 proof fn is_whole_over_one(value: Ratio) {
@@ -38,11 +27,5 @@ proof fn is_whole_over_one(value: Ratio) {
   claim (value.top % value.bottom == 0) == (value.bottom == 1)
   claim every n: Int {
     if value.equals(ratio(n, 1)) { value.bottom == 1 }
-  } by {
-    if value.equals(ratio(n, 1)) { gcd.has_the_least_denominator(value.top, value.bottom, n, 1) }
-  }
-
-  if value.top % value.bottom == 0 {
-    gcd.has_the_least_denominator(value.top, value.bottom, value.top / value.bottom, 1)
   }
 }

@@ -24,11 +24,7 @@ pub proof fn scales(a: Int, b: Int, factor: Int) {
   claim gcd(a * factor, b * factor) == gcd(a, b) * factor
   decreases b
 
-  if b > 0 {
-    scaling_keeps_order(a % b, b, factor)
-    division_is_unique(a * factor, b * factor, a / b, a % b * factor)
-    scales(b, a % b, factor)
-  }
+  if b > 0 { scales(b, a % b, factor) }
 }
 
 // No common divisor of a and b is greater than their gcd.
@@ -65,12 +61,9 @@ proof fn steps_keep_the_gcd(p: Int, q: Int, r: Int, s: Int, a: Int, b: Int, x: I
 
   claim gcd(magnitude(x), magnitude(y)) == gcd(a, b)
 
-  multiply_both_sides(sign, if sign > 0 { 1 } else { -1 }, a)
-  multiply_both_sides(sign, if sign > 0 { 1 } else { -1 }, b)
   (signed_a, signed_b) = if sign > 0 { (a, b) } else { (-a, -b) }
   prove signed_a == x * p + y * q and signed_b == x * r + y * s
   if x != 0 or y != 0 {
-    prove a != 0 or b != 0
     sums_share_divisors(a, b, x, y, s, -q, -r, p)
     sums_share_divisors(x, y, signed_a, signed_b, p, q, r, s)
   }
@@ -88,7 +81,6 @@ proof fn sums_share_divisors(a: Int, b: Int, x: Int, y: Int, p: Int, q: Int, r: 
   u = if a < 0 { -(-a / common) } else { a / common }
   v = if b < 0 { -(-b / common) } else { b / common }
   prove a == u * common and b == v * common
-  prove x == (u * p + v * q) * common and y == (u * r + v * s) * common
   is_greatest(
     magnitude(x),
     magnitude(y),
@@ -96,15 +88,6 @@ proof fn sums_share_divisors(a: Int, b: Int, x: Int, y: Int, p: Int, q: Int, r: 
     if x < 0 { -(u * p + v * q) } else { u * p + v * q },
     if y < 0 { -(u * r + v * s) } else { u * r + v * s },
   )
-}
-
-pub proof fn leaves_no_remainder(multiple: Int, divisor: Int, quotient: Int, remainder: Int) {
-  require divisor > 0, magnitude(multiple) % divisor == 0
-  require multiple == quotient * divisor + remainder, 0 <= remainder < divisor
-  claim remainder == 0
-
-  times = magnitude(multiple) / divisor
-  scaling_keeps_order(quotient, if multiple < 0 { -times } else { times }, divisor)
 }
 
 pub proof fn leaves_lowest_terms(numerator: Int, denominator: Int, top: Int, bottom: Int) {
@@ -125,15 +108,12 @@ pub proof fn has_the_least_denominator(a: Int, b: Int, c: Int, d: Int) {
   claim b <= d
 
   scales(magnitude(a), b, d)
-  prove magnitude(a) * d == magnitude(c) * b
   is_greatest(magnitude(a) * d, b * d, b, magnitude(c), d)
 }
 
 pub proof fn is_symmetric(a: Int, b: Int) {
   require a > 0, b > 0
   claim gcd(a, b) == gcd(b, a)
-
-  steps_keep_the_gcd(0, -1, -1, 0, a, b, b, a)
 }
 
 pub proof fn ignores_coprime_factor(a: Int, factor: Int, b: Int) {
@@ -146,7 +126,6 @@ pub proof fn ignores_coprime_factor(a: Int, factor: Int, b: Int) {
   (x, y) = (a / common, factor * b / common)
   scales(a, factor, b)
   scales(x * b, y, common)
-  prove x * b * common == a * b
   is_greatest(a, b, common, x, gcd(x * b, y))
   sums_share_divisors(a, b, a, factor * b, 1, 0, 0, factor)
 }
@@ -160,11 +139,7 @@ pub proof fn sum_is_coprime(a: Int, b: Int, mine: Int, theirs: Int, shared: Int)
   if a != 0 {
     is_symmetric(magnitude(a), mine)
     ignores_coprime_factor(mine, magnitude(a), theirs)
-    is_symmetric(magnitude(a) * theirs, mine)
   }
 
-  prove magnitude(a * theirs) == magnitude(a) * theirs
-  prove are_coprime(a * theirs, mine)
   sums_share_divisors(a * theirs + b * mine, mine, a * theirs, mine, 1, -b, 0, 1)
-  divides_both(magnitude(a * theirs + b * mine), mine)
 }

@@ -5,7 +5,6 @@ import ../fraction { Ratio, ratio }
 import ../ladder { held }
 import ../promises { Point, whole }
 import ../rules { Formula, Rule, total_by_shape }
-import ../stages { is_start }
 import ./scaled
 import ./treatments
 import ./vessels { Line, contents, contents_follow_the_line, fills_the_same, is_full }
@@ -65,33 +64,6 @@ pub spec fn is_outside(supply: Ratio, from: Ratio, to: Ratio) -> Bool {
   supply.is_at_most(from) or to.is_at_most(supply)
 }
 
-pub proof fn steady_without_starts(
-  claims: [Int],
-  rule: Rule,
-  claimed: Int,
-  from: Ratio,
-  to: Ratio,
-) {
-  require from.top >= 0, from.bottom > 0
-  require every start: Ratio {
-    if start.bottom > 0 and is_start(claims, rule, claimed, start) { is_outside(start, from, to) }
-  }
-
-  claim is_steady(claims, rule, claimed, from, to)
-
-  total = claims.sum()
-  filling = held(claims, claimed, 1)
-  prove every start in [
-    whole(filling),
-    whole(total - filling),
-    whole(total),
-    ratio(filling, 2),
-    ratio(2 * total - filling, 2),
-  ] {
-    if is_start(claims, rule, claimed, start) { is_outside(start, from, to) }
-  }
-}
-
 pub proof fn award_is_on_its_line(
   formula: Formula,
   claims: [Int],
@@ -139,7 +111,6 @@ pub proof fn award_is_on_its_line(
   } else {
     // Full payment is the same as empty vessels of losses.
     top = if formula.shape == :in_full { 0 } else { level.top }
-    award = left(claimed, ratio(top, level.bottom), scale)
 
     // At exactly half of the total every vessel is full, whether it holds an award or a loss.
     if formula.shape == :half_capped_award {
@@ -147,14 +118,9 @@ pub proof fn award_is_on_its_line(
       treatments.level_shows_amount(claims, claimed, top, level.bottom, 2 * to.top, to.bottom)
     }
 
-    prove held(claims, top, level.bottom) * to.bottom
-        == missing(claims, to, scale).top * level.bottom by {
-      cases formula.shape
-    }
-
+    vessels_hold_what_is_missing(formula, claims, to, scale)
     loss_is_on_its_line(claims, claimed, from, to, scale, ratio(top, level.bottom))
     prove line == losing(claims, claimed, from, scale)
-    scaled.equals_is_transitive(formula.value(claimed), award, line.at(to))
   }
 }
 
@@ -178,6 +144,19 @@ proof fn largest_fills_last(claims: [Int], largest: Int, bottom: Int) {
   if claims.size > 0 {
     largest_fills_last(claims[..claims.size - 1], largest, bottom)
   }
+}
+
+proof fn vessels_hold_what_is_missing(formula: Formula, claims: [Int], to: Ratio, scale: Int) {
+  top = formula.level.top.value()
+  bottom = formula.level.bottom.value()
+
+  require to.bottom > 0, to.is_at_most(whole(claims.sum())), formula.hands_out(claims, to)
+
+  claim if formula.caps_losses() and formula.scale() == scale * bottom {
+    held(claims, top, bottom) * to.bottom == missing(claims, to, scale).top * bottom
+  }
+
+  total_by_shape(formula, claims)
 }
 
 proof fn proportion_is_on_its_line(formula: Formula, total: Int, claimed: Int, to: Ratio) {
@@ -212,18 +191,6 @@ proof fn gain_is_on_its_line(
   claim line.divisor > 0
   claim gained(claimed, level, scale).equals(line.at(to))
 
-  prove held(claims, 0, 1) == 0
-  prove every each in claims {
-    filling = held(claims, each, 1) * to.bottom
-    if is_full(claims, each, from.times(scale)) {
-      filling <= to.top * scale
-    } else {
-      to.top * scale <= filling
-    }
-  } by {
-    scaled.is_transitive(ratio(held(claims, each, 1), scale), from, to)
-  }
-
   contents_follow_the_line(claims, claimed, from.times(scale), to.times(scale), level)
 }
 
@@ -253,12 +220,6 @@ proof fn loss_is_on_its_line(
   claim left(claimed, level, scale).equals(line.at(to))
 
   prove held(claims, 0, 1) == 0
-  prove every each in claims {
-    filling = held(claims, each, 1) * to.bottom
-    if is_full(claims, each, mark) { filling <= amount.top } else { amount.top <= filling }
-  } by {
-    scaled.is_transitive(ratio(claims.sum() * scale - held(claims, each, 1), scale), from, to)
-  }
 
   contents_follow_the_line(claims, claimed, mark, amount, level)
 }
@@ -274,8 +235,6 @@ pub proof fn points_are_in_line(line: Line, a: Point, b: Point, c: Point) {
   require is_on(line, a), is_on(line, b), is_on(line, c)
   claim promises.are_in_line(a, b, c)
 
-  rise_follows_the_slope(line, a, b)
-  rise_follows_the_slope(line, a, c)
   same_slope(
     line,
     b.award.minus(a.award),
@@ -287,22 +246,6 @@ pub proof fn points_are_in_line(line: Line, a: Point, b: Point, c: Point) {
 
 spec fn has_slope(line: Line, rise: Ratio, run: Ratio) -> Bool {
   rise.times(line.divisor).equals(run.times(line.slope))
-}
-
-proof fn rise_follows_the_slope(line: Line, a: Point, b: Point) {
-  require is_on(line, a), is_on(line, b)
-  claim has_slope(line, b.award.minus(a.award), b.supply.minus(a.supply))
-
-  multiply_both_sides(
-    a.award.top * line.at(a.supply).bottom,
-    line.at(a.supply).top * a.award.bottom,
-    b.award.bottom * b.supply.bottom,
-  )
-  multiply_both_sides(
-    b.award.top * line.at(b.supply).bottom,
-    line.at(b.supply).top * b.award.bottom,
-    a.award.bottom * a.supply.bottom,
-  )
 }
 
 proof fn same_slope(line: Line, rise: Ratio, run: Ratio, other_rise: Ratio, other_run: Ratio) {

@@ -52,14 +52,16 @@ proof fn queue_is_served(parts: [Part], queue: [Part], spare: Int, scale: Int) {
   claim parts.count(part => goes_before(part, queue[spare])) == spare
   claim every part in parts { part.remainder > 0 or not goes_before(part, queue[spare]) }
 
-  prove queue.count(part => goes_before(part, queue[spare])) == spare
-  prove every part in queue { 0 <= part.remainder < scale }
-
   // If a whole award were rounded up, the remainders would be too small to make the spare units.
   if spare > 0 and queue[spare - 1].remainder == 0 {
     sum_bounds(queue[..spare], part => part.remainder, 0, scale - 1)
     sum_bounds(queue[spare..], part => part.remainder, 0, 0)
   }
+}
+
+proof fn has_room_to_round_up(formula: Formula, claimed: Int, part: Part) {
+  require claimed >= 0, is_split(formula, claimed, part)
+  claim part.remainder == 0 or part.units < claimed
 }
 
 proof fn rounding_keeps_the_total(parts: [Part], first_without: Part, awards: [Int]) {
@@ -152,8 +154,6 @@ proof fn splits_wait_their_turn(
 
   claim mine.waits_its_turn(theirs, formula.caps_losses())
 
-  prove mine.is_rounded_up() == goes_before(a, first_without)
-  prove theirs.is_rounded_up() == goes_before(b, first_without)
   scaled.same_order(
     mine.exact.minus(whole(a.units)),
     a.remainder,

@@ -55,8 +55,6 @@ pub proof fn same_landmarks(part: Share, x: Int, scale: Int) {
   claim part.award.is_at_most(half) == (2 * x <= full)
   claim half.is_at_most(part.loss()) == (2 * x <= full)
   claim part.loss().is_at_most(half) == (full <= 2 * x)
-
-  same_order(part.award, 2 * x, half, full, 2 * scale)
 }
 
 // If a is x / scale and b is y / scale, then they compare as x and y do.

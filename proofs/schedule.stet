@@ -57,14 +57,5 @@ proof fn all_are_steady(
     if supply.bottom > 0 and promises.is_listed(breakpoints, supply) {
       lines.is_outside(supply, from, to)
     }
-  } by {
-    if breakpoints.first_where(listed => listed.value().equals(supply)) is some(listed) {
-      scaled.is_transitive(supply, listed.value(), from)
-      scaled.is_transitive(to, listed.value(), supply)
-    }
-  }
-
-  prove every claimed in claims { lines.is_steady(claims, rule, claimed, from, to) } by {
-    lines.steady_without_starts(claims, rule, claimed, from, to)
   }
 }

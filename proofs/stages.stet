@@ -52,15 +52,6 @@ proof fn due_in_halves(claims: [Int], rule: Rule, claimed: Int, supply: Ratio, h
   require supply.bottom > 0, supply.equals(ratio(halves, 2))
   claim due(claims, rule, claimed, supply) == due(claims, rule, claimed, ratio(halves, 2))
   claim (supply.top >= 0) == (halves >= 0) and (supply.top == 0) == (halves == 0)
-
-  total = claims.sum()
-  filling = held(claims, claimed, 1)
-  scaling_keeps_order(halves, 0, supply.bottom)
-  scaling_keeps_order(halves, 2 * total, supply.bottom)
-  scaling_keeps_order(halves, filling, supply.bottom)
-  scaling_keeps_order(halves, 2 * filling, supply.bottom)
-  scaling_keeps_order(halves, 2 * total - filling, supply.bottom)
-  scaling_keeps_order(halves, 2 * total - 2 * filling, supply.bottom)
 }
 
 spec fn is_at(halves: Int, supply: Ratio) -> Bool { supply.equals(ratio(halves, 2)) }
@@ -85,12 +76,6 @@ spec fn have_the_same_items(a: [i128], b: [i128]) -> Bool {
 proof fn stages_start_at_turns(starts: [Turn], stages: [Stage], supply: Ratio) {
   require correspond(starts, stages), supply.bottom > 0
   claim promises.starts_a_stage(stages, supply) == has_turn(starts, supply)
-
-  prove every k in 0..starts.size {
-    stages[k].from.value().equals(supply) == is_at(starts[k].halves, supply)
-  } by {
-    compares_in_halves(stages[k].from.value(), starts[k].halves, supply)
-  }
 }
 
 proof fn supplies_are_the_starts(starts: [i128], rising: [i128], supplies: [Fraction]) {
@@ -104,31 +89,14 @@ proof fn supplies_are_the_starts(starts: [i128], rising: [i128], supplies: [Frac
     }
   } by {
     halving_keeps_the_items(rising, supplies, supply)
-    same_items_have_the_same_halves(starts, rising, supply)
-    same_items_have_the_same_halves(rising, starts, supply)
   }
 
-  prove rising.has(0) and starts.has(rising[0])
-
   supplies_rise(rising, supplies)
-}
-
-proof fn same_items_have_the_same_halves(a: [i128], b: [i128], supply: Ratio) {
-  require every item in a { b.has(item) }
-  claim if has_halves(a, supply) { has_halves(b, supply) }
-
-  if a.first_where(halves => is_at(halves, supply)) is some(halves) { prove b.has(halves) }
 }
 
 proof fn halving_keeps_the_items(starts: [i128], supplies: [Fraction], supply: Ratio) {
   require are_halved(starts, supplies), supply.bottom > 0
   claim promises.is_listed(supplies, supply) == has_halves(starts, supply)
-
-  prove every k in 0..starts.size {
-    supplies[k].value().equals(supply) == is_at(starts[k], supply)
-  } by {
-    compares_in_halves(supplies[k].value(), starts[k], supply)
-  }
 }
 
 proof fn supplies_rise(starts: [i128], supplies: [Fraction]) {

@@ -77,12 +77,6 @@ proof fn holds_the_most(claims: [Int], claimed: Int, other: Int, amount: Ratio, 
   }
 
   held_past(claims, claimed, other, level)
-  scaling_keeps_order(
-    held(claims, level.top, level.bottom),
-    held(claims, claimed, 1) * level.bottom,
-    amount.bottom,
-  )
-  scaling_keeps_order(amount.top, held(claims, claimed, 1) * amount.bottom, level.bottom)
 }
 
 // It takes more to raise the level past a height than to reach it, if some vessel is taller.
