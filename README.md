@@ -51,21 +51,39 @@ Claims and the supply are Ints in your smallest unit, such as cents, and the cla
 Make a `Fraction` with `Fraction.from_int(n)` or `Fraction.of(numerator, denominator)`. It prints as `200/3`, and has `==`, `compare`, `add`, `sub`, `is_whole`, `to_int`, `to_float`, `numerator` and `denominator`.
 
 ## What's proved
-For all claims and supplies, under every rule:
-- A division is refused only if a claim or the supply is negative.
+These hold for all claims and supplies, under every rule.
+
+**Awards**
 - The awards add up exactly to the supply or the total claimed, whichever is less. None is negative or exceeds its claim.
 - A larger claim never receives less or loses less than a smaller one, and equal claims get equal exact awards.
 - More supply never lowers anyone's exact award.
 - The exact awards are those of the rule that was picked.
 - A whole award is less than a unit from the exact one. Whole awards also add up, stay within their claims, and never have a larger claim receive or lose less.
-- A claimant's stages start at 0 and end in full payment, and each has a later start and a different treatment than the one before. At every supply between a stage's start and the next, the award shows that stage's treatment.
+- The awards that are rounded up have the largest remainders, with ties broken as NOTES.md says.
 
-promises.stet defines these terms, and proved.stet has the laws that compare two calls. The proofs cover calls that return. Reducing a fraction uses a greatest common divisor from a library, which is checked on every call to divide exactly. That this check, and a few others on the size of a number, never panic is only tested.
+**Stages and breakpoints**
+- A claimant's stages start at 0 and end in full payment, and each has a later start and a different treatment than the one before. At every supply between a stage's start and the next, the award shows that stage's treatment.
+- At the very supply where a stage starts, the award is the whole claim if the stage is `paid_in_full`. It's half of the claim for `half_claim` and for the contested garment's `equal_loss`, and 0 for any other.
+- The breakpoints start at 0 and rise. They hold the start of every claimant's every stage, and nothing else but 0.
+- From one breakpoint to the next, both included, every exact award moves in a straight line. It does so after the last one too.
+
+**Comparisons**
+- A comparison holds each claim, and what `divide` awards it under each rule. A gain is the exact difference between two of those awards.
+- The best rules are exactly those that award the most, and the worst those that award the least. Neither list is ever empty.
+
+**Fractions**
+- A fraction is always in lowest terms, and two are `==` exactly when their values are equal.
+- `from_int`, `of`, `add`, `sub`, `compare`, `is_whole` and `to_int` are exact.
+
+**Refusals and panics**
+- A call is refused exactly when a claim or the supply is negative. The refusal names the first negative claim, if there is one.
+- No call panics, unless it's given a position outside the list of claims, which is checked at run time.
+- `divide`, `divide_whole`, `compare` and a schedule's calls always finish.
+
+promises.stet defines most of these terms, and proved.stet has the laws that relate several calls. The proofs assume that memory doesn't run out, and rely on the claims of Stet's `big` and standard libraries, which are proved separately.
 
 ## What's only tested
-- The list of breakpoints, and that awards move in straight lines between them.
-- The comparisons between rules.
-- Which awards get rounded up.
-- That a fraction is in lowest terms, which `==` relies on, and how it prints and converts.
+- How a fraction, a stage, a treatment and a refusal print, and `to_float`.
+- That the calls are fast enough for many claimants. test/large.stet runs them on 100,000.
 
-The tests also compare awards and stages with a model that hands out the supply drop by drop, and with the Talmud's own examples. test/large.stet runs each call on 100,000 claimants.
+A claim can be wrong too. So the tests compare awards, spare units, comparisons, stages and breakpoints with a model that hands out the supply drop by drop, for up to four small claims, and awards with the Talmud's own examples.
