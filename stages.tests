@@ -27,6 +27,17 @@ test "a stage prints its treatment and its start" {
     == "[equal_award from 0, paid_in_full from 2]"
 }
 
+test "each treatment prints its name, and has words that describe it" {
+  expect Treatment.all.map(treatment => "{treatment}: {treatment.description}") == [
+    "nothing: gets nothing",
+    "equal_award: gets the equal award",
+    "half_claim: gets half of the claim",
+    "equal_loss: bears the equal loss",
+    "proportion: gets a proportion",
+    "paid_in_full: is paid in full",
+  ]
+}
+
 test "a claim of nothing is paid in full from the start" {
   rule = each(Rule.all)
   expect story([0, 4], rule, 0) == "0 paid_in_full"
