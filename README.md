@@ -44,11 +44,11 @@ Claims and the supply are Ints in your smallest unit, such as cents, and the cla
 | `compare(claims, supply)` | A `Comparison` for each claimant, with `award(rule)`, `gain(from, to)`, `best_rules()` and `worst_rules()`. |
 | `Schedule.new(claims, rule)` | A schedule, which answers the calls below for any supply. |
 | `schedule.breakpoints()` | 0, and each supply at which anyone's treatment changes. Between two of them, every award moves in a straight line. |
-| `schedule.stages(claimant)` | Each `treatment` that the claimant gets, and the supply `from` which it applies. It's `:nothing`, `:equal_award`, `:half_claim`, `:equal_loss`, `:proportion` or `:paid_in_full`. |
+| `schedule.stages(claimant)` | Each `treatment` that the claimant gets, and the supply `from` which it applies. It's `:nothing`, `:equal_award`, `:half_claim`, `:equal_loss`, `:proportion` or `:paid_in_full`, and its `description` says that in words. |
 | `schedule.awards_at(supply)`, `schedule.award_at(claimant, supply)` | All the exact awards, or one, at a supply that's a `Fraction`, such as a breakpoint. |
 | `schedule.whole_awards_at(supply)` | What `divide_whole` does. |
 
-Make a `Fraction` with `Fraction.from_int(n)` or `Fraction.of(numerator, denominator)`. It prints as `200/3`, and has `==`, `compare`, `add`, `sub`, `is_whole`, `to_int`, `to_float`, `numerator` and `denominator`.
+Make a `Fraction` with `Fraction.from_int(n)` or `Fraction.of(numerator, denominator)`, which is none if the denominator is 0. A fraction prints as `200/3`, and has `==`, `compare`, `add`, `sub`, `is_whole`, `to_int`, `to_float`, `numerator` and `denominator`.
 
 ## What's proved
 These hold for all claims and supplies, under every rule.
