@@ -1,12 +1,5 @@
 # Notes
 
-## Open questions about the spec
-- **What is an amount?** The spec doesn't say. Claims and the supply are whole numbers of the caller's smallest unit, such as cents or kilograms. Awards and supply levels are exact fractions of that unit.
-- **What is a claimant's "treatment"?** It's taken to be the part of the rule that sets their award: they get nothing, the equal award, half of their claim, their claim less the equal loss, a proportion, or all of it. Another claimant's change of treatment can alter how fast their award grows, but doesn't count as a change of theirs.
-- **What does a comparison between rules show?** For one supply, it gives each claimant's award under every rule, what they gain by a change of rule, and which rules are best and worst for them.
-- **Should awards be payable?** The spec only asks for exact awards, but nobody can pay a third of a cent, and rounding each award by itself breaks rule 1. So `divide_whole` rounds them together. It keeps rules 1 and 2, and rule 3 between different claims. Equal claims can end up a unit apart, and more supply can lower a rounded award by a unit.
-- **May more supply lower a payment?** It does, because the spare units go to the largest remainders. By the contested-garment rule, claims of 1, 3 and 9 are paid 0, 2 and 4 from a supply of 6, but 1, 1 and 5 from 7. So a fund that pays in installments could have to take a unit back. The alternative is to hand out the units one at a time, so that no payment ever falls, but then they wouldn't always go to the largest remainders.
-
 ## What must always hold
 1. The awards add up exactly to the supply or the total claimed, whichever is less.
 2. Nobody gets more than they claimed, or less than nothing.
@@ -14,10 +7,27 @@
 4. More supply never lowers anyone's exact award.
 5. The awards are those of the rule that I picked.
 6. My treatment changes at the supply levels that I'm told, and nowhere else.
+7. A round, exact or whole, never takes money back or brings anyone past their claim. It pays out exactly the new money or all that's still owed, whichever is less.
+8. More new money never lowers my exact payment, which is above 0 exactly when the new money is more than my wait.
+9. After any number of whole-unit rounds from nothing, with the same claims and rule, a larger claim has never received less in total, or lost less, than a smaller one.
 
 ## Other rules
+- Claims and the supply are whole numbers of the caller's smallest unit, such as cents or kilograms. Awards and supply levels are exact fractions of that unit.
+- A claimant's treatment is the part of the rule that sets their award: they get nothing, the equal award, half of their claim, their claim less the equal loss, a proportion, or all of it. Another claimant's change of treatment can alter how fast their award grows, but doesn't count as a change of theirs.
+- For one supply, a comparison gives each claimant's award under every rule, what they gain by a change of rule, and which rules are best and worst for them.
+- Whole awards are rounded together, so they keep rules 1 and 2, and rule 3 between different claims. Equal claims can end up a unit apart.
+- A one-off division in whole units may fall as the supply grows. By the contested-garment rule, claims of 1, 3 and 9 are paid 0, 2 and 4 from a supply of 6, but 1, 1 and 5 from 7.
 - A spare unit goes to the largest remainder. If remainders tie, it goes to the smaller claim where the rule is equalizing losses, and otherwise to the larger. The contested-garment rule counts as equalizing losses once the supply is more than half of the total claimed. If the claims tie too, it goes to the earlier.
 - A claim of 0 counts as paid in full at every supply.
 - A stage that would have no length is left out. So a largest claim has no `nothing` or `half_claim` stage.
 - With no claims there are no awards, and the only breakpoint is 0.
 - If a claim and the supply are both negative, the refusal names the claim.
+
+### Rounds
+- A round starts from the claims as they now stand, the whole units that each claimant has been paid, and the new money in whole units. Earlier payments needn't have followed any rule, and a late claim is one that has been paid 0.
+- After a round, each claimant's exact total is the greater of what they had been paid and their exact award at one supply, the round's level. That's the lowest supply at which the payments add up as rule 7 says.
+- Whole payments have the same sum as the exact ones, and each is less than a unit from its exact one. Spare units go as they do in a division, with the round's level as the supply.
+- If nothing has been paid, a round's exact and whole payments are a division's exact and whole awards.
+- A wait is the most new money, as an exact amount, at which a claimant's exact payment is still 0. Someone who is paid in full has none, and that includes a claim of 0.
+- Catching up takes the least new money, as an exact amount, at which everyone's exact total is what the rule would award if all the money, old and new, were divided at once.
+- The refusal is the first of these that applies: a negative claim; a different number of amounts paid than of claims; the first position whose amount paid is negative or more than its claim; negative new money. Two empty lists are valid.
