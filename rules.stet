@@ -23,6 +23,13 @@ pub type Formula { pub readonly shape: Shape, pub readonly level: Level }
   claim @level.top.value() >= 0 and @level.bottom.value() > 0
   claim if @shape == :proportion { @level.top.value() <= @level.bottom.value() }
 
+pub fn Formula.new(shape: Shape, take level: Level) -> Formula {
+  proved require level.top.value() >= 0 and level.bottom.value() > 0
+  proved require if shape == :proportion { level.top.value() <= level.bottom.value() }
+
+  Formula { shape, level }
+}
+
 // Returns the formula by which the rule divides this supply.
 pub fn solve(claims: Ladder, rule: Rule, supply: Fraction) -> Formula {
   proved require supply.value().top >= 0

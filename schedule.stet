@@ -14,14 +14,24 @@ import ./rounding
 import ./rules { Formula, Rule }
 import ./stages { Stage, due, stages_of }
 
-// negative_claim holds the position of the first claim that's below zero.
-pub type Refusal = negative_claim(Int) | negative_supply
+// A case's Int is the first position that's at fault. The last four only come from rounds.
+pub type Refusal =
+  | negative_claim(Int)
+  | negative_supply
+  | wrong_number_paid
+  | negative_paid(Int)
+  | overpaid(Int)
+  | negative_new_money
 
 Refusal is Shown {
   fn text(self) -> Text {
     match self {
       :negative_claim(at) => "the claim at position {at} is negative"
       :negative_supply => "the supply is negative"
+      :wrong_number_paid => "the number of amounts paid isn't the number of claims"
+      :negative_paid(at) => "the amount paid at position {at} is negative"
+      :overpaid(at) => "the amount paid at position {at} is more than its claim"
+      :negative_new_money => "the new money is negative"
     }
   }
 }

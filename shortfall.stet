@@ -10,6 +10,7 @@ must not panic
 import ./comparison
 import ./fraction
 import ./promises { whole }
+import ./rounds
 import ./rules
 import ./schedule
 import ./stages
@@ -79,4 +80,11 @@ pub fn compare(claims: [Int], supply: Int) -> List<Comparison> fails Refusal {
   }
 
   comparison.compare(claims, Fraction.from_int(supply))
+}
+
+// Returns each claimant's exact payment in the next round, given the whole units that they've been
+// paid so far. Those who are behind what the rule awards catch up first, and nobody pays back.
+pub fn pay_round(claims: [Int], paid: [Int], new_money: Int, rule: Rule) -> List<Fraction>
+    fails Refusal {
+  rounds.payments(rounds.open_accounts(claims, paid), new_money, rule)
 }

@@ -1,0 +1,77 @@
+// A slow, plain version of paying in rounds. It follows the model's awards as the supply grows, and
+// is written from the rules in NOTES.md.
+
+import ./model
+import ./rules { Rule }
+
+// Amounts here are counted in specks.
+pub const specks_per_unit = 240
+
+// Up to four claims of at most 6, and what each has been paid.
+pub data World { claims: List<Int>, paid: List<Int> }
+
+// Every list of up to three of the model's small claims, with every way to have paid them.
+pub fn small_worlds() -> List<World> {
+  var worlds: List<World> = [World { claims: [], paid: [] }], at = 0
+  while worlds[at].claims.size < 3 {
+    for claimed in [0, 1, 2, 5] {
+      for paid in 0..=claimed {
+        worlds.push(World { claims: worlds[at].claims + [claimed], paid: worlds[at].paid + [paid] })
+      }
+    }
+
+    at += 1
+  }
+
+  worlds
+}
+
+// The rule's awards at one supply, and what it takes to bring each claimant up to theirs.
+data Step { awards: List<Int>, top_ups: List<Int> }
+
+// The steps are so close that every top-up moves in a straight line from one to the next.
+pub type Fund { world: World, rule: Rule, steps: List<Step> }
+
+pub fn Fund.new(world: World, rule: Rule) -> Fund {
+  claims = world.claims
+  divisions = if rule == :proportional {
+    List.filled_by(
+      61,
+      sixtieths => claims.map(claimed => claimed * sixtieths * specks_per_unit / 60),
+    )
+  } else {
+    List.filled_by(2 * claims.sum() + 1, halves => {
+      awards = model.awards(claims, halves * model.drops_per_unit / 2, rule)
+      awards.map(((top, bottom)) => top * specks_per_unit / bottom)
+    })
+  }
+
+  steps = divisions.map(awards => Step {
+    awards,
+    top_ups: List.filled_by(claims.size, i => max(awards[i] - world.paid[i] * specks_per_unit, 0)),
+  })
+
+  Fund { world, rule, steps }
+}
+
+// The level and the payments are in units, as numerators over `bottom`.
+pub data Round { level: Int, payments: List<Int>, bottom: Int }
+
+pub fn Fund.round(self, new_money: Int) -> Round {
+  payable = min(new_money, @world.claims.sum() - @world.paid.sum()) * specks_per_unit
+  enough = @steps.find_where(step => step.top_ups.sum() >= payable) else panic("the last pays all")
+  if enough == 0 {
+    return Round { level: 0, payments: @world.claims.map(_ => 0), bottom: 1 }
+  }
+
+  (low, high) = (@steps[enough - 1], @steps[enough])
+  (short, over) = (payable - low.top_ups.sum(), high.top_ups.sum() - payable)
+  Round {
+    level: low.awards.sum() * over + high.awards.sum() * short,
+    payments: List.filled_by(
+      @world.claims.size,
+      i => low.top_ups[i] * over + high.top_ups[i] * short,
+    ),
+    bottom: (short + over) * specks_per_unit,
+  }
+}

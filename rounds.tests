@@ -1,0 +1,143 @@
+import ./helpers { over }
+import ./round_model { Fund, World }
+import ./shortfall { divide, pay_round }
+
+fn exact(claims: [Int], paid: [Int], new_money: Int, rule: Rule) -> Text {
+  "{pay_round(claims, paid, new_money, rule)}"
+}
+
+// The package doesn't return a round's level, so this is the model's.
+fn level(claims: [Int], paid: [Int], new_money: Int, rule: Rule) -> Fraction {
+  round = Fund.new(World { claims, paid }, rule).round(new_money)
+  over(round.level, round.bottom)
+}
+
+test "a late claim catches up first, and then shares with the others" {
+  (claims, paid) = ([100, 200, 300], [50, 100, 0])
+  expect exact(claims, paid, 60, :proportional) == "[0, 0, 60]"
+  expect exact(claims, paid, 250, :proportional) == "[50/3, 100/3, 200]"
+}
+
+test "a round takes back no unit where a new division would" {
+  (claims, paid) = ([1, 3, 9], [0, 2, 4])
+  expect level(claims, paid, 1, :contested_garment) == over(13, 2)
+  expect exact(claims, paid, 1, :contested_garment) == "[1/2, 0, 1/2]"
+}
+
+test "by equal awards, those who have the least catch up first" {
+  (claims, paid) = ([100, 200, 300], [80, 20, 0])
+  expect exact(claims, paid, 75, :equal_awards) == "[0, 55/2, 95/2]"
+}
+
+test "by equal losses, those who are owed the most catch up first" {
+  (claims, paid) = ([100, 200, 300], [50, 75, 75])
+  expect exact(claims, paid, 151, :equal_losses) == "[0, 51/2, 251/2]"
+}
+
+test "where many supplies give the same totals, the level is the lowest" {
+  (claims, paid) = ([3, 5, 20], [0, 0, 15])
+  expect level(claims, paid, 4, :contested_garment) == over(13, 2)
+  expect exact(claims, paid, 4, :contested_garment) == "[3/2, 5/2, 0]"
+}
+
+test "a round pays no more than is owed" {
+  (claims, paid) = ([100, 200, 300], [100, 150, 290])
+  expect exact(claims, paid, 1000, :proportional) == "[0, 50, 10]"
+  expect exact(claims, paid, 0, :proportional) == "[0, 0, 0]"
+}
+
+test "with nothing paid, a round is a division" {
+  (claims, paid) = ([100, 200, 300], [0, 0, 0])
+  expect exact(claims, paid, 200, :equal_losses) == "[0, 50, 150]"
+}
+
+test "two empty lists are valid" {
+  rule = each(Rule.all)
+  expect exact([], [], each(0, 5), rule) == "[]"
+}
+
+fn expect_refused(claims: [Int], paid: [Int], expected: Refusal) {
+  rule = each(Rule.all)
+  expect pay_round(claims, paid, -1, rule) fails Refusal(refusal) and refusal == expected
+}
+
+test "a round is refused for the first thing that's wrong" {
+  (claims, paid, expected): (List<Int>, List<Int>, Refusal) = each(
+    ([5, -1], [9], :negative_claim(1)),
+    ([5, 7], [9], :wrong_number_paid),
+    ([], [0], :wrong_number_paid),
+    ([5, 7], [6, -1], :overpaid(0)),
+    ([5, 7], [5, -1], :negative_paid(1)),
+    ([5, 7], [Int.min_value(), 8], :negative_paid(0)),
+    ([5, 7], [5, 0], :negative_new_money),
+    ([], [], :negative_new_money),
+  )
+
+  expect_refused(claims, paid, expected)
+}
+
+test "a round's refusals say what's wrong" {
+  expect "{Refusal.wrong_number_paid}" == "the number of amounts paid isn't the number of claims"
+  expect "{Refusal.negative_paid(1)}" == "the amount paid at position 1 is negative"
+  expect "{Refusal.overpaid(0)}" == "the amount paid at position 0 is more than its claim"
+  expect "{Refusal.negative_new_money}" == "the new money is negative"
+}
+
+fn expect_as_modeled(world: World, rule: Rule) {
+  World { claims, paid } = world
+  fund = Fund.new(world, rule)
+  for new_money in 0..=claims.sum() - paid.sum() + 1 {
+    round = fund.round(new_money)
+    expect pay_round(claims, paid, new_money, rule)
+      == round.payments.map(top => over(top, round.bottom))
+  }
+}
+
+test "every small fund matches the model" {
+  rule = each(Rule.all)
+  for world in round_model.small_worlds() { expect_as_modeled(world, rule) }
+}
+
+type Small = Int where 0 <= it <= 6
+
+test "a fund with four claimants matches the model" (pairs: [(Small, Small); 4], rule: Rule) {
+  claims = pairs.map(((a, b)) => Int(max(a, b)))
+  expect_as_modeled(World { claims, paid: pairs.map(((a, b)) => Int(min(a, b))) }, rule)
+}
+
+type Amount = Int where it >= 0
+
+// Checks what has to hold of any round, with no model.
+fn expect_sound(claims: [Int], paid: [Int], new_money: Int, rule: Rule) {
+  payments = pay_round(claims, paid, new_money, rule)
+  with_less = pay_round(claims, paid, new_money / 2, rule)
+
+  var total = over(0, 1), total_owed = over(0, 1)
+  for i, payment in payments {
+    owed = over(claims[i] - paid[i], 1)
+    total = total.add(payment)
+    total_owed = total_owed.add(owed)
+    expect with_less[i].compare(over(0, 1)) >= 0 and payment.compare(with_less[i]) >= 0
+    expect payment.compare(owed) <= 0
+  }
+
+  money = over(new_money, 1)
+  expect total == if money.compare(total_owed) < 0 { money } else { total_owed }
+}
+
+test "a round is sound at any size" (pairs: List<(Amount, Amount)>, new_money: Amount, rule: Rule) {
+  claims = pairs.map(((a, b)) => Int(max(a, b)))
+  expect_sound(claims, pairs.map(((a, b)) => Int(min(a, b))), new_money, rule)
+}
+
+test "amounts paid can be as large as claims" {
+  most = Int.max_value()
+  paid = [most, most - 1, most / 2 + 1, most / 2, each(0, most - 2)]
+  expect_sound([most; 5], paid, each(1, most - 1, most), each(Rule.all))
+}
+
+test "a first round is a division at any size" (sizes: List<Amount>, supply: Amount, rule: Rule) {
+  claims = sizes.map(size => Int(size))
+  nothing = claims.map(_ => 0)
+  expect pay_round(claims, nothing, supply, rule) == divide(claims, supply, rule)
+}
