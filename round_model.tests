@@ -75,3 +75,23 @@ pub fn Fund.round(self, new_money: Int) -> Round {
     bottom: (short + over) * specks_per_unit,
   }
 }
+
+// Each payment is rounded down, and then the spare units are handed out one at a time.
+pub fn Fund.whole_payments(self, new_money: Int) -> List<Int> {
+  claims = @world.claims
+  Round { level, payments, bottom } = @round(new_money)
+  var units = payments.map(top => top / bottom)
+  var remainders = payments.map(top => top % bottom)
+
+  is_past_half = 2 * level > claims.sum() * bottom
+  by_loss = @rule == :equal_losses or (@rule == :contested_garment and is_past_half)
+  direction = if by_loss { 1 } else { -1 }
+  while units.sum() * bottom < payments.sum() {
+    places = List.filled_by(claims.size, i => (-remainders[i], direction * claims[i], i))
+    (_, _, next) = places.min() else panic("there's a claimant")
+    units[next] += 1
+    remainders[next] = 0
+  }
+
+  units
+}

@@ -7,6 +7,7 @@ import ./band { Band }
 import ./fraction { Fraction }
 import ./ladder { Ladder, Level }
 import ./lineup { Lineup }
+import ./rounding
 import ./rules { Formula, Rule }
 import ./schedule { Refusal }
 
@@ -28,6 +29,13 @@ pub fn open_accounts(claims: [Int], paid: [Int]) -> List<Account> fails Refusal 
 pub fn payments(accounts: [Account], new_money: Int, rule: Rule) -> List<Fraction> fails Refusal {
   formula = solve(accounts, new_money, rule)
   accounts.map(account => payment(formula, account))
+}
+
+pub fn whole_payments(accounts: [Account], new_money: Int, rule: Rule) -> List<Int> fails Refusal {
+  formula = solve(accounts, new_money, rule)
+  sum = total_paid(accounts) + min(i128(new_money), total_owed(accounts))
+  totals = rounding.round(formula, accounts, sum)
+  List.filled_by(accounts.size, i => totals[i] - accounts[i].paid)
 }
 
 fn payment(formula: Formula, account: Account) -> Fraction {
@@ -83,5 +91,7 @@ fn losses(accounts: [Account], parts: Int) -> Ladder {
 fn in_parts(amount: Int, parts: Int, height: Int) -> Int {
   Int(min(i128(amount) * parts, i128(height)))
 }
+
+fn total_paid(accounts: [Account]) -> i128 { accounts.sum(account => i128(account.paid)) }
 
 fn total_owed(accounts: [Account]) -> i128 { accounts.sum(account => i128(account.owed())) }

@@ -1,6 +1,7 @@
 import ./helpers { over }
+import ./model
 import ./round_model { Fund, World }
-import ./shortfall { divide, pay_round }
+import ./shortfall { divide, divide_whole, pay_round, pay_round_whole }
 
 fn exact(claims: [Int], paid: [Int], new_money: Int, rule: Rule) -> Text {
   "{pay_round(claims, paid, new_money, rule)}"
@@ -15,50 +16,61 @@ fn level(claims: [Int], paid: [Int], new_money: Int, rule: Rule) -> Fraction {
 test "a late claim catches up first, and then shares with the others" {
   (claims, paid) = ([100, 200, 300], [50, 100, 0])
   expect exact(claims, paid, 60, :proportional) == "[0, 0, 60]"
+  expect pay_round_whole(claims, paid, 60, :proportional) == [0, 0, 60]
   expect exact(claims, paid, 250, :proportional) == "[50/3, 100/3, 200]"
+  expect pay_round_whole(claims, paid, 250, :proportional) == [17, 33, 200]
 }
 
 test "a round takes back no unit where a new division would" {
   (claims, paid) = ([1, 3, 9], [0, 2, 4])
   expect level(claims, paid, 1, :contested_garment) == over(13, 2)
   expect exact(claims, paid, 1, :contested_garment) == "[1/2, 0, 1/2]"
+  expect pay_round_whole(claims, paid, 1, :contested_garment) == [0, 0, 1]
 }
 
 test "by equal awards, those who have the least catch up first" {
   (claims, paid) = ([100, 200, 300], [80, 20, 0])
   expect exact(claims, paid, 75, :equal_awards) == "[0, 55/2, 95/2]"
+  expect pay_round_whole(claims, paid, 75, :equal_awards) == [0, 27, 48]
 }
 
 test "by equal losses, those who are owed the most catch up first" {
   (claims, paid) = ([100, 200, 300], [50, 75, 75])
   expect exact(claims, paid, 151, :equal_losses) == "[0, 51/2, 251/2]"
+  expect pay_round_whole(claims, paid, 151, :equal_losses) == [0, 26, 125]
 }
 
 test "where many supplies give the same totals, the level is the lowest" {
   (claims, paid) = ([3, 5, 20], [0, 0, 15])
   expect level(claims, paid, 4, :contested_garment) == over(13, 2)
   expect exact(claims, paid, 4, :contested_garment) == "[3/2, 5/2, 0]"
+  expect pay_round_whole(claims, paid, 4, :contested_garment) == [1, 3, 0]
 }
 
 test "a round pays no more than is owed" {
   (claims, paid) = ([100, 200, 300], [100, 150, 290])
   expect exact(claims, paid, 1000, :proportional) == "[0, 50, 10]"
+  expect pay_round_whole(claims, paid, 1000, :proportional) == [0, 50, 10]
   expect exact(claims, paid, 0, :proportional) == "[0, 0, 0]"
+  expect pay_round_whole(claims, paid, 0, :proportional) == [0, 0, 0]
 }
 
 test "with nothing paid, a round is a division" {
   (claims, paid) = ([100, 200, 300], [0, 0, 0])
   expect exact(claims, paid, 200, :equal_losses) == "[0, 50, 150]"
+  expect pay_round_whole(claims, paid, 200, :equal_losses) == [0, 50, 150]
 }
 
 test "two empty lists are valid" {
   rule = each(Rule.all)
   expect exact([], [], each(0, 5), rule) == "[]"
+  expect pay_round_whole([], [], each(0, 5), rule).is_empty()
 }
 
 fn expect_refused(claims: [Int], paid: [Int], expected: Refusal) {
   rule = each(Rule.all)
   expect pay_round(claims, paid, -1, rule) fails Refusal(refusal) and refusal == expected
+  expect pay_round_whole(claims, paid, -1, rule) fails Refusal(refusal) and refusal == expected
 }
 
 test "a round is refused for the first thing that's wrong" {
@@ -90,6 +102,7 @@ fn expect_as_modeled(world: World, rule: Rule) {
     round = fund.round(new_money)
     expect pay_round(claims, paid, new_money, rule)
       == round.payments.map(top => over(top, round.bottom))
+    expect pay_round_whole(claims, paid, new_money, rule) == fund.whole_payments(new_money)
   }
 }
 
@@ -111,6 +124,7 @@ type Amount = Int where it >= 0
 fn expect_sound(claims: [Int], paid: [Int], new_money: Int, rule: Rule) {
   payments = pay_round(claims, paid, new_money, rule)
   with_less = pay_round(claims, paid, new_money / 2, rule)
+  units = pay_round_whole(claims, paid, new_money, rule)
 
   var total = over(0, 1), total_owed = over(0, 1)
   for i, payment in payments {
@@ -119,10 +133,15 @@ fn expect_sound(claims: [Int], paid: [Int], new_money: Int, rule: Rule) {
     total_owed = total_owed.add(owed)
     expect with_less[i].compare(over(0, 1)) >= 0 and payment.compare(with_less[i]) >= 0
     expect payment.compare(owed) <= 0
+
+    error = over(units[i], 1).sub(payment)
+    expect error.compare(over(-1, 1)) > 0 and error.compare(over(1, 1)) < 0
+    expect 0 <= units[i] <= claims[i] - paid[i]
   }
 
   money = over(new_money, 1)
   expect total == if money.compare(total_owed) < 0 { money } else { total_owed }
+  expect total == over(units.sum(), 1)
 }
 
 test "a round is sound at any size" (pairs: List<(Amount, Amount)>, new_money: Amount, rule: Rule) {
@@ -140,4 +159,41 @@ test "a first round is a division at any size" (sizes: List<Amount>, supply: Amo
   claims = sizes.map(size => Int(size))
   nothing = claims.map(_ => 0)
   expect pay_round(claims, nothing, supply, rule) == divide(claims, supply, rule)
+  expect pay_round_whole(claims, nothing, supply, rule) == divide_whole(claims, supply, rule)
+}
+
+test "every small first round is a division" {
+  rule = each(Rule.all)
+  for claims in model.small_worlds() {
+    nothing = claims.map(_ => 0)
+    for supply in 0..=claims.sum() + 1 {
+      expect pay_round(claims, nothing, supply, rule) == divide(claims, supply, rule)
+      expect pay_round_whole(claims, nothing, supply, rule) == divide_whole(claims, supply, rule)
+    }
+  }
+}
+
+fn expect_rounds_keep_order(claims: [Int], installments: [Int], rule: Rule) {
+  var paid = claims.map(_ => 0)
+  for new_money in installments {
+    for i, units in pay_round_whole(claims, paid, new_money, rule) { paid[i] += units }
+    for i, claimed in claims {
+      for j, larger in claims {
+        if larger > claimed {
+          expect paid[j] >= paid[i] and larger - paid[j] >= claimed - paid[i]
+        }
+      }
+    }
+  }
+}
+
+test "a fund that pays a few units at a time keeps the claims in order" {
+  (rule, step) = (each(Rule.all), each(1, 2, 3))
+  for claims in model.small_worlds() {
+    expect_rounds_keep_order(claims, List.filled(claims.sum(), step), rule)
+  }
+}
+
+test "any rounds keep the claims in order" (sizes: [u8; 8], amounts: [u8; 12], rule: Rule) {
+  expect_rounds_keep_order(sizes.map(size => Int(size)), amounts.map(amount => Int(amount)), rule)
 }

@@ -2,6 +2,7 @@
 
 part proofs/schedule
 
+import ./account
 import ./fraction { Fraction, Ratio }
 import ./ladder { Ladder }
 import ./promises { Share }
@@ -116,7 +117,7 @@ pub fn Schedule.whole_awards_at(self, supply: Int) -> List<Int> fails Refusal {
   }
 
   formula = @formula_at(Fraction.from_int(supply))
-  awards = rounding.round(formula, @claims, Int(min(i128(supply), @ladder.total())))
+  awards = rounding.round(formula, @claims.map(account.unpaid), min(i128(supply), @ladder.total()))
   proof if @awards_at(Fraction.from_int(supply)) returns exact {
     rounding.spare_units_go_in_order(formula, @rule, @claims, supply, exact, awards)
   }

@@ -88,3 +88,9 @@ pub fn pay_round(claims: [Int], paid: [Int], new_money: Int, rule: Rule) -> List
     fails Refusal {
   rounds.payments(rounds.open_accounts(claims, paid), new_money, rule)
 }
+
+// Returns the next round's payments in whole units. Each is its exact payment rounded up or down.
+pub fn pay_round_whole(claims: [Int], paid: [Int], new_money: Int, rule: Rule) -> List<Int>
+    fails Refusal {
+  rounds.whole_payments(rounds.open_accounts(claims, paid), new_money, rule)
+}

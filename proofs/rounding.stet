@@ -3,15 +3,15 @@
 
 part of rounding
 
-spec fn is_split(formula: Formula, claimed: Int, part: Part) -> Bool {
-  part.units * formula.scale() + part.remainder == formula.scaled_award(claimed)
+spec fn is_split(formula: Formula, account: Account, part: Part) -> Bool {
+  part.units * formula.scale() + part.remainder == account.scaled_total(formula)
     and 0 <= part.remainder < formula.scale()
-    and part.priority == if formula.caps_losses() { -claimed } else { claimed }
+    and part.priority == if formula.caps_losses() { -account.claimed } else { account.claimed }
 }
 
-spec fn are_split(formula: Formula, claims: [Int], parts: [Part]) -> Bool {
-  parts.size == claims.size and every i in 0..claims.size {
-    parts[i].claimant == i and is_split(formula, claims[i], parts[i])
+spec fn are_split(formula: Formula, accounts: [Account], parts: [Part]) -> Bool {
+  parts.size == accounts.size and every i in 0..accounts.size {
+    parts[i].claimant == i and is_split(formula, accounts[i], parts[i])
   }
 }
 
@@ -21,26 +21,27 @@ spec fn rounded(part: Part, first_without: Part) -> Int {
 
 proof fn remainders_make_the_spare_units(
   formula: Formula,
-  claims: [Int],
+  accounts: [Account],
   parts: [Part],
   spare: Int,
 ) {
-  require are_split(formula, claims, parts), parts.size > 0
-  require formula.scaled_total(claims) == (spare + parts.sum(part => part.units)) * formula.scale()
+  require are_split(formula, accounts, parts), parts.size > 0
+  require scaled_totals(formula, accounts)
+    == (spare + parts.sum(part => part.units)) * formula.scale()
   claim parts.sum(part => part.remainder) == spare * formula.scale()
   claim 0 <= spare < parts.size
 
-  parts_add_up(formula, claims, parts)
+  parts_add_up(formula, accounts, parts)
   sum_bounds(parts, part => part.remainder, 0, formula.scale() - 1)
 }
 
-proof fn parts_add_up(formula: Formula, claims: [Int], parts: [Part]) {
-  require are_split(formula, claims, parts)
-  claim formula.scaled_total(claims)
+proof fn parts_add_up(formula: Formula, accounts: [Account], parts: [Part]) {
+  require are_split(formula, accounts, parts)
+  claim scaled_totals(formula, accounts)
     == parts.sum(part => part.units) * formula.scale() + parts.sum(part => part.remainder)
 
   if parts.size > 0 {
-    parts_add_up(formula, claims[..parts.size - 1], parts[..parts.size - 1])
+    parts_add_up(formula, accounts[..parts.size - 1], parts[..parts.size - 1])
   }
 }
 
@@ -59,98 +60,124 @@ proof fn queue_is_served(parts: [Part], queue: [Part], spare: Int, scale: Int) {
   }
 }
 
-proof fn has_room_to_round_up(formula: Formula, claimed: Int, part: Part) {
-  require claimed >= 0, is_split(formula, claimed, part)
-  claim part.remainder == 0 or part.units < claimed
+proof fn has_room_to_round_up(formula: Formula, account: Account, part: Part) {
+  require is_split(formula, account, part)
+  claim part.remainder == 0 or part.units < account.claimed
 }
 
-proof fn rounding_keeps_the_total(parts: [Part], first_without: Part, awards: [Int]) {
-  require awards.size == parts.size
-  require every i in 0..parts.size { awards[i] == rounded(parts[i], first_without) }
-  claim awards.sum()
+proof fn rounding_keeps_the_total(parts: [Part], first_without: Part, totals: [Int]) {
+  require totals.size == parts.size
+  require every i in 0..parts.size { totals[i] == rounded(parts[i], first_without) }
+  claim totals.sum()
     == parts.sum(part => part.units) + parts.count(part => goes_before(part, first_without))
 
   if parts.size > 0 {
-    rounding_keeps_the_total(parts[..parts.size - 1], first_without, awards[..parts.size - 1])
+    rounding_keeps_the_total(parts[..parts.size - 1], first_without, totals[..parts.size - 1])
   }
 }
 
 proof fn rounding_is_fair(
   formula: Formula,
-  claims: [Int],
+  accounts: [Account],
   parts: [Part],
   first_without: Part,
-  awards: [Int],
+  totals: [Int],
 ) {
-  require are_split(formula, claims, parts), every claimed in claims { claimed >= 0 }
+  require are_split(formula, accounts, parts)
   require every part in parts { part.remainder > 0 or not goes_before(part, first_without) }
-  require awards.size == parts.size
-  require every i in 0..parts.size { awards[i] == rounded(parts[i], first_without) }
-  claim every i in 0..claims.size { promises.is_rounding(awards[i], formula.value(claims[i])) }
-  claim promises.whole_awards_are_fair(claims, awards)
+  require totals.size == parts.size
+  require every i in 0..parts.size { totals[i] == rounded(parts[i], first_without) }
+  claim every i in 0..accounts.size {
+    accounts[i].paid <= totals[i] <= accounts[i].claimed
+      and promises.is_rounding(totals[i], accounts[i].total(formula))
+  }
 
-  prove every i in 0..claims.size {
-    every j in 0..claims.size {
-      if claims[i] < claims[j] {
-        awards[i] <= awards[j] and claims[i] - awards[i] <= claims[j] - awards[j]
-      }
-    }
+  claim if are_in_order(accounts, accounts.map(account => account.paid)) {
+    are_in_order(accounts, totals)
+  }
+
+  prove every i in 0..accounts.size {
+    accounts[i].paid <= totals[i] <= accounts[i].claimed
+      and promises.is_rounding(totals[i], accounts[i].total(formula))
   } by {
-    splits_are_in_order(formula, claims[i], parts[i], claims[j], parts[j])
+    has_room_to_round_up(formula, accounts[i], parts[i])
+  }
+
+  if are_in_order(accounts, accounts.map(account => account.paid)) {
+    prove every i in 0..accounts.size {
+      every j in 0..accounts.size {
+        if accounts[i].claimed < accounts[j].claimed {
+          totals[i] <= totals[j]
+            and accounts[i].claimed - totals[i] <= accounts[j].claimed - totals[j]
+        }
+      }
+    } by {
+      splits_are_in_order(formula, accounts[i], parts[i], accounts[j], parts[j])
+    }
   }
 }
 
-// Whole units could only put two claims out of order if their awards, or their losses, round down
+// Whole units could only put two claims out of order if their totals, or their losses, round down
 // to the same number. Then the right one is ahead in the queue, unless neither has a remainder.
-proof fn splits_are_in_order(formula: Formula, smaller: Int, a: Part, larger: Int, b: Part) {
-  require is_split(formula, smaller, a), is_split(formula, larger, b), 0 <= smaller < larger
-  claim a.units <= b.units and smaller - a.units <= larger - b.units
+proof fn splits_are_in_order(
+  formula: Formula,
+  smaller: Account,
+  a: Part,
+  larger: Account,
+  b: Part,
+) {
+  require is_split(formula, smaller, a), is_split(formula, larger, b)
+  require smaller.claimed < larger.claimed
+  require smaller.paid <= larger.paid, smaller.owed() <= larger.owed()
+  claim a.units <= b.units and smaller.claimed - a.units <= larger.claimed - b.units
   claim if a.units == b.units { a.remainder == 0 or goes_before(b, a) }
-  claim if smaller - a.units == larger - b.units { b.remainder == 0 or goes_before(a, b) }
+  claim if smaller.claimed - a.units == larger.claimed - b.units {
+    b.remainder == 0 or goes_before(a, b)
+  }
 
   scale = formula.scale()
-  x = formula.scaled_award(smaller)
-  y = formula.scaled_award(larger)
-  scaling_keeps_order(smaller, larger, formula.level.bottom.value())
-  scaling_keeps_order(smaller, larger, formula.level.top.value())
-  prove if smaller * scale - x == larger * scale - y {
-    y == larger * scale or a.priority > b.priority
+  x = formula.scaled_award(smaller.claimed)
+  y = formula.scaled_award(larger.claimed)
+  scaling_keeps_order(smaller.claimed, larger.claimed, formula.level.bottom.value())
+  scaling_keeps_order(smaller.claimed, larger.claimed, formula.level.top.value())
+  prove if smaller.claimed * scale - x == larger.claimed * scale - y {
+    y == larger.claimed * scale or a.priority > b.priority
   }
 }
 
 proof fn rounding_follows_the_queue(
   formula: Formula,
-  claims: [Int],
+  accounts: [Account],
   parts: [Part],
   first_without: Part,
-  awards: [Int],
+  totals: [Int],
 ) {
-  require are_split(formula, claims, parts), awards.size == parts.size
-  require every i in 0..parts.size { awards[i] == rounded(parts[i], first_without) }
-  claim are_served_in_order(formula, claims, awards)
+  require are_split(formula, accounts, parts), totals.size == parts.size
+  require every i in 0..parts.size { totals[i] == rounded(parts[i], first_without) }
+  claim are_served_in_order(formula, accounts, totals)
 
-  prove every i in 0..claims.size {
-    every j in 0..claims.size {
-      payment(formula, i, claims[i], awards[i])
-        .waits_its_turn(payment(formula, j, claims[j], awards[j]), formula.caps_losses())
+  prove every i in 0..accounts.size {
+    every j in 0..accounts.size {
+      payment(formula, i, accounts[i], totals[i])
+        .waits_its_turn(payment(formula, j, accounts[j], totals[j]), formula.caps_losses())
     }
   } by {
-    splits_wait_their_turn(formula, claims[i], parts[i], claims[j], parts[j], first_without)
+    splits_wait_their_turn(formula, accounts[i], parts[i], accounts[j], parts[j], first_without)
   }
 }
 
 proof fn splits_wait_their_turn(
   formula: Formula,
-  my_claim: Int,
+  my_account: Account,
   a: Part,
-  their_claim: Int,
+  their_account: Account,
   b: Part,
   first_without: Part,
 ) {
-  mine = payment(formula, a.claimant, my_claim, rounded(a, first_without))
-  theirs = payment(formula, b.claimant, their_claim, rounded(b, first_without))
+  mine = payment(formula, a.claimant, my_account, rounded(a, first_without))
+  theirs = payment(formula, b.claimant, their_account, rounded(b, first_without))
 
-  require is_split(formula, my_claim, a), is_split(formula, their_claim, b)
+  require is_split(formula, my_account, a), is_split(formula, their_account, b)
 
   claim mine.waits_its_turn(theirs, formula.caps_losses())
 
@@ -177,7 +204,7 @@ pub proof fn spare_units_go_in_order(
   require formula.suits(rule),
     formula.suits_half(claims.sum(), whole(supply)),
     formula.gives(claims, exact)
-  require are_served_in_order(formula, claims, awards),
+  require are_served_in_order(formula, claims.map(unpaid), awards),
     promises.whole_awards_are_fair(claims, awards)
 
   claim promises.spare_units_go_in_order(rule, claims, supply, exact, awards)
@@ -200,8 +227,8 @@ pub proof fn spare_units_go_in_order(
 
 // Who has the better right doesn't depend on how the exact awards are written.
 proof fn turns_carry_over(formula: Formula, a: Payment, b: Payment, favors_smaller: Bool) {
-  mine = payment(formula, a.claimant, a.claimed, a.paid)
-  theirs = payment(formula, b.claimant, b.claimed, b.paid)
+  mine = payment(formula, a.claimant, unpaid(a.claimed), a.paid)
+  theirs = payment(formula, b.claimant, unpaid(b.claimed), b.paid)
 
   require a.exact.bottom > 0, a.exact.equals(mine.exact), a.paid <= a.claimed
   require b.exact.bottom > 0, b.exact.equals(theirs.exact)
