@@ -95,3 +95,9 @@ pub fn Fund.whole_payments(self, new_money: Int) -> List<Int> {
 
   units
 }
+
+// Returns the most new money, in specks, that pays this claimant nothing.
+pub fn Fund.wait(self, claimant: Int) -> Int? {
+  if @world.paid[claimant] == @world.claims[claimant] { return none }
+  @steps.filter(step => step.top_ups[claimant] == 0).map(step => step.top_ups.sum()).max()
+}

@@ -38,6 +38,42 @@ pub fn whole_payments(accounts: [Account], new_money: Int, rule: Rule) -> List<I
   List.filled_by(accounts.size, i => totals[i] - accounts[i].paid)
 }
 
+pub fn waits(accounts: [Account], rule: Rule) -> List<Fraction?> {
+  amounts = break_evens(accounts, rule)
+  List.filled_by(accounts.size, i => if accounts[i].owed() > 0 { amounts[i] } else { none })
+}
+
+// Returns, for each account, the new money at which the rule awards just what it has been paid.
+fn break_evens(accounts: [Account], rule: Rule) -> List<Fraction> {
+  owed = total_owed(accounts)
+  match rule {
+    :equal_awards => {
+      band = gains(accounts, 1)
+      accounts.map(account => from_parts(band.amount_at(account.paid), 1))
+    }
+    :equal_losses => {
+      ladder = losses(accounts, 1)
+      accounts.map(account => from_parts(owed - ladder.amount_at(account.owed()), 1))
+    }
+    :proportional => {
+      lineup = Lineup.new(accounts)
+      accounts.map(account => if account.claimed == 0 {
+        Fraction.from_int(0)
+      } else {
+        fraction.reduced(lineup.scaled_amount_at(account), Integer.from_int(account.claimed))
+      })
+    }
+    :contested_garment => {
+      (band, ladder) = (gains(accounts, 2), losses(accounts, 2))
+      accounts.map(account => if account.paid < account.owed() {
+        from_parts(band.amount_at(2 * account.paid), 2)
+      } else {
+        from_parts(2 * owed - ladder.amount_at(2 * account.owed()), 2)
+      })
+    }
+  }
+}
+
 fn payment(formula: Formula, account: Account) -> Fraction {
   scale = formula.denominator()
   lack = formula.numerator(account.claimed).sub(scale.mul_int(account.paid))
@@ -90,6 +126,10 @@ fn losses(accounts: [Account], parts: Int) -> Ladder {
 // Returns how much of a vessel of this height the amount fills.
 fn in_parts(amount: Int, parts: Int, height: Int) -> Int {
   Int(min(i128(amount) * parts, i128(height)))
+}
+
+fn from_parts(amount: i128, parts: Int) -> Fraction {
+  fraction.reduced(Integer.from_i128(amount), Integer.from_int(parts))
 }
 
 fn total_paid(accounts: [Account]) -> i128 { accounts.sum(account => i128(account.paid)) }

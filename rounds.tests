@@ -7,6 +7,12 @@ fn exact(claims: [Int], paid: [Int], new_money: Int, rule: Rule) -> Text {
   "{pay_round(claims, paid, new_money, rule)}"
 }
 
+fn waits_text(claims: [Int], paid: [Int], rule: Rule) -> Text {
+  shortfall.waits(claims, paid, rule)
+    .map(wait => wait.map(amount => "{amount}") else "none")
+    .join(", ")
+}
+
 // The package doesn't return a round's level, so this is the model's.
 fn level(claims: [Int], paid: [Int], new_money: Int, rule: Rule) -> Fraction {
   round = Fund.new(World { claims, paid }, rule).round(new_money)
@@ -19,6 +25,7 @@ test "a late claim catches up first, and then shares with the others" {
   expect pay_round_whole(claims, paid, 60, :proportional) == [0, 0, 60]
   expect exact(claims, paid, 250, :proportional) == "[50/3, 100/3, 200]"
   expect pay_round_whole(claims, paid, 250, :proportional) == [17, 33, 200]
+  expect waits_text(claims, paid, :proportional) == "150, 150, 0"
 }
 
 test "a round takes back no unit where a new division would" {
@@ -26,18 +33,21 @@ test "a round takes back no unit where a new division would" {
   expect level(claims, paid, 1, :contested_garment) == over(13, 2)
   expect exact(claims, paid, 1, :contested_garment) == "[1/2, 0, 1/2]"
   expect pay_round_whole(claims, paid, 1, :contested_garment) == [0, 0, 1]
+  expect waits_text(claims, paid, :contested_garment) == "0, 9/2, 1/2"
 }
 
 test "by equal awards, those who have the least catch up first" {
   (claims, paid) = ([100, 200, 300], [80, 20, 0])
   expect exact(claims, paid, 75, :equal_awards) == "[0, 55/2, 95/2]"
   expect pay_round_whole(claims, paid, 75, :equal_awards) == [0, 27, 48]
+  expect waits_text(claims, paid, :equal_awards) == "140, 20, 0"
 }
 
 test "by equal losses, those who are owed the most catch up first" {
   (claims, paid) = ([100, 200, 300], [50, 75, 75])
   expect exact(claims, paid, 151, :equal_losses) == "[0, 51/2, 251/2]"
   expect pay_round_whole(claims, paid, 151, :equal_losses) == [0, 26, 125]
+  expect waits_text(claims, paid, :equal_losses) == "250, 100, 0"
 }
 
 test "where many supplies give the same totals, the level is the lowest" {
@@ -45,6 +55,7 @@ test "where many supplies give the same totals, the level is the lowest" {
   expect level(claims, paid, 4, :contested_garment) == over(13, 2)
   expect exact(claims, paid, 4, :contested_garment) == "[3/2, 5/2, 0]"
   expect pay_round_whole(claims, paid, 4, :contested_garment) == [1, 3, 0]
+  expect waits_text(claims, paid, :contested_garment) == "0, 0, 4"
 }
 
 test "a round pays no more than is owed" {
@@ -53,24 +64,30 @@ test "a round pays no more than is owed" {
   expect pay_round_whole(claims, paid, 1000, :proportional) == [0, 50, 10]
   expect exact(claims, paid, 0, :proportional) == "[0, 0, 0]"
   expect pay_round_whole(claims, paid, 0, :proportional) == [0, 0, 0]
+  expect waits_text(claims, paid, :proportional) == "none, 0, 130/3"
 }
 
 test "with nothing paid, a round is a division" {
   (claims, paid) = ([100, 200, 300], [0, 0, 0])
   expect exact(claims, paid, 200, :equal_losses) == "[0, 50, 150]"
   expect pay_round_whole(claims, paid, 200, :equal_losses) == [0, 50, 150]
+  expect waits_text(claims, paid, :equal_losses) == "300, 100, 0"
 }
 
 test "two empty lists are valid" {
   rule = each(Rule.all)
   expect exact([], [], each(0, 5), rule) == "[]"
   expect pay_round_whole([], [], each(0, 5), rule).is_empty()
+  expect shortfall.waits([], [], rule).is_empty()
 }
 
 fn expect_refused(claims: [Int], paid: [Int], expected: Refusal) {
   rule = each(Rule.all)
   expect pay_round(claims, paid, -1, rule) fails Refusal(refusal) and refusal == expected
   expect pay_round_whole(claims, paid, -1, rule) fails Refusal(refusal) and refusal == expected
+  if expected != :negative_new_money {
+    expect shortfall.waits(claims, paid, rule) fails Refusal(refusal) and refusal == expected
+  }
 }
 
 test "a round is refused for the first thing that's wrong" {
@@ -95,6 +112,8 @@ test "a round's refusals say what's wrong" {
   expect "{Refusal.negative_new_money}" == "the new money is negative"
 }
 
+fn from_specks(specks: Int) -> Fraction { over(specks, round_model.specks_per_unit) }
+
 fn expect_as_modeled(world: World, rule: Rule) {
   World { claims, paid } = world
   fund = Fund.new(world, rule)
@@ -104,6 +123,9 @@ fn expect_as_modeled(world: World, rule: Rule) {
       == round.payments.map(top => over(top, round.bottom))
     expect pay_round_whole(claims, paid, new_money, rule) == fund.whole_payments(new_money)
   }
+
+  expect shortfall.waits(claims, paid, rule)
+    == List.filled_by(claims.size, i => fund.wait(i).map(from_specks))
 }
 
 test "every small fund matches the model" {
@@ -125,6 +147,8 @@ fn expect_sound(claims: [Int], paid: [Int], new_money: Int, rule: Rule) {
   payments = pay_round(claims, paid, new_money, rule)
   with_less = pay_round(claims, paid, new_money / 2, rule)
   units = pay_round_whole(claims, paid, new_money, rule)
+  waiting = shortfall.waits(claims, paid, rule)
+  money = over(new_money, 1)
 
   var total = over(0, 1), total_owed = over(0, 1)
   for i, payment in payments {
@@ -137,9 +161,11 @@ fn expect_sound(claims: [Int], paid: [Int], new_money: Int, rule: Rule) {
     error = over(units[i], 1).sub(payment)
     expect error.compare(over(-1, 1)) > 0 and error.compare(over(1, 1)) < 0
     expect 0 <= units[i] <= claims[i] - paid[i]
+
+    expect (waiting[i] is none) == (paid[i] == claims[i])
+    expect (payment != over(0, 1)) == (waiting[i] is some(wait) and money.compare(wait) > 0)
   }
 
-  money = over(new_money, 1)
   expect total == if money.compare(total_owed) < 0 { money } else { total_owed }
   expect total == over(units.sum(), 1)
 }
@@ -153,6 +179,12 @@ test "amounts paid can be as large as claims" {
   most = Int.max_value()
   paid = [most, most - 1, most / 2 + 1, most / 2, each(0, most - 2)]
   expect_sound([most; 5], paid, each(1, most - 1, most), each(Rule.all))
+}
+
+test "a wait can be more than an Int holds" {
+  most = Int.max_value()
+  expect waits_text([most; 4], [most - 1, 0, 0, 0], each(Rule.all))
+    == "27670116110564327418, 0, 0, 0"
 }
 
 test "a first round is a division at any size" (sizes: List<Amount>, supply: Amount, rule: Rule) {

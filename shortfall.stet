@@ -94,3 +94,9 @@ pub fn pay_round_whole(claims: [Int], paid: [Int], new_money: Int, rule: Rule) -
     fails Refusal {
   rounds.whole_payments(rounds.open_accounts(claims, paid), new_money, rule)
 }
+
+// Returns each claimant's wait, which is the most new money at which their exact payment is
+// still 0. It's none for someone who is paid in full.
+pub fn waits(claims: [Int], paid: [Int], rule: Rule) -> List<Fraction?> fails Refusal {
+  rounds.waits(rounds.open_accounts(claims, paid), rule)
+}
