@@ -101,3 +101,13 @@ pub fn Fund.wait(self, claimant: Int) -> Int? {
   if @world.paid[claimant] == @world.claims[claimant] { return none }
   @steps.filter(step => step.top_ups[claimant] == 0).map(step => step.top_ups.sum()).max()
 }
+
+// Returns the least new money, in specks, at which the totals are the awards of one division.
+pub fn Fund.catch_up(self) -> Int {
+  caught_up = @steps.first_where(step => {
+    step.awards
+      == List.filled_by(step.awards.size, i => @world.paid[i] * specks_per_unit + step.top_ups[i])
+  }) else panic("the last step pays everyone in full")
+
+  caught_up.top_ups.sum()
+}

@@ -39,12 +39,26 @@ pub fn whole_payments(accounts: [Account], new_money: Int, rule: Rule) -> List<I
 }
 
 pub fn waits(accounts: [Account], rule: Rule) -> List<Fraction?> {
-  amounts = break_evens(accounts, rule)
+  amounts = break_evens(accounts, rule, :last)
   List.filled_by(accounts.size, i => if accounts[i].owed() > 0 { amounts[i] } else { none })
 }
 
-// Returns, for each account, the new money at which the rule awards just what it has been paid.
-fn break_evens(accounts: [Account], rule: Rule) -> List<Fraction> {
+// The totals are those of one division as soon as nobody has been paid more than their award.
+pub fn catch_up(accounts: [Account], rule: Rule) -> Fraction {
+  var most = Fraction.from_int(0)
+  for i, amount in break_evens(accounts, rule, :first) {
+    if accounts[i].paid > 0 and amount.compare(most) > 0 { most = amount }
+  }
+
+  most
+}
+
+// An award can stand still as the supply grows, so a break-even is at one end of a range.
+type End = first | last
+
+// Returns, for each account, the new money at which the rule awards just what it has been paid. The
+// first is only meaningful if something has been paid, and the last if something is still owed.
+fn break_evens(accounts: [Account], rule: Rule, end: End) -> List<Fraction> {
   owed = total_owed(accounts)
   match rule {
     :equal_awards => {
@@ -65,13 +79,19 @@ fn break_evens(accounts: [Account], rule: Rule) -> List<Fraction> {
     }
     :contested_garment => {
       (band, ladder) = (gains(accounts, 2), losses(accounts, 2))
-      accounts.map(account => if account.paid < account.owed() {
+      accounts.map(account => if is_in_first_half(account, end) {
         from_parts(band.amount_at(2 * account.paid), 2)
       } else {
         from_parts(2 * owed - ladder.amount_at(2 * account.owed()), 2)
       })
     }
   }
+}
+
+// A claim that's exactly half paid gets there while awards are equalized, and moves on while losses
+// are.
+fn is_in_first_half(account: Account, end: End) -> Bool {
+  account.paid < account.owed() or (account.paid == account.owed() and end == :first)
 }
 
 fn payment(formula: Formula, account: Account) -> Fraction {

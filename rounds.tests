@@ -1,7 +1,7 @@
 import ./helpers { over }
 import ./model
 import ./round_model { Fund, World }
-import ./shortfall { divide, divide_whole, pay_round, pay_round_whole }
+import ./shortfall { Schedule, divide, divide_whole, pay_round, pay_round_whole }
 
 fn exact(claims: [Int], paid: [Int], new_money: Int, rule: Rule) -> Text {
   "{pay_round(claims, paid, new_money, rule)}"
@@ -26,6 +26,7 @@ test "a late claim catches up first, and then shares with the others" {
   expect exact(claims, paid, 250, :proportional) == "[50/3, 100/3, 200]"
   expect pay_round_whole(claims, paid, 250, :proportional) == [17, 33, 200]
   expect waits_text(claims, paid, :proportional) == "150, 150, 0"
+  expect shortfall.catch_up(claims, paid, :proportional) == over(150, 1)
 }
 
 test "a round takes back no unit where a new division would" {
@@ -34,6 +35,7 @@ test "a round takes back no unit where a new division would" {
   expect exact(claims, paid, 1, :contested_garment) == "[1/2, 0, 1/2]"
   expect pay_round_whole(claims, paid, 1, :contested_garment) == [0, 0, 1]
   expect waits_text(claims, paid, :contested_garment) == "0, 9/2, 1/2"
+  expect shortfall.catch_up(claims, paid, :contested_garment) == over(9, 2)
 }
 
 test "by equal awards, those who have the least catch up first" {
@@ -41,6 +43,7 @@ test "by equal awards, those who have the least catch up first" {
   expect exact(claims, paid, 75, :equal_awards) == "[0, 55/2, 95/2]"
   expect pay_round_whole(claims, paid, 75, :equal_awards) == [0, 27, 48]
   expect waits_text(claims, paid, :equal_awards) == "140, 20, 0"
+  expect shortfall.catch_up(claims, paid, :equal_awards) == over(140, 1)
 }
 
 test "by equal losses, those who are owed the most catch up first" {
@@ -48,6 +51,7 @@ test "by equal losses, those who are owed the most catch up first" {
   expect exact(claims, paid, 151, :equal_losses) == "[0, 51/2, 251/2]"
   expect pay_round_whole(claims, paid, 151, :equal_losses) == [0, 26, 125]
   expect waits_text(claims, paid, :equal_losses) == "250, 100, 0"
+  expect shortfall.catch_up(claims, paid, :equal_losses) == over(250, 1)
 }
 
 test "where many supplies give the same totals, the level is the lowest" {
@@ -56,6 +60,7 @@ test "where many supplies give the same totals, the level is the lowest" {
   expect exact(claims, paid, 4, :contested_garment) == "[3/2, 5/2, 0]"
   expect pay_round_whole(claims, paid, 4, :contested_garment) == [1, 3, 0]
   expect waits_text(claims, paid, :contested_garment) == "0, 0, 4"
+  expect shortfall.catch_up(claims, paid, :contested_garment) == over(4, 1)
 }
 
 test "a round pays no more than is owed" {
@@ -65,6 +70,7 @@ test "a round pays no more than is owed" {
   expect exact(claims, paid, 0, :proportional) == "[0, 0, 0]"
   expect pay_round_whole(claims, paid, 0, :proportional) == [0, 0, 0]
   expect waits_text(claims, paid, :proportional) == "none, 0, 130/3"
+  expect shortfall.catch_up(claims, paid, :proportional) == over(60, 1)
 }
 
 test "with nothing paid, a round is a division" {
@@ -72,6 +78,13 @@ test "with nothing paid, a round is a division" {
   expect exact(claims, paid, 200, :equal_losses) == "[0, 50, 150]"
   expect pay_round_whole(claims, paid, 200, :equal_losses) == [0, 50, 150]
   expect waits_text(claims, paid, :equal_losses) == "300, 100, 0"
+  expect shortfall.catch_up(claims, paid, :equal_losses) == over(0, 1)
+}
+
+test "a claim that's half paid is caught up with long before its wait ends" {
+  (claims, paid) = ([2, 10], [1, 0])
+  expect shortfall.catch_up(claims, paid, :contested_garment) == over(1, 1)
+  expect waits_text(claims, paid, :contested_garment) == "9, 0"
 }
 
 test "two empty lists are valid" {
@@ -79,6 +92,7 @@ test "two empty lists are valid" {
   expect exact([], [], each(0, 5), rule) == "[]"
   expect pay_round_whole([], [], each(0, 5), rule).is_empty()
   expect shortfall.waits([], [], rule).is_empty()
+  expect shortfall.catch_up([], [], rule) == over(0, 1)
 }
 
 fn expect_refused(claims: [Int], paid: [Int], expected: Refusal) {
@@ -87,6 +101,7 @@ fn expect_refused(claims: [Int], paid: [Int], expected: Refusal) {
   expect pay_round_whole(claims, paid, -1, rule) fails Refusal(refusal) and refusal == expected
   if expected != :negative_new_money {
     expect shortfall.waits(claims, paid, rule) fails Refusal(refusal) and refusal == expected
+    expect shortfall.catch_up(claims, paid, rule) fails Refusal(refusal) and refusal == expected
   }
 }
 
@@ -126,6 +141,7 @@ fn expect_as_modeled(world: World, rule: Rule) {
 
   expect shortfall.waits(claims, paid, rule)
     == List.filled_by(claims.size, i => fund.wait(i).map(from_specks))
+  expect shortfall.catch_up(claims, paid, rule) == from_specks(fund.catch_up())
 }
 
 test "every small fund matches the model" {
@@ -168,6 +184,31 @@ fn expect_sound(claims: [Int], paid: [Int], new_money: Int, rule: Rule) {
 
   expect total == if money.compare(total_owed) < 0 { money } else { total_owed }
   expect total == over(units.sum(), 1)
+  expect_least_catch_up(claims, paid, rule)
+}
+
+// Dividing all the money afresh takes nothing back once the fund has caught up, and does just
+// before.
+fn expect_least_catch_up(claims: [Int], paid: [Int], rule: Rule) {
+  needed = shortfall.catch_up(claims, paid, rule)
+  expect needed.compare(over(0, 1)) >= 0
+
+  var supply = needed
+  for amount in paid { supply = supply.add(over(amount, 1)) }
+
+  schedule = Schedule.new(claims, rule)
+  expect not takes_back(schedule.awards_at(supply), paid)
+  if needed != over(0, 1) {
+    expect takes_back(schedule.awards_at(supply.sub(over(1, Int.max_value()))), paid)
+  }
+}
+
+fn takes_back(awards: [Fraction], paid: [Int]) -> Bool {
+  for i, award in awards {
+    if award.compare(over(paid[i], 1)) < 0 { return true }
+  }
+
+  false
 }
 
 test "a round is sound at any size" (pairs: List<(Amount, Amount)>, new_money: Amount, rule: Rule) {

@@ -100,3 +100,9 @@ pub fn pay_round_whole(claims: [Int], paid: [Int], new_money: Int, rule: Rule) -
 pub fn waits(claims: [Int], paid: [Int], rule: Rule) -> List<Fraction?> fails Refusal {
   rounds.waits(rounds.open_accounts(claims, paid), rule)
 }
+
+// Returns the least new money at which everyone's exact total is what the rule would award if all
+// the money, old and new, were divided at once.
+pub fn catch_up(claims: [Int], paid: [Int], rule: Rule) -> Fraction fails Refusal {
+  rounds.catch_up(rounds.open_accounts(claims, paid), rule)
+}
