@@ -27,3 +27,11 @@ pub spec fn Account.total(self, formula: Formula) -> Ratio {
 pub spec fn scaled_totals(formula: Formula, accounts: [Account]) -> Int {
   accounts.sum(account => account.scaled_total(formula))
 }
+
+pub spec fn sum_claimed(accounts: [Account]) -> Int { accounts.sum(account => account.claimed) }
+
+pub spec fn sum_paid(accounts: [Account]) -> Int { accounts.sum(account => account.paid) }
+
+pub proof fn sums_are_bounded(accounts: [Account]) {
+  claim 0 <= sum_paid(accounts) <= sum_claimed(accounts) <= accounts.size * Int.max_value()
+}

@@ -2,20 +2,35 @@
 // who have been paid the least fraction of their claim are first in line, and the others join them
 // as that fraction, the level, rises to their own.
 
+part proofs/lineup
+
 import big { Integer }
-import ./account { Account }
+import ./account { Account, sum_claimed, sum_paid, sums_are_bounded }
 import ./ladder { Level }
 
 // The accounts in that order, without any claims of 0. claimed[k] and paid[k] are the totals of the
 // first k of them.
-pub type Lineup { accounts: List<Account>, claimed: List<i128>, paid: List<i128> }
+pub type Lineup { pub readonly accounts: List<Account>, claimed: List<i128>, paid: List<i128> }
+  claim every account in @accounts { account.claimed > 0 }
+  claim @accounts.sorted(is_behind)
+  claim @claimed.size == @accounts.size + 1 and @paid.size == @accounts.size + 1
+  claim every k in 0..@claimed.size { @claimed[k] == sum_claimed(@accounts[..k]) }
+  claim every k in 0..@paid.size { @paid[k] == sum_paid(@accounts[..k]) }
 
 pub fn Lineup.new(accounts: [Account]) -> Lineup {
+  claim is_permutation(result.accounts, accounts.filter(account => account.claimed > 0))
+
   var line = accounts.filter(account => account.claimed > 0)
+  proof can_be_sorted(line)
   line.sort_with(is_behind)
 
   var claimed: List<i128> = [0], paid: List<i128> = [0]
   for at, account in line {
+    invariant claimed.size == at + 1 and paid.size == at + 1
+    invariant every k in 0..claimed.size { claimed[k] == sum_claimed(line[..k]) }
+    invariant every k in 0..paid.size { paid[k] == sum_paid(line[..k]) }
+
+    proof sums_are_bounded(line[..at])
     claimed.push(claimed[at] + account.claimed)
     paid.push(paid[at] + account.paid)
   }
@@ -25,14 +40,27 @@ pub fn Lineup.new(accounts: [Account]) -> Lineup {
 
 // Returns the amount that brings the level up to this account's, times the account's claim.
 pub fn Lineup.scaled_amount_at(self, account: Account) -> Integer {
+  proved require account.claimed > 0
+  claim result.value() == lack(@accounts, account.paid, account.claimed)
+  claim never panics
+
   behind = @accounts.partition_point(other => is_behind(other, account))
+  proof lack_of_the_first(@accounts, behind, account.paid, account.claimed)
   due = Integer.from_i128(@claimed[behind]).mul_int(account.paid)
   due.sub(Integer.from_i128(@paid[behind]).mul_int(account.claimed))
 }
 
 // Returns the level that the amount reaches, which has to be less than all that's owed.
 pub fn Lineup.level(self, amount: Int) -> Level {
+  proved require 0 <= amount < sum_claimed(@accounts) - sum_paid(@accounts)
+  claim 0 <= result.top.value() <= result.bottom.value() and 0 < result.bottom.value() <= 1 << 120
+  claim lack(@accounts, result.top.value(), result.bottom.value()) == amount * result.bottom.value()
+
   reached = @accounts.partition_point(account => @reaches(amount, account))
+  prove reached == 0 or @reaches(amount, @accounts[reached - 1])
+  prove reached == @accounts.size or not @reaches(amount, @accounts[reached])
+  proof the_first_share_it(@accounts, reached, amount)
+  proof sums_are_bounded(@accounts[..reached])
   Level {
     top: Integer.from_i128(@paid[reached] + amount),
     bottom: Integer.from_i128(@claimed[reached]),
@@ -40,8 +68,17 @@ pub fn Lineup.level(self, amount: Int) -> Level {
 }
 
 fn Lineup.reaches(self, amount: Int, account: Account) -> Bool {
+  proved require account.claimed > 0
+  claim result == is_reached(@accounts, amount, account)
+  claim never panics
+
   @scaled_amount_at(account).compare(Integer.from_i128(i128(amount) * account.claimed)) <= 0
 }
 
 // Whether a has been paid a smaller fraction of its claim than b.
 fn is_behind(a: Account, b: Account) -> Bool { i128(a.paid) * b.claimed < i128(b.paid) * a.claimed }
+
+// What it takes to bring everyone up to the fraction top / bottom of their claim, times bottom.
+pub spec fn lack(accounts: [Account], top: Int, bottom: Int) -> Int {
+  accounts.sum(account => max(account.claimed * top - account.paid * bottom, 0))
+}
