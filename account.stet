@@ -1,6 +1,6 @@
 // One claimant's standing with a fund that pays in rounds.
 
-import ./fraction { Ratio, ratio }
+import ./fraction { Fraction, Ratio, ratio }
 import ./rules { Formula }
 
 pub data Account { claimed: Int, paid: Int } where 0 <= paid <= claimed
@@ -15,17 +15,22 @@ pub fn unpaid(claimed: Int) -> Account {
 
 // Claims are written in terms of these definitions, which are never compiled.
 
-// What the account has after a round by this formula, times the formula's scale.
-pub spec fn Account.scaled_total(self, formula: Formula) -> Int {
-  max(@paid * formula.scale(), formula.scaled_award(@claimed))
+// What it takes to bring the account up to the formula's award, times the formula's scale.
+pub spec fn Account.scaled_top_up(self, formula: Formula) -> Int {
+  max(formula.scaled_award(@claimed) - @paid * formula.scale(), 0)
 }
 
-pub spec fn Account.total(self, formula: Formula) -> Ratio {
-  ratio(@scaled_total(formula), formula.scale())
+pub spec fn Account.top_up(self, formula: Formula) -> Ratio {
+  ratio(@scaled_top_up(formula), formula.scale())
 }
 
-pub spec fn scaled_totals(formula: Formula, accounts: [Account]) -> Int {
-  accounts.sum(account => account.scaled_total(formula))
+pub spec fn scaled_cost(formula: Formula, accounts: [Account]) -> Int {
+  accounts.sum(account => account.scaled_top_up(formula))
+}
+
+pub spec fn are_top_ups(formula: Formula, accounts: [Account], payments: [Fraction]) -> Bool {
+  payments.size == accounts.size
+    and every i in 0..accounts.size { payments[i].value().equals(accounts[i].top_up(formula)) }
 }
 
 pub spec fn sum_claimed(accounts: [Account]) -> Int { accounts.sum(account => account.claimed) }

@@ -121,13 +121,24 @@ pub spec fn spare_units_go_in_order(
   exact: [Fraction],
   awards: [Int],
 ) -> Bool {
-  equalizes_losses =
-    rule == :equal_losses or (rule == :contested_garment and 2 * supply > claims.sum())
+  take_turns(claims, exact, awards, equalizes_losses(rule, claims, supply))
+}
+
+pub spec fn equalizes_losses(rule: Rule, claims: [Int], supply: Int) -> Bool {
+  rule == :equal_losses or (rule == :contested_garment and 2 * supply > claims.sum())
+}
+
+pub spec fn take_turns(
+  claims: [Int],
+  exact: [Fraction],
+  awards: [Int],
+  favors_smaller: Bool,
+) -> Bool {
   exact.size == claims.size and awards.size == claims.size and every i in 0..claims.size {
     every j in 0..claims.size {
       mine = Payment { claimant: i, claimed: claims[i], exact: exact[i].value(), paid: awards[i] }
       theirs = Payment { claimant: j, claimed: claims[j], exact: exact[j].value(), paid: awards[j] }
-      mine.waits_its_turn(theirs, equalizes_losses)
+      mine.waits_its_turn(theirs, favors_smaller)
     }
   }
 }

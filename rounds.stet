@@ -33,9 +33,7 @@ pub fn payments(accounts: [Account], new_money: Int, rule: Rule) -> List<Fractio
 
 pub fn whole_payments(accounts: [Account], new_money: Int, rule: Rule) -> List<Int> fails Refusal {
   formula = solve(accounts, new_money, rule)
-  sum = total_paid(accounts) + min(i128(new_money), total_owed(accounts))
-  totals = rounding.round(formula, accounts, sum)
-  List.filled_by(accounts.size, i => totals[i] - accounts[i].paid)
+  rounding.round(formula, accounts, Int(min(i128(new_money), total_owed(accounts))))
 }
 
 pub fn waits(accounts: [Account], rule: Rule) -> List<Fraction?> {
@@ -151,7 +149,5 @@ fn in_parts(amount: Int, parts: Int, height: Int) -> Int {
 fn from_parts(amount: i128, parts: Int) -> Fraction {
   fraction.reduced(Integer.from_i128(amount), Integer.from_int(parts))
 }
-
-fn total_paid(accounts: [Account]) -> i128 { accounts.sum(account => i128(account.paid)) }
 
 fn total_owed(accounts: [Account]) -> i128 { accounts.sum(account => i128(account.owed())) }

@@ -117,9 +117,12 @@ pub fn Schedule.whole_awards_at(self, supply: Int) -> List<Int> fails Refusal {
   }
 
   formula = @formula_at(Fraction.from_int(supply))
-  awards = rounding.round(formula, @claims.map(account.unpaid), min(i128(supply), @ladder.total()))
+  accounts = @claims.map(account.unpaid)
+  proof rounding.first_top_ups_are_awards(formula, @claims, accounts)
+  awards = rounding.round(formula, accounts, Int(min(i128(supply), @ladder.total())))
   proof if @awards_at(Fraction.from_int(supply)) returns exact {
-    rounding.spare_units_go_in_order(formula, @rule, @claims, supply, exact, awards)
+    favors_smaller = promises.equalizes_losses(@rule, @claims, supply)
+    rounding.spare_units_go_in_order(formula, favors_smaller, @claims, accounts, exact, awards)
   }
 
   awards

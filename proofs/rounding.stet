@@ -4,7 +4,7 @@
 part of rounding
 
 spec fn is_split(formula: Formula, account: Account, part: Part) -> Bool {
-  part.units * formula.scale() + part.remainder == account.scaled_total(formula)
+  part.units * formula.scale() + part.remainder == account.scaled_top_up(formula)
     and 0 <= part.remainder < formula.scale()
     and part.priority == if formula.caps_losses() { -account.claimed } else { account.claimed }
 }
@@ -26,7 +26,7 @@ proof fn remainders_make_the_spare_units(
   spare: Int,
 ) {
   require are_split(formula, accounts, parts), parts.size > 0
-  require scaled_totals(formula, accounts)
+  require scaled_cost(formula, accounts)
     == (spare + parts.sum(part => part.units)) * formula.scale()
   claim parts.sum(part => part.remainder) == spare * formula.scale()
   claim 0 <= spare < parts.size
@@ -37,7 +37,7 @@ proof fn remainders_make_the_spare_units(
 
 proof fn parts_add_up(formula: Formula, accounts: [Account], parts: [Part]) {
   require are_split(formula, accounts, parts)
-  claim scaled_totals(formula, accounts)
+  claim scaled_cost(formula, accounts)
     == parts.sum(part => part.units) * formula.scale() + parts.sum(part => part.remainder)
 
   if parts.size > 0 {
@@ -62,17 +62,17 @@ proof fn queue_is_served(parts: [Part], queue: [Part], spare: Int, scale: Int) {
 
 proof fn has_room_to_round_up(formula: Formula, account: Account, part: Part) {
   require is_split(formula, account, part)
-  claim part.remainder == 0 or part.units < account.claimed
+  claim part.remainder == 0 or part.units < account.owed()
 }
 
-proof fn rounding_keeps_the_total(parts: [Part], first_without: Part, totals: [Int]) {
-  require totals.size == parts.size
-  require every i in 0..parts.size { totals[i] == rounded(parts[i], first_without) }
-  claim totals.sum()
+proof fn rounding_keeps_the_total(parts: [Part], first_without: Part, awards: [Int]) {
+  require awards.size == parts.size
+  require every i in 0..parts.size { awards[i] == rounded(parts[i], first_without) }
+  claim awards.sum()
     == parts.sum(part => part.units) + parts.count(part => goes_before(part, first_without))
 
   if parts.size > 0 {
-    rounding_keeps_the_total(parts[..parts.size - 1], first_without, totals[..parts.size - 1])
+    rounding_keeps_the_total(parts[..parts.size - 1], first_without, awards[..parts.size - 1])
   }
 }
 
@@ -81,39 +81,32 @@ proof fn rounding_is_fair(
   accounts: [Account],
   parts: [Part],
   first_without: Part,
-  totals: [Int],
+  awards: [Int],
 ) {
   require are_split(formula, accounts, parts)
   require every part in parts { part.remainder > 0 or not goes_before(part, first_without) }
-  require totals.size == parts.size
-  require every i in 0..parts.size { totals[i] == rounded(parts[i], first_without) }
+  require awards.size == parts.size
+  require every i in 0..parts.size { awards[i] == rounded(parts[i], first_without) }
   claim every i in 0..accounts.size {
-    accounts[i].paid <= totals[i] <= accounts[i].claimed
-      and promises.is_rounding(totals[i], accounts[i].total(formula))
+    0 <= awards[i] <= accounts[i].owed()
+      and promises.is_rounding(awards[i], accounts[i].top_up(formula))
   }
 
-  claim if are_in_order(accounts, accounts.map(account => account.paid)) {
-    are_in_order(accounts, totals)
-  }
+  claim keep_order(accounts, awards)
 
   prove every i in 0..accounts.size {
-    accounts[i].paid <= totals[i] <= accounts[i].claimed
-      and promises.is_rounding(totals[i], accounts[i].total(formula))
+    0 <= awards[i] <= accounts[i].owed()
+      and promises.is_rounding(awards[i], accounts[i].top_up(formula))
   } by {
     has_room_to_round_up(formula, accounts[i], parts[i])
   }
 
-  if are_in_order(accounts, accounts.map(account => account.paid)) {
-    prove every i in 0..accounts.size {
-      every j in 0..accounts.size {
-        if accounts[i].claimed < accounts[j].claimed {
-          totals[i] <= totals[j]
-            and accounts[i].claimed - totals[i] <= accounts[j].claimed - totals[j]
-        }
-      }
-    } by {
-      splits_are_in_order(formula, accounts[i], parts[i], accounts[j], parts[j])
+  prove every i in 0..accounts.size {
+    every j in 0..accounts.size {
+      stay_in_order(accounts[i], awards[i], accounts[j], awards[j])
     }
+  } by {
+    splits_are_in_order(formula, accounts[i], parts[i], accounts[j], parts[j], first_without)
   }
 }
 
@@ -125,24 +118,49 @@ proof fn splits_are_in_order(
   a: Part,
   larger: Account,
   b: Part,
+  first_without: Part,
 ) {
   require is_split(formula, smaller, a), is_split(formula, larger, b)
-  require smaller.claimed < larger.claimed
-  require smaller.paid <= larger.paid, smaller.owed() <= larger.owed()
-  claim a.units <= b.units and smaller.claimed - a.units <= larger.claimed - b.units
-  claim if a.units == b.units { a.remainder == 0 or goes_before(b, a) }
-  claim if smaller.claimed - a.units == larger.claimed - b.units {
-    b.remainder == 0 or goes_before(a, b)
+  require a.remainder > 0 or not goes_before(a, first_without)
+  require b.remainder > 0 or not goes_before(b, first_without)
+  claim stay_in_order(smaller, rounded(a, first_without), larger, rounded(b, first_without))
+
+  if smaller.claimed >= larger.claimed
+      or smaller.paid > larger.paid
+      or smaller.owed() > larger.owed() {
+    return
   }
 
   scale = formula.scale()
-  x = formula.scaled_award(smaller.claimed)
-  y = formula.scaled_award(larger.claimed)
-  scaling_keeps_order(smaller.claimed, larger.claimed, formula.level.bottom.value())
-  scaling_keeps_order(smaller.claimed, larger.claimed, formula.level.top.value())
-  prove if smaller.claimed * scale - x == larger.claimed * scale - y {
-    y == larger.claimed * scale or a.priority > b.priority
+  awards_are_in_order(formula, smaller.claimed, larger.claimed)
+  scaling_keeps_order(smaller.paid, larger.paid, scale)
+  scaling_keeps_order(smaller.owed(), larger.owed(), scale)
+  scaling_keeps_order(smaller.paid + a.units, larger.paid + b.units, scale)
+  scaling_keeps_order(smaller.owed() - a.units, larger.owed() - b.units, scale)
+  prove smaller.paid + a.units <= larger.paid + b.units
+  prove smaller.owed() - a.units <= larger.owed() - b.units
+  prove if smaller.paid + a.units == larger.paid + b.units { a.remainder == 0 or goes_before(b, a) }
+  prove if smaller.owed() - a.units == larger.owed() - b.units {
+    b.remainder == 0 or goes_before(a, b)
   }
+}
+
+// Where two claims get the same or lose the same, and it isn't 0, that's what the rule equalizes.
+proof fn awards_are_in_order(formula: Formula, smaller: Int, larger: Int) {
+  mine = formula.scaled_award(smaller)
+  theirs = formula.scaled_award(larger)
+  my_loss = smaller * formula.scale() - mine
+  their_loss = larger * formula.scale() - theirs
+
+  require 0 <= smaller < larger
+
+  claim mine <= theirs and my_loss <= their_loss
+  claim if mine == theirs { mine == 0 or not formula.caps_losses() }
+  claim if my_loss == their_loss { my_loss == 0 or formula.caps_losses() }
+
+  scaling_keeps_order(smaller, larger, formula.level.bottom.value())
+  scaling_keeps_order(smaller, larger, formula.level.top.value())
+  scaling_keeps_order(formula.level.top.value(), formula.level.bottom.value(), larger - smaller)
 }
 
 proof fn rounding_follows_the_queue(
@@ -150,16 +168,16 @@ proof fn rounding_follows_the_queue(
   accounts: [Account],
   parts: [Part],
   first_without: Part,
-  totals: [Int],
+  awards: [Int],
 ) {
-  require are_split(formula, accounts, parts), totals.size == parts.size
-  require every i in 0..parts.size { totals[i] == rounded(parts[i], first_without) }
-  claim are_served_in_order(formula, accounts, totals)
+  require are_split(formula, accounts, parts), awards.size == parts.size
+  require every i in 0..parts.size { awards[i] == rounded(parts[i], first_without) }
+  claim are_served_in_order(formula, accounts, awards)
 
   prove every i in 0..accounts.size {
     every j in 0..accounts.size {
-      payment(formula, i, accounts[i], totals[i])
-        .waits_its_turn(payment(formula, j, accounts[j], totals[j]), formula.caps_losses())
+      payment(formula, i, accounts[i], awards[i])
+        .waits_its_turn(payment(formula, j, accounts[j], awards[j]), formula.caps_losses())
     }
   } by {
     splits_wait_their_turn(formula, accounts[i], parts[i], accounts[j], parts[j], first_without)
@@ -192,52 +210,84 @@ proof fn splits_wait_their_turn(
 
 pub proof fn spare_units_go_in_order(
   formula: Formula,
-  rule: Rule,
+  favors_smaller: Bool,
   claims: [Int],
-  supply: Int,
+  accounts: [Account],
   exact: [Fraction],
   awards: [Int],
 ) {
-  equalizes_losses =
-    rule == :equal_losses or (rule == :contested_garment and 2 * supply > claims.sum())
+  require formula.shape == :in_full or favors_smaller == formula.caps_losses()
+  require are_top_ups(formula, accounts, exact), are_served_in_order(formula, accounts, awards)
+  require claims.size == accounts.size,
+    every i in 0..claims.size {
+      claims[i] == accounts[i].claimed and awards[i] <= accounts[i].owed()
+    }
 
-  require formula.suits(rule),
-    formula.suits_half(claims.sum(), whole(supply)),
-    formula.gives(claims, exact)
-  require are_served_in_order(formula, claims.map(unpaid), awards),
-    promises.whole_awards_are_fair(claims, awards)
-
-  claim promises.spare_units_go_in_order(rule, claims, supply, exact, awards)
+  claim promises.take_turns(claims, exact, awards, favors_smaller)
 
   prove every i in 0..claims.size {
     every j in 0..claims.size {
       mine = Payment { claimant: i, claimed: claims[i], exact: exact[i].value(), paid: awards[i] }
       theirs = Payment { claimant: j, claimed: claims[j], exact: exact[j].value(), paid: awards[j] }
-      mine.waits_its_turn(theirs, equalizes_losses)
+      mine.waits_its_turn(theirs, favors_smaller)
     }
   } by {
     turns_carry_over(
       formula,
+      accounts[i],
       Payment { claimant: i, claimed: claims[i], exact: exact[i].value(), paid: awards[i] },
+      accounts[j],
       Payment { claimant: j, claimed: claims[j], exact: exact[j].value(), paid: awards[j] },
-      equalizes_losses,
+      favors_smaller,
     )
   }
 }
 
 // Who has the better right doesn't depend on how the exact awards are written.
-proof fn turns_carry_over(formula: Formula, a: Payment, b: Payment, favors_smaller: Bool) {
-  mine = payment(formula, a.claimant, unpaid(a.claimed), a.paid)
-  theirs = payment(formula, b.claimant, unpaid(b.claimed), b.paid)
+proof fn turns_carry_over(
+  formula: Formula,
+  my_account: Account,
+  a: Payment,
+  their_account: Account,
+  b: Payment,
+  favors_smaller: Bool,
+) {
+  mine = payment(formula, a.claimant, my_account, a.paid)
+  theirs = payment(formula, b.claimant, their_account, b.paid)
 
-  require a.exact.bottom > 0, a.exact.equals(mine.exact), a.paid <= a.claimed
-  require b.exact.bottom > 0, b.exact.equals(theirs.exact)
+  require a.exact.bottom > 0, a.exact.equals(mine.exact), a.claimed == mine.claimed
+  require b.exact.bottom > 0, b.exact.equals(theirs.exact), b.claimed == theirs.claimed
+  require a.paid <= my_account.owed()
   require formula.shape == :in_full or favors_smaller == formula.caps_losses()
   require mine.waits_its_turn(theirs, formula.caps_losses())
 
   claim a.waits_its_turn(b, favors_smaller)
 
-  scale = formula.scale()
+  if formula.shape == :in_full {
+    scaling_keeps_order(a.paid, my_account.owed(), formula.scale())
+    prove not mine.is_rounded_up()
+  }
+
+  prove mine.waits_its_turn(theirs, favors_smaller)
+  same_turns(mine, a, theirs, b, formula.scale(), favors_smaller)
+}
+
+proof fn same_turns(
+  mine: Payment,
+  a: Payment,
+  theirs: Payment,
+  b: Payment,
+  scale: Int,
+  favors_smaller: Bool,
+) {
+  require scale > 0, mine.exact.bottom == scale, theirs.exact.bottom == scale
+  require a.exact.bottom > 0, a.exact.equals(mine.exact), a == Payment { ..mine, exact: a.exact }
+  require b.exact.bottom > 0,
+    b.exact.equals(theirs.exact),
+    b == Payment { ..theirs, exact: b.exact }
+  require mine.waits_its_turn(theirs, favors_smaller)
+  claim a.waits_its_turn(b, favors_smaller)
+
   x = mine.exact.top - (a.paid - 1) * scale
   y = theirs.exact.top - b.paid * scale
   scaled.same_order(a.exact, mine.exact.top, whole(a.paid), a.paid * scale, scale)
@@ -250,4 +300,18 @@ proof fn turns_carry_over(formula: Formula, a: Payment, b: Payment, favors_small
     y,
     scale,
   )
+}
+
+// With nothing paid, the top-ups are the formula's awards.
+pub proof fn first_top_ups_are_awards(formula: Formula, claims: [Int], accounts: [Account]) {
+  require accounts.size == claims.size
+  require every i in 0..claims.size { accounts[i].claimed == claims[i] and accounts[i].paid == 0 }
+  claim every i in 0..claims.size { accounts[i].top_up(formula) == formula.value(claims[i]) }
+  claim scaled_cost(formula, accounts) == formula.scaled_total(claims)
+
+  if claims.size > 0 {
+    last = claims.size - 1
+    first_top_ups_are_awards(formula, claims[..last], accounts[..last])
+    prove formula.scaled_award(claims[last]) >= 0
+  }
 }
