@@ -19,14 +19,7 @@ pub fn round(formula: Formula, accounts: [Account], payable: Int) -> List<Int> {
   proved require scaled_cost(formula, accounts) == payable * formula.scale()
   proved require formula.scale() <= i128.max_value()
   claim result.sum() == payable
-  claim result.size == accounts.size
-  claim every i in 0..accounts.size {
-    0 <= result[i] <= accounts[i].owed()
-      and promises.is_rounding(result[i], accounts[i].top_up(formula))
-  }
-
-  claim keep_order(accounts, result)
-  claim are_served_in_order(formula, accounts, result)
+  claim are_rounded(formula, accounts, result)
 
   if accounts.is_empty() { return [] }
 
@@ -88,6 +81,16 @@ fn goes_before(a: Part, b: Part) -> Bool {
   if a.remainder != b.remainder { return a.remainder > b.remainder }
   if a.priority != b.priority { return a.priority > b.priority }
   a.claimant < b.claimant
+}
+
+// Whether the awards are the formula's top-ups, each rounded up or down as it should be.
+pub spec fn are_rounded(formula: Formula, accounts: [Account], awards: [Int]) -> Bool {
+  keep_order(accounts, awards)
+    and are_served_in_order(formula, accounts, awards)
+    and every i in 0..accounts.size {
+      0 <= awards[i] <= accounts[i].owed()
+        and promises.is_rounding(awards[i], accounts[i].top_up(formula))
+    }
 }
 
 // Whether a larger claim that had neither received nor lost less still hasn't after the awards.

@@ -1,23 +1,34 @@
 // Pays new money to claimants who have been paid something already. A round comes down to one of
 // the rule's formulas, and tops up everyone whom it awards more than they have.
 
+part proofs/rounds
+
 import big { Integer }
-import ./account { Account }
+import ./account { Account, are_top_ups, scaled_cost, sum_claimed, sum_paid, sums_are_bounded }
 import ./band { Band }
-import ./fraction { Fraction }
-import ./ladder { Ladder, Level }
-import ./lineup { Lineup }
+import ./fraction { Fraction, ratio }
+import ./ladder { Ladder, Level, held }
+import ./lineup { Lineup, empty_claims_count_for_nothing, lack }
+import ./promises { whole }
+import ./proofs/scaled
+import ./round_promises
 import ./rounding
-import ./rules { Formula, Rule }
+import ./rules { Formula, Rule, Shape }
 import ./schedule { Refusal }
 
 // Pairs each claim with what it has been paid.
 pub fn open_accounts(claims: [Int], paid: [Int]) -> List<Account> fails Refusal {
+  claim fails == not round_promises.are_valid(claims, paid)
+  claim if fails Refusal(refusal) { round_promises.comes_first(claims, paid, refusal) }
+  claim if succeeds { are_opened(claims, paid, result) }
+
   if claims.find_where(claimed => claimed < 0) is some(at) { fail :negative_claim(at) }
   if paid.size != claims.size { fail :wrong_number_paid }
 
   var accounts = List<Account>()
   for at, claimed in claims {
+    invariant are_opened(claims[..at], paid[..at], accounts)
+
     if paid[at] < 0 { fail :negative_paid(at) }
     if paid[at] > claimed { fail :overpaid(at) }
     accounts.push(Account { claimed, paid: paid[at] })
@@ -27,11 +38,24 @@ pub fn open_accounts(claims: [Int], paid: [Int]) -> List<Account> fails Refusal 
 }
 
 pub fn payments(accounts: [Account], new_money: Int, rule: Rule) -> List<Fraction> fails Refusal {
+  claim fails == (new_money < 0)
+  claim if fails Refusal(refusal) { refusal == :negative_new_money }
+  claim if succeeds and solve(accounts, new_money, rule) returns formula {
+    are_top_ups(formula, accounts, result)
+  }
+
   formula = solve(accounts, new_money, rule)
   accounts.map(account => payment(formula, account))
 }
 
 pub fn whole_payments(accounts: [Account], new_money: Int, rule: Rule) -> List<Int> fails Refusal {
+  claim fails == (new_money < 0)
+  claim if fails Refusal(refusal) { refusal == :negative_new_money }
+  claim if succeeds { result.sum() == payable(accounts, new_money) }
+  claim if succeeds and solve(accounts, new_money, rule) returns formula {
+    rounding.are_rounded(formula, accounts, result)
+  }
+
   formula = solve(accounts, new_money, rule)
   rounding.round(formula, accounts, Int(min(i128(new_money), total_owed(accounts))))
 }
@@ -93,26 +117,37 @@ fn is_in_first_half(account: Account, end: End) -> Bool {
 }
 
 fn payment(formula: Formula, account: Account) -> Fraction {
+  claim result.value().equals(account.top_up(formula))
+
   scale = formula.denominator()
-  lack = formula.numerator(account.claimed).sub(scale.mul_int(account.paid))
-  if lack.sign() > 0 { fraction.reduced(lack, scale) } else { Fraction.from_int(0) }
+  short = formula.numerator(account.claimed).sub(scale.mul_int(account.paid))
+  if short.sign() > 0 { fraction.reduced(short, scale) } else { Fraction.from_int(0) }
 }
 
 // Returns a formula whose top-ups add up to the new money, or to all that's owed if that's less.
-fn solve(accounts: [Account], new_money: Int, rule: Rule) -> Formula fails Refusal {
+pub fn solve(accounts: [Account], new_money: Int, rule: Rule) -> Formula fails Refusal {
+  claim fails == (new_money < 0)
+  claim if fails Refusal(refusal) { refusal == :negative_new_money }
+  claim if succeeds { result.suits(rule) and result.scale() <= i128.max_value() }
+  claim if succeeds {
+    scaled_cost(result, accounts) == payable(accounts, new_money) * result.scale()
+  }
+
+  claim if succeeds and rule == :contested_garment and result.shape != :in_full {
+    result.caps_losses() == (2 * new_money > short_of_half(accounts))
+  }
+
   if new_money < 0 { fail :negative_new_money }
 
   one = Integer.from_int(1)
   missing = total_owed(accounts) - new_money
-  if missing <= 0 {
-    return Formula.new(:in_full, Level { top: Integer.from_int(0), bottom: one })
-  }
-
-  match rule {
-    :equal_awards => Formula.new(:capped_award, gains(accounts, 1).level(new_money))
-    :equal_losses =>
-      Formula.new(:capped_loss, losses(accounts, 1).level(Integer.from_i128(missing), one))
-    :proportional => Formula.new(:proportion, Lineup.new(accounts).level(new_money))
+  proof sums_are_bounded(accounts)
+  proof empty_claims_count_for_nothing(accounts, 0, 1)
+  (shape, level): (Shape, Level) = match rule {
+    _ if missing <= 0 => (:in_full, Level { top: Integer.from_int(0), bottom: one })
+    :equal_awards => (:capped_award, gains(accounts, 1).level(new_money))
+    :equal_losses => (:capped_loss, losses(accounts, 1).level(Integer.from_i128(missing), one))
+    :proportional => (:proportion, Lineup.new(accounts).level(new_money))
     :contested_garment => {
       // Money that just fills the half claims could stand for a range of supplies. The level is the
       // lowest of them, so it isn't past half of the total, and a spare unit goes to a larger
@@ -120,34 +155,89 @@ fn solve(accounts: [Account], new_money: Int, rule: Rule) -> Formula fails Refus
       first_halves = gains(accounts, 2)
       halves = 2 * i128(new_money)
       if halves <= first_halves.total() {
-        Formula.new(:half_capped_award, first_halves.level(halves))
+        (:half_capped_award, first_halves.level(halves))
       } else {
-        level = losses(accounts, 2).level(Integer.from_i128(2 * missing), one)
-        Formula.new(:half_capped_loss, level)
+        (:half_capped_loss, losses(accounts, 2).level(Integer.from_i128(2 * missing), one))
       }
     }
   }
+
+  formula = Formula.new(shape, level)
+  proof level_takes_the_money(formula, accounts, new_money)
+  formula
 }
 
-// The vessels that hold the payments while awards are equalized. Amounts are counted in parts of a
-// unit, so with 2 parts a vessel as tall as a claim stands for half of it.
-fn gains(accounts: [Account], parts: Int) -> Band {
+// Amounts are counted in this many parts of a unit. With 2, a vessel that's as tall as a claim
+// stands for half of it.
+type Parts = Int where 1 <= it <= 2
+
+// The vessels that hold the payments while awards are equalized.
+fn gains(accounts: [Account], parts: Parts) -> Band {
+  claim is_permutation(result.floors.rungs, floors_of(accounts, parts))
+  claim is_permutation(result.ceilings.rungs, ceilings_of(accounts))
+  claim result.ceilings.rungs.sum() - result.floors.rungs.sum()
+    == if parts == 1 { sum_owed(accounts) } else { short_of_half(accounts) }
+
+  proof vessels_add_up(accounts, parts)
   floors = accounts.map(account => in_parts(account.paid, parts, account.claimed))
   Band.new(floors, accounts.map(account => account.claimed))
 }
 
 // The vessels that hold what's still owed after the round, while losses are equalized.
-fn losses(accounts: [Account], parts: Int) -> Ladder {
+fn losses(accounts: [Account], parts: Parts) -> Ladder {
+  claim is_permutation(result.rungs, depths_of(accounts, parts))
+  claim result.rungs.sum()
+    == if parts == 1 {
+      sum_owed(accounts)
+    } else {
+      2 * sum_owed(accounts) - short_of_half(accounts)
+    }
+
+  proof vessels_add_up(accounts, parts)
   Ladder.new(accounts.map(account => in_parts(account.owed(), parts, account.claimed)))
 }
 
 // Returns how much of a vessel of this height the amount fills.
-fn in_parts(amount: Int, parts: Int, height: Int) -> Int {
+fn in_parts(amount: Int, parts: Parts, height: Int) -> Int {
+  proved require amount >= 0
+  claim result == min(amount * parts, height)
+
   Int(min(i128(amount) * parts, i128(height)))
 }
 
-fn from_parts(amount: i128, parts: Int) -> Fraction {
+fn from_parts(amount: i128, parts: Parts) -> Fraction {
+  claim result.value().equals(ratio(amount, parts))
+
   fraction.reduced(Integer.from_i128(amount), Integer.from_int(parts))
 }
 
-fn total_owed(accounts: [Account]) -> i128 { accounts.sum(account => i128(account.owed())) }
+fn total_owed(accounts: [Account]) -> i128 {
+  claim result == sum_owed(accounts) and 0 <= result <= 1 << 120
+
+  var total: i128 = 0
+  for at, account in accounts {
+    invariant total == sum_owed(accounts[..at]) and 0 <= total <= at * Int.max_value()
+
+    total += account.owed()
+  }
+
+  total
+}
+
+// Claims are written in terms of these definitions, which are never compiled.
+
+pub spec fn are_opened(claims: [Int], paid: [Int], accounts: [Account]) -> Bool {
+  accounts.size == claims.size and accounts.size == paid.size and every i in 0..accounts.size {
+    accounts[i].claimed == claims[i] and accounts[i].paid == paid[i]
+  }
+}
+
+pub spec fn sum_owed(accounts: [Account]) -> Int { sum_claimed(accounts) - sum_paid(accounts) }
+
+pub spec fn payable(accounts: [Account], new_money: Int) -> Int {
+  min(new_money, sum_owed(accounts))
+}
+
+pub spec fn short_of_half(accounts: [Account]) -> Int {
+  accounts.sum(account => max(account.claimed - 2 * account.paid, 0))
+}

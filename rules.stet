@@ -26,6 +26,7 @@ pub type Formula { pub readonly shape: Shape, pub readonly level: Level }
 pub fn Formula.new(shape: Shape, take level: Level) -> Formula {
   proved require level.top.value() >= 0 and level.bottom.value() > 0
   proved require if shape == :proportion { level.top.value() <= level.bottom.value() }
+  claim result.shape == shape and result.level == old level
 
   Formula { shape, level }
 }

@@ -46,7 +46,7 @@ pub fn Schedule.new(claims: [Int], rule: Rule) -> Schedule fails Refusal {
   claim terminates
   claim fails == claims.any(claimed => claimed < 0)
   claim if fails :negative_claim(at) { promises.is_first_negative(claims, at) }
-  claim never fails :negative_supply
+  claim if fails Refusal(refusal) { refusal is :negative_claim(_) }
   claim if succeeds { result.claims == claims and result.rule == rule }
 
   if claims.find_where(claimed => claimed < 0) is some(at) { fail :negative_claim(at) }
@@ -57,7 +57,7 @@ pub fn Schedule.new(claims: [Int], rule: Rule) -> Schedule fails Refusal {
 pub fn Schedule.awards_at(self, supply: Fraction) -> List<Fraction> fails Refusal {
   claim terminates
   claim fails == (supply.value().top < 0)
-  claim never fails :negative_claim(_)
+  claim if fails Refusal(refusal) { refusal == :negative_supply }
   claim if succeeds { promises.add_up(@claims, supply.value(), result) }
   claim if succeeds { promises.stay_within(@claims, result) }
   claim if succeeds { promises.keep_order(@claims, result) }
@@ -76,7 +76,7 @@ pub fn Schedule.award_at(self, claimant: Int, supply: Fraction) -> Fraction fail
   require 0 <= claimant < @claims.size
   claim terminates
   claim fails == (supply.value().top < 0)
-  claim never fails :negative_claim(_)
+  claim if fails Refusal(refusal) { refusal == :negative_supply }
   claim if succeeds and @awards_at(supply) returns awards { result == awards[claimant] }
   claim if succeeds {
     Share { claimed: @claims[claimant], award: result.value() }.treatment(@rule)
@@ -105,7 +105,7 @@ pub fn Schedule.award_at(self, claimant: Int, supply: Fraction) -> Fraction fail
 pub fn Schedule.whole_awards_at(self, supply: Int) -> List<Int> fails Refusal {
   claim terminates
   claim fails == (supply < 0)
-  claim never fails :negative_claim(_)
+  claim if fails Refusal(refusal) { refusal == :negative_supply }
   claim if succeeds { result.sum() == min(supply, @claims.sum()) }
   claim if succeeds { promises.whole_awards_are_fair(@claims, result) }
   claim if succeeds and @awards_at(Fraction.from_int(supply)) returns exact {
@@ -170,7 +170,7 @@ pub fn Schedule.breakpoints(self) -> List<Fraction> {
 
 fn Schedule.formula_at(self, supply: Fraction) -> Formula fails Refusal {
   claim fails == (supply.value().top < 0)
-  claim never fails :negative_claim(_)
+  claim if fails Refusal(refusal) { refusal == :negative_supply }
   claim if succeeds {
     result.suits(@rule) and result.hands_out(@claims, supply.value())
   }

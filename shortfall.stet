@@ -10,6 +10,7 @@ must not panic
 import ./comparison
 import ./fraction
 import ./promises { whole }
+import ./round_promises
 import ./rounds
 import ./rules
 import ./schedule
@@ -30,6 +31,7 @@ pub type Ratio = fraction.Ratio
 pub fn divide(claims: [Int], supply: Int, rule: Rule) -> List<Fraction> fails Refusal {
   claim terminates
   claim fails == (supply < 0 or claims.any(claimed => claimed < 0))
+  claim if fails Refusal(refusal) { refusal is :negative_claim(_) | :negative_supply }
   claim if fails :negative_claim(at) { promises.is_first_negative(claims, at) }
   claim if fails :negative_supply {
     every claimed in claims { claimed >= 0 }
@@ -48,6 +50,7 @@ pub fn divide(claims: [Int], supply: Int, rule: Rule) -> List<Fraction> fails Re
 pub fn divide_whole(claims: [Int], supply: Int, rule: Rule) -> List<Int> fails Refusal {
   claim terminates
   claim fails == (supply < 0 or claims.any(claimed => claimed < 0))
+  claim if fails Refusal(refusal) { refusal is :negative_claim(_) | :negative_supply }
   claim if fails :negative_claim(at) { promises.is_first_negative(claims, at) }
   claim if fails :negative_supply {
     every claimed in claims { claimed >= 0 }
@@ -67,6 +70,7 @@ pub fn divide_whole(claims: [Int], supply: Int, rule: Rule) -> List<Int> fails R
 pub fn compare(claims: [Int], supply: Int) -> List<Comparison> fails Refusal {
   claim terminates
   claim fails == (supply < 0 or claims.any(claimed => claimed < 0))
+  claim if fails Refusal(refusal) { refusal is :negative_claim(_) | :negative_supply }
   claim if fails :negative_claim(at) { promises.is_first_negative(claims, at) }
   claim if fails :negative_supply {
     every claimed in claims { claimed >= 0 }
@@ -86,23 +90,60 @@ pub fn compare(claims: [Int], supply: Int) -> List<Comparison> fails Refusal {
 // paid so far. Those who are behind what the rule awards catch up first, and nobody pays back.
 pub fn pay_round(claims: [Int], paid: [Int], new_money: Int, rule: Rule) -> List<Fraction>
     fails Refusal {
-  rounds.payments(rounds.open_accounts(claims, paid), new_money, rule)
+  claim terminates
+  claim fails == (new_money < 0 or not round_promises.are_valid(claims, paid))
+  claim if fails Refusal(refusal) { round_promises.comes_first(claims, paid, refusal) }
+  claim if succeeds {
+    promises.total(result).equals(whole(round_promises.payable(claims, paid, new_money)))
+  }
+
+  claim if succeeds { round_promises.stay_within(claims, paid, result) }
+
+  accounts = rounds.open_accounts(claims, paid)
+  payments = rounds.payments(accounts, new_money, rule)
+  proof rounds.payments_keep_the_promises(claims, paid, accounts, new_money, rule, payments)
+  payments
 }
 
 // Returns the next round's payments in whole units. Each is its exact payment rounded up or down.
 pub fn pay_round_whole(claims: [Int], paid: [Int], new_money: Int, rule: Rule) -> List<Int>
     fails Refusal {
-  rounds.whole_payments(rounds.open_accounts(claims, paid), new_money, rule)
+  claim terminates
+  claim fails == (new_money < 0 or not round_promises.are_valid(claims, paid))
+  claim if fails Refusal(refusal) { round_promises.comes_first(claims, paid, refusal) }
+  claim if succeeds {
+    result.sum() == round_promises.payable(claims, paid, new_money)
+  }
+
+  claim if succeeds { round_promises.whole_stay_within(claims, paid, result) }
+  claim if succeeds and pay_round(claims, paid, new_money, rule) returns exact {
+    favors_smaller = round_promises.equalizes_losses(rule, claims, paid, new_money)
+    every i in 0..claims.size { promises.is_rounding(result[i], exact[i].value()) }
+      and promises.take_turns(claims, exact, result, favors_smaller)
+  }
+
+  accounts = rounds.open_accounts(claims, paid)
+  units = rounds.whole_payments(accounts, new_money, rule)
+  proof rounds.whole_payments_keep_the_promises(claims, paid, accounts, new_money, rule, units)
+  units
 }
 
 // Returns each claimant's wait, which is the most new money at which their exact payment is
 // still 0. It's none for someone who is paid in full.
 pub fn waits(claims: [Int], paid: [Int], rule: Rule) -> List<Fraction?> fails Refusal {
+  claim terminates
+  claim fails == not round_promises.are_valid(claims, paid)
+  claim if fails Refusal(refusal) { round_promises.comes_first(claims, paid, refusal) }
+
   rounds.waits(rounds.open_accounts(claims, paid), rule)
 }
 
 // Returns the least new money at which everyone's exact total is what the rule would award if all
 // the money, old and new, were divided at once.
 pub fn catch_up(claims: [Int], paid: [Int], rule: Rule) -> Fraction fails Refusal {
+  claim terminates
+  claim fails == not round_promises.are_valid(claims, paid)
+  claim if fails Refusal(refusal) { round_promises.comes_first(claims, paid, refusal) }
+
   rounds.catch_up(rounds.open_accounts(claims, paid), rule)
 }

@@ -98,3 +98,15 @@ proof fn the_first_share_it(line: [Account], count: Int, amount: Int) {
   prove bottom > 0
   lack_of_the_first(line, count, top, bottom)
 }
+
+// A claim of 0 neither lacks nor is owed anything, so the line can leave it out.
+pub proof fn empty_claims_count_for_nothing(accounts: [Account], top: Int, bottom: Int) {
+  others = accounts.filter(account => account.claimed > 0)
+
+  claim lack(others, top, bottom) == lack(accounts, top, bottom)
+  claim sum_claimed(others) == sum_claimed(accounts) and sum_paid(others) == sum_paid(accounts)
+
+  if accounts.size > 0 {
+    empty_claims_count_for_nothing(accounts[..accounts.size - 1], top, bottom)
+  }
+}

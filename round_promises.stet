@@ -1,0 +1,73 @@
+// What a round has to satisfy, stated about the claims, the amounts paid and the payments alone. As
+// in promises.stet, these definitions share nothing with the code that works the payments out.
+
+import ./fraction { Fraction }
+import ./promises { is_first_negative, whole }
+import ./rules { Rule }
+import ./schedule { Refusal }
+
+// Whether each claim has an amount paid, which is neither negative nor more than the claim.
+pub spec fn are_valid(claims: [Int], paid: [Int]) -> Bool {
+  paid.size == claims.size and are_valid_before(claims, paid, claims.size)
+}
+
+pub spec fn are_valid_before(claims: [Int], paid: [Int], end: Int) -> Bool {
+  end <= claims.size and end <= paid.size and every i in 0..end { 0 <= paid[i] <= claims[i] }
+}
+
+// Whether nothing comes before this refusal, and it names the right position if it names one.
+pub spec fn comes_first(claims: [Int], paid: [Int], refusal: Refusal) -> Bool {
+  none_negative = every claimed in claims { claimed >= 0 }
+  match refusal {
+    :negative_claim(at) => is_first_negative(claims, at)
+    :negative_supply => false
+    :wrong_number_paid => none_negative and paid.size != claims.size
+    :negative_paid(at) => none_negative and is_next(claims, paid, at) and paid[at] < 0
+    :overpaid(at) => none_negative and is_next(claims, paid, at) and paid[at] > claims[at]
+    :negative_new_money => are_valid(claims, paid)
+  }
+}
+
+spec fn is_next(claims: [Int], paid: [Int], at: Int) -> Bool {
+  paid.size == claims.size and 0 <= at < claims.size and are_valid_before(claims, paid, at)
+}
+
+// The new money or all that's still owed, whichever is less.
+pub spec fn payable(claims: [Int], paid: [Int], new_money: Int) -> Int {
+  min(new_money, claims.sum() - paid.sum())
+}
+
+// Whether each claimant has a payment, which takes nothing back and doesn't pass their claim.
+pub spec fn stay_within(claims: [Int], paid: [Int], payments: [Fraction]) -> Bool {
+  paid.size == claims.size and payments.size == claims.size and every i in 0..claims.size {
+    whole(0).is_at_most(payments[i].value())
+      and payments[i].value().is_at_most(whole(claims[i] - paid[i]))
+  }
+}
+
+pub spec fn whole_stay_within(claims: [Int], paid: [Int], payments: [Int]) -> Bool {
+  paid.size == claims.size
+    and payments.size == claims.size
+    and every i in 0..claims.size { 0 <= payments[i] <= claims[i] - paid[i] }
+}
+
+// Whether these are the amounts paid once the payments have been made.
+pub spec fn are_totals(paid: [Int], payments: [Int], totals: [Int]) -> Bool {
+  payments.size == paid.size
+    and totals.size == paid.size
+    and every i in 0..paid.size { totals[i] == paid[i] + payments[i] }
+}
+
+// Half of the total claimed awards everyone half of their claim. So the contested garment's level
+// is past that exactly when the new money is more than it takes to bring everyone up to their half.
+pub spec fn equalizes_losses(rule: Rule, claims: [Int], paid: [Int], new_money: Int) -> Bool {
+  rule == :equal_losses
+    or (rule == :contested_garment and 2 * new_money > short_of_half(claims, paid))
+}
+
+// What the claimants lack of half of their claims, in half units.
+pub spec fn short_of_half(claims: [Int], paid: [Int]) -> Int {
+  if claims.size == 0 or paid.size != claims.size { return 0 }
+  last = claims.size - 1
+  short_of_half(claims[..last], paid[..last]) + max(claims[last] - 2 * paid[last], 0)
+}
