@@ -8,8 +8,12 @@ import ./promises {
 import ./proofs/growth
 import ./proofs/lines
 import ./proofs/scaled
-import ./schedule { award_is_on_its_line, line_from }
-import ./shortfall { Fraction, Ratio, Rule, Schedule, Stage, divide }
+import ./proofs/top_ups
+import ./round_promises { go_by }
+import ./rounds { open_accounts }
+import ./rules { Formula }
+import ./schedule { a_formula_explains, award_is_on_its_line, explains, line_from }
+import ./shortfall { Fraction, Ratio, Rule, Schedule, Stage, divide, pay_round }
 
 pub proof fn more_supply_never_lowers_an_award(claims: [Int], less: Int, more: Int, rule: Rule) {
   require less <= more
@@ -107,6 +111,62 @@ pub proof fn awards_move_in_straight_lines(
       point(between, second),
       point(more, third),
     )
+  }
+}
+
+pub proof fn a_round_tops_everyone_up_to_one_supply(
+  schedule: Schedule,
+  paid: [Int],
+  new_money: Int,
+  supply: Fraction,
+) {
+  claims = schedule.claims
+  rule = schedule.rule
+
+  claim if schedule.awards_at(supply) returns awards
+      and pay_round(claims, paid, new_money, rule) returns payments {
+    go_by(paid, awards, payments)
+  }
+
+  if schedule.awards_at(supply) returns awards
+      and pay_round(claims, paid, new_money, rule) returns payments
+      and open_accounts(claims, paid) returns accounts
+      and rounds.solve(accounts, new_money, rule) returns round {
+    a_formula_explains(schedule, supply)
+    prove every formula: Formula {
+      if explains(formula, schedule, supply.value(), awards) { go_by(paid, awards, payments) }
+    } by {
+      top_ups.payments_go_by_the_awards(
+        rule, claims, paid, accounts, formula, awards, round, payments,
+      )
+    }
+  }
+}
+
+pub proof fn more_new_money_never_lowers_a_payment(
+  claims: [Int],
+  paid: [Int],
+  less: Int,
+  more: Int,
+  rule: Rule,
+) {
+  require less <= more
+  claim if pay_round(claims, paid, less, rule) returns before
+      and pay_round(claims, paid, more, rule) returns after {
+    never_fall(before, after)
+  }
+
+  if pay_round(claims, paid, less, rule) returns before
+      and pay_round(claims, paid, more, rule) returns after
+      and open_accounts(claims, paid) returns accounts
+      and rounds.solve(accounts, less, rule) returns first
+      and rounds.solve(accounts, more, rule) returns second {
+    scaling_keeps_order(
+      rounds.payable(accounts, less),
+      rounds.payable(accounts, more),
+      first.scale() * second.scale(),
+    )
+    top_ups.payments_grow(rule, accounts, first, second, before, after)
   }
 }
 

@@ -1,8 +1,8 @@
 // What a round has to satisfy, stated about the claims, the amounts paid and the payments alone. As
 // in promises.stet, these definitions share nothing with the code that works the payments out.
 
-import ./fraction { Fraction }
-import ./promises { is_first_negative, whole }
+import ./fraction { Fraction, Ratio }
+import ./promises { is_first_negative, total, whole }
 import ./rules { Rule }
 import ./schedule { Refusal }
 
@@ -70,4 +70,36 @@ pub spec fn short_of_half(claims: [Int], paid: [Int]) -> Int {
   if claims.size == 0 or paid.size != claims.size { return 0 }
   last = claims.size - 1
   short_of_half(claims[..last], paid[..last]) + max(claims[last] - 2 * paid[last], 0)
+}
+
+// What it takes to bring someone up to an award. It's nothing if they've been paid as much already.
+pub spec fn top_up(paid: Int, award: Fraction) -> Ratio {
+  if award.value().is_at_most(whole(paid)) { whole(0) } else { award.value().minus(whole(paid)) }
+}
+
+// The new money that it takes to bring everyone up to their award.
+pub spec fn cost(paid: [Int], awards: [Fraction]) -> Ratio {
+  claim result.bottom > 0
+
+  if paid.size == 0 or awards.size != paid.size { return whole(0) }
+  last = paid.size - 1
+  cost(paid[..last], awards[..last]).plus(top_up(paid[last], awards[last]))
+}
+
+// Whether every payment reaches its award if all of them add up to enough for that, and none passes
+// it if they add up to no more. So if they add up to just the cost, they're exactly the top-ups.
+pub spec fn go_by(paid: [Int], awards: [Fraction], payments: [Fraction]) -> Bool {
+  awards.size == paid.size and payments.size == paid.size and every i in 0..paid.size {
+    compare_alike(
+      cost(paid, awards),
+      total(payments),
+      top_up(paid[i], awards[i]),
+      payments[i].value(),
+    )
+  }
+}
+
+// Whether c is at most d if a is at most b, and the other way around.
+pub spec fn compare_alike(a: Ratio, b: Ratio, c: Ratio, d: Ratio) -> Bool {
+  (not a.is_at_most(b) or c.is_at_most(d)) and (not b.is_at_most(a) or d.is_at_most(c))
 }

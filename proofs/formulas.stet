@@ -66,11 +66,11 @@ pub proof fn award_is_covered(
   prove formula.scaled_award(claims[at]) <= formula.scaled_total(claims)
 }
 
-spec fn comes_from(formula: Formula, part: Share) -> Bool {
+pub spec fn comes_from(formula: Formula, part: Share) -> Bool {
   part.claimed >= 0 and part.award.bottom > 0 and part.award.equals(formula.value(part.claimed))
 }
 
-proof fn share_is_within(formula: Formula, part: Share) {
+pub proof fn share_is_within(formula: Formula, part: Share) {
   require comes_from(formula, part)
   claim part.is_within()
 }
@@ -87,7 +87,7 @@ proof fn shares_are_in_order(formula: Formula, a: Share, b: Share) {
   same_order(a.loss(), a.claimed * scale - x, b.loss(), b.claimed * scale - y, scale)
 }
 
-proof fn shares_follow(formula: Formula, rule: Rule, a: Share, b: Share) {
+pub proof fn shares_follow(formula: Formula, rule: Rule, a: Share, b: Share) {
   require formula.suits(rule), comes_from(formula, a), comes_from(formula, b)
   claim a.follows(rule, b)
 

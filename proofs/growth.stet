@@ -45,7 +45,13 @@ pub proof fn awards_grow(
 }
 
 // If their award rises, mine doesn't fall.
-proof fn move_together(rule: Rule, mine: Share, my_next: Share, theirs: Share, their_next: Share) {
+pub proof fn move_together(
+  rule: Rule,
+  mine: Share,
+  my_next: Share,
+  theirs: Share,
+  their_next: Share,
+) {
   require mine.claimed == my_next.claimed, theirs.claimed == their_next.claimed
   require mine.award.bottom > 0, my_next.award.bottom > 0
   require theirs.award.bottom > 0, their_next.award.bottom > 0

@@ -216,7 +216,7 @@ proof fn top_up_is_within(formula: Formula, account: Account, payment: Fraction)
   scaled.same_order(payment.value(), mine, whole(account.owed()), account.owed() * scale, scale)
 }
 
-proof fn total_is_the_cost(formula: Formula, accounts: [Account], payments: [Fraction]) {
+pub proof fn total_is_the_cost(formula: Formula, accounts: [Account], payments: [Fraction]) {
   require are_top_ups(formula, accounts, payments)
   claim promises.total(payments).equals(ratio(scaled_cost(formula, accounts), formula.scale()))
 

@@ -59,3 +59,28 @@ proof fn all_are_steady(
     }
   }
 }
+
+// Whether these are the formula's awards, and it's the one by which the schedule divides the
+// supply.
+pub spec fn explains(
+  formula: Formula,
+  schedule: Schedule,
+  supply: Ratio,
+  awards: [Fraction],
+) -> Bool {
+  formula.suits(schedule.rule)
+    and formula.gives(schedule.claims, awards)
+    and formula.hands_out(schedule.claims, supply)
+    and (formula.shape == :in_full) == promises.whole(schedule.claims.sum()).is_at_most(supply)
+}
+
+pub proof fn a_formula_explains(schedule: Schedule, supply: Fraction) {
+  claim if schedule.awards_at(supply) returns awards {
+    any formula: Formula { explains(formula, schedule, supply.value(), awards) }
+  }
+
+  if schedule.awards_at(supply) returns awards and schedule.formula_at(supply) returns formula {
+    prove schedule.ladder.rungs.sum() == schedule.claims.sum()
+    prove explains(formula, schedule, supply.value(), awards)
+  }
+}
