@@ -19,6 +19,11 @@ pub type Lineup { pub readonly accounts: List<Account>, claimed: List<i128>, pai
 
 pub fn Lineup.new(accounts: [Account]) -> Lineup {
   claim is_permutation(result.accounts, accounts.filter(account => account.claimed > 0))
+  claim every top: Int, bottom: Int {
+    lack(result.accounts, top, bottom) == lack(accounts, top, bottom)
+  } by {
+    empty_claims_count_for_nothing(accounts, top, bottom)
+  }
 
   var line = accounts.filter(account => account.claimed > 0)
   proof can_be_sorted(line)

@@ -9,11 +9,11 @@ import ./proofs/growth
 import ./proofs/lines
 import ./proofs/scaled
 import ./proofs/top_ups
-import ./round_promises { go_by }
+import ./round_promises { cost, cover, go_by }
 import ./rounds { open_accounts }
 import ./rules { Formula }
 import ./schedule { a_formula_explains, award_is_on_its_line, explains, line_from }
-import ./shortfall { Fraction, Ratio, Rule, Schedule, Stage, divide, pay_round }
+import ./shortfall { Fraction, Ratio, Rule, Schedule, Stage, catch_up, divide, pay_round, waits }
 
 pub proof fn more_supply_never_lowers_an_award(claims: [Int], less: Int, more: Int, rule: Rule) {
   require less <= more
@@ -167,6 +167,109 @@ pub proof fn more_new_money_never_lowers_a_payment(
       first.scale() * second.scale(),
     )
     top_ups.payments_grow(rule, accounts, first, second, before, after)
+  }
+}
+
+pub proof fn a_payment_starts_when_the_wait_is_over(
+  claims: [Int],
+  paid: [Int],
+  new_money: Int,
+  rule: Rule,
+  claimant: Int,
+) {
+  require 0 <= claimant < claims.size
+  claim if pay_round(claims, paid, new_money, rule) returns payments
+      and waits(claims, paid, rule) returns amounts {
+    (payments[claimant].value().top > 0)
+      == (amounts[claimant] is some(wait) and not whole(new_money).is_at_most(wait.value()))
+  }
+
+  if pay_round(claims, paid, new_money, rule) returns payments
+      and waits(claims, paid, rule) returns amounts
+      and open_accounts(claims, paid) returns accounts
+      and rounds.solve(accounts, new_money, rule) returns formula
+      and amounts[claimant] is some(wait) {
+    payable = whole(rounds.payable(accounts, new_money))
+    rounds.cost_shows_the_wait(formula, rule, accounts, amounts, claimant, payable)
+    scaled.is_transitive(payable, whole(new_money), wait.value())
+    top_ups.same_comparison(
+      payments[claimant].value(),
+      accounts[claimant].top_up(formula),
+      whole(0),
+      whole(0),
+    )
+    prove (payments[claimant].value().top > 0) == (accounts[claimant].scaled_top_up(formula) > 0)
+  }
+}
+
+// New money is whole, so it takes a supply to pin a wait down to the exact fraction.
+pub proof fn a_wait_is_exact(schedule: Schedule, paid: [Int], claimant: Int, supply: Fraction) {
+  claims = schedule.claims
+  rule = schedule.rule
+
+  require 0 <= claimant < claims.size
+
+  claim if schedule.awards_at(supply) returns awards
+      and waits(claims, paid, rule) returns amounts
+      and amounts[claimant] is some(wait) {
+    awards[claimant].value().is_at_most(whole(paid[claimant]))
+      == cost(paid, awards).is_at_most(wait.value())
+  }
+
+  if schedule.awards_at(supply) returns awards
+      and waits(claims, paid, rule) returns amounts
+      and open_accounts(claims, paid) returns accounts
+      and amounts[claimant] is some(wait) {
+    award = awards[claimant].value()
+    a_formula_explains(schedule, supply)
+    prove every formula: Formula {
+      if explains(formula, schedule, supply.value(), awards) {
+        award.is_at_most(whole(paid[claimant])) == cost(paid, awards).is_at_most(wait.value())
+      }
+    } by {
+      top_ups.same_cost(formula, claims, paid, accounts, awards)
+      rounds.cost_shows_the_wait(formula, rule, accounts, amounts, claimant, cost(paid, awards))
+      top_ups.same_comparison(
+        award,
+        formula.value(claims[claimant]),
+        whole(paid[claimant]),
+        whole(paid[claimant]),
+      )
+    }
+  }
+}
+
+// The totals after a round are one division's awards exactly when those cover what's been paid.
+pub proof fn catching_up_takes_just_enough(schedule: Schedule, paid: [Int], supply: Fraction) {
+  claims = schedule.claims
+  rule = schedule.rule
+  new_money = supply.value().minus(whole(paid.sum()))
+
+  claim if schedule.awards_at(supply) returns awards
+      and catch_up(claims, paid, rule) returns needed {
+    cover(paid, awards) == needed.value().is_at_most(new_money)
+  }
+
+  if schedule.awards_at(supply) returns awards
+      and catch_up(claims, paid, rule) returns needed
+      and open_accounts(claims, paid) returns accounts {
+    a_formula_explains(schedule, supply)
+    prove every formula: Formula {
+      if explains(formula, schedule, supply.value(), awards) {
+        cover(paid, awards) == needed.value().is_at_most(new_money)
+      }
+    } by {
+      rounds.supply_shows_who_has_caught_up(
+        formula,
+        rule,
+        claims,
+        paid,
+        accounts,
+        supply.value(),
+        awards,
+        needed.value(),
+      )
+    }
   }
 }
 

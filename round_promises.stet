@@ -103,3 +103,9 @@ pub spec fn go_by(paid: [Int], awards: [Fraction], payments: [Fraction]) -> Bool
 pub spec fn compare_alike(a: Ratio, b: Ratio, c: Ratio, d: Ratio) -> Bool {
   (not a.is_at_most(b) or c.is_at_most(d)) and (not b.is_at_most(a) or d.is_at_most(c))
 }
+
+// Whether nobody has been paid more than their award.
+pub spec fn cover(paid: [Int], awards: [Fraction]) -> Bool {
+  awards.size == paid.size
+    and every i in 0..paid.size { whole(paid[i]).is_at_most(awards[i].value()) }
+}

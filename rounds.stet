@@ -1,16 +1,17 @@
 // Pays new money to claimants who have been paid something already. A round comes down to one of
 // the rule's formulas, and tops up everyone whom it awards more than they have.
 
-part proofs/rounds
+part proofs/rounds, proofs/break_evens
 
 import big { Integer }
 import ./account { Account, are_top_ups, scaled_cost, sum_claimed, sum_paid, sums_are_bounded }
 import ./band { Band }
-import ./fraction { Fraction, ratio }
+import ./fraction { Fraction, Ratio, ratio }
 import ./ladder { Ladder, Level, held }
 import ./lineup { Lineup, empty_claims_count_for_nothing, lack }
 import ./promises { whole }
 import ./proofs/scaled
+import ./proofs/top_ups { cost_of, excess, excess_keeps_order, same_comparison, sums_compare }
 import ./round_promises
 import ./rounding
 import ./rules { Formula, Rule, Shape }
@@ -61,15 +62,23 @@ pub fn whole_payments(accounts: [Account], new_money: Int, rule: Rule) -> List<I
 }
 
 pub fn waits(accounts: [Account], rule: Rule) -> List<Fraction?> {
+  claim are_waits(accounts, rule, result)
+
   amounts = break_evens(accounts, rule, :last)
   List.filled_by(accounts.size, i => if accounts[i].owed() > 0 { amounts[i] } else { none })
 }
 
 // The totals are those of one division as soon as nobody has been paid more than their award.
 pub fn catch_up(accounts: [Account], rule: Rule) -> Fraction {
+  claim is_last_to_break_even(accounts, rule, accounts.size, result.value())
+
+  amounts = break_evens(accounts, rule, :first)
   var most = Fraction.from_int(0)
-  for i, amount in break_evens(accounts, rule, :first) {
-    if accounts[i].paid > 0 and amount.compare(most) > 0 { most = amount }
+  for at, amount in amounts {
+    invariant is_last_to_break_even(accounts, rule, at, most.value())
+
+    proof keeps_the_most(accounts, rule, at, most.value(), amount.value())
+    if accounts[at].paid > 0 and amount.compare(most) > 0 { most = amount }
   }
 
   most
@@ -81,33 +90,68 @@ type End = first | last
 // Returns, for each account, the new money at which the rule awards just what it has been paid. The
 // first is only meaningful if something has been paid, and the last if something is still owed.
 fn break_evens(accounts: [Account], rule: Rule, end: End) -> List<Fraction> {
+  claim result.size == accounts.size
+  claim every i in 0..accounts.size {
+    accounts[i].claimed == 0
+      or result[i].value().equals(break_even(accounts, rule, end, accounts[i]))
+  } by {
+    break_even_by_rule(accounts, rule, end, accounts[i])
+  }
+
   owed = total_owed(accounts)
   match rule {
     :equal_awards => {
       band = gains(accounts, 1)
-      accounts.map(account => from_parts(band.amount_at(account.paid), 1))
+      accounts.map(account => even_in_gains(band, 1, account))
     }
     :equal_losses => {
       ladder = losses(accounts, 1)
-      accounts.map(account => from_parts(owed - ladder.amount_at(account.owed()), 1))
+      accounts.map(account => even_in_losses(ladder, 1, owed, account))
     }
     :proportional => {
       lineup = Lineup.new(accounts)
-      accounts.map(account => if account.claimed == 0 {
-        Fraction.from_int(0)
-      } else {
-        fraction.reduced(lineup.scaled_amount_at(account), Integer.from_int(account.claimed))
-      })
+      accounts.map(account => even_in_proportion(lineup, account))
     }
     :contested_garment => {
-      (band, ladder) = (gains(accounts, 2), losses(accounts, 2))
+      band = gains(accounts, 2)
+      ladder = losses(accounts, 2)
       accounts.map(account => if is_in_first_half(account, end) {
-        from_parts(band.amount_at(2 * account.paid), 2)
+        even_in_gains(band, 2, account)
       } else {
-        from_parts(2 * owed - ladder.amount_at(2 * account.owed()), 2)
+        even_in_losses(ladder, 2, owed, account)
       })
     }
   }
+}
+
+fn even_in_gains(band: Band, parts: Parts, account: Account) -> Fraction {
+  claim result.value()
+    .equals(ratio(band.holds(min(account.paid * parts, account.claimed), 1), parts))
+
+  from_parts(band.amount_at(in_parts(account.paid, parts, account.claimed)), parts)
+}
+
+// `owed` is the total that's owed before the round.
+fn even_in_losses(ladder: Ladder, parts: Parts, owed: i128, account: Account) -> Fraction {
+  spec depth = min(account.owed() * parts, account.claimed)
+
+  proved require 0 <= owed <= 1 << 120
+  claim result.value().equals(ratio(owed * parts - held(ladder.rungs, depth, 1), parts))
+
+  proof sum_bounds(ladder.rungs, rung => rung, 0, Int.max_value())
+  from_parts(
+    owed * parts - ladder.amount_at(in_parts(account.owed(), parts, account.claimed)),
+    parts,
+  )
+}
+
+fn even_in_proportion(lineup: Lineup, account: Account) -> Fraction {
+  claim account.claimed == 0
+    or result.value()
+      .equals(ratio(lack(lineup.accounts, account.paid, account.claimed), account.claimed))
+
+  if account.claimed == 0 { return Fraction.from_int(0) }
+  fraction.reduced(lineup.scaled_amount_at(account), Integer.from_int(account.claimed))
 }
 
 // A claim that's exactly half paid gets there while awards are equalized, and moves on while losses
@@ -175,6 +219,12 @@ type Parts = Int where 1 <= it <= 2
 fn gains(accounts: [Account], parts: Parts) -> Band {
   claim is_permutation(result.floors.rungs, floors_of(accounts, parts))
   claim is_permutation(result.ceilings.rungs, ceilings_of(accounts))
+  claim every height: Int {
+    result.holds(height, 1) == gained(accounts, parts, height, 1)
+  } by {
+    bands_hold(accounts, parts, height, 1)
+  }
+
   claim result.ceilings.rungs.sum() - result.floors.rungs.sum()
     == if parts == 1 { sum_owed(accounts) } else { short_of_half(accounts) }
 
@@ -186,6 +236,13 @@ fn gains(accounts: [Account], parts: Parts) -> Band {
 // The vessels that hold what's still owed after the round, while losses are equalized.
 fn losses(accounts: [Account], parts: Parts) -> Ladder {
   claim is_permutation(result.rungs, depths_of(accounts, parts))
+  claim every height: Int {
+    sum_owed(accounts) * parts - held(result.rungs, height, 1)
+      == recovered(accounts, parts, height, 1)
+  } by {
+    depths_hold(accounts, parts, height, 1)
+  }
+
   claim result.rungs.sum()
     == if parts == 1 {
       sum_owed(accounts)

@@ -134,6 +134,10 @@ pub fn waits(claims: [Int], paid: [Int], rule: Rule) -> List<Fraction?> fails Re
   claim terminates
   claim fails == not round_promises.are_valid(claims, paid)
   claim if fails Refusal(refusal) { round_promises.comes_first(claims, paid, refusal) }
+  claim if succeeds {
+    result.size == claims.size
+      and every i in 0..claims.size { (result[i] is none) == (paid[i] == claims[i]) }
+  }
 
   rounds.waits(rounds.open_accounts(claims, paid), rule)
 }
@@ -144,6 +148,7 @@ pub fn catch_up(claims: [Int], paid: [Int], rule: Rule) -> Fraction fails Refusa
   claim terminates
   claim fails == not round_promises.are_valid(claims, paid)
   claim if fails Refusal(refusal) { round_promises.comes_first(claims, paid, refusal) }
+  claim if succeeds { result.value().top >= 0 }
 
   rounds.catch_up(rounds.open_accounts(claims, paid), rule)
 }

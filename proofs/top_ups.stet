@@ -101,7 +101,7 @@ proof fn cost_decides(rule: Rule, accounts: [Account], less: Formula, more: Form
       more.scale(),
       account => account.scaled_top_up(less),
       less.scale(),
-      at,
+      mine,
     )
   }
 }
@@ -152,16 +152,16 @@ pub proof fn sums_compare(
   f_scale: Int,
   g: fn(Account) -> Int,
   g_scale: Int,
-  at: Int,
+  one: Account,
 ) {
   require every account in accounts { f(account) * g_scale <= g(account) * f_scale }
   claim accounts.sum(f) * g_scale <= accounts.sum(g) * f_scale
-  claim if 0 <= at < accounts.size and f(accounts[at]) * g_scale < g(accounts[at]) * f_scale {
+  claim if accounts.has(one) and f(one) * g_scale < g(one) * f_scale {
     accounts.sum(f) * g_scale < accounts.sum(g) * f_scale
   }
 
   if accounts.size > 0 {
-    sums_compare(accounts[..accounts.size - 1], f, f_scale, g, g_scale, at)
+    sums_compare(accounts[..accounts.size - 1], f, f_scale, g, g_scale, one)
   }
 }
 
