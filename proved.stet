@@ -5,15 +5,19 @@ import ./promises {
   Share, are_in_line, foretell, has_none_between, is_listed, never_fall, opening_award, point,
   starts_a_stage, whole,
 }
+import ./proofs/first_round
 import ./proofs/growth
 import ./proofs/lines
 import ./proofs/scaled
 import ./proofs/top_ups
-import ./round_promises { cost, cover, go_by }
+import ./round_promises { cost, cover, go_by, is_nothing }
 import ./rounds { open_accounts }
 import ./rules { Formula }
 import ./schedule { a_formula_explains, award_is_on_its_line, explains, line_from }
-import ./shortfall { Fraction, Ratio, Rule, Schedule, Stage, catch_up, divide, pay_round, waits }
+import ./shortfall {
+  Fraction, Ratio, Rule, Schedule, Stage, catch_up, divide, divide_whole, pay_round,
+  pay_round_whole, waits,
+}
 
 pub proof fn more_supply_never_lowers_an_award(claims: [Int], less: Int, more: Int, rule: Rule) {
   require less <= more
@@ -270,6 +274,75 @@ pub proof fn catching_up_takes_just_enough(schedule: Schedule, paid: [Int], supp
         needed.value(),
       )
     }
+  }
+}
+
+// Pays a round in whole units for each amount, from nothing, and returns what everyone has
+// received.
+pub fn whole_rounds_keep_the_claims_in_order(
+  claims: [Int],
+  amounts: [Int],
+  rule: Rule,
+) -> List<Int> {
+  require every claimed in claims { claimed >= 0 }
+  claim if succeeds { promises.whole_awards_are_fair(claims, result) }
+
+  var paid = List.filled(claims.size, 0)
+  for new_money in amounts {
+    invariant promises.whole_awards_are_fair(claims, paid)
+
+    payments = pay_round_whole(claims, paid, new_money, rule)
+    paid = List.filled_by(claims.size, i => paid[i] + payments[i])
+  }
+
+  paid
+}
+
+pub proof fn a_first_round_is_a_division(claims: [Int], paid: [Int], supply: Int, rule: Rule) {
+  require is_nothing(paid)
+  claim if pay_round(claims, paid, supply, rule) returns payments
+      and divide(claims, supply, rule) returns awards {
+    payments == awards
+  }
+
+  if pay_round(claims, paid, supply, rule) returns payments
+      and divide(claims, supply, rule) returns awards
+      and Schedule.new(claims, rule) returns schedule {
+    a_round_tops_everyone_up_to_one_supply(schedule, paid, supply, Fraction.from_int(supply))
+    first_round.payments_are_the_awards(claims, paid, supply, awards, payments)
+    prove every i in 0..claims.size { payments[i] == awards[i] } by {
+      fractions_are_equal_when_their_values_are(payments[i], awards[i])
+    }
+  }
+}
+
+pub proof fn a_first_whole_round_is_a_whole_division(
+  claims: [Int],
+  paid: [Int],
+  supply: Int,
+  rule: Rule,
+) {
+  require is_nothing(paid)
+  claim if pay_round_whole(claims, paid, supply, rule) returns units
+      and divide_whole(claims, supply, rule) returns rounded
+      and pay_round(claims, paid, supply, rule) returns _
+      and divide(claims, supply, rule) returns _ {
+    units == rounded
+  }
+
+  if pay_round_whole(claims, paid, supply, rule) returns units
+      and divide_whole(claims, supply, rule) returns rounded
+      and pay_round(claims, paid, supply, rule) returns _
+      and divide(claims, supply, rule) returns exact {
+    a_first_round_is_a_division(claims, paid, supply, rule)
+    first_round.nothing_adds_up(claims, paid)
+    first_round.there_is_one_rounding(
+      claims,
+      exact,
+      promises.equalizes_losses(rule, claims, supply),
+      units,
+      rounded,
+    )
   }
 }
 

@@ -51,11 +51,20 @@ pub spec fn whole_stay_within(claims: [Int], paid: [Int], payments: [Int]) -> Bo
     and every i in 0..claims.size { 0 <= payments[i] <= claims[i] - paid[i] }
 }
 
-// Whether these are the amounts paid once the payments have been made.
-pub spec fn are_totals(paid: [Int], payments: [Int], totals: [Int]) -> Bool {
-  payments.size == paid.size
-    and totals.size == paid.size
-    and every i in 0..paid.size { totals[i] == paid[i] + payments[i] }
+// Whether a larger claim that had neither received nor lost less still hasn't after the payments.
+pub spec fn keep_order(claims: [Int], paid: [Int], payments: [Int]) -> Bool {
+  paid.size == claims.size and payments.size == claims.size and every i in 0..claims.size {
+    every j in 0..claims.size {
+      gap = claims[j] - claims[i]
+      if gap > 0 and 0 <= paid[j] - paid[i] <= gap {
+        0 <= (paid[j] + payments[j]) - (paid[i] + payments[i]) <= gap
+      }
+    }
+  }
+}
+
+pub spec fn is_nothing(paid: [Int]) -> Bool {
+  every amount in paid { amount == 0 }
 }
 
 // Half of the total claimed awards everyone half of their claim. So the contested garment's level

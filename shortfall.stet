@@ -116,6 +116,7 @@ pub fn pay_round_whole(claims: [Int], paid: [Int], new_money: Int, rule: Rule) -
   }
 
   claim if succeeds { round_promises.whole_stay_within(claims, paid, result) }
+  claim if succeeds { round_promises.keep_order(claims, paid, result) }
   claim if succeeds and pay_round(claims, paid, new_money, rule) returns exact {
     favors_smaller = round_promises.equalizes_losses(rule, claims, paid, new_money)
     every i in 0..claims.size { promises.is_rounding(result[i], exact[i].value()) }
