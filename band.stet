@@ -41,8 +41,6 @@ pub fn Band.level(self, amount: i128) -> Level {
   claim result.top.value() >= 0 and 0 < result.bottom.value() <= 1 << 121
   claim @holds(result.top.value(), result.bottom.value()) == amount * result.bottom.value()
 
-  proof held_at_the_ends(@floors.rungs)
-  proof held_at_the_ends(@ceilings.rungs)
   if amount == 0 {
     return Level { top: Integer.from_int(0), bottom: Integer.from_int(1) }
   }
@@ -69,11 +67,6 @@ pub spec fn Band.holds(self, top: Int, bottom: Int) -> Int {
   held(@ceilings.rungs, top, bottom) - held(@floors.rungs, top, bottom)
 }
 
-proof fn held_at_the_ends(rungs: [Int]) {
-  require every rung in rungs { 0 <= rung <= Int.max_value() }
-  claim held(rungs, 0, 1) == 0 and held(rungs, Int.max_value(), 1) == rungs.sum()
-}
-
 // What's held is a straight line from one whole height to the next.
 proof fn held_between_heights(rungs: [Int], low: Int, part: Int, parts: Int) {
   require 0 <= part <= parts
@@ -82,6 +75,5 @@ proof fn held_between_heights(rungs: [Int], low: Int, part: Int, parts: Int) {
 
   if rungs.size > 0 {
     held_between_heights(rungs[..rungs.size - 1], low, part, parts)
-    scaling_keeps_order(rungs[rungs.size - 1], low, parts)
   }
 }

@@ -202,7 +202,6 @@ pub proof fn a_payment_starts_when_the_wait_is_over(
       whole(0),
       whole(0),
     )
-    prove (payments[claimant].value().top > 0) == (accounts[claimant].scaled_top_up(formula) > 0)
   }
 }
 
@@ -289,6 +288,7 @@ pub fn whole_rounds_keep_the_claims_in_order(
 
   var paid = List.filled(claims.size, 0)
   for new_money in amounts {
+    // Having been paid nothing is in order, and each round keeps the order that it finds.
     invariant promises.whole_awards_are_fair(claims, paid)
 
     payments = pay_round_whole(claims, paid, new_money, rule)

@@ -28,8 +28,6 @@ pub fn open_accounts(claims: [Int], paid: [Int]) -> List<Account> fails Refusal 
 
   var accounts = List<Account>()
   for at, claimed in claims {
-    invariant are_opened(claims[..at], paid[..at], accounts)
-
     if paid[at] < 0 { fail :negative_paid(at) }
     if paid[at] > claimed { fail :overpaid(at) }
     accounts.push(Account { claimed, paid: paid[at] })
@@ -138,7 +136,6 @@ fn even_in_losses(ladder: Ladder, parts: Parts, owed: i128, account: Account) ->
   proved require 0 <= owed <= 1 << 120
   claim result.value().equals(ratio(owed * parts - held(ladder.rungs, depth, 1), parts))
 
-  proof sum_bounds(ladder.rungs, rung => rung, 0, Int.max_value())
   from_parts(
     owed * parts - ladder.amount_at(in_parts(account.owed(), parts, account.claimed)),
     parts,
@@ -186,16 +183,14 @@ pub fn solve(accounts: [Account], new_money: Int, rule: Rule) -> Formula fails R
   one = Integer.from_int(1)
   missing = total_owed(accounts) - new_money
   proof sums_are_bounded(accounts)
-  proof empty_claims_count_for_nothing(accounts, 0, 1)
   (shape, level): (Shape, Level) = match rule {
     _ if missing <= 0 => (:in_full, Level { top: Integer.from_int(0), bottom: one })
     :equal_awards => (:capped_award, gains(accounts, 1).level(new_money))
     :equal_losses => (:capped_loss, losses(accounts, 1).level(Integer.from_i128(missing), one))
     :proportional => (:proportion, Lineup.new(accounts).level(new_money))
     :contested_garment => {
-      // Money that just fills the half claims could stand for a range of supplies. The level is the
-      // lowest of them, so it isn't past half of the total, and a spare unit goes to a larger
-      // claim.
+      // Money that just fills the half claims can stand for a range of supplies. The level is the
+      // lowest of them, so it isn't past half of the total, and ties go to the larger claim.
       first_halves = gains(accounts, 2)
       halves = 2 * i128(new_money)
       if halves <= first_halves.total() {

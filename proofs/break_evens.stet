@@ -70,19 +70,6 @@ proof fn keeps_the_most(accounts: [Account], rule: Rule, at: Int, most: Ratio, n
   } else {
     is_last_to_break_even(accounts, rule, at + 1, most)
   }
-
-  if accounts[at].paid == 0 { return }
-  same_comparison(next, break_even(accounts, rule, :first, accounts[at]), most, most)
-  if not next.is_at_most(most) {
-    scaled.is_transitive(whole(0), most, next)
-    prove every i in 0..at {
-      if accounts[i].paid > 0 {
-        break_even(accounts, rule, :first, accounts[i]).is_at_most(next)
-      }
-    } by {
-      scaled.is_transitive(break_even(accounts, rule, :first, accounts[i]), most, next)
-    }
-  }
 }
 
 proof fn break_even_by_rule(accounts: [Account], rule: Rule, end: End, mine: Account) {
@@ -124,11 +111,8 @@ proof fn awards_pass_together(formula: Formula, rule: Rule, end: End, mine: Acco
   bottom = formula.level.bottom.value()
   if rule == :proportional {
     scaling_keeps_order(mine.paid * bottom, mine.claimed * top, claimed)
-    scaling_keeps_order(mine.paid, mine.claimed, claimed * bottom)
     scaling_keeps_order(mine.paid, mine.claimed, bottom)
   } else {
-    scaling_keeps_order(0, mine.paid, bottom)
-    scaling_keeps_order(0, claimed, bottom)
     scaling_keeps_order(mine.paid, mine.claimed, bottom)
     scaling_keeps_order(2 * mine.paid, mine.claimed, bottom)
     smaller_scales(claimed, mine.paid, bottom)
@@ -216,11 +200,8 @@ pub proof fn cost_shows_the_wait(
   }
 
   if amounts[at] is some(wait) {
-    even = break_even(accounts, rule, :last, accounts[at])
     cost_shows_who_is_past(formula, rule, accounts, :last, accounts[at])
-    same_comparison(cost, cost_of(formula, accounts), wait.value(), even)
     a_wait_ends_in_time(accounts, rule, accounts[at])
-    same_comparison(whole(sum_owed(accounts)), whole(sum_owed(accounts)), wait.value(), even)
   }
 }
 
@@ -230,13 +211,7 @@ proof fn a_wait_ends_in_time(accounts: [Account], rule: Rule, mine: Account) {
   claim not whole(sum_owed(accounts)).is_at_most(break_even(accounts, rule, :last, mine))
 
   scale = peg_scale(rule, mine)
-  prove every other in accounts {
-    pegged_top_up(rule, :last, mine, other) <= other.owed() * scale
-  } by {
-    scaling_keeps_order(mine.paid, mine.claimed, other.claimed)
-  }
 
-  prove pegged_top_up(rule, :last, mine, mine) == 0
   sums_compare(
     accounts,
     other => pegged_top_up(rule, :last, mine, other),
@@ -245,7 +220,6 @@ proof fn a_wait_ends_in_time(accounts: [Account], rule: Rule, mine: Account) {
     1,
     mine,
   )
-  prove accounts.sum(other => other.owed()) == sum_owed(accounts)
 }
 
 spec fn covers_all(formula: Formula, accounts: [Account]) -> Bool {
@@ -279,9 +253,6 @@ proof fn cost_against_supply(cost: Ratio, awarded: Int, claimed: Int, paid: Int,
   claim if cost.top > unpaid and not whole(claimed).is_at_most(supply) {
     not cost.is_at_most(spare)
   }
-
-  scaling_keeps_order(cost.top, unpaid, supply.bottom)
-  scaling_keeps_order(claimed * supply.bottom, supply.top, cost.bottom)
 }
 
 pub proof fn supply_shows_who_has_caught_up(
@@ -325,7 +296,6 @@ pub proof fn supply_shows_who_has_caught_up(
     prove formula.shape != :in_full and not cost.is_at_most(spare)
     cost_shows_who_is_past(formula, rule, accounts, :first, accounts[at])
     scaled.is_transitive(cost, break_even(accounts, rule, :first, accounts[at]), needed)
-    scaled.is_transitive(cost, needed, spare)
   } else {
     prove every i in 0..accounts.size {
       if accounts[i].paid > 0 and needed.equals(break_even(accounts, rule, :first, accounts[i])) {
@@ -333,11 +303,6 @@ pub proof fn supply_shows_who_has_caught_up(
       }
     } by {
       cost_shows_who_is_past(formula, rule, accounts, :first, accounts[i])
-      scaled.is_transitive(needed, break_even(accounts, rule, :first, accounts[i]), cost)
     }
-
-    prove needed.is_at_most(cost)
-    prove cost.is_at_most(spare)
-    scaled.is_transitive(needed, cost, spare)
   }
 }

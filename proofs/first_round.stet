@@ -30,11 +30,7 @@ pub proof fn payments_are_the_awards(
   amount = whole(min(supply, claims.sum()))
   nothing_adds_up(claims, paid)
   cost_is_the_total(paid, awards)
-  scaled.equals_is_transitive(cost(paid, awards), total(awards), amount)
   scaled.equals_is_transitive(cost(paid, awards), amount, total(payments))
-  prove every i in 0..claims.size { payments[i].value().equals(awards[i].value()) } by {
-    prove top_up(paid[i], awards[i]).equals(payments[i].value())
-  }
 }
 
 proof fn cost_is_the_total(paid: [Int], awards: [Fraction]) {
@@ -88,9 +84,6 @@ pub proof fn there_is_one_rounding(
       favors_smaller,
     )
   }
-
-  sum_shows_any_difference(a, b)
-  sum_shows_any_difference(b, a)
 }
 
 proof fn turns_agree(
@@ -107,17 +100,4 @@ proof fn turns_agree(
   require mine.waits_its_turn(theirs, favors_smaller),
     their_other.waits_its_turn(my_other, favors_smaller)
   claim mine.paid <= my_other.paid or their_other.paid <= theirs.paid
-
-  if mine.paid > my_other.paid and their_other.paid > theirs.paid {
-    scaling_keeps_order(mine.paid - 1, my_other.paid + 1, mine.exact.bottom)
-    scaling_keeps_order(their_other.paid - 1, theirs.paid + 1, theirs.exact.bottom)
-    prove mine.paid == my_other.paid + 1 and their_other.paid == theirs.paid + 1
-  }
-}
-
-proof fn sum_shows_any_difference(a: [Int], b: [Int]) {
-  require a.size == b.size
-  claim if every i in 0..a.size { a[i] <= b[i] } { a.sum() < b.sum() or a == b }
-
-  if a.size > 0 { sum_shows_any_difference(a[..a.size - 1], b[..a.size - 1]) }
 }

@@ -16,23 +16,9 @@ spec fn is_at_least(account: Account, top: Int, bottom: Int) -> Bool {
   account.paid * bottom >= account.claimed * top
 }
 
-proof fn order_carries_over(a: Account, b: Account, top: Int, bottom: Int) {
-  require a.claimed > 0, b.claimed > 0, bottom > 0, not is_behind(b, a)
-  claim if is_at_most(b, top, bottom) { is_at_most(a, top, bottom) }
-  claim if is_at_least(a, top, bottom) { is_at_least(b, top, bottom) }
-}
-
 proof fn can_be_sorted(line: [Account]) {
   require every account in line { account.claimed > 0 }
   claim is_strict_weak_order(line, is_behind)
-
-  prove every a in line {
-    every b in line {
-      every c in line { not is_behind(a, c) or is_behind(a, b) or is_behind(b, c) }
-    }
-  } by {
-    if not is_behind(a, b) { order_carries_over(b, a, c.paid, c.claimed) }
-  }
 }
 
 // If the level is between two neighbors, then only those before that point lack anything.
@@ -44,18 +30,8 @@ proof fn lack_of_the_first(line: [Account], count: Int, top: Int, bottom: Int) {
   claim lack(line, top, bottom)
     == sum_claimed(line[..count]) * top - sum_paid(line[..count]) * bottom
 
-  prove every i in 0..count { is_at_most(line[i], top, bottom) } by {
-    order_carries_over(line[i], line[count - 1], top, bottom)
-  }
-
-  prove every i in count..line.size { is_at_least(line[i], top, bottom) } by {
-    order_carries_over(line[count], line[i], top, bottom)
-  }
-
   lack_on_one_side(line[..count], top, bottom)
   lack_on_one_side(line[count..], top, bottom)
-  prove lack(line, top, bottom)
-    == lack(line[..count], top, bottom) + lack(line[count..], top, bottom)
 }
 
 proof fn lack_on_one_side(line: [Account], top: Int, bottom: Int) {
@@ -83,19 +59,13 @@ proof fn the_first_share_it(line: [Account], count: Int, amount: Int) {
   claim 0 <= top <= bottom and bottom > 0
   claim lack(line, top, bottom) == amount * bottom
 
-  sums_are_bounded(line[..count])
   if count < line.size {
     next = line[count]
     lack_of_the_first(line, count, next.paid, next.claimed)
-    prove count > 0 and next.paid * bottom > next.claimed * top
-    scaling_keeps_order(next.paid, next.claimed, bottom)
-    scaling_keeps_order(top, bottom, next.claimed)
   }
 
   last = line[count - 1]
   lack_of_the_first(line, count, last.paid, last.claimed)
-  sums_are_bounded(line[..count - 1])
-  prove bottom > 0
   lack_of_the_first(line, count, top, bottom)
 }
 

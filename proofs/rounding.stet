@@ -134,11 +134,10 @@ proof fn splits_are_in_order(
   scale = formula.scale()
   awards_are_in_order(formula, smaller.claimed, larger.claimed)
   scaling_keeps_order(smaller.paid, larger.paid, scale)
-  scaling_keeps_order(smaller.owed(), larger.owed(), scale)
   scaling_keeps_order(smaller.paid + a.units, larger.paid + b.units, scale)
   scaling_keeps_order(smaller.owed() - a.units, larger.owed() - b.units, scale)
-  prove smaller.paid + a.units <= larger.paid + b.units
-  prove smaller.owed() - a.units <= larger.owed() - b.units
+
+  // These are the two ways in which one spare unit could upset the order.
   prove if smaller.paid + a.units == larger.paid + b.units { a.remainder == 0 or goes_before(b, a) }
   prove if smaller.owed() - a.units == larger.owed() - b.units {
     b.remainder == 0 or goes_before(a, b)
@@ -157,10 +156,6 @@ proof fn awards_are_in_order(formula: Formula, smaller: Int, larger: Int) {
   claim mine <= theirs and my_loss <= their_loss
   claim if mine == theirs { mine == 0 or not formula.caps_losses() }
   claim if my_loss == their_loss { my_loss == 0 or formula.caps_losses() }
-
-  scaling_keeps_order(smaller, larger, formula.level.bottom.value())
-  scaling_keeps_order(smaller, larger, formula.level.top.value())
-  scaling_keeps_order(formula.level.top.value(), formula.level.bottom.value(), larger - smaller)
 }
 
 proof fn rounding_follows_the_queue(
@@ -263,12 +258,6 @@ proof fn turns_carry_over(
 
   claim a.waits_its_turn(b, favors_smaller)
 
-  if formula.shape == :in_full {
-    scaling_keeps_order(a.paid, my_account.owed(), formula.scale())
-    prove not mine.is_rounded_up()
-  }
-
-  prove mine.waits_its_turn(theirs, favors_smaller)
   same_turns(mine, a, theirs, b, formula.scale(), favors_smaller)
 }
 
@@ -312,6 +301,5 @@ pub proof fn first_top_ups_are_awards(formula: Formula, claims: [Int], accounts:
   if claims.size > 0 {
     last = claims.size - 1
     first_top_ups_are_awards(formula, claims[..last], accounts[..last])
-    prove formula.scaled_award(claims[last]) >= 0
   }
 }

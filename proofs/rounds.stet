@@ -107,7 +107,6 @@ proof fn depths_hold(accounts: [Account], parts: Int, top: Int, bottom: Int) {
     rest = accounts[..accounts.size - 1]
     last = accounts[accounts.size - 1]
     depths_hold(rest, parts, top, bottom)
-    smaller_scales(last.owed() * parts, last.claimed, bottom)
     prove sum_owed(accounts) == sum_owed(rest) + last.owed()
     prove held(depths_of(accounts, parts), top, bottom)
       == held(depths_of(rest, parts), top, bottom)
@@ -213,7 +212,6 @@ proof fn top_up_is_within(formula: Formula, account: Account, payment: Fraction)
   scale = formula.scale()
   mine = account.scaled_top_up(formula)
   prove mine <= account.owed() * scale
-  scaled.same_order(payment.value(), mine, whole(account.owed()), account.owed() * scale, scale)
 }
 
 pub proof fn total_is_the_cost(formula: Formula, accounts: [Account], payments: [Fraction]) {

@@ -31,12 +31,6 @@ pub proof fn payments_grow(
 
   prove every i in 0..accounts.size { before[i].value().is_at_most(after[i].value()) } by {
     cost_decides(rule, accounts, less, more, i)
-    same_comparison(
-      before[i].value(),
-      accounts[i].top_up(less),
-      after[i].value(),
-      accounts[i].top_up(more),
-    )
   }
 }
 
@@ -125,14 +119,9 @@ proof fn awards_move_together(rule: Rule, from: Formula, to: Formula, mine: Int,
   b = Share { claimed: mine, award: to.value(mine) }
   c = Share { claimed: theirs, award: from.value(theirs) }
   d = Share { claimed: theirs, award: to.value(theirs) }
-  share_is_within(from, a)
   share_is_within(to, b)
-  share_is_within(from, c)
   share_is_within(to, d)
   shares_follow(from, rule, a, c)
-  shares_follow(from, rule, c, a)
-  shares_follow(to, rule, b, d)
-  shares_follow(to, rule, d, b)
   growth.move_together(rule, c, d, a, b)
 }
 
@@ -171,10 +160,6 @@ pub proof fn same_comparison(a: Ratio, same_as_a: Ratio, b: Ratio, same_as_b: Ra
   require a.equals(same_as_a), b.equals(same_as_b)
   claim a.is_at_most(b) == same_as_a.is_at_most(same_as_b)
   claim b.is_at_most(a) == same_as_b.is_at_most(same_as_a)
-
-  x = same_as_a.top * same_as_b.bottom
-  y = same_as_b.top * same_as_a.bottom
-  scaled.same_order(a, x, b, y, same_as_a.bottom * same_as_b.bottom)
 }
 
 proof fn same_top_up(formula: Formula, account: Account, award: Fraction) {
