@@ -1,5 +1,5 @@
 # shortfall
-A Stet package that divides a supply among claims that add up to more than there is, as in a relief fund or a short harvest. It gives exact awards under four rules, compares the rules, and finds the supply levels at which each claimant's treatment changes.
+A Stet package that divides a supply among claims that add up to more than there is, as in a relief fund or a short harvest. It gives exact awards under four rules, compares the rules, and finds the supply levels at which each claimant's treatment changes. It also pays in rounds, without ever taking money back.
 
 Add it with `stet add DIR you/shortfall`, where DIR is this folder.
 
@@ -50,8 +50,47 @@ Claims and the supply are Ints in your smallest unit, such as cents, and the cla
 
 Make a `Fraction` with `Fraction.from_int(n)` or `Fraction.of(numerator, denominator)`, which is none if the denominator is 0. A fraction prints as `200/3`, and has `==`, `compare`, `add`, `sub`, `is_whole`, `to_int`, `to_float`, `numerator` and `denominator`.
 
+## Paying in rounds
+When money and late claims come in over time, dividing everything afresh can call for money back. A round never does. Give it the claims as they now stand, the whole units that each has been paid so far, and the new money.
+
+```stet
+import you/shortfall
+
+fn main() {
+  var claims: List<Int> = [100, 200]
+  var paid = shortfall.pay_round_whole(claims, [0, 0], 150, :proportional)
+  Console.print("{paid}")  // [50, 100]
+
+  // A late claim is one that has been paid 0.
+  claims.push(300)
+  paid.push(0)
+  Console.print("{shortfall.catch_up(claims, paid, :proportional)}")  // 150
+  if shortfall.waits(claims, paid, :proportional)[0] is some(wait) {
+    Console.print("The first claimant gets none of the next {wait}.")  // 150
+  }
+
+  Console.print("{shortfall.pay_round(claims, paid, 250, :proportional)}")  // [50/3, 100/3, 200]
+  payments = shortfall.pay_round_whole(claims, paid, 250, :proportional)
+  Console.print("{payments}")  // [17, 33, 200]
+
+  for claimant, payment in payments { paid[claimant] += payment }
+  Console.print("{paid}")  // [67, 133, 200], which is where the next round starts
+}
+```
+
+Those who are behind catch up first. After a round, each claimant's total is the greater of what they had been paid and their exact award at one supply, the round's *level*. That's the lowest supply at which the payments add up to the new money, or to all that's still owed if that's less. Earlier payments needn't have followed this rule, or any.
+
+| Call | What it returns |
+|-|-|
+| `pay_round(claims, paid, new_money, rule)` | Each exact payment, as a `Fraction`. |
+| `pay_round_whole(claims, paid, new_money, rule)` | The payments in whole units, with the same total. They're rounded as `divide_whole` rounds, with the level as the supply. |
+| `waits(claims, paid, rule)` | For each claimant, the most new money at which their exact payment is still 0, as a `Fraction`. It's none for someone who is paid in full. |
+| `catch_up(claims, paid, rule)` | The least new money, as a `Fraction`, at which everyone's exact total is what the rule would award if all the money were divided at once. |
+
+These fail with the first `Refusal` that applies: `:negative_claim(position)`, `:wrong_number_paid`, `:negative_paid(position)` or `:overpaid(position)` for the first amount paid that's below 0 or above its claim, and `:negative_new_money`. The amounts paid may add up to more than an Int holds. For a million claimants, a round takes about half a second or less, and `waits` and `catch_up` one or two seconds each.
+
 ## What's proved
-These hold for all claims and supplies, under every rule.
+These hold for all claims, supplies, amounts paid and new money, under every rule.
 
 **Awards**
 - The awards add up exactly to the supply or the total claimed, whichever is less. None is negative or exceeds its claim.
@@ -71,19 +110,30 @@ These hold for all claims and supplies, under every rule.
 - A comparison holds each claim, and what `divide` awards it under each rule. A gain is the exact difference between two of those awards.
 - The best rules are exactly those that award the most, and the worst those that award the least. Neither list is ever empty.
 
+**Rounds**
+- A round, exact or whole, never takes money back or brings anyone past their claim. It pays out exactly the new money or all that's still owed, whichever is less.
+- Take any supply, and what it would cost to top everyone up to their award there. A round that pays out at least that gives everyone at least their top-up, and one that pays out no more gives nobody more. So at the level, the exact payments are just the top-ups.
+- More new money never lowers an exact payment, which is above 0 exactly when the new money is more than the claimant's wait.
+- A claimant has no wait exactly when they're paid in full. Otherwise a supply awards them more than they've been paid exactly when its top-ups cost more than their wait.
+- A supply awards everyone at least what they've been paid exactly when it's at least all that's been paid plus `catch_up`, which is never negative.
+- A whole payment is less than a unit from the exact one, and those that are rounded up have the largest remainders. Ties are broken as in a division, where the contested garment counts as past half if the new money is more than it takes to bring everyone up to half of their claim.
+- After any number of whole rounds from nothing, with the same claims, a larger claim has never received less in total, or lost less, than a smaller one.
+- If nothing has been paid, the exact and whole payments are those of `divide` and `divide_whole`.
+
 **Fractions**
 - A fraction is always in lowest terms, and two are `==` exactly when their values are equal.
 - `from_int`, `of`, `add`, `sub`, `compare`, `is_whole` and `to_int` are exact.
 
 **Refusals and panics**
-- A call is refused exactly when a claim or the supply is negative. The refusal names the first negative claim, if there is one.
+- A division, a comparison or a schedule's call is refused exactly when a claim or the supply is negative. The refusal names the first negative claim, if there is one, and otherwise the supply.
+- The four calls about rounds are refused exactly when one of their refusals applies, and give the first.
 - No call panics, unless it's given a position outside the list of claims, which is checked at run time.
-- `divide`, `divide_whole`, `compare` and a schedule's calls always finish.
+- `divide`, `divide_whole`, `compare`, a schedule's calls and those about rounds always finish.
 
-promises.stet defines most of these terms, and proved.stet has the laws that relate several calls. The proofs assume that memory doesn't run out, and rely on the claims of Stet's `big` and standard libraries, which are proved separately.
+promises.stet and round_promises.stet define most of these terms, and proved.stet has the laws that relate several calls. The proofs assume that memory doesn't run out, and rely on the claims of Stet's `big` and standard libraries, which are proved separately.
 
 ## What's only tested
 - How a fraction, a stage, a treatment and a refusal print, and `to_float`.
-- That the calls are fast enough for many claimants. test/large.stet runs them on 100,000.
+- That the calls are fast enough for many claimants. test/large.stet runs them on 100,000, and test/large_rounds.stet runs those about rounds on a million.
 
-A claim can be wrong too. So the tests compare awards, spare units, comparisons, stages and breakpoints with a model that hands out the supply drop by drop, for up to four small claims, and awards with the Talmud's own examples.
+A claim can be wrong too. So the tests compare awards, spare units, comparisons, stages and breakpoints with a model that hands out the supply drop by drop, for up to four small claims, and awards with the Talmud's own examples. They compare rounds, waits and catching up with a model that follows those awards to find the level itself.
