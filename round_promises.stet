@@ -25,6 +25,7 @@ pub spec fn comes_first(claims: [Int], paid: [Int], refusal: Refusal) -> Bool {
     :negative_paid(at) => none_negative and is_next(claims, paid, at) and paid[at] < 0
     :overpaid(at) => none_negative and is_next(claims, paid, at) and paid[at] > claims[at]
     :negative_new_money => are_valid(claims, paid)
+    :negative_limit | :small_claims_not_covered | :less_than_a_small_claim(_) => false
   }
 }
 

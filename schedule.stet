@@ -15,7 +15,8 @@ import ./rounding
 import ./rules { Formula, Rule }
 import ./stages { Stage, due, stages_of }
 
-// A case's Int is the first position that's at fault. The last four only come from rounds.
+// A case's Int is the first position that's at fault. After the first two, four only come from
+// rounds, and the last three only from a division with a small-claims limit.
 pub type Refusal =
   | negative_claim(Int)
   | negative_supply
@@ -23,6 +24,9 @@ pub type Refusal =
   | negative_paid(Int)
   | overpaid(Int)
   | negative_new_money
+  | negative_limit
+  | small_claims_not_covered
+  | less_than_a_small_claim(Int)
 
 Refusal is Shown {
   fn text(self) -> Text {
@@ -33,6 +37,9 @@ Refusal is Shown {
       :negative_paid(at) => "the amount paid at position {at} is negative"
       :overpaid(at) => "the amount paid at position {at} is more than its claim"
       :negative_new_money => "the new money is negative"
+      :negative_limit => "the small-claims limit is negative"
+      :small_claims_not_covered => "the supply doesn't cover the small claims"
+      :less_than_a_small_claim(at) => "the claim at position {at} would get less than a small claim"
     }
   }
 }

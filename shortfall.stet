@@ -14,6 +14,7 @@ import ./round_promises
 import ./rounds
 import ./rules
 import ./schedule
+import ./small_claims
 import ./stages
 
 pub type Comparison = comparison.Comparison
@@ -64,6 +65,14 @@ pub fn divide_whole(claims: [Int], supply: Int, rule: Rule) -> List<Int> fails R
   }
 
   Schedule.new(claims, rule).whole_awards_at(supply)
+}
+
+// Returns each claim's exact award, when those that are no more than the limit are paid in full and
+// the others share what's left. It's refused if one of the others would get less than a small one.
+pub fn divide_with_limit(claims: [Int], supply: Int, limit: Int, rule: Rule) -> List<Fraction>
+    fails Refusal {
+  rest = small_claims.set_aside(claims, supply, limit)
+  small_claims.put_back(claims, limit, divide(rest.claims, rest.supply, rule))
 }
 
 // Returns each claim's exact award under every rule.
