@@ -75,6 +75,14 @@ pub fn divide_with_limit(claims: [Int], supply: Int, limit: Int, rule: Rule) -> 
   small_claims.put_back(claims, limit, divide(rest.claims, rest.supply, rule))
 }
 
+// Does the same in whole units. Only the claims that aren't small are rounded, and it's their whole
+// awards that mustn't be less than a small claim.
+pub fn divide_whole_with_limit(claims: [Int], supply: Int, limit: Int, rule: Rule) -> List<Int>
+    fails Refusal {
+  rest = small_claims.set_aside(claims, supply, limit)
+  small_claims.put_back_whole(claims, limit, divide_whole(rest.claims, rest.supply, rule))
+}
+
 // Returns each claim's exact award under every rule.
 pub fn compare(claims: [Int], supply: Int) -> List<Comparison> fails Refusal {
   claim terminates

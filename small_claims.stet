@@ -40,6 +40,21 @@ pub fn put_back(claims: [Int], limit: Int, take shares: List<Fraction>) -> List<
   awards
 }
 
+pub fn put_back_whole(claims: [Int], limit: Int, take shares: List<Int>) -> List<Int>
+    fails Refusal {
+  least = largest_small(claims, limit)
+  var awards = shares
+  for at, claimed in claims {
+    if claimed <= limit {
+      awards[at] = claimed
+    } else if awards[at] < least {
+      fail :less_than_a_small_claim(at)
+    }
+  }
+
+  awards
+}
+
 // Returns 0 if no claim is small.
 fn largest_small(claims: [Int], limit: Int) -> Int {
   var largest = 0

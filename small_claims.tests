@@ -1,5 +1,5 @@
 import ./rules { Rule }
-import ./shortfall { divide_with_limit }
+import ./shortfall { divide_whole_with_limit, divide_with_limit }
 
 fn exact(claims: [Int], supply: Int, limit: Int, rule: Rule) -> Text {
   "{divide_with_limit(claims, supply, limit, rule)}"
@@ -8,37 +8,47 @@ fn exact(claims: [Int], supply: Int, limit: Int, rule: Rule) -> Text {
 test "small claims are paid in full, and results are in the order of the claims" {
   claims = [10, 200, 300, 5]
   expect exact(claims, 215, 10, :proportional) == "[10, 80, 120, 5]"
+  expect divide_whole_with_limit(claims, 215, 10, :proportional) == [10, 80, 120, 5]
 }
 
 test "a small claim that equal losses would leave with nothing is paid" {
   claims = [20, 100, 200, 300]
   expect exact(claims, 421, 25, :equal_losses) == "[20, 101/3, 401/3, 701/3]"
+  expect divide_whole_with_limit(claims, 421, 25, :equal_losses) == [20, 34, 134, 233]
 }
 
 test "the other claims share what's left as if they were the only ones" {
   claims = [100, 8, 200, 300]
   expect exact(claims, 208, 10, :contested_garment) == "[50, 8, 75, 75]"
+  expect divide_whole_with_limit(claims, 208, 10, :contested_garment) == [50, 8, 75, 75]
 }
 
 test "the contested garment's half is half of the other claims' total" {
   claims = [10, 101, 201, 301]
   expect exact(claims, 311, 10, :contested_garment) == "[10, 101/2, 201/2, 150]"
+  expect divide_whole_with_limit(claims, 311, 10, :contested_garment) == [10, 50, 101, 150]
 }
 
 test "a supply that covers every claim pays them in full and no more" {
   rule = each(Rule.all)
   expect exact([5, 100, 200], 1000, 5, rule) == "[5, 100, 200]"
+  expect divide_whole_with_limit([5, 100, 200], 1000, 5, rule) == [5, 100, 200]
   expect exact([3, 4], 7, 5, rule) == "[3, 4]"
+  expect divide_whole_with_limit([3, 4], 7, 5, rule) == [3, 4]
   expect exact([], each(0, 5), each(0, 5), rule) == "[]"
+  expect divide_whole_with_limit([], each(0, 5), each(0, 5), rule) == []
 }
 
 test "a limit of 0 changes nothing" {
   claims = [0, 100, 200, 300]
   expect exact(claims, 200, 0, :proportional) == "[0, 100/3, 200/3, 100]"
+  expect divide_whole_with_limit(claims, 200, 0, :proportional) == [0, 33, 67, 100]
 }
 
 fn expect_refused(claims: [Int], supply: Int, limit: Int, rule: Rule, expected: Refusal) {
   expect divide_with_limit(claims, supply, limit, rule) fails Refusal(refusal)
+    and refusal == expected
+  expect divide_whole_with_limit(claims, supply, limit, rule) fails Refusal(refusal)
     and refusal == expected
 }
 
@@ -63,6 +73,14 @@ test "a division that would give a larger claim less than a small one is refused
 test "a larger claim may get just as much as a small one, even if that's under the limit" {
   claims = [20, 300, 200, 100]
   expect exact(claims, 380, 25, :equal_losses) == "[20, 220, 120, 20]"
+  expect divide_whole_with_limit(claims, 380, 25, :equal_losses) == [20, 220, 120, 20]
+}
+
+test "a whole division goes through if a spare unit puts the claims back in order" {
+  // The exact award of the claim of 100 would be 59/3.
+  claims = [20, 300, 200, 100]
+  expect divide_with_limit(claims, 379, 25, :equal_losses) fails :less_than_a_small_claim(3)
+  expect divide_whole_with_limit(claims, 379, 25, :equal_losses) == [20, 219, 120, 20]
 }
 
 test "small claims that add up to more than an Int holds don't overflow" {
@@ -70,7 +88,9 @@ test "small claims that add up to more than an Int holds don't overflow" {
   expect_refused([most, most, most], most, most, rule, :small_claims_not_covered)
   expect_refused([most - 1, 1, 1], most, most, rule, :small_claims_not_covered)
   expect exact([most - 1, 1], most, most, rule) == "[{most - 1}, 1]"
+  expect divide_whole_with_limit([most - 1, 1], most, most, rule) == [most - 1, 1]
   expect exact([most, 2, most], most, 2, rule) == "[{most - 2}/2, 2, {most - 2}/2]"
+  expect divide_whole_with_limit([most, 2, most], most, 2, rule) == [most / 2, 2, most / 2 - 1]
 }
 
 test "the refusals of a division with a limit say what's wrong" {
