@@ -1,5 +1,7 @@
+import ./helpers { over }
+import ./model
 import ./rules { Rule }
-import ./shortfall { divide_whole_with_limit, divide_with_limit }
+import ./shortfall { divide, divide_whole, divide_whole_with_limit, divide_with_limit }
 
 fn exact(claims: [Int], supply: Int, limit: Int, rule: Rule) -> Text {
   "{divide_with_limit(claims, supply, limit, rule)}"
@@ -98,4 +100,77 @@ test "the refusals of a division with a limit say what's wrong" {
   expect "{Refusal.small_claims_not_covered}" == "the supply doesn't cover the small claims"
   expect "{Refusal.less_than_a_small_claim(1)}"
     == "the claim at position 1 would get less than a small claim"
+}
+
+type Outcome = awarded(List<Fraction>) | refused(Refusal)
+
+fn exact_outcome(claims: [Int], supply: Int, limit: Int, rule: Rule) -> Outcome {
+  :awarded(divide_with_limit(claims, supply, limit, rule) catch e { return :refused(e) })
+}
+
+fn whole_outcome(claims: [Int], supply: Int, limit: Int, rule: Rule) -> Outcome {
+  units = divide_whole_with_limit(claims, supply, limit, rule) catch e { return :refused(e) }
+  :awarded(units.map(Fraction.from_int))
+}
+
+// The model's awards stand unless any claim at all receives less than a smaller one.
+fn judged(claims: [Int], modeled: List<(Int, Int)>?) -> Outcome {
+  pairs = modeled else return :refused(:small_claims_not_covered)
+  awards = pairs.map(((top, bottom)) => over(top, bottom))
+  for i, award in awards {
+    for j, other in awards {
+      if claims[i] > claims[j] and award.compare(other) < 0 {
+        return :refused(:less_than_a_small_claim(i))
+      }
+    }
+  }
+
+  :awarded(awards)
+}
+
+fn expect_as_modeled(claims: [Int], supply: Int, limit: Int, rule: Rule) {
+  fractions = model.with_limit(
+    claims,
+    supply,
+    limit,
+    (others, left) => model.awards(others, left * model.drops_per_unit, rule),
+  )
+  expect exact_outcome(claims, supply, limit, rule) == judged(claims, fractions)
+
+  units = model.with_limit(
+    claims,
+    supply,
+    limit,
+    (others, left) => model.whole_awards(others, left, rule).map(award => (award, 1)),
+  )
+  expect whole_outcome(claims, supply, limit, rule) == judged(claims, units)
+}
+
+test "every small division with a limit matches the model" {
+  (limit, rule) = (each(0, 1, 2, 4, 5), each(Rule.all))
+  for claims in model.small_worlds() {
+    for supply in 0..=claims.sum() + 1 { expect_as_modeled(claims, supply, limit, rule) }
+  }
+}
+
+type Few = Int where 0 <= it <= 12
+
+test "four claims match the model at every supply" (a: Few, b: Few, c: Few, d: Few, limit: Few) {
+  claims: List<Int> = [a, b, c, d]
+  for rule in Rule.all {
+    for supply in 0..=claims.sum() + 1 { expect_as_modeled(claims, supply, limit, rule) }
+  }
+}
+
+type Amount = Int where it >= 0
+
+test "a limit that no claim above 0 is within changes nothing" (
+  sizes: List<Amount>,
+  supply: Amount,
+  rule: Rule,
+) {
+  claims = sizes.map(size => Int(size))
+  limit = each(0, (claims.filter(claimed => claimed > 0).min() else 1) - 1)
+  expect divide_with_limit(claims, supply, limit, rule) == divide(claims, supply, rule)
+  expect divide_whole_with_limit(claims, supply, limit, rule) == divide_whole(claims, supply, rule)
 }
