@@ -9,6 +9,7 @@ must not panic
 
 import ./comparison
 import ./fraction
+import ./limit_promises
 import ./promises { whole }
 import ./round_promises
 import ./rounds
@@ -71,16 +72,39 @@ pub fn divide_whole(claims: [Int], supply: Int, rule: Rule) -> List<Int> fails R
 // the others share what's left. It's refused if one of the others would get less than a small one.
 pub fn divide_with_limit(claims: [Int], supply: Int, limit: Int, rule: Rule) -> List<Fraction>
     fails Refusal {
+  claim terminates
+  claim if not limit_promises.are_valid(claims, supply, limit) { fails }
+  claim if fails Refusal(refusal) { limit_promises.comes_first(claims, supply, limit, refusal) }
+  claim if succeeds { limit_promises.pay_small_claims(claims, limit, result) }
+  claim if succeeds { promises.add_up(claims, whole(supply), result) }
+  claim if succeeds { promises.stay_within(claims, result) }
+  claim if succeeds { promises.keep_order(claims, result) }
+
   rest = small_claims.set_aside(claims, supply, limit)
-  small_claims.put_back(claims, limit, divide(rest.claims, rest.supply, rule))
+  shares = divide(rest.claims, rest.supply, rule)
+  spec before = shares
+  awards = small_claims.put_back(claims, limit, shares)
+  proof small_claims.awards_keep_the_promises(claims, supply, limit, rest, before, awards)
+  awards
 }
 
 // Does the same in whole units. Only the claims that aren't small are rounded, and it's their whole
 // awards that mustn't be less than a small claim.
 pub fn divide_whole_with_limit(claims: [Int], supply: Int, limit: Int, rule: Rule) -> List<Int>
     fails Refusal {
+  claim terminates
+  claim if not limit_promises.are_valid(claims, supply, limit) { fails }
+  claim if fails Refusal(refusal) { limit_promises.comes_first(claims, supply, limit, refusal) }
+  claim if succeeds { limit_promises.whole_pay_small_claims(claims, limit, result) }
+  claim if succeeds { result.sum() == min(supply, claims.sum()) }
+  claim if succeeds { promises.whole_awards_are_fair(claims, result) }
+
   rest = small_claims.set_aside(claims, supply, limit)
-  small_claims.put_back_whole(claims, limit, divide_whole(rest.claims, rest.supply, rule))
+  shares = divide_whole(rest.claims, rest.supply, rule)
+  spec before = shares
+  awards = small_claims.put_back_whole(claims, limit, shares)
+  proof small_claims.whole_awards_keep_the_promises(claims, supply, limit, rest, before, awards)
+  awards
 }
 
 // Returns each claim's exact award under every rule.

@@ -1,0 +1,47 @@
+// What a division with a small-claims limit has to satisfy. As in promises.stet, these definitions
+// share nothing with the code that works the awards out.
+
+import ./fraction { Fraction, Ratio }
+import ./promises { is_first_negative, whole }
+import ./schedule { Refusal }
+
+pub spec fn small_total(claims: [Int], limit: Int) -> Int {
+  claims.sum(claimed => if claimed <= limit { claimed } else { 0 })
+}
+
+// Whether nothing is negative, and the supply covers the small claims.
+pub spec fn are_valid(claims: [Int], supply: Int, limit: Int) -> Bool {
+  none_negative = every claimed in claims { claimed >= 0 }
+  none_negative and supply >= 0 and limit >= 0 and small_total(claims, limit) <= supply
+}
+
+// Whether nothing comes before this refusal. All but the last are also shown to apply.
+pub spec fn comes_first(claims: [Int], supply: Int, limit: Int, refusal: Refusal) -> Bool {
+  none_negative = every claimed in claims { claimed >= 0 }
+  match refusal {
+    :negative_claim(at) => is_first_negative(claims, at)
+    :negative_supply => none_negative and supply < 0
+    :negative_limit => none_negative and supply >= 0 and limit < 0
+    :small_claims_not_covered =>
+      none_negative and limit >= 0 and 0 <= supply < small_total(claims, limit)
+    :less_than_a_small_claim(_) => are_valid(claims, supply, limit)
+    :wrong_number_paid | :negative_paid(_) | :overpaid(_) | :negative_new_money => false
+  }
+}
+
+pub spec fn pay_small_claims(claims: [Int], limit: Int, awards: [Fraction]) -> Bool {
+  awards.size == claims.size and every i in 0..claims.size {
+    if claims[i] <= limit { awards[i].value().equals(whole(claims[i])) }
+  }
+}
+
+pub spec fn whole_pay_small_claims(claims: [Int], limit: Int, awards: [Int]) -> Bool {
+  awards.size == claims.size and every i in 0..claims.size {
+    if claims[i] <= limit { awards[i] == claims[i] }
+  }
+}
+
+// Whether an award is less than one of the small claims.
+pub spec fn falls_short(claims: [Int], limit: Int, award: Ratio) -> Bool {
+  any claimed in claims { claimed <= limit and not whole(claimed).is_at_most(award) }
+}
