@@ -45,3 +45,23 @@ pub spec fn whole_pay_small_claims(claims: [Int], limit: Int, awards: [Int]) -> 
 pub spec fn falls_short(claims: [Int], limit: Int, award: Ratio) -> Bool {
   any claimed in claims { claimed <= limit and not whole(claimed).is_at_most(award) }
 }
+
+// The claims that aren't small.
+pub spec fn others(claims: [Int], limit: Int) -> [Int] { claims.filter(claimed => claimed > limit) }
+
+// Where the claim at this position comes among the others, if it's one of them.
+pub spec fn place(claims: [Int], limit: Int, at: Int) -> Int {
+  require 0 <= at <= claims.size
+
+  others(claims[..at], limit).size
+}
+
+// Whether the claims that aren't small get these shares, in order.
+pub spec fn pay_the_others<T: Exact>(claims: [Int], limit: Int, shares: [T], awards: [T]) -> Bool {
+  awards.size == claims.size and every i in 0..claims.size {
+    if claims[i] > limit {
+      place(claims, limit, i) < shares.size
+        and identical(awards[i], shares[place(claims, limit, i)])
+    }
+  }
+}

@@ -1,6 +1,7 @@
 // Laws that compare two calls of the package. This file is only here for its proofs.
 
 import ./gcd
+import ./limit_promises { pay_the_others, small_total }
 import ./promises {
   Share, are_in_line, foretell, has_none_between, is_listed, never_fall, opening_award, point,
   starts_a_stage, whole,
@@ -8,6 +9,7 @@ import ./promises {
 import ./proofs/first_round
 import ./proofs/growth
 import ./proofs/lines
+import ./proofs/zero_claims
 import ./proofs/scaled
 import ./proofs/top_ups
 import ./round_promises { cost, cover, go_by, is_nothing }
@@ -15,9 +17,10 @@ import ./rounds { open_accounts }
 import ./rules { Formula }
 import ./schedule { a_formula_explains, award_is_on_its_line, explains, line_from }
 import ./shortfall {
-  Fraction, Ratio, Rule, Schedule, Stage, catch_up, divide, divide_whole, pay_round,
-  pay_round_whole, waits,
+  Fraction, Ratio, Rule, Schedule, Stage, catch_up, divide, divide_whole, divide_whole_with_limit,
+  divide_with_limit, pay_round, pay_round_whole, waits,
 }
+import ./small_claims { set_aside }
 
 pub proof fn more_supply_never_lowers_an_award(claims: [Int], less: Int, more: Int, rule: Rule) {
   require less <= more
@@ -342,6 +345,60 @@ pub proof fn a_first_whole_round_is_a_whole_division(
       promises.equalizes_losses(rule, claims, supply),
       units,
       rounded,
+    )
+  }
+}
+
+pub proof fn the_others_share_what_is_left(
+  claims: [Int],
+  supply: Int,
+  limit: Int,
+  rule: Rule,
+  others: [Int],
+  left: Int,
+) {
+  require others == limit_promises.others(claims, limit),
+    left == supply - small_total(claims, limit)
+  claim if divide_with_limit(claims, supply, limit, rule) returns awards
+      and divide(others, left, rule) returns shares {
+    pay_the_others(claims, limit, shares, awards)
+  }
+
+  if set_aside(claims, supply, limit) returns rest
+      and divide(rest.claims, left, rule) returns awards
+      and divide(others, left, rule) returns shares {
+    zero_claims.change_no_award(rule, claims, limit, rest.claims, left, shares, awards)
+  }
+}
+
+// The proof goes by way of the exact divisions, so it supposes that they return too. Their own
+// claims show that they aren't refused here.
+pub proof fn the_others_share_what_is_left_in_whole_units(
+  claims: [Int],
+  supply: Int,
+  limit: Int,
+  rule: Rule,
+  others: [Int],
+  left: Int,
+) {
+  require others == limit_promises.others(claims, limit),
+    left == supply - small_total(claims, limit)
+  claim if divide_whole_with_limit(claims, supply, limit, rule) returns awards
+      and divide_whole(others, left, rule) returns shares
+      and divide(others, left, rule) returns _
+      and set_aside(claims, supply, limit) returns rest
+      and divide(rest.claims, left, rule) returns _ {
+    pay_the_others(claims, limit, shares, awards)
+  }
+
+  if set_aside(claims, supply, limit) returns rest
+      and divide(rest.claims, left, rule) returns awards
+      and divide(others, left, rule) returns shares
+      and divide_whole(rest.claims, left, rule) returns whole_awards
+      and divide_whole(others, left, rule) returns whole_shares {
+    zero_claims.change_no_award(rule, claims, limit, rest.claims, left, shares, awards)
+    zero_claims.change_no_rounding(
+      rule, claims, limit, rest.claims, left, shares, awards, whole_shares, whole_awards,
     )
   }
 }
