@@ -65,3 +65,19 @@ pub spec fn pay_the_others<T: Exact>(claims: [Int], limit: Int, shares: [T], awa
     }
   }
 }
+
+// Whether the claim at this position isn't small, and its share is less than one that is.
+pub spec fn is_short(claims: [Int], limit: Int, shares: [Ratio], at: Int) -> Bool {
+  0 <= at < claims.size
+    and claims[at] > limit
+    and place(claims, limit, at) < shares.size
+    and falls_short(claims, limit, shares[place(claims, limit, at)])
+}
+
+pub spec fn none_is_short(claims: [Int], limit: Int, shares: [Ratio], end: Int) -> Bool {
+  every i in 0..end { not is_short(claims, limit, shares, i) }
+}
+
+pub spec fn is_first_short(claims: [Int], limit: Int, shares: [Ratio], at: Int) -> Bool {
+  is_short(claims, limit, shares, at) and none_is_short(claims, limit, shares, at)
+}

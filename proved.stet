@@ -1,7 +1,7 @@
 // Laws that compare two calls of the package. This file is only here for its proofs.
 
 import ./gcd
-import ./limit_promises { pay_the_others, small_total }
+import ./limit_promises { is_first_short, pay_the_others, small_total }
 import ./promises {
   Share, are_in_line, foretell, has_none_between, is_listed, never_fall, opening_award, point,
   starts_a_stage, whole,
@@ -364,6 +364,11 @@ pub proof fn the_others_share_what_is_left(
     pay_the_others(claims, limit, shares, awards)
   }
 
+  claim if divide_with_limit(claims, supply, limit, rule) fails :less_than_a_small_claim(at)
+      and divide(others, left, rule) returns shares {
+    is_first_short(claims, limit, shares.map(award => award.value()), at)
+  }
+
   if set_aside(claims, supply, limit) returns rest
       and divide(rest.claims, left, rule) returns awards
       and divide(others, left, rule) returns shares {
@@ -391,6 +396,14 @@ pub proof fn the_others_share_what_is_left_in_whole_units(
     pay_the_others(claims, limit, shares, awards)
   }
 
+  claim if divide_whole_with_limit(claims, supply, limit, rule) fails :less_than_a_small_claim(at)
+      and divide_whole(others, left, rule) returns shares
+      and divide(others, left, rule) returns _
+      and set_aside(claims, supply, limit) returns rest
+      and divide(rest.claims, left, rule) returns _ {
+    is_first_short(claims, limit, shares.map(award => whole(award)), at)
+  }
+
   if set_aside(claims, supply, limit) returns rest
       and divide(rest.claims, left, rule) returns awards
       and divide(others, left, rule) returns shares
@@ -400,6 +413,74 @@ pub proof fn the_others_share_what_is_left_in_whole_units(
     zero_claims.change_no_rounding(
       rule, claims, limit, rest.claims, left, shares, awards, whole_shares, whole_awards,
     )
+  }
+}
+
+pub proof fn a_limit_without_small_claims_changes_nothing(
+  claims: [Int],
+  supply: Int,
+  limit: Int,
+  rule: Rule,
+) {
+  require limit == 0 or (limit > 0 and every claimed in claims { claimed > limit })
+  claim if divide(claims, supply, rule) returns awards {
+    divide_with_limit(claims, supply, limit, rule) == awards
+  }
+
+  claim if divide_whole(claims, supply, rule) returns awards {
+    divide_whole_with_limit(claims, supply, limit, rule) == awards
+  }
+
+  if every claimed in claims { claimed >= 0 } {
+    prove small_total(claims, limit) == 0 by {
+      sum_bounds(claims, claimed => if claimed <= limit { claimed } else { 0 }, 0, 0)
+    }
+  }
+
+  if set_aside(claims, supply, limit) returns rest {
+    prove rest.claims == claims and rest.supply == supply
+    if divide(claims, supply, rule) returns awards {
+      prove every i in 0..claims.size {
+        not limit_promises.falls_short(claims, limit, awards[i].value())
+          and (claims[i] > limit or awards[i] == Fraction.from_int(claims[i]))
+      } by {
+        prove promises.share(claims, awards, i).is_within()
+        fractions_are_equal_when_their_values_are(awards[i], Fraction.from_int(claims[i]))
+      }
+
+      if divide_with_limit(claims, supply, limit, rule) returns same {
+        prove every i in 0..claims.size { same[i] == awards[i] } by {
+          prove promises.share(claims, awards, i).is_within()
+          fractions_are_equal_when_their_values_are(same[i], awards[i])
+        }
+      }
+    }
+  }
+}
+
+pub proof fn more_supply_never_lowers_an_award_with_a_limit(
+  claims: [Int],
+  less: Int,
+  more: Int,
+  limit: Int,
+  rule: Rule,
+) {
+  require less <= more
+  claim if divide_with_limit(claims, less, limit, rule) returns before
+      and divide_with_limit(claims, more, limit, rule) returns after {
+    never_fall(before, after)
+  }
+
+  if set_aside(claims, less, limit) returns first
+      and set_aside(claims, more, limit) returns second
+      and divide(first.claims, first.supply, rule) returns before
+      and divide(second.claims, second.supply, rule) returns after {
+    prove first.claims == second.claims
+    growth.awards_grow(rule, first.claims, whole(first.supply), whole(second.supply), before, after)
+    if small_claims.put_back(claims, limit, before) returns a
+        and small_claims.put_back(claims, limit, after) returns b {
+      small_claims.awards_still_grow(claims, limit, before, after, a, b)
+    }
   }
 }
 

@@ -121,3 +121,17 @@ proof fn gaps_add_up(a: Ratio, next_a: Ratio, x: Int, b: Ratio, next_b: Ratio, y
   require next_a.equals(a.plus(whole(x))), next_b.equals(b.plus(whole(y)))
   claim next_a.plus(next_b).equals(a.plus(b).plus(whole(x + y)))
 }
+
+pub proof fn awards_still_grow(
+  claims: [Int],
+  limit: Int,
+  shares: [Fraction],
+  next_shares: [Fraction],
+  awards: [Fraction],
+  next_awards: [Fraction],
+) {
+  require are_put_back(claims, limit, shares, awards)
+  require are_put_back(claims, limit, next_shares, next_awards)
+  require promises.never_fall(shares, next_shares)
+  claim promises.never_fall(awards, next_awards)
+}
