@@ -373,6 +373,12 @@ pub proof fn the_others_share_what_is_left(
       and divide(rest.claims, left, rule) returns awards
       and divide(others, left, rule) returns shares {
     zero_claims.change_no_award(rule, claims, limit, rest.claims, left, shares, awards)
+
+    // So the code finds an award short just where the others' own division is.
+    prove every i in 0..claims.size {
+      limit_promises.is_short(claims, limit, shares.map(award => award.value()), i)
+        == (claims[i] > limit and limit_promises.falls_short(claims, limit, awards[i].value()))
+    }
   }
 }
 

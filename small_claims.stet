@@ -28,9 +28,7 @@ pub fn set_aside(claims: [Int], supply: Int, limit: Int) -> Rest fails Refusal {
 
   // The small claims may add up to more than an Int holds, so they're taken off one at a time.
   var left = supply
-  for at, claimed in claims {
-    invariant 0 <= left == supply - small_total(claims[..at], limit)
-
+  for claimed in claims {
     if claimed > limit { continue }
     if claimed > left { fail :small_claims_not_covered }
     left -= claimed
@@ -58,7 +56,6 @@ pub fn put_back(claims: [Int], limit: Int, take shares: List<Fraction>) -> List<
   least = Fraction.from_int(largest_small(claims, limit))
   var awards = shares
   for at, claimed in claims {
-    invariant awards.size == claims.size
     invariant every i in at..claims.size { awards[i] == (old shares)[i] }
     invariant every i in 0..at {
       is_put_back(claims, limit, claims[i], (old shares)[i], awards[i])
@@ -91,12 +88,6 @@ pub fn put_back_whole(claims: [Int], limit: Int, take shares: List<Int>) -> List
   least = largest_small(claims, limit)
   var awards = shares
   for at, claimed in claims {
-    invariant awards.size == claims.size
-    invariant every i in at..claims.size { awards[i] == (old shares)[i] }
-    invariant every i in 0..at {
-      whole_is_put_back(claims, limit, claims[i], (old shares)[i], awards[i])
-    }
-
     if claimed <= limit {
       awards[at] = claimed
     } else if awards[at] < least {

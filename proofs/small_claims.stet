@@ -40,7 +40,6 @@ pub proof fn awards_keep_the_promises(
     }
   } by {
     prove share(rest.claims, shares, i).is_in_order_with(share(rest.claims, shares, j))
-    prove share(rest.claims, shares, j).is_within()
   }
 }
 
@@ -62,28 +61,11 @@ pub proof fn whole_awards_keep_the_promises(
   claim promises.whole_awards_are_fair(claims, awards)
 
   the_rest_is_the_difference(claims, limit, rest.claims)
-  sum_grows_by_the_small_claims(claims, limit, shares, awards)
 }
 
 proof fn the_rest_is_the_difference(claims: [Int], limit: Int, rest: [Int]) {
   require are_set_aside(claims, limit, rest)
   claim rest.sum() == claims.sum() - small_total(claims, limit)
-
-  sum_grows_by_the_small_claims(claims, limit, rest, claims)
-}
-
-proof fn sum_grows_by_the_small_claims(claims: [Int], limit: Int, before: [Int], after: [Int]) {
-  require before.size == claims.size, after.size == claims.size
-  require every i in 0..claims.size {
-    after[i] == before[i] + if claims[i] <= limit { claims[i] } else { 0 }
-  }
-
-  claim after.sum() == before.sum() + small_total(claims, limit)
-
-  if claims.size > 0 {
-    last = claims.size - 1
-    sum_grows_by_the_small_claims(claims[..last], limit, before[..last], after[..last])
-  }
 }
 
 proof fn total_grows_by_the_small_claims(

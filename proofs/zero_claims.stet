@@ -39,8 +39,6 @@ pub proof fn change_no_award(
   same = spread(claims, limit, shares, awards)
   prove every i in 0..claims.size {
     if claims[i] <= limit { same[i].value().top == 0 }
-  } by {
-    prove share(rest, awards, i).is_within()
   }
 
   same_total(claims, limit, shares, same)
@@ -49,6 +47,7 @@ pub proof fn change_no_award(
   prove every i in 0..rest.size {
     every j in 0..rest.size { share(rest, same, i).follows(rule, share(rest, same, j)) }
   } by {
+    // Every rule lets a claim of 0 get nothing, whatever anyone else gets.
     zero_follows(rule, share(rest, same, i), share(rest, same, j))
     if claims[i] > limit and claims[j] > limit {
       prove share(large, shares, place(claims, limit, i))
@@ -91,13 +90,7 @@ pub proof fn change_no_rounding(
   favors_smaller = promises.equalizes_losses(rule, rest, left)
   same = spread(claims, limit, whole_shares, rest)
   same_sum(claims, limit, whole_shares, same)
-  prove every i in 0..claims.size {
-    if claims[i] <= limit { awards[i].value().top == 0 }
-  } by {
-    prove share(rest, awards, i).is_within()
-  }
 
-  prove every i in 0..rest.size { is_rounding(same[i], awards[i].value()) }
   prove every i in 0..rest.size {
     every j in 0..rest.size {
       payment(rest, awards, same, i).waits_its_turn(payment(rest, awards, same, j), favors_smaller)
@@ -135,7 +128,7 @@ spec fn spread<T: Exact>(claims: [Int], limit: Int, shares: [T], filler: [T]) ->
   })
 }
 
-pub proof fn places_line_up(claims: [Int], limit: Int) {
+proof fn places_line_up(claims: [Int], limit: Int) {
   large = others(claims, limit)
 
   claim every i in 0..claims.size {
@@ -172,7 +165,6 @@ proof fn same_sum(claims: [Int], limit: Int, shares: [Int], awards: [Int]) {
 
   if claims.size > 0 {
     last = claims.size - 1
-    places_line_up(claims[..last], limit)
     same_sum(claims[..last], limit, shares[..place(claims, limit, last)], awards[..last])
   }
 }
@@ -187,12 +179,10 @@ proof fn same_total(claims: [Int], limit: Int, shares: [Fraction], awards: [Frac
 
   if claims.size > 0 {
     last = claims.size - 1
-    places_line_up(claims[..last], limit)
     same_total(claims[..last], limit, shares[..place(claims, limit, last)], awards[..last])
   }
 }
 
-// Every rule lets a claim of 0 get nothing, whatever anyone else gets.
 proof fn zero_follows(rule: Rule, a: Share, b: Share) {
   require a.award.bottom > 0, b.award.bottom > 0, a.is_within(), b.is_within()
   claim if a.claimed == 0 or b.claimed == 0 { a.follows(rule, b) }
