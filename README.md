@@ -1,5 +1,5 @@
 # shortfall
-A Stet package that divides a supply among claims that add up to more than there is, as in a relief fund or a short harvest. It gives exact awards under four rules, compares the rules, and finds the supply levels at which each claimant's treatment changes. It also pays in rounds, without ever taking money back.
+A Stet package that divides a supply among claims that add up to more than there is, as in a relief fund or a short harvest. It gives exact awards under four rules, compares the rules, and finds the supply levels at which each claimant's treatment changes. It can also pay small claims in full first, and pay in rounds without ever taking money back.
 
 Add it with `stet add DIR you/shortfall`, where DIR is this folder.
 
@@ -50,6 +50,32 @@ Claims and the supply are Ints in your smallest unit, such as cents, and the cla
 
 Make a `Fraction` with `Fraction.from_int(n)` or `Fraction.of(numerator, denominator)`, which is none if the denominator is 0. A fraction prints as `200/3`, and has `==`, `compare`, `add`, `sub`, `is_whole`, `to_int`, `to_float`, `numerator` and `denominator`.
 
+## Paying small claims in full
+A claim is small if it's no more than a limit that you give. Small claims are paid in full, and the others share what's left by the rule, as if they were the only claims. Comparisons, schedules and rounds don't take a limit.
+
+```stet
+import you/shortfall
+
+fn main() {
+  // Without a limit, equal losses would give the claim of 20 nothing.
+  claims = [20, 100, 200, 300]
+  exact = shortfall.divide_with_limit(claims, 421, 25, :equal_losses)
+  Console.print("{exact}")  // [20, 101/3, 401/3, 701/3]
+
+  units = shortfall.divide_whole_with_limit(claims, 421, 25, :equal_losses)
+  Console.print("{units}")  // [20, 34, 134, 233]
+}
+```
+
+| Call | What it returns |
+|-|-|
+| `divide_with_limit(claims, supply, limit, rule)` | Each exact award, as a `Fraction`. |
+| `divide_whole_with_limit(claims, supply, limit, rule)` | The awards in whole units, with the same total. The claims that aren't small get what `divide_whole` would give them of what's left. |
+
+These take about as long as `divide` and `divide_whole`, and fail with the first `Refusal` that applies: `:negative_claim(position)`, `:negative_supply`, `:negative_limit`, `:small_claims_not_covered` and `:less_than_a_small_claim(position)`.
+
+The last is there because **a larger claim never receives less than a smaller one, even with a limit.** From a supply of 300, the claim of 100 above would get nothing while the claim of 20 was paid, so that division is refused, and the refusal names the first such claim. Expect it when a claim is only a little over the limit. Enough supply gets past it, and so does a low enough limit. Each call goes by its own awards, so a spare unit can let a whole division through where the exact one is refused.
+
 ## Paying in rounds
 When money and late claims come in over time, dividing everything afresh can call for money back. A round never does. Give it the claims as they now stand, the whole units that each has been paid so far, and the new money.
 
@@ -90,9 +116,9 @@ Those who are behind catch up first. After a round, each claimant's total is the
 These fail with the first `Refusal` that applies: `:negative_claim(position)`, `:wrong_number_paid`, `:negative_paid(position)` or `:overpaid(position)` for the first amount paid that's below 0 or above its claim, and `:negative_new_money`. The amounts paid may add up to more than an Int holds. For a million claimants, a round takes about half a second or less, and `waits` and `catch_up` one or two seconds each.
 
 ## What's proved
-These hold for all claims, supplies, amounts paid and new money, under every rule.
+These hold for all claims, supplies, limits, amounts paid and new money, under every rule.
 
-**Awards**
+**Awards without a limit**
 - The awards add up exactly to the supply or the total claimed, whichever is less. None is negative or exceeds its claim.
 - A larger claim never receives less or loses less than a smaller one, and equal claims get equal exact awards.
 - More supply never lowers anyone's exact award.
@@ -110,6 +136,13 @@ These hold for all claims, supplies, amounts paid and new money, under every rul
 - A comparison holds each claim, and what `divide` awards it under each rule. A gain is the exact difference between two of those awards.
 - The best rules are exactly those that award the most, and the worst those that award the least. Neither list is ever empty.
 
+**Awards with a small-claims limit**
+- Every small claim is paid in full, exactly and in whole units.
+- The other claims get just what `divide` or `divide_whole` gives them of what's left, with the small claims taken out of the list.
+- If no claim is small, or the limit is 0, the awards are those of `divide` and `divide_whole`. A limit like that causes no refusal, unless it's negative.
+- The exact and whole awards add up to the supply or the total claimed, whichever is less, and stay within their claims. More supply never lowers an exact award.
+- A larger claim never receives less or loses less than a smaller one. That none receives less than a small claim is checked on every call, which is refused otherwise.
+
 **Rounds**
 - A round, exact or whole, never takes money back or brings anyone past their claim. It pays out exactly the new money or all that's still owed, whichever is less.
 - Take any supply, and what it would cost to top everyone up to their award there. A round that pays out at least that gives everyone at least their top-up, and one that pays out no more gives nobody more. So at the level, the exact payments are just the top-ups.
@@ -125,15 +158,15 @@ These hold for all claims, supplies, amounts paid and new money, under every rul
 - `from_int`, `of`, `add`, `sub`, `compare`, `is_whole` and `to_int` are exact.
 
 **Refusals and panics**
-- A division, a comparison or a schedule's call is refused exactly when a claim or the supply is negative. The refusal names the first negative claim, if there is one, and otherwise the supply.
-- The four calls about rounds are refused exactly when one of their refusals applies, and give the first.
+- A division without a limit, a comparison or a schedule's call is refused exactly when a claim or the supply is negative. The refusal names the first negative claim, if there is one, and otherwise the supply.
+- The two divisions with a limit and the four calls about rounds are refused exactly when one of their refusals applies, and give the first.
 - No call panics, unless it's given a position outside the list of claims, which is checked at run time.
-- `divide`, `divide_whole`, `compare`, a schedule's calls and those about rounds always finish.
+- `divide`, `divide_whole`, `compare`, the divisions with a limit, a schedule's calls and those about rounds always finish.
 
-promises.stet and round_promises.stet define most of these terms, and proved.stet has the laws that relate several calls. The proofs assume that memory doesn't run out, and rely on the claims of Stet's `big` and standard libraries, which are proved separately.
+promises.stet, limit_promises.stet and round_promises.stet define most of these terms, and proved.stet has the laws that relate several calls. The proofs assume that memory doesn't run out, and rely on the claims of Stet's `big` and standard libraries, which are proved separately.
 
 ## What's only tested
 - How a fraction, a stage, a treatment and a refusal print, and `to_float`.
-- That the calls are fast enough for many claimants. test/large.stet runs them on 100,000, and test/large_rounds.stet runs those about rounds on a million.
+- That the calls are fast enough for many claimants. test/large.stet runs them on 100,000, and test/large_small_claims.stet and test/large_rounds.stet run those about limits and rounds on a million.
 
-A claim can be wrong too. So the tests compare awards, spare units, comparisons, stages and breakpoints with a model that hands out the supply drop by drop, for up to four small claims, and awards with the Talmud's own examples. They compare rounds, waits and catching up with a model that follows those awards to find the level itself.
+A claim can be wrong too. So the tests compare awards, spare units, comparisons, stages and breakpoints with a model that hands out the supply drop by drop, for up to four small claims, and awards with the Talmud's own examples. They compare divisions with a limit with a model that takes the small claims out of the list and puts them back. They compare rounds, waits and catching up with a model that follows those awards to find the level itself.
