@@ -116,7 +116,7 @@ Those who are behind catch up first. After a round, each claimant's total is the
 These fail with the first `Refusal` that applies: `:negative_claim(position)`, `:wrong_number_paid`, `:negative_paid(position)` or `:overpaid(position)` for the first amount paid that's below 0 or above its claim, and `:negative_new_money`. The amounts paid may add up to more than an Int holds. For a million claimants, a round takes about half a second or less, and `waits` and `catch_up` one or two seconds each.
 
 ## What's proved
-These hold for all claims, supplies, limits, amounts paid and new money, under every rule.
+These hold under every rule, for all claims, supplies, limits, amounts paid and new money that a call accepts. The last group says which it refuses.
 
 **Awards without a limit**
 - The awards add up exactly to the supply or the total claimed, whichever is less. None is negative or exceeds its claim.
@@ -127,9 +127,10 @@ These hold for all claims, supplies, limits, amounts paid and new money, under e
 - The awards that are rounded up have the largest remainders, with ties broken as NOTES.md says.
 
 **Stages and breakpoints**
-- A claimant's stages start at 0 and end in full payment, and each has a later start and a different treatment than the one before. At every supply between a stage's start and the next, the award shows that stage's treatment.
+- A claimant's stages start at 0 and end in full payment. Each starts later than the one before, and has a different treatment.
+- At every supply between a stage's start and the next, the claimant's award is what that stage's treatment says.
 - At the very supply where a stage starts, the award is the whole claim if the stage is `paid_in_full`. It's half of the claim for `half_claim` and for the contested garment's `equal_loss`, and 0 for any other.
-- The breakpoints start at 0 and rise. They hold the start of every claimant's every stage, and nothing else but 0.
+- The breakpoints start at 0 and rise. After 0, they're exactly the supplies at which someone's stage starts.
 - From one breakpoint to the next, both included, every exact award moves in a straight line. It does so after the last one too.
 
 **Comparisons**
@@ -141,17 +142,22 @@ These hold for all claims, supplies, limits, amounts paid and new money, under e
 - The other claims get just what `divide` or `divide_whole` gives them of what's left, with the small claims taken out of the list.
 - If no claim is small, or the limit is 0, the awards are those of `divide` and `divide_whole`. A limit like that causes no refusal, unless it's negative.
 - The exact and whole awards add up to the supply or the total claimed, whichever is less, and stay within their claims. More supply never lowers an exact award.
-- A larger claim never receives less or loses less than a smaller one. That none receives less than a small claim is checked on every call, which is refused otherwise.
+- A larger claim never loses less than a smaller one. Nor does it receive less, but that's partly checked on every call: the division is refused if a claim over the limit would get less than a small one.
+
+That refusal can be common, above all by equal losses. In whole units, a supply can be refused even though a smaller one went through.
 
 **Rounds**
 - A round, exact or whole, never takes money back or brings anyone past their claim. It pays out exactly the new money or all that's still owed, whichever is less.
-- Take any supply, and what it would cost to top everyone up to their award there. A round that pays out at least that gives everyone at least their top-up, and one that pays out no more gives nobody more. So at the level, the exact payments are just the top-ups.
+- The exact payments top everyone up to their award at the level, or at any other supply whose top-ups come to what the round pays out. Whoever already has that award gets nothing.
 - More new money never lowers an exact payment, which is above 0 exactly when the new money is more than the claimant's wait.
-- A claimant has no wait exactly when they're paid in full. Otherwise a supply awards them more than they've been paid exactly when its top-ups cost more than their wait.
-- A supply awards everyone at least what they've been paid exactly when it's at least all that's been paid plus `catch_up`, which is never negative.
-- A whole payment is less than a unit from the exact one, and those that are rounded up have the largest remainders. Ties are broken as in a division, where the contested garment counts as past half if the new money is more than it takes to bring everyone up to half of their claim.
+- A wait is exact, even where it's a fraction. It's none exactly when the claimant is paid in full.
+- `catch_up` is exact, and never negative. It's the least new money at which dividing all the money, old and new, would award everyone at least what they've been paid.
+- A whole payment is less than a unit from that round's exact one, and those that are rounded up have the largest remainders.
+- Ties are broken as in a division. The contested garment counts as equalizing losses if the new money is more than it takes to bring everyone up to half of their claim.
 - After any number of whole rounds from nothing, with the same claims, a larger claim has never received less in total, or lost less, than a smaller one.
 - If nothing has been paid, the exact and whole payments are those of `divide` and `divide_whole`.
+
+A claimant's total over several whole rounds needn't be within a unit of their award in one division. Many small rounds can leave a large claim well behind it.
 
 **Fractions**
 - A fraction is always in lowest terms, and two are `==` exactly when their values are equal.
@@ -160,7 +166,7 @@ These hold for all claims, supplies, limits, amounts paid and new money, under e
 **Refusals and panics**
 - A division without a limit, a comparison or a schedule's call is refused exactly when a claim or the supply is negative. The refusal names the first negative claim, if there is one, and otherwise the supply.
 - The two divisions with a limit and the four calls about rounds are refused exactly when one of their refusals applies, and give the first.
-- No call panics, unless it's given a position outside the list of claims, which is checked at run time.
+- No call panics, unless it's given a position outside the list of claims, which is checked at run time. Only `stet release` proves this one, and `stet prove` doesn't.
 - `divide`, `divide_whole`, `compare`, the divisions with a limit, a schedule's calls and those about rounds always finish.
 
 promises.stet, limit_promises.stet and round_promises.stet define most of these terms, and proved.stet has the laws that relate several calls. The proofs assume that memory doesn't run out, and rely on the claims of Stet's `big` and standard libraries, which are proved separately.
@@ -169,4 +175,4 @@ promises.stet, limit_promises.stet and round_promises.stet define most of these 
 - How a fraction, a stage, a treatment and a refusal print, and `to_float`.
 - That the calls are fast enough for many claimants. test/large.stet runs them on 100,000, and test/large_small_claims.stet and test/large_rounds.stet run those about limits and rounds on a million.
 
-A claim can be wrong too. So the tests compare awards, spare units, comparisons, stages and breakpoints with a model that hands out the supply drop by drop, for up to four small claims, and awards with the Talmud's own examples. They compare divisions with a limit with a model that takes the small claims out of the list and puts them back. They compare rounds, waits and catching up with a model that follows those awards to find the level itself.
+A claim can be wrong too. So the tests compare awards, spare units, comparisons, stages and breakpoints with a model that hands out the supply drop by drop, for up to four claims of a few units each, and awards with the Talmud's own examples. They compare divisions with a limit with a model that takes the small claims out of the list and puts them back. They compare rounds, waits and catching up with a model that follows those awards to find the level itself.
