@@ -19,3 +19,20 @@ Everything was called from a separate program that had added the package with `s
 - **Answers.** Every division, round, wait, catch-up, comparison, stage and breakpoint, under all four rules, matched a new model in Python's exact fractions on 20,000 generated cases. So did the refusals, printed fractions and `to_float`. The cases had up to 14 claims, with many ties, zeros, half-paid claims and amounts up to the largest Int. Supplies were put at and beside breakpoints, limits at and beside claims, and some inputs were negative or overpaid.
 - **Speed.** On a million claims in eight shapes, such as random, all equal, descending and all near the largest Int, a division took at most 0.8 s with or without a limit. A round took at most 0.4 s, and `compare`, `waits` and `catch_up` 1.6 s. Dividing a supply with 13,000 digits above and below the line among 100 claims took under a second, and the awards added up.
 - **The README.** Its three examples print what they say, and a position outside the list panics.
+
+## 2027-01-07, a second review of the same code
+**No bug was found.**
+
+### For the owner to decide
+Both of these follow the rules for rounds in NOTES.md. They come from rounding up a claim that the contested garment is holding at half.
+
+4. **Item 3 is worse by the contested garment.** Take one claim of 200 and a hundred claims of 1. One division of 100 gives the large claim 50. Two whole rounds of 50 give it 26 in all, ten rounds of 10 give it 6, and a hundred rounds of 1 give it 1, while 99 of the others are paid in full. By equal awards and equal losses, whole rounds gave just what one division does, in 3,000 random funds each.
+5. **One spare unit can make `catch_up` ask for nearly all that's owed.** By the contested garment, `divide_whole` pays claims of 10,001, 1,000,000 and 1,000,000 with 5,001, 47,500 and 47,500 from a supply of 100,001. `catch_up` then says 1,895,000, of the 1,910,000 that's owed, only because the first claim is half a unit ahead. So a fund that has paid just what the package said can look far out of line, even if its unit is a cent.
+
+### What was tried
+This review looked where the first didn't. Each call came from a separate program, and the first three groups matched a new Python model in native, JavaScript and Wasm builds.
+- **Funds over time.** 300 funds each paid 12 whole rounds, with late claims, raised and lowered claims and changes of rule in between. The exact and whole payments, waits and catch-up were compared at every round.
+- **Longer lists.** 1,200 exact and whole divisions with a limit, of 15 to 2,100 claims with many ties.
+- **Fractions at their edges.** 11,708 values were printed and converted. They included the smallest and largest Ints above and below the line, powers of ten up to 330 digits, values beside a tie between two floats, and those at which a float overflows or runs down to 0. Awards were also taken at 1,500 supplies a tiny fraction from a breakpoint.
+- **Speed.** Breakpoints, everyone's stages, waits, whole divisions and printing grew about in step from 100,000 to 4 million claims, and none took 2 s. 100,000 rounds among 20 claims took under 0.3 s. Adding up 30,000 waits with unlike denominators took 0.9 s.
+- **As a dependency.** A caller can't alter a fraction or a schedule's claims, and 64 tasks sharing a schedule got the same answers as one. `stet prove deps` passed, and so did the release of a program that says `must not panic`. A caller can't print a whole `Comparison`, use `<` on fractions or encode them as JSON, but the README doesn't promise those.
