@@ -66,6 +66,37 @@ test "a division with a limit is refused for the first thing that's wrong" {
   expect_refused([20, 5, 7], 11, 10, rule, :small_claims_not_covered)
 }
 
+test "a claim that the rule would give less than a small one is brought up to it" {
+  claims = [20, 100, 200, 300]
+  expect exact(claims, 300, 25, :equal_losses) == "[20, 20, 80, 180]"
+  expect divide_whole_with_limit(claims, 300, 25, :equal_losses) == [20, 20, 80, 180]
+}
+
+test "one more unit doesn't turn a division into a refusal" {
+  claims = [1, 2, 5, 5]
+  expect divide_whole_with_limit(claims, 4, 1, :proportional) == [1, 1, 1, 1]
+  expect divide_whole_with_limit(claims, 5, 1, :proportional) == [1, 1, 2, 1]
+  expect exact(claims, 4, 1, :proportional) == "[1, 1, 1, 1]"
+  expect exact(claims, 5, 1, :proportional) == "[1, 1, 3/2, 3/2]"
+}
+
+test "a division goes through until the supply can't bring everyone up to a small claim" {
+  claims = [10, 100, 11]
+  expect exact(claims, 47, 10, :proportional) == "[10, 27, 10]"
+  expect divide_whole_with_limit(claims, 47, 10, :proportional) == [10, 27, 10]
+  expect exact(claims, 30, 10, :proportional) == "[10, 10, 10]"
+  expect divide_whole_with_limit(claims, 30, 10, :proportional) == [10, 10, 10]
+  expect_refused(claims, 29, 10, :proportional, :less_than_a_small_claim(2))
+}
+
+test "ties go as they do at the supply that the other claims are divided at" {
+  claims = [10, 11, 101, 201]
+  expect exact(claims, 121, 10, :contested_garment) == "[10, 10, 101/2, 101/2]"
+  expect divide_whole_with_limit(claims, 121, 10, :contested_garment) == [10, 10, 50, 51]
+  expect exact(claims, 172, 10, :contested_garment) == "[10, 10, 101/2, 203/2]"
+  expect divide_whole_with_limit(claims, 172, 10, :contested_garment) == [10, 10, 51, 101]
+}
+
 test "a division that would give a larger claim less than a small one is refused" {
   expect_refused([10, 11, 100], 47, 10, :proportional, :less_than_a_small_claim(1))
   expect_refused([3, 100, 10, 11], 13, 10, each(Rule.all), :less_than_a_small_claim(1))
