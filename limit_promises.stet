@@ -9,10 +9,31 @@ pub spec fn small_total(claims: [Int], limit: Int) -> Int {
   claims.sum(claimed => if claimed <= limit { claimed } else { 0 })
 }
 
+// The largest small claim, or 0 if there's none.
+pub spec fn largest_small(claims: [Int], limit: Int) -> Int {
+  claim result == 0 or (0 < result <= limit and claims.has(result))
+  claim every claimed in claims { claimed > limit or claimed <= result }
+
+  last = claims.last() else return 0
+  before = largest_small(claims[..claims.size - 1], limit)
+  if last <= limit { max(before, last) } else { before }
+}
+
+// What it takes to pay the small claims, and bring every other claim up to the largest of them.
+pub spec fn least_total(claims: [Int], limit: Int) -> Int {
+  least = largest_small(claims, limit)
+  claims.sum(claimed => if claimed <= limit { claimed } else { least })
+}
+
 // Whether nothing is negative, and the supply covers the small claims.
 pub spec fn are_valid(claims: [Int], supply: Int, limit: Int) -> Bool {
   none_negative = every claimed in claims { claimed >= 0 }
   none_negative and supply >= 0 and limit >= 0 and small_total(claims, limit) <= supply
+}
+
+// Whether there's any way to pay the small claims and give no larger claim less.
+pub spec fn can_be_divided(claims: [Int], supply: Int, limit: Int) -> Bool {
+  are_valid(claims, supply, limit) and least_total(claims, limit) <= supply
 }
 
 // Whether nothing comes before this refusal. All but the last are also shown to apply.

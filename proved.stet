@@ -464,6 +464,23 @@ pub proof fn a_limit_without_small_claims_changes_nothing(
   }
 }
 
+pub proof fn more_supply_is_never_refused(
+  claims: [Int],
+  less: Int,
+  more: Int,
+  limit: Int,
+  rule: Rule,
+) {
+  require less <= more
+  claim if divide_with_limit(claims, less, limit, rule) returns _ {
+    not (divide_with_limit(claims, more, limit, rule) fails _)
+  }
+
+  claim if divide_whole_with_limit(claims, less, limit, rule) returns _ {
+    not (divide_whole_with_limit(claims, more, limit, rule) fails _)
+  }
+}
+
 pub proof fn more_supply_never_lowers_an_award_with_a_limit(
   claims: [Int],
   less: Int,

@@ -73,7 +73,7 @@ pub fn divide_whole(claims: [Int], supply: Int, rule: Rule) -> List<Int> fails R
 pub fn divide_with_limit(claims: [Int], supply: Int, limit: Int, rule: Rule) -> List<Fraction>
     fails Refusal {
   claim terminates
-  claim if not limit_promises.are_valid(claims, supply, limit) { fails }
+  claim fails == not limit_promises.can_be_divided(claims, supply, limit)
   claim if fails Refusal(refusal) { limit_promises.comes_first(claims, supply, limit, refusal) }
   claim if succeeds { limit_promises.pay_small_claims(claims, limit, result) }
   claim if succeeds { promises.add_up(claims, whole(supply), result) }
@@ -93,7 +93,7 @@ pub fn divide_with_limit(claims: [Int], supply: Int, limit: Int, rule: Rule) -> 
 pub fn divide_whole_with_limit(claims: [Int], supply: Int, limit: Int, rule: Rule) -> List<Int>
     fails Refusal {
   claim terminates
-  claim if not limit_promises.are_valid(claims, supply, limit) { fails }
+  claim fails == not limit_promises.can_be_divided(claims, supply, limit)
   claim if fails Refusal(refusal) { limit_promises.comes_first(claims, supply, limit, refusal) }
   claim if succeeds { limit_promises.whole_pay_small_claims(claims, limit, result) }
   claim if succeeds { result.sum() == min(supply, claims.sum()) }
