@@ -1,22 +1,18 @@
 # Notes
 
-## Open question
-**What should happen when paying the small claims in full leaves a larger claim with less than a small one?** Take claims of 10, 11 and 100 in proportion, with a limit of 10 and a supply of 47. The ticket "Pay small claims in full" would award 10, 11/3 and 100/3, which breaks rule 3 and SPEC.md. It doesn't name that rule, so the rule stands, and just those divisions are refused. None of the ticket's cases is one of them, but they'll be common wherever a claim is only a little over the limit. There are two other ways:
-- Let rule 3 hold only among the claims that aren't small, and drop the refusal.
-- Raise the other claims to the largest small one first, here to 10, 10 and 27. That bends rule 5, and a supply under 30 would still have to be refused.
-
 ## What must always hold
 1. The awards add up exactly to the supply or the total claimed, whichever is less.
 2. Nobody gets more than they claimed, or less than nothing.
 3. A larger claim never receives less, or loses less, than a smaller one. So equal claims get equal exact awards.
 4. More supply never lowers anyone's exact award.
-5. The awards are those of the rule that I picked. With a small-claims limit, that goes for the claims that aren't small.
+5. The awards are those of the rule that I picked. With a small-claims limit, that goes for the claims that aren't small, except that none gets less than the largest small claim.
 6. My treatment changes at the supply levels that I'm told, and nowhere else.
 7. A round, exact or whole, never takes money back or brings anyone past their claim. It pays out exactly the new money or all that's still owed, whichever is less.
 8. More new money never lowers my exact payment, which is above 0 exactly when the new money is more than my wait.
 9. After any number of whole-unit rounds from nothing, with the same claims and rule, a larger claim has never received less in total, or lost less, than a smaller one.
 10. With a small-claims limit, a small claim is never paid only in part, whichever rule I pick.
 11. If no claim is small, or the limit is 0, the exact and whole awards are those of a division without a limit.
+12. With a limit, a larger claim never receives less than a smaller one, and if one supply is accepted, so is every larger one. Both hold exactly and in whole units.
 
 ## Other rules
 - Claims and the supply are whole numbers of the caller's smallest unit, such as cents or kilograms. Awards and supply levels are exact fractions of that unit.
@@ -31,9 +27,11 @@
 - If a claim and the supply are both negative, the refusal names the claim.
 
 ### Small claims
-- A claim is small if it's no more than the limit, which is in whole units. Small claims are paid in full, and the others share what's left as if they were the only claims. That goes for their spare units too, so the contested garment's half is half of their total.
-- The refusal is the first of these that applies: a negative claim; a negative supply; a negative limit; a supply that doesn't cover the small claims; the first claim that would receive less than a small one. An empty list is valid.
-- For that last refusal, each call goes by the awards that it would return. So a whole division goes through if its spare units put the claims back in order, though the exact one is refused.
+- A claim is small if it's no more than the limit, which is in whole units. Small claims are paid in full.
+- Each other claim gets the greater of the largest small claim and its exact award at one supply, divided by the rule among those other claims alone. That supply is the lowest at which the awards add up as rule 1 says.
+- Whole awards round those, and spare units go as they do in a division of that supply. So the contested garment's half is half of the other claims' total.
+- The refusal is the first of these that applies: a negative claim; a negative supply; a negative limit; a supply that doesn't cover the small claims; a supply that can't also bring every other claim up to the largest of them. An empty list is valid.
+- That last refusal names the first claim that would get less than a small one if the others shared what's left by the rule alone. An exact division goes by their exact shares and a whole one by their whole shares, so the two can name different claims.
 
 ### Rounds
 - A round starts from the claims as they now stand, the whole units that each claimant has been paid, and the new money in whole units. Earlier payments needn't have followed any rule, and a late claim is one that has been paid 0.

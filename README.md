@@ -51,7 +51,7 @@ Claims and the supply are Ints in your smallest unit, such as cents, and the cla
 Make a `Fraction` with `Fraction.from_int(n)` or `Fraction.of(numerator, denominator)`, which is none if the denominator is 0. A fraction prints as `200/3`, and has `==`, `compare`, `add`, `sub`, `is_whole`, `to_int`, `to_float`, `numerator` and `denominator`.
 
 ## Paying small claims in full
-A claim is small if it's no more than a limit that you give. Small claims are paid in full, and the others share what's left by the rule, as if they were the only claims. Comparisons, schedules and rounds don't take a limit.
+A claim is small if it's no more than a limit that you give. Small claims are paid in full, and the others share what's left by the rule, except that none of them gets less than the largest small claim. Comparisons, schedules and rounds don't take a limit.
 
 ```stet
 import you/shortfall
@@ -64,17 +64,23 @@ fn main() {
 
   units = shortfall.divide_whole_with_limit(claims, 421, 25, :equal_losses)
   Console.print("{units}")  // [20, 34, 134, 233]
+
+  // Here equal losses would give the claim of 100 nothing, so it's brought up to 20.
+  less = shortfall.divide_with_limit(claims, 300, 25, :equal_losses)
+  Console.print("{less}")  // [20, 20, 80, 180]
 }
 ```
+
+Each claim that isn't small gets the greater of the largest small claim and its exact award at one supply, divided by the rule among those claims alone. That supply is the lowest at which the awards add up.
 
 | Call | What it returns |
 |-|-|
 | `divide_with_limit(claims, supply, limit, rule)` | Each exact award, as a `Fraction`. |
-| `divide_whole_with_limit(claims, supply, limit, rule)` | The awards in whole units, with the same total. The claims that aren't small get what `divide_whole` would give them of what's left. |
+| `divide_whole_with_limit(claims, supply, limit, rule)` | The awards in whole units, with the same total. They're rounded as `divide_whole` would round a division of that supply. |
 
 These take about as long as `divide` and `divide_whole`, and fail with the first `Refusal` that applies: `:negative_claim(position)`, `:negative_supply`, `:negative_limit`, `:small_claims_not_covered` and `:less_than_a_small_claim(position)`.
 
-The last is there because **a larger claim never receives less than a smaller one, even with a limit.** From a supply of 300, the claim of 100 above would get nothing while the claim of 20 was paid, so that division is refused, and the refusal names the first such claim. Expect it when a claim is only a little over the limit. Enough supply gets past it, and so does a low enough limit. Each call goes by its own awards, so a spare unit can let a whole division through where the exact one is refused.
+The last is there because **a larger claim never receives less than a smaller one, even with a limit.** It comes only when the supply can't pay the small claims and bring every other claim up to the largest of them, which takes 80 above. It names the first claim that would get less than a small one if the others shared what's left by the rule alone, exactly or in whole units as the call does.
 
 ## Paying in rounds
 When money and late claims come in over time, dividing everything afresh can call for money back. A round never does. Give it the claims as they now stand, the whole units that each has been paid so far, and the new money.
@@ -139,12 +145,12 @@ These hold under every rule, for all claims, supplies, limits, amounts paid and 
 
 **Awards with a small-claims limit**
 - Every small claim is paid in full, exactly and in whole units.
-- The other claims get just what `divide` or `divide_whole` gives them of what's left, with the small claims taken out of the list.
+- Each other claim gets the greater of the largest small claim and its exact award among the others alone, at any supply at which those add up to what's left.
+- A whole award is less than a unit from the exact one, and those that are rounded up have the largest remainders. Ties are broken as in a division. The contested garment counts as equalizing losses if the supply is more than it takes to pay the small claims, and give each of the others the greater of the largest small claim and half of its own.
 - If no claim is small, or the limit is 0, the awards are those of `divide` and `divide_whole`. A limit like that causes no refusal, unless it's negative.
 - The exact and whole awards add up to the supply or the total claimed, whichever is less, and stay within their claims. More supply never lowers an exact award.
-- A larger claim never loses less than a smaller one. Nor does it receive less, but that's partly checked on every call: the division is refused if a claim over the limit would get less than a small one.
-
-That refusal can be common, above all by equal losses. In whole units, a supply can be refused even though a smaller one went through.
+- A larger claim never receives less or loses less than a smaller one, exactly or in whole units.
+- If one supply is accepted, so is every larger one, exactly and in whole units.
 
 **Rounds**
 - A round, exact or whole, never takes money back or brings anyone past their claim. It pays out exactly the new money or all that's still owed, whichever is less.
@@ -175,4 +181,4 @@ promises.stet, limit_promises.stet and round_promises.stet define most of these 
 - How a fraction, a stage, a treatment and a refusal print, and `to_float`.
 - That the calls are fast enough for many claimants. test/large.stet runs them on 100,000, and test/large_small_claims.stet and test/large_rounds.stet run those about limits and rounds on a million.
 
-A claim can be wrong too. So the tests compare awards, spare units, comparisons, stages and breakpoints with a model that hands out the supply drop by drop, for up to four claims of a few units each, and awards with the Talmud's own examples. They compare divisions with a limit with a model that takes the small claims out of the list and puts them back. They compare rounds, waits and catching up with a model that follows those awards to find the level itself.
+A claim can be wrong too. So the tests compare awards, spare units, comparisons, stages and breakpoints with a model that hands out the supply drop by drop, for up to four claims of a few units each, and awards with the Talmud's own examples. They compare divisions with a limit with a model that takes the small claims out of the list and puts them back. For those, and for rounds, waits and catching up, the model follows its own awards to find the lowest level.

@@ -3,6 +3,8 @@
 
 import ./fraction { Fraction, Ratio }
 import ./promises { is_first_negative, whole }
+import ./round_promises { compare_alike }
+import ./rules { Rule }
 import ./schedule { Refusal }
 
 pub spec fn small_total(claims: [Int], limit: Int) -> Int {
@@ -19,10 +21,13 @@ pub spec fn largest_small(claims: [Int], limit: Int) -> Int {
   if last <= limit { max(before, last) } else { before }
 }
 
-// What it takes to pay the small claims, and bring every other claim up to the largest of them.
+// A small claim is paid in full, and no other gets less than the largest of them.
+pub spec fn least_award(claims: [Int], limit: Int, claimed: Int) -> Int {
+  if claimed <= limit { claimed } else { largest_small(claims, limit) }
+}
+
 pub spec fn least_total(claims: [Int], limit: Int) -> Int {
-  least = largest_small(claims, limit)
-  claims.sum(claimed => if claimed <= limit { claimed } else { least })
+  claims.sum(claimed => least_award(claims, limit, claimed))
 }
 
 // Whether nothing is negative, and the supply covers the small claims.
@@ -36,7 +41,7 @@ pub spec fn can_be_divided(claims: [Int], supply: Int, limit: Int) -> Bool {
   are_valid(claims, supply, limit) and least_total(claims, limit) <= supply
 }
 
-// Whether nothing comes before this refusal. All but the last are also shown to apply.
+// Whether nothing comes before this refusal, and it applies.
 pub spec fn comes_first(claims: [Int], supply: Int, limit: Int, refusal: Refusal) -> Bool {
   none_negative = every claimed in claims { claimed >= 0 }
   match refusal {
@@ -45,7 +50,8 @@ pub spec fn comes_first(claims: [Int], supply: Int, limit: Int, refusal: Refusal
     :negative_limit => none_negative and supply >= 0 and limit < 0
     :small_claims_not_covered =>
       none_negative and limit >= 0 and 0 <= supply < small_total(claims, limit)
-    :less_than_a_small_claim(_) => are_valid(claims, supply, limit)
+    :less_than_a_small_claim(_) =>
+      are_valid(claims, supply, limit) and supply < least_total(claims, limit)
     :wrong_number_paid | :negative_paid(_) | :overpaid(_) | :negative_new_money => false
   }
 }
@@ -75,6 +81,49 @@ pub spec fn place(claims: [Int], limit: Int, at: Int) -> Int {
   require 0 <= at <= claims.size
 
   others(claims[..at], limit).size
+}
+
+pub spec fn raised(share: Ratio, least: Int) -> Ratio {
+  if share.is_at_most(whole(least)) { whole(least) } else { share }
+}
+
+pub spec fn raised_total(shares: [Fraction], least: Int) -> Ratio {
+  claim result.bottom > 0
+
+  last = shares.last() else return whole(0)
+  raised_total(shares[..shares.size - 1], least).plus(raised(last.value(), least))
+}
+
+// `shares` are the other claims' awards at some supply, and each is raised to the largest small
+// claim. This says that everyone gets at least their raised share if what's left is enough for
+// that, and at most that if it's no more. So if it's just enough, those are exactly the awards.
+pub spec fn go_by(
+  claims: [Int],
+  supply: Int,
+  limit: Int,
+  shares: [Fraction],
+  awards: [Fraction],
+) -> Bool {
+  least = largest_small(claims, limit)
+  left = min(supply, claims.sum()) - small_total(claims, limit)
+  awards.size == claims.size and every i in 0..claims.size {
+    if claims[i] > limit {
+      place(claims, limit, i) < shares.size
+        and compare_alike(
+          raised_total(shares, least),
+          whole(left),
+          raised(shares[place(claims, limit, i)].value(), least),
+          awards[i].value(),
+        )
+    }
+  }
+}
+
+// The other claims are divided at more than half of their total exactly when the supply is more
+// than it takes to give everyone the greater of their least award and half of their claim.
+pub spec fn equalizes_losses(rule: Rule, claims: [Int], supply: Int, limit: Int) -> Bool {
+  halves = claims.sum(claimed => max(2 * least_award(claims, limit, claimed), claimed))
+  rule == :equal_losses or (rule == :contested_garment and 2 * supply > halves)
 }
 
 // Whether the claims that aren't small get these shares, in order.

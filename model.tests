@@ -62,7 +62,7 @@ pub fn whole_awards(claims: [Int], supply: Int, rule: Rule) -> List<Int> {
 
 // Returns the awards with a small-claims limit, or none if the supply doesn't cover the small
 // claims. They're taken out of the list, what's left is divided, and the two lists are put back
-// together. This is the ticket's division as it's written, so it can break the claims' order.
+// together. The others get whatever `divide` gives them, even if it breaks the claims' order.
 pub fn with_limit(
   claims: [Int],
   supply: Int,

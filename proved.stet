@@ -1,18 +1,20 @@
 // Laws that compare two calls of the package. This file is only here for its proofs.
 
 import ./gcd
-import ./limit_promises { is_first_short, pay_the_others, small_total }
+import ./limit_promises { is_first_short, least_total, small_total }
 import ./promises {
   Share, are_in_line, foretell, has_none_between, is_listed, never_fall, opening_award, point,
   starts_a_stage, whole,
 }
 import ./proofs/first_round
+import ./proofs/formulas
 import ./proofs/growth
 import ./proofs/lines
 import ./proofs/zero_claims
 import ./proofs/scaled
 import ./proofs/top_ups
 import ./round_promises { cost, cover, go_by, is_nothing }
+import ./rounding
 import ./rounds { open_accounts }
 import ./rules { Formula }
 import ./schedule { a_formula_explains, award_is_on_its_line, explains, line_from }
@@ -20,7 +22,7 @@ import ./shortfall {
   Fraction, Ratio, Rule, Schedule, Stage, catch_up, divide, divide_whole, divide_whole_with_limit,
   divide_with_limit, pay_round, pay_round_whole, waits,
 }
-import ./small_claims { set_aside }
+import ./small_claims { raise_the_others, set_aside }
 
 pub proof fn more_supply_never_lowers_an_award(claims: [Int], less: Int, more: Int, rule: Rule) {
   require less <= more
@@ -349,7 +351,41 @@ pub proof fn a_first_whole_round_is_a_whole_division(
   }
 }
 
-pub proof fn the_others_share_what_is_left(
+pub proof fn the_others_get_a_small_claim_or_their_share_of_one_supply(
+  claims: [Int],
+  supply: Int,
+  limit: Int,
+  others: Schedule,
+  level: Fraction,
+) {
+  rule = others.rule
+
+  require others.claims == limit_promises.others(claims, limit)
+
+  claim if divide_with_limit(claims, supply, limit, rule) returns awards
+      and others.awards_at(level) returns shares {
+    limit_promises.go_by(claims, supply, limit, shares, awards)
+  }
+
+  if divide_with_limit(claims, supply, limit, rule) returns awards
+      and others.awards_at(level) returns shares
+      and set_aside(claims, supply, limit) returns rest
+      and raise_the_others(claims, limit, rest.supply) returns some(start)
+      and rounds.solve(start.accounts, start.left, rule) returns round {
+    a_formula_explains(others, level)
+    prove every formula: Formula {
+      if explains(formula, others, level.value(), shares) {
+        limit_promises.go_by(claims, supply, limit, shares, awards)
+      }
+    } by {
+      small_claims.awards_go_by_the_shares(
+        rule, claims, supply, limit, start, formula, shares, round, awards,
+      )
+    }
+  }
+}
+
+pub proof fn a_refusal_names_the_first_short_claim(
   claims: [Int],
   supply: Int,
   limit: Int,
@@ -359,11 +395,6 @@ pub proof fn the_others_share_what_is_left(
 ) {
   require others == limit_promises.others(claims, limit),
     left == supply - small_total(claims, limit)
-  claim if divide_with_limit(claims, supply, limit, rule) returns awards
-      and divide(others, left, rule) returns shares {
-    pay_the_others(claims, limit, shares, awards)
-  }
-
   claim if divide_with_limit(claims, supply, limit, rule) fails :less_than_a_small_claim(at)
       and divide(others, left, rule) returns shares {
     is_first_short(claims, limit, shares.map(award => award.value()), at)
@@ -377,14 +408,18 @@ pub proof fn the_others_share_what_is_left(
     // So the code finds an award short just where the others' own division is.
     prove every i in 0..claims.size {
       limit_promises.is_short(claims, limit, shares.map(award => award.value()), i)
-        == (claims[i] > limit and limit_promises.falls_short(claims, limit, awards[i].value()))
+        == small_claims.is_short(claims, limit, awards, i)
+    }
+
+    if supply < least_total(claims, limit) {
+      small_claims.someone_is_short(claims, supply, limit, rest, awards)
     }
   }
 }
 
 // The proof goes by way of the exact divisions, so it supposes that they return too. Their own
 // claims show that they aren't refused here.
-pub proof fn the_others_share_what_is_left_in_whole_units(
+pub proof fn a_whole_refusal_names_the_first_short_claim(
   claims: [Int],
   supply: Int,
   limit: Int,
@@ -394,14 +429,6 @@ pub proof fn the_others_share_what_is_left_in_whole_units(
 ) {
   require others == limit_promises.others(claims, limit),
     left == supply - small_total(claims, limit)
-  claim if divide_whole_with_limit(claims, supply, limit, rule) returns awards
-      and divide_whole(others, left, rule) returns shares
-      and divide(others, left, rule) returns _
-      and set_aside(claims, supply, limit) returns rest
-      and divide(rest.claims, left, rule) returns _ {
-    pay_the_others(claims, limit, shares, awards)
-  }
-
   claim if divide_whole_with_limit(claims, supply, limit, rule) fails :less_than_a_small_claim(at)
       and divide_whole(others, left, rule) returns shares
       and divide(others, left, rule) returns _
@@ -419,6 +446,32 @@ pub proof fn the_others_share_what_is_left_in_whole_units(
     zero_claims.change_no_rounding(
       rule, claims, limit, rest.claims, left, shares, awards, whole_shares, whole_awards,
     )
+
+    prove every i in 0..claims.size {
+      limit_promises.is_short(claims, limit, whole_shares.map(award => whole(award)), i)
+        == (claims[i] > limit and limit_promises.falls_short(claims, limit, whole(whole_awards[i])))
+    }
+
+    a_whole_refusal_goes_by_the_rest(claims, supply, limit, rule)
+  }
+}
+
+proof fn a_whole_refusal_goes_by_the_rest(claims: [Int], supply: Int, limit: Int, rule: Rule) {
+  claim if divide_whole_with_limit(claims, supply, limit, rule) fails :less_than_a_small_claim(at)
+      and set_aside(claims, supply, limit) returns rest
+      and divide_whole(rest.claims, rest.supply, rule) returns units {
+    0 <= at < claims.size and every i in 0..=at {
+      (i == at)
+        == (claims[i] > limit and limit_promises.falls_short(claims, limit, whole(units[i])))
+    }
+  }
+
+  if supply < least_total(claims, limit)
+      and set_aside(claims, supply, limit) returns rest
+      and divide_whole(rest.claims, rest.supply, rule) returns units {
+    shares = units.map(Fraction.from_int)
+    small_claims.whole_shares_add_up(units, shares)
+    small_claims.someone_is_short(claims, supply, limit, rest, shares)
   }
 }
 
@@ -433,32 +486,31 @@ pub proof fn a_limit_without_small_claims_changes_nothing(
     divide_with_limit(claims, supply, limit, rule) == awards
   }
 
-  claim if divide_whole(claims, supply, rule) returns awards {
+  claim if divide_whole(claims, supply, rule) returns awards
+      and divide(claims, supply, rule) returns _
+      and divide_with_limit(claims, supply, limit, rule) returns _ {
     divide_whole_with_limit(claims, supply, limit, rule) == awards
   }
 
-  if every claimed in claims { claimed >= 0 } {
-    prove small_total(claims, limit) == 0 by {
-      sum_bounds(claims, claimed => if claimed <= limit { claimed } else { 0 }, 0, 0)
-    }
-  }
-
-  if set_aside(claims, supply, limit) returns rest {
-    prove rest.claims == claims and rest.supply == supply
-    if divide(claims, supply, rule) returns awards {
-      prove every i in 0..claims.size {
-        not limit_promises.falls_short(claims, limit, awards[i].value())
-          and (claims[i] > limit or awards[i] == Fraction.from_int(claims[i]))
-      } by {
-        prove promises.share(claims, awards, i).is_within()
-        fractions_are_equal_when_their_values_are(awards[i], Fraction.from_int(claims[i]))
+  if divide(claims, supply, rule) returns awards {
+    small_claims.nobody_is_raised(rule, claims, supply, limit)
+    if divide_with_limit(claims, supply, limit, rule) returns same
+        and set_aside(claims, supply, limit) returns rest
+        and raise_the_others(claims, limit, rest.supply) returns some(start)
+        and rounds.solve(start.accounts, start.left, rule) returns formula {
+      rounding.first_top_ups_are_awards(formula, claims, start.accounts)
+      formulas.awards_follow(formula, rule, claims, same)
+      growth.awards_grow(rule, claims, whole(supply), whole(supply), same, awards)
+      growth.awards_grow(rule, claims, whole(supply), whole(supply), awards, same)
+      prove every i in 0..claims.size { same[i] == awards[i] } by {
+        fractions_are_equal_when_their_values_are(same[i], awards[i])
       }
 
-      if divide_with_limit(claims, supply, limit, rule) returns same {
-        prove every i in 0..claims.size { same[i] == awards[i] } by {
-          prove promises.share(claims, awards, i).is_within()
-          fractions_are_equal_when_their_values_are(same[i], awards[i])
-        }
+      prove same == awards
+      if divide_whole(claims, supply, rule) returns rounded
+          and divide_whole_with_limit(claims, supply, limit, rule) returns units {
+        favors_smaller = promises.equalizes_losses(rule, claims, supply)
+        first_round.there_is_one_rounding(claims, awards, favors_smaller, units, rounded)
       }
     }
   }
@@ -494,16 +546,21 @@ pub proof fn more_supply_never_lowers_an_award_with_a_limit(
     never_fall(before, after)
   }
 
-  if set_aside(claims, less, limit) returns first
-      and set_aside(claims, more, limit) returns second
-      and divide(first.claims, first.supply, rule) returns before
-      and divide(second.claims, second.supply, rule) returns after {
-    prove first.claims == second.claims
-    growth.awards_grow(rule, first.claims, whole(first.supply), whole(second.supply), before, after)
-    if small_claims.put_back(claims, limit, before) returns a
-        and small_claims.put_back(claims, limit, after) returns b {
-      small_claims.awards_still_grow(claims, limit, before, after, a, b)
-    }
+  if divide_with_limit(claims, less, limit, rule) returns before
+      and divide_with_limit(claims, more, limit, rule) returns after
+      and set_aside(claims, less, limit) returns less_rest
+      and set_aside(claims, more, limit) returns more_rest
+      and raise_the_others(claims, limit, less_rest.supply) returns some(a)
+      and raise_the_others(claims, limit, more_rest.supply) returns some(b)
+      and rounds.solve(a.accounts, a.left, rule) returns first
+      and rounds.solve(b.accounts, b.left, rule) returns second {
+    prove a.accounts == b.accounts
+    scaling_keeps_order(
+      rounds.payable(a.accounts, a.left),
+      rounds.payable(a.accounts, b.left),
+      first.scale() * second.scale(),
+    )
+    small_claims.totals_grow(rule, a.accounts, first, second, before, after)
   }
 }
 

@@ -4,10 +4,10 @@
 import ./model
 import ./rules { Rule }
 
-// Amounts here are counted in specks.
-pub const specks_per_unit = 240
+// Amounts here are counted in specks. Both the model's drops and every claim divide this.
+pub const specks_per_unit = 55_440
 
-// Up to four claims of at most 6, and what each has been paid.
+// Up to four claims of at most 12, and what each has been paid.
 pub data World { claims: List<Int>, paid: List<Int> }
 
 // Every list of up to three of the model's small claims, with every way to have paid them.
@@ -35,10 +35,10 @@ pub type Fund { world: World, rule: Rule, steps: List<Step> }
 pub fn Fund.new(world: World, rule: Rule) -> Fund {
   claims = world.claims
   divisions = if rule == :proportional {
-    List.filled_by(
-      61,
-      sixtieths => claims.map(claimed => claimed * sixtieths * specks_per_unit / 60),
-    )
+    // These are the fractions of the claims, in specks, at which any award is a whole number.
+    fractions =
+      claims.flat_map(claimed => List.filled_by(claimed, i => (i + 1) * specks_per_unit / claimed))
+    ([0] + fractions.sorted()).map(specks => claims.map(claimed => claimed * specks))
   } else {
     List.filled_by(2 * claims.sum() + 1, halves => {
       awards = model.awards(claims, halves * model.drops_per_unit / 2, rule)

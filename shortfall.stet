@@ -69,7 +69,8 @@ pub fn divide_whole(claims: [Int], supply: Int, rule: Rule) -> List<Int> fails R
 }
 
 // Returns each claim's exact award, when those that are no more than the limit are paid in full and
-// the others share what's left. It's refused if one of the others would get less than a small one.
+// the others share what's left. Each of those gets at least as much as the largest small claim, and
+// the division is refused if the supply isn't enough for that.
 pub fn divide_with_limit(claims: [Int], supply: Int, limit: Int, rule: Rule) -> List<Fraction>
     fails Refusal {
   claim terminates
@@ -81,15 +82,18 @@ pub fn divide_with_limit(claims: [Int], supply: Int, limit: Int, rule: Rule) -> 
   claim if succeeds { promises.keep_order(claims, result) }
 
   rest = small_claims.set_aside(claims, supply, limit)
-  shares = divide(rest.claims, rest.supply, rule)
-  spec before = shares
-  awards = small_claims.put_back(claims, limit, shares)
-  proof small_claims.awards_keep_the_promises(claims, supply, limit, rest, before, awards)
+  start = small_claims.raise_the_others(claims, limit, rest.supply) else {
+    shares = divide(rest.claims, rest.supply, rule)
+    proof small_claims.someone_is_short(claims, supply, limit, rest, shares)
+    fail :less_than_a_small_claim(small_claims.first_short(claims, limit, shares))
+  }
+
+  awards = start.awards(rule)
+  proof small_claims.awards_keep_the_promises(claims, supply, limit, start, rule, awards)
   awards
 }
 
-// Does the same in whole units. Only the claims that aren't small are rounded, and it's their whole
-// awards that mustn't be less than a small claim.
+// Does the same in whole units. Each is its exact award rounded up or down.
 pub fn divide_whole_with_limit(claims: [Int], supply: Int, limit: Int, rule: Rule) -> List<Int>
     fails Refusal {
   claim terminates
@@ -98,12 +102,27 @@ pub fn divide_whole_with_limit(claims: [Int], supply: Int, limit: Int, rule: Rul
   claim if succeeds { limit_promises.whole_pay_small_claims(claims, limit, result) }
   claim if succeeds { result.sum() == min(supply, claims.sum()) }
   claim if succeeds { promises.whole_awards_are_fair(claims, result) }
+  claim if succeeds and divide_with_limit(claims, supply, limit, rule) returns exact {
+    favors_smaller = limit_promises.equalizes_losses(rule, claims, supply, limit)
+    every i in 0..claims.size { promises.is_rounding(result[i], exact[i].value()) }
+      and promises.take_turns(claims, exact, result, favors_smaller)
+  }
 
   rest = small_claims.set_aside(claims, supply, limit)
-  shares = divide_whole(rest.claims, rest.supply, rule)
-  spec before = shares
-  awards = small_claims.put_back_whole(claims, limit, shares)
-  proof small_claims.whole_awards_keep_the_promises(claims, supply, limit, rest, before, awards)
+  start = small_claims.raise_the_others(claims, limit, rest.supply) else {
+    units = divide_whole(rest.claims, rest.supply, rule)
+    shares = units.map(Fraction.from_int)
+    proof small_claims.whole_shares_add_up(units, shares)
+    proof small_claims.someone_is_short(claims, supply, limit, rest, shares)
+    fail :less_than_a_small_claim(small_claims.first_short(claims, limit, shares))
+  }
+
+  awards = start.whole_awards(rule)
+  proof small_claims.whole_awards_keep_the_promises(claims, supply, limit, start, rule, awards)
+  prove if divide_with_limit(claims, supply, limit, rule) returns exact {
+    start.awards(rule) returns same and same == exact
+  }
+
   awards
 }
 

@@ -1,15 +1,25 @@
-// Sets the small claims aside before a division, and puts them back afterward, paid in full.
+// Pays the small claims in full, and brings every other claim up to the largest of them. From
+// there, a division is a round: it tops up everyone whom the rule awards more than they have.
 
 part proofs/small_claims
 
-import ./fraction { Fraction, Ratio }
-import ./limit_promises { falls_short, small_total }
-import ./promises { Share, share, total, whole }
+import ./account { Account, scaled_cost, sum_claimed, sum_paid }
+import ./fraction { Fraction, Ratio, ratio }
+import ./limit_promises {
+  falls_short, least_award, least_total, place, raised, raised_total, small_total,
+}
+import ./promises { Payment, Share, share, total, whole }
+import ./proofs/growth
 import ./proofs/scaled
+import ./proofs/top_ups { cost_of }
+import ./round_promises { compare_alike }
+import ./rounding
+import ./rounds
+import ./rules { Formula, Rule }
 import ./schedule { Refusal }
 
-// What's left to divide. A small claim keeps its position as a claim of 0, which gets nothing and
-// makes no difference to the others.
+// What's left once the small claims are paid. A small claim keeps its position as a claim of 0,
+// which gets nothing and makes no difference to the others.
 pub data Rest { claims: List<Int>, supply: Int }
 
 pub fn set_aside(claims: [Int], supply: Int, limit: Int) -> Rest fails Refusal {
@@ -37,71 +47,78 @@ pub fn set_aside(claims: [Int], supply: Int, limit: Int) -> Rest fails Refusal {
   Rest { claims: claims.map(claimed => if claimed > limit { claimed } else { 0 }), supply: left }
 }
 
-// Takes the awards of the rest, and returns everyone's. A larger claim never receives less than a
-// smaller one, so this refuses if one of the rest falls short of a small claim.
-pub fn put_back(claims: [Int], limit: Int, take shares: List<Fraction>) -> List<Fraction>
-    fails Refusal {
-  proved require shares.size == claims.size, every award in shares { award.value().top >= 0 }
-  claim if succeeds { are_put_back(claims, limit, old shares, result) }
-  claim if fails Refusal(refusal) {
-    refusal is :less_than_a_small_claim(at)
-      and 0 <= at < claims.size
-      and claims[at] > limit
-      and falls_short(claims, limit, (old shares)[at].value())
-      and every i in 0..at {
-        claims[i] <= limit or not falls_short(claims, limit, (old shares)[i].value())
-      }
-  }
+// The least that each claim may receive, as its amount paid, and the supply that's left after that.
+pub data Start { accounts: List<Account>, left: Int }
 
-  least = Fraction.from_int(largest_small(claims, limit))
-  var awards = shares
-  for at, claimed in claims {
-    invariant every i in at..claims.size { awards[i] == (old shares)[i] }
-    invariant every i in 0..at {
-      is_put_back(claims, limit, claims[i], (old shares)[i], awards[i])
-    }
+// `left` is what's left once the small claims are paid. Returns none if that isn't enough.
+pub fn raise_the_others(claims: [Int], limit: Int, left: Int) -> Start? {
+  spec supply = left + small_total(claims, limit)
 
-    if claimed <= limit {
-      awards[at] = Fraction.from_int(claimed)
-    } else if awards[at].compare(least) < 0 {
-      fail :less_than_a_small_claim(at)
-    }
-  }
-
-  awards
-}
-
-pub fn put_back_whole(claims: [Int], limit: Int, take shares: List<Int>) -> List<Int>
-    fails Refusal {
-  proved require shares.size == claims.size, every award in shares { award >= 0 }
-  claim if succeeds { whole_are_put_back(claims, limit, old shares, result) }
-  claim if fails Refusal(refusal) {
-    refusal is :less_than_a_small_claim(at)
-      and 0 <= at < claims.size
-      and claims[at] > limit
-      and falls_short(claims, limit, whole((old shares)[at]))
-      and every i in 0..at {
-        claims[i] <= limit or not falls_short(claims, limit, whole((old shares)[i]))
-      }
-  }
+  proved require every claimed in claims { claimed >= 0 }
+  claim (result is none) == (supply < least_total(claims, limit))
+  claim if result is some(start) { is_start(claims, supply, limit, start) }
 
   least = largest_small(claims, limit)
-  var awards = shares
-  for at, claimed in claims {
-    if claimed <= limit {
-      awards[at] = claimed
-    } else if awards[at] < least {
-      fail :less_than_a_small_claim(at)
-    }
+  cost = i128(least) * claims.count(claimed => claimed > limit)
+  proof raising_costs(claims, limit, least)
+  if cost > left { return none }
+
+  accounts = claims.map(claimed => Account { claimed, paid: min(claimed, least) })
+  Start { accounts, left: Int(left - cost) }
+}
+
+pub fn Start.awards(self, rule: Rule) -> List<Fraction> fails Refusal {
+  claim fails == (@left < 0)
+  claim if succeeds and rounds.solve(@accounts, @left, rule) returns formula {
+    are_totals(formula, @accounts, result)
   }
 
-  awards
+  formula = rounds.solve(@accounts, @left, rule)
+  @accounts.map(account => topped_up(formula, account))
+}
+
+pub fn Start.whole_awards(self, rule: Rule) -> List<Int> fails Refusal {
+  claim fails == (@left < 0)
+  claim if succeeds and rounds.whole_payments(@accounts, @left, rule) returns units {
+    are_added(@accounts, units, result)
+  }
+
+  units = rounds.whole_payments(@accounts, @left, rule)
+  List.filled_by(units.size, i => @accounts[i].paid + units[i])
+}
+
+fn topped_up(formula: Formula, account: Account) -> Fraction {
+  claim result.value().equals(total_after(formula, account))
+
+  (award, scale) = (formula.numerator(account.claimed), formula.denominator())
+  if award.compare(scale.mul_int(account.paid)) > 0 {
+    fraction.reduced(award, scale)
+  } else {
+    Fraction.from_int(account.paid)
+  }
+}
+
+// Returns the claim that a refusal names. `shares` are the rule's awards for the rest, with nobody
+// brought up to a small claim.
+pub fn first_short(claims: [Int], limit: Int, shares: [Fraction]) -> Int {
+  proved require shares.size == claims.size, every award in shares { award.value().top >= 0 }
+  proved require any i in 0..claims.size { is_short(claims, limit, shares, i) }
+  claim is_short(claims, limit, shares, result)
+  claim every i in 0..result { not is_short(claims, limit, shares, i) }
+
+  least = Fraction.from_int(largest_small(claims, limit))
+  for at, claimed in claims {
+    invariant every i in 0..at { not is_short(claims, limit, shares, i) }
+
+    if claimed > limit and shares[at].compare(least) < 0 { return at }
+  }
+
+  panic("shares that are all enough would add up to enough")
 }
 
 // Returns 0 if no claim is small.
 fn largest_small(claims: [Int], limit: Int) -> Int {
-  claim result == 0 or (result <= limit and claims.has(result))
-  claim every claimed in claims { claimed > limit or claimed <= result }
+  claim result == limit_promises.largest_small(claims, limit)
 
   var largest = 0
   for claimed in claims {
@@ -119,41 +136,33 @@ pub spec fn are_set_aside(claims: [Int], limit: Int, rest: [Int]) -> Bool {
   }
 }
 
-pub spec fn are_put_back(
-  claims: [Int],
-  limit: Int,
-  shares: [Fraction],
-  awards: [Fraction],
-) -> Bool {
+pub spec fn is_start(claims: [Int], supply: Int, limit: Int, start: Start) -> Bool {
+  start.left == supply - least_total(claims, limit)
+    and start.accounts.size == claims.size
+    and every i in 0..claims.size {
+      start.accounts[i].claimed == claims[i]
+        and start.accounts[i].paid == least_award(claims, limit, claims[i])
+    }
+}
+
+spec fn total_after(formula: Formula, account: Account) -> Ratio {
+  ratio(account.paid * formula.scale() + account.scaled_top_up(formula), formula.scale())
+}
+
+pub spec fn are_totals(formula: Formula, accounts: [Account], awards: [Fraction]) -> Bool {
+  awards.size == accounts.size
+    and every i in 0..accounts.size { awards[i].value().equals(total_after(formula, accounts[i])) }
+}
+
+pub spec fn are_added(accounts: [Account], units: [Int], awards: [Int]) -> Bool {
+  units.size == accounts.size
+    and awards.size == accounts.size
+    and every i in 0..accounts.size { awards[i] == accounts[i].paid + units[i] }
+}
+
+pub spec fn is_short(claims: [Int], limit: Int, shares: [Fraction], at: Int) -> Bool {
   shares.size == claims.size
-    and awards.size == claims.size
-    and every i in 0..claims.size { is_put_back(claims, limit, claims[i], shares[i], awards[i]) }
-}
-
-pub spec fn is_put_back(
-  claims: [Int],
-  limit: Int,
-  claimed: Int,
-  before: Fraction,
-  after: Fraction,
-) -> Bool {
-  if claimed <= limit { return after.value() == whole(claimed) }
-  after == before and not falls_short(claims, limit, before.value())
-}
-
-pub spec fn whole_are_put_back(claims: [Int], limit: Int, shares: [Int], awards: [Int]) -> Bool {
-  shares.size == claims.size and awards.size == claims.size and every i in 0..claims.size {
-    whole_is_put_back(claims, limit, claims[i], shares[i], awards[i])
-  }
-}
-
-pub spec fn whole_is_put_back(
-  claims: [Int],
-  limit: Int,
-  claimed: Int,
-  before: Int,
-  after: Int,
-) -> Bool {
-  if claimed <= limit { return after == claimed }
-  after == before and not falls_short(claims, limit, whole(before))
+    and 0 <= at < claims.size
+    and claims[at] > limit
+    and falls_short(claims, limit, shares[at].value())
 }

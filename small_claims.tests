@@ -1,5 +1,6 @@
 import ./helpers { over }
 import ./model
+import ./round_model { Fund, World }
 import ./rules { Rule }
 import ./shortfall { divide, divide_whole, divide_whole_with_limit, divide_with_limit }
 
@@ -97,10 +98,17 @@ test "ties go as they do at the supply that the other claims are divided at" {
   expect divide_whole_with_limit(claims, 172, 10, :contested_garment) == [10, 10, 51, 101]
 }
 
-test "a division that would give a larger claim less than a small one is refused" {
-  expect_refused([10, 11, 100], 47, 10, :proportional, :less_than_a_small_claim(1))
+test "a refusal names the first claim that the rule alone would give less than a small one" {
+  expect_refused([10, 11, 100], 29, 10, :proportional, :less_than_a_small_claim(1))
   expect_refused([3, 100, 10, 11], 13, 10, each(Rule.all), :less_than_a_small_claim(1))
-  expect_refused([20, 300, 200, 100], 377, 25, :equal_losses, :less_than_a_small_claim(3))
+  expect_refused([20, 300, 200, 100], 79, 25, :equal_losses, :less_than_a_small_claim(2))
+}
+
+test "each call's refusal goes by its own awards" {
+  // The rule alone would give each of the others 2/3, and the last of them no spare unit.
+  (claims, rule) = ([1, 5, 5, 5], each(Rule.all))
+  expect divide_with_limit(claims, 3, 1, rule) fails :less_than_a_small_claim(1)
+  expect divide_whole_with_limit(claims, 3, 1, rule) fails :less_than_a_small_claim(3)
 }
 
 test "a larger claim may get just as much as a small one, even if that's under the limit" {
@@ -109,10 +117,10 @@ test "a larger claim may get just as much as a small one, even if that's under t
   expect divide_whole_with_limit(claims, 380, 25, :equal_losses) == [20, 220, 120, 20]
 }
 
-test "a whole division goes through if a spare unit puts the claims back in order" {
-  // The exact award of the claim of 100 would be 59/3.
+test "a claim that would fall just short is brought up at the others' expense" {
+  // By the rule alone, the claim of 100 would get 59/3.
   claims = [20, 300, 200, 100]
-  expect divide_with_limit(claims, 379, 25, :equal_losses) fails :less_than_a_small_claim(3)
+  expect exact(claims, 379, 25, :equal_losses) == "[20, 439/2, 239/2, 20]"
   expect divide_whole_with_limit(claims, 379, 25, :equal_losses) == [20, 219, 120, 20]
 }
 
@@ -124,6 +132,16 @@ test "small claims that add up to more than an Int holds don't overflow" {
   expect divide_whole_with_limit([most - 1, 1], most, most, rule) == [most - 1, 1]
   expect exact([most, 2, most], most, 2, rule) == "[{most - 2}/2, 2, {most - 2}/2]"
   expect divide_whole_with_limit([most, 2, most], most, 2, rule) == [most / 2, 2, most / 2 - 1]
+}
+
+test "bringing the others up can take more than an Int holds" {
+  (most, rule) = (Int.max_value(), each(Rule.all))
+  expect_refused([most - 1, most, most], most, most - 1, rule, :less_than_a_small_claim(1))
+
+  third = most / 3
+  claims = [third, most, third + 1]
+  expect divide_whole_with_limit(claims, most - 1, third, rule) == [third; 3]
+  expect divide_whole_with_limit(claims, most, third, rule) == [third, third + 1, third]
 }
 
 test "the refusals of a division with a limit say what's wrong" {
@@ -159,14 +177,14 @@ fn judged(claims: [Int], modeled: List<(Int, Int)>?) -> Outcome {
   :awarded(awards)
 }
 
-fn expect_as_modeled(claims: [Int], supply: Int, limit: Int, rule: Rule) {
+// Divides by the rule alone among the other claims, and returns the exact and whole outcomes.
+fn unraised(claims: [Int], supply: Int, limit: Int, rule: Rule) -> (Outcome, Outcome) {
   fractions = model.with_limit(
     claims,
     supply,
     limit,
     (others, left) => model.awards(others, left * model.drops_per_unit, rule),
   )
-  expect exact_outcome(claims, supply, limit, rule) == judged(claims, fractions)
 
   units = model.with_limit(
     claims,
@@ -174,23 +192,45 @@ fn expect_as_modeled(claims: [Int], supply: Int, limit: Int, rule: Rule) {
     limit,
     (others, left) => model.whole_awards(others, left, rule).map(award => (award, 1)),
   )
-  expect whole_outcome(claims, supply, limit, rule) == judged(claims, units)
+
+  (judged(claims, fractions), judged(claims, units))
+}
+
+fn expect_as_modeled(claims: [Int], limit: Int, rule: Rule) {
+  // The fund follows the other claims' awards alone, and lets none be less than `least`.
+  least = claims.filter(claimed => claimed <= limit).max() else 0
+  others = claims.filter(claimed => claimed > limit)
+  fund = Fund.new(World { claims: others, paid: others.map(_ => least) }, rule)
+  needed = claims.filter(claimed => claimed <= limit).sum() + least * others.size
+
+  for supply in 0..=claims.sum() + 1 {
+    outcomes =
+      (exact_outcome(claims, supply, limit, rule), whole_outcome(claims, supply, limit, rule))
+
+    // The rule alone names a refusal's claim, and stands wherever it leaves nobody short.
+    plain = unraised(claims, supply, limit, rule)
+    if supply < needed or plain.0 is :awarded(_) { expect outcomes == plain }
+    if supply < needed { continue }
+
+    round = fund.round(supply - needed)
+    fractions = round.payments.map(top => (least * round.bottom + top, round.bottom))
+    units = fund.whole_payments(supply - needed).map(top_up => (least + top_up, 1))
+    expect outcomes.0 is :awarded(_) and outcomes.1 is :awarded(_)
+    expect outcomes.0
+      == judged(claims, model.with_limit(claims, supply, limit, (_, _) => fractions))
+    expect outcomes.1 == judged(claims, model.with_limit(claims, supply, limit, (_, _) => units))
+  }
 }
 
 test "every small division with a limit matches the model" {
   (limit, rule) = (each(0, 1, 2, 4, 5), each(Rule.all))
-  for claims in model.small_worlds() {
-    for supply in 0..=claims.sum() + 1 { expect_as_modeled(claims, supply, limit, rule) }
-  }
+  for claims in model.small_worlds() { expect_as_modeled(claims, limit, rule) }
 }
 
 type Few = Int where 0 <= it <= 12
 
 test "four claims match the model at every supply" (a: Few, b: Few, c: Few, d: Few, limit: Few) {
-  claims: List<Int> = [a, b, c, d]
-  for rule in Rule.all {
-    for supply in 0..=claims.sum() + 1 { expect_as_modeled(claims, supply, limit, rule) }
-  }
+  for rule in Rule.all { expect_as_modeled([a, b, c, d], limit, rule) }
 }
 
 type Amount = Int where it >= 0

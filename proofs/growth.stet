@@ -109,7 +109,7 @@ proof fn total_shows_any_fall(before: [Fraction], after: [Fraction]) {
   }
 }
 
-proof fn sums_keep_order(a: Ratio, b: Ratio, c: Ratio, d: Ratio) {
+pub proof fn sums_keep_order(a: Ratio, b: Ratio, c: Ratio, d: Ratio) {
   require a.bottom > 0, b.bottom > 0, c.bottom > 0, d.bottom > 0, a.is_at_most(c), b.is_at_most(d)
   claim a.plus(b).is_at_most(c.plus(d))
   claim if c.plus(d).is_at_most(a.plus(b)) { c.is_at_most(a) and d.is_at_most(b) }

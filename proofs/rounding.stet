@@ -145,7 +145,7 @@ proof fn splits_are_in_order(
 }
 
 // Where two claims get the same or lose the same, and it isn't 0, that's what the rule equalizes.
-proof fn awards_are_in_order(formula: Formula, smaller: Int, larger: Int) {
+pub proof fn awards_are_in_order(formula: Formula, smaller: Int, larger: Int) {
   mine = formula.scaled_award(smaller)
   theirs = formula.scaled_award(larger)
   my_loss = smaller * formula.scale() - mine
@@ -261,7 +261,7 @@ proof fn turns_carry_over(
   same_turns(mine, a, theirs, b, formula.scale(), favors_smaller)
 }
 
-proof fn same_turns(
+pub proof fn same_turns(
   mine: Payment,
   a: Payment,
   theirs: Payment,

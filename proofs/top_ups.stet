@@ -77,7 +77,7 @@ pub proof fn payments_go_by_the_awards(
   }
 }
 
-proof fn cost_decides(rule: Rule, accounts: [Account], less: Formula, more: Formula, at: Int) {
+pub proof fn cost_decides(rule: Rule, accounts: [Account], less: Formula, more: Formula, at: Int) {
   require 0 <= at < accounts.size, less.suits(rule), more.suits(rule)
   claim if cost_of(less, accounts).is_at_most(cost_of(more, accounts)) {
     accounts[at].top_up(less).is_at_most(accounts[at].top_up(more))

@@ -10,7 +10,7 @@ import ../promises {
 }
 import ../proved
 import ../rules { Rule }
-import ../small_claims { are_set_aside }
+import ../small_claims { are_set_aside, places_line_up }
 import ./first_round
 import ./growth
 import ./scaled
@@ -126,24 +126,6 @@ spec fn spread<T: Exact>(claims: [Int], limit: Int, shares: [T], filler: [T]) ->
   } else {
     filler[i]
   })
-}
-
-proof fn places_line_up(claims: [Int], limit: Int) {
-  large = others(claims, limit)
-
-  claim every i in 0..claims.size {
-    if claims[i] > limit {
-      place(claims, limit, i) < large.size and large[place(claims, limit, i)] == claims[i]
-    }
-  }
-
-  claim every i in 0..claims.size {
-    every j in 0..claims.size {
-      if i < j and claims[i] > limit { place(claims, limit, i) < place(claims, limit, j) }
-    }
-  }
-
-  if claims.size > 0 { places_line_up(claims[..claims.size - 1], limit) }
 }
 
 proof fn rest_adds_up(claims: [Int], limit: Int, rest: [Int]) {

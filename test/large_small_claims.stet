@@ -42,6 +42,38 @@ fn main() {
       }
     }
   }
+
+  bring_many_up()
+}
+
+// These claims are spread out, so equal losses alone would leave most of them with nothing.
+fn bring_many_up() {
+  var rng = random.new(2)
+  claims = [limit] + List.filled_by(count - 1, _ => rng.below(100 * limit))
+  needed = claims.sum(claimed => min(claimed, limit))
+
+  for rule in Rule.all {
+    awards = shortfall.divide_with_limit(claims, 3 * needed, limit, rule)
+    units = shortfall.divide_whole_with_limit(claims, 3 * needed, limit, rule)
+    check(units.sum() == 3 * needed, "the whole awards add up")
+    for i, claimed in claims {
+      least = min(claimed, limit)
+      check(
+        units[i] >= least and awards[i].compare(Fraction.from_int(least)) >= 0,
+        "nobody gets less than a small claim",
+      )
+    }
+
+    check(is_refused(claims, needed - 1, rule), "a unit too little is refused")
+  }
+}
+
+fn is_refused(claims: [Int], supply: Int, rule: Rule) -> Bool {
+  _ = shortfall.divide_whole_with_limit(claims, supply, limit, rule) catch refusal {
+    return refusal is :less_than_a_small_claim(_)
+  }
+
+  false
 }
 
 fn check(holds: Bool, rule: Str) {
