@@ -1,5 +1,6 @@
+import ./helpers { over }
 import ./rules { Rule }
-import ./shortfall { pay_round_whole }
+import ./shortfall { Schedule, pay_round_whole }
 
 // Returns what everyone has after paying these amounts in whole rounds, from nothing.
 fn after_rounds(claims: [Int], amounts: [Int], rule: Rule) -> List<Int> {
@@ -35,4 +36,45 @@ test "money that doesn't cover what's due tops everyone up, but no further than 
 
   // Here they're due 0, 38 and 58.
   expect pay_round_whole([100, 200, 300], [80, 20, 0], 75, :equal_awards) == [0, 27, 48]
+}
+
+// Checks a whole round against one division of all the money, with no model.
+fn expect_dues_first(claims: [Int], paid: [Int], new_money: Int, rule: Rule) {
+  var all_money = over(new_money, 1)
+  for amount in paid { all_money = all_money.add(over(amount, 1)) }
+
+  awards = Schedule.new(claims, rule).awards_at(all_money)
+  var is_anyone_over = false, is_anyone_under = false
+  for i, units in pay_round_whole(claims, paid, new_money, rule) {
+    ahead = over(paid[i] + units, 1).sub(awards[i])
+    if units > 0 and ahead.compare(over(0, 1)) > 0 { is_anyone_over = true }
+    if ahead.compare(over(-1, 1)) <= 0 { is_anyone_under = true }
+    expect units == 0 or ahead.compare(over(1, 1)) < 0
+  }
+
+  expect not (is_anyone_over and is_anyone_under)
+}
+
+type Small = Int where 0 <= it <= 9
+
+test "nobody gets more than is due while another gets less" (
+  pairs: [(Small, Small); 6],
+  rule: Rule,
+) {
+  claims = pairs.map(((a, b)) => Int(max(a, b)))
+  paid = pairs.map(((a, b)) => Int(min(a, b)))
+  for new_money in 0..=claims.sum() - paid.sum() + 1 {
+    expect_dues_first(claims, paid, new_money, rule)
+  }
+}
+
+type Amount = Int where it >= 0
+
+test "what's due comes first at any size" (
+  pairs: List<(Amount, Amount)>,
+  money: Amount,
+  rule: Rule,
+) {
+  claims = pairs.map(((a, b)) => Int(max(a, b)))
+  expect_dues_first(claims, pairs.map(((a, b)) => Int(min(a, b))), money, rule)
 }

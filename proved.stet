@@ -281,6 +281,20 @@ pub proof fn catching_up_takes_just_enough(schedule: Schedule, paid: [Int], supp
   }
 }
 
+// All the money can be more than an Int holds, so it takes a schedule to divide it.
+pub proof fn a_whole_round_puts_what_is_due_first(
+  schedule: Schedule,
+  paid: [Int],
+  new_money: Int,
+  all_money: Fraction,
+) {
+  require all_money.value().equals(whole(paid.sum() + new_money))
+  claim if schedule.awards_at(all_money) returns awards
+      and pay_round_whole(schedule.claims, paid, new_money, schedule.rule) returns units {
+    round_promises.put_dues_first(paid, awards, units)
+  }
+}
+
 // Pays a round in whole units for each amount, from nothing, and returns what everyone has
 // received.
 pub fn whole_rounds_keep_the_claims_in_order(

@@ -64,6 +64,20 @@ pub spec fn keep_order(claims: [Int], paid: [Int], payments: [Int]) -> Bool {
   }
 }
 
+// What someone is due, if this is their exact award in one division of all the money, old and new.
+pub spec fn due(paid: Int, award: Fraction) -> Int {
+  max(award.value().top / award.value().bottom - paid, 0)
+}
+
+// Whether nobody is paid more than they're due while someone else is paid less.
+pub spec fn put_dues_first(paid: [Int], awards: [Fraction], payments: [Int]) -> Bool {
+  awards.size == paid.size and payments.size == paid.size and every i in 0..paid.size {
+    every j in 0..paid.size {
+      payments[i] <= due(paid[i], awards[i]) or payments[j] >= due(paid[j], awards[j])
+    }
+  }
+}
+
 pub spec fn is_nothing(paid: [Int]) -> Bool {
   every amount in paid { amount == 0 }
 }
