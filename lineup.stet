@@ -5,8 +5,10 @@
 part proofs/lineup
 
 import big { Integer }
-import ./account { Account, sum_claimed, sum_paid, sums_are_bounded }
+import ./account { Account, are_stops, sum_claimed, sum_paid, sums_are_bounded }
+import ./fraction { Ratio, ratio }
 import ./ladder { Level }
+import ./proofs/scaled
 
 // The accounts in that order, without any claims of 0. claimed[k] and paid[k] are the totals of the
 // first k of them.
@@ -55,29 +57,47 @@ pub fn Lineup.scaled_amount_at(self, account: Account) -> Integer {
   due.sub(Integer.from_i128(@paid[behind]).mul_int(account.claimed))
 }
 
-// Returns the level that the amount reaches, which has to be less than all that's owed.
-pub fn Lineup.level(self, amount: Int) -> Level {
-  proved require 0 <= amount < sum_claimed(@accounts) - sum_paid(@accounts)
+// Returns the level that the amount reaches, if nobody is topped up past their stop. The amount has
+// to be less than all that there's room for.
+pub fn level(accounts: [Account], stops: [Account], amount: Int) -> Level {
+  proved require are_stops(accounts, stops)
+  proved require 0 <= amount < room(accounts, stops, 1, 1)
   claim 0 <= result.top.value() <= result.bottom.value() and 0 < result.bottom.value() <= 1 << 120
-  claim lack(@accounts, result.top.value(), result.bottom.value()) == amount * result.bottom.value()
+  claim room(accounts, stops, result.top.value(), result.bottom.value())
+    == amount * result.bottom.value()
 
-  reached = @accounts.partition_point(account => @reaches(amount, account))
-  prove reached == 0 or @reaches(amount, @accounts[reached - 1])
-  prove reached == @accounts.size or not @reaches(amount, @accounts[reached])
-  proof the_first_share_it(@accounts, reached, amount)
-  proof sums_are_bounded(@accounts[..reached])
+  // An account takes its share once the level has reached it, until the level reaches its stop.
+  (starting, stopping) = (Lineup.new(accounts), Lineup.new(stops))
+  started = count_reached(starting, stopping, amount, starting)
+  stopped = count_reached(starting, stopping, amount, stopping)
+  proof those_between_share_it(
+    accounts, stops, starting.accounts, started, stopping.accounts, stopped, amount,
+  )
+  proof sums_are_bounded(starting.accounts[..started])
+  proof sums_are_bounded(stopping.accounts[..stopped])
   Level {
-    top: Integer.from_i128(@paid[reached] + amount),
-    bottom: Integer.from_i128(@claimed[reached]),
+    top: Integer.from_i128(starting.paid[started] - stopping.paid[stopped] + amount),
+    bottom: Integer.from_i128(starting.claimed[started] - stopping.claimed[stopped]),
   }
 }
 
-fn Lineup.reaches(self, amount: Int, account: Account) -> Bool {
+// Returns how many of the line's accounts the amount brings the level up to.
+fn count_reached(starting: Lineup, stopping: Lineup, amount: Int, line: Lineup) -> Int {
+  claim is_cut(starting.accounts, stopping.accounts, amount, line.accounts, result)
+
+  count = line.accounts.partition_point(account => reaches(starting, stopping, amount, account))
+  prove count == 0 or reaches(starting, stopping, amount, line.accounts[count - 1])
+  prove count == line.accounts.size or not reaches(starting, stopping, amount, line.accounts[count])
+  count
+}
+
+fn reaches(starting: Lineup, stopping: Lineup, amount: Int, account: Account) -> Bool {
   proved require account.claimed > 0
-  claim result == is_reached(@accounts, amount, account)
+  claim result == is_reached(starting.accounts, stopping.accounts, amount, account)
   claim never panics
 
-  @scaled_amount_at(account).compare(Integer.from_i128(i128(amount) * account.claimed)) <= 0
+  needed = starting.scaled_amount_at(account).sub(stopping.scaled_amount_at(account))
+  needed.compare(Integer.from_i128(i128(amount) * account.claimed)) <= 0
 }
 
 // Whether a has been paid a smaller fraction of its claim than b.
@@ -86,4 +106,9 @@ fn is_behind(a: Account, b: Account) -> Bool { i128(a.paid) * b.claimed < i128(b
 // What it takes to bring everyone up to the fraction top / bottom of their claim, times bottom.
 pub spec fn lack(accounts: [Account], top: Int, bottom: Int) -> Int {
   accounts.sum(account => max(account.claimed * top - account.paid * bottom, 0))
+}
+
+// The same, if nobody is brought past their stop.
+pub spec fn room(accounts: [Account], stops: [Account], top: Int, bottom: Int) -> Int {
+  lack(accounts, top, bottom) - lack(stops, top, bottom)
 }

@@ -1,11 +1,9 @@
-import ./fraction
-
 fn account(paid: Int, claimed: Int) -> Account { Account { claimed, paid } }
 
 // Returns the level that the amount reaches, in lowest terms.
-fn level_text(accounts: [Account], amount: Int) -> Text {
-  level = Lineup.new(accounts).level(amount)
-  "{fraction.reduced(level.top, level.bottom)}"
+fn level_text(accounts: [Account], amount: Int, stops: [Account] = []) -> Text {
+  found = level(accounts, stops, amount)
+  "{fraction.reduced(found.top, found.bottom)}"
 }
 
 test "the level rises more slowly as it reaches those who were ahead" {
@@ -15,6 +13,16 @@ test "the level rises more slowly as it reaches those who were ahead" {
   expect level_text(accounts, 120) == "1/2"
   expect level_text(accounts, 220) == "2/3"
   expect level_text(accounts, 419) == "599/600"
+}
+
+test "the level rises faster once it has passed someone's stop" {
+  accounts = [account(0, 100), account(50, 100), account(0, 0), account(0, 200)]
+  stops = [account(10, 100), account(60, 100), account(0, 0), account(40, 200)]
+  expect level_text(accounts, 15, stops) == "1/20"
+  expect level_text(accounts, 40, stops) == "3/20"
+
+  // Nobody is topped up between a fifth and a half.
+  expect level_text(accounts, 55, stops) == "11/20"
 }
 
 test "fractions that are too close for a float are still put in order" {

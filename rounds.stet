@@ -8,7 +8,7 @@ import ./account { Account, are_top_ups, scaled_cost, sum_claimed, sum_paid, sum
 import ./band { Band }
 import ./fraction { Fraction, Ratio, ratio }
 import ./ladder { Ladder, Level, held }
-import ./lineup { Lineup, empty_claims_count_for_nothing, lack }
+import ./lineup { Lineup, all_is_lacking_at_one, lack }
 import ./promises { whole }
 import ./proofs/scaled
 import ./proofs/top_ups { cost_of, excess, excess_keeps_order, same_comparison, sums_compare }
@@ -107,8 +107,8 @@ fn break_evens(accounts: [Account], rule: Rule, end: End) -> List<Fraction> {
       accounts.map(account => even_in_losses(ladder, 1, owed, account))
     }
     :proportional => {
-      lineup = Lineup.new(accounts)
-      accounts.map(account => even_in_proportion(lineup, account))
+      line = Lineup.new(accounts)
+      accounts.map(account => even_in_proportion(line, account))
     }
     :contested_garment => {
       band = gains(accounts, 2)
@@ -142,13 +142,13 @@ fn even_in_losses(ladder: Ladder, parts: Parts, owed: i128, account: Account) ->
   )
 }
 
-fn even_in_proportion(lineup: Lineup, account: Account) -> Fraction {
+fn even_in_proportion(line: Lineup, account: Account) -> Fraction {
   claim account.claimed == 0
     or result.value()
-      .equals(ratio(lack(lineup.accounts, account.paid, account.claimed), account.claimed))
+      .equals(ratio(lack(line.accounts, account.paid, account.claimed), account.claimed))
 
   if account.claimed == 0 { return Fraction.from_int(0) }
-  fraction.reduced(lineup.scaled_amount_at(account), Integer.from_int(account.claimed))
+  fraction.reduced(line.scaled_amount_at(account), Integer.from_int(account.claimed))
 }
 
 // A claim that's exactly half paid gets there while awards are equalized, and moves on while losses
@@ -183,11 +183,12 @@ pub fn solve(accounts: [Account], new_money: Int, rule: Rule) -> Formula fails R
   one = Integer.from_int(1)
   missing = total_owed(accounts) - new_money
   proof sums_are_bounded(accounts)
+  proof all_is_lacking_at_one(accounts)
   (shape, level): (Shape, Level) = match rule {
     _ if missing <= 0 => (:in_full, Level { top: Integer.from_int(0), bottom: one })
     :equal_awards => (:capped_award, gains(accounts, 1).level(new_money))
     :equal_losses => (:capped_loss, losses(accounts, 1).level(Integer.from_i128(missing), one))
-    :proportional => (:proportion, Lineup.new(accounts).level(new_money))
+    :proportional => (:proportion, lineup.level(accounts, [], new_money))
     :contested_garment => {
       // Money that just fills the half claims can stand for a range of supplies. The level is the
       // lowest of them, so it isn't past half of the total, and ties go to the larger claim.

@@ -48,9 +48,7 @@ proof fn level_takes_the_money(formula: Formula, accounts: [Account], new_money:
   ceilings = held(ceilings_of(accounts), top, bottom)
 
   require (formula.shape == :in_full) == (missing <= 0)
-  require if formula.shape == :proportion {
-    lack(accounts.filter(account => account.claimed > 0), top, bottom) == new_money * bottom
-  }
+  require if formula.shape == :proportion { lack(accounts, top, bottom) == new_money * bottom }
 
   require if formula.shape == :capped_award {
     ceilings - held(floors_of(accounts, 1), top, bottom) == new_money * bottom
@@ -75,7 +73,6 @@ proof fn level_takes_the_money(formula: Formula, accounts: [Account], new_money:
   bands_hold(accounts, 2, top, bottom)
   depths_hold(accounts, 1, top, bottom)
   depths_hold(accounts, 2, top, bottom)
-  empty_claims_count_for_nothing(accounts, top, bottom)
 }
 
 spec fn bands_match(accounts: [Account], parts: Int, top: Int, bottom: Int) -> Bool {
