@@ -4,7 +4,7 @@
 
 part proofs/rounding
 
-import ./account { Account, are_top_ups, scaled_cost }
+import ./account { Account, are_stops, are_top_ups, scaled_cost }
 import ./fraction { Fraction }
 import ./promises { Payment, whole }
 import ./proofs/scaled
@@ -13,44 +13,80 @@ import ./rules { Formula, Rule }
 // An exact top-up, as whole units and a remainder over the awards' common denominator.
 data Part { claimant: Int, units: Int, remainder: i128, priority: Int }
 
-// Returns what each account lacks of the formula's award, in whole units. The exact top-ups have to
-// add up to `payable`.
+// Returns what each account lacks of the formula's award, in whole units that add up to `payable`.
+// The exact top-ups have to add up to that too, or to more so long as their whole units don't.
 pub fn round(formula: Formula, accounts: [Account], payable: Int) -> List<Int> {
-  proved require scaled_cost(formula, accounts) == payable * formula.scale()
+  proved require can_be_rounded(formula, accounts, payable)
   proved require formula.scale() <= i128.max_value()
   claim result.sum() == payable
   claim are_rounded(formula, accounts, result)
 
-  if accounts.is_empty() { return [] }
+  parts = List.filled_by(accounts.size, i => split(formula, i, accounts[i]))
+  proof splits_can_be_handed_out(formula, accounts, parts, payable)
+  awards = hand_out(parts, payable)
+  proof splits_are_rounded(formula, accounts, parts, awards)
+  awards
+}
 
-  var parts = List<Part>(), spare: i128 = payable
-  for claimant, account in accounts {
-    // Each account so far has its part, and `spare` is what their whole units leave over.
-    invariant are_split(formula, accounts[..claimant], parts)
-    invariant spare == payable - parts.sum(part => part.units)
+// Does the same, except that nobody is brought past their stop.
+pub fn round_up_to(
+  formula: Formula,
+  accounts: [Account],
+  stops: [Account],
+  payable: Int,
+) -> List<Int> {
+  proved require stops.size == accounts.size, are_stops(accounts, stops)
+  proved require scaled_cost(formula, accounts) - scaled_cost(formula, stops)
+    == payable * formula.scale()
+  proved require formula.scale() <= i128.max_value()
+  claim result.sum() == payable
+  claim are_rounded_up_to(formula, accounts, stops, result)
 
-    part = split(formula, claimant, account)
-    spare -= part.units
-    parts.push(part)
+  parts = List.filled_by(accounts.size, i => split_up_to(formula, i, accounts[i], stops[i]))
+  proof stopped_splits_can_be_handed_out(formula, accounts, stops, parts, payable)
+  awards = hand_out(parts, payable)
+  proof stopped_splits_are_rounded(formula, accounts, stops, parts, awards)
+  awards
+}
+
+// Returns each part's whole units, and one more for as many as it takes to add up to `payable`.
+fn hand_out(parts: [Part], payable: Int) -> List<Int> {
+  proved require can_be_handed_out(parts, payable)
+  claim result.sum() == payable
+  claim any first_without: Part { are_handed_out(parts, first_without, result) }
+
+  if parts.is_empty() {
+    prove are_handed_out(parts, Part { claimant: 0, units: 0, remainder: 0, priority: 0 }, [])
+    return []
   }
 
-  proof remainders_make_the_spare_units(formula, accounts, parts, spare)
+  var spare: i128 = payable
+  for at, part in parts {
+    invariant spare == payable - parts[..at].sum(each => each.units)
+
+    spare -= part.units
+  }
+
   var queue = copy parts
   queue.sort_with(goes_before)
-  proof queue_is_served(parts, queue, spare, formula.scale())
+  proof queue_is_served(parts, queue, spare)
   first_without = queue[Int(spare)]
-
-  // A top-up with a remainder is less than what's owed, so one more unit can't overflow.
-  prove every at, part in parts { part.remainder == 0 or part.units < accounts[at].owed() } by {
-    has_room_to_round_up(formula, accounts[at], part)
-  }
 
   awards =
     parts.map(part => if goes_before(part, first_without) { part.units + 1 } else { part.units })
   proof rounding_keeps_the_total(parts, first_without, awards)
-  proof rounding_is_fair(formula, accounts, parts, first_without, awards)
-  proof rounding_follows_the_queue(formula, accounts, parts, first_without, awards)
+  prove are_handed_out(parts, first_without, awards)
   awards
+}
+
+fn split_up_to(formula: Formula, claimant: Int, account: Account, stop: Account) -> Part {
+  proved require formula.scale() <= i128.max_value()
+  claim result.claimant == claimant and is_split_up_to(formula, account, stop, result)
+
+  part = split(formula, claimant, account)
+  most = stop.paid - account.paid
+  prove is_split(formula, account, part)
+  if part.units < most { part } else { Part { ..part, units: most, remainder: 0 } }
 }
 
 fn split(formula: Formula, claimant: Int, account: Account) -> Part {
@@ -83,6 +119,19 @@ fn goes_before(a: Part, b: Part) -> Bool {
   a.claimant < b.claimant
 }
 
+pub spec fn can_be_rounded(formula: Formula, accounts: [Account], payable: Int) -> Bool {
+  surplus = scaled_cost(formula, accounts) - payable * formula.scale()
+  surplus == 0 or (surplus > 0 and whole_cost(formula, accounts) <= payable)
+}
+
+pub spec fn whole_top_up(formula: Formula, account: Account) -> Int {
+  account.scaled_top_up(formula) / formula.scale()
+}
+
+pub spec fn whole_cost(formula: Formula, accounts: [Account]) -> Int {
+  accounts.sum(account => whole_top_up(formula, account))
+}
+
 // Whether the awards are the formula's top-ups, each rounded up or down as it should be.
 pub spec fn are_rounded(formula: Formula, accounts: [Account], awards: [Int]) -> Bool {
   keep_order(accounts, awards)
@@ -91,6 +140,31 @@ pub spec fn are_rounded(formula: Formula, accounts: [Account], awards: [Int]) ->
       0 <= awards[i] <= accounts[i].owed()
         and promises.is_rounding(awards[i], accounts[i].top_up(formula))
     }
+}
+
+// The same, with stops. The claims can only stay in order if their stops are.
+pub spec fn are_rounded_up_to(
+  formula: Formula,
+  accounts: [Account],
+  stops: [Account],
+  awards: [Int],
+) -> Bool {
+  stops.size == accounts.size and awards.size == accounts.size and every i in 0..accounts.size {
+    mine = payment_up_to(formula, i, accounts[i], stops[i], awards[i])
+    0 <= awards[i] <= stops[i].paid - accounts[i].paid
+      and promises.is_rounding(awards[i], mine.exact)
+      and every j in 0..accounts.size {
+        theirs = payment_up_to(formula, j, accounts[j], stops[j], awards[j])
+        mine.waits_its_turn(theirs, formula.caps_losses())
+          and (not is_in_order(stops[i], stops[j])
+            or stay_in_order(accounts[i], awards[i], accounts[j], awards[j]))
+      }
+  }
+}
+
+// Whether b has the larger claim, and has neither received nor lost less.
+pub spec fn is_in_order(a: Account, b: Account) -> Bool {
+  a.claimed < b.claimed and a.paid <= b.paid and a.owed() <= b.owed()
 }
 
 // Whether a larger claim that had neither received nor lost less still hasn't after the awards.
@@ -103,7 +177,7 @@ pub spec fn keep_order(accounts: [Account], awards: [Int]) -> Bool {
 }
 
 pub spec fn stay_in_order(a: Account, to_a: Int, b: Account, to_b: Int) -> Bool {
-  if a.claimed < b.claimed and a.paid <= b.paid and a.owed() <= b.owed() {
+  if is_in_order(a, b) {
     a.paid + to_a <= b.paid + to_b and a.owed() - to_a <= b.owed() - to_b
   } else {
     true
@@ -122,4 +196,14 @@ pub spec fn are_served_in_order(formula: Formula, accounts: [Account], awards: [
 
 pub spec fn payment(formula: Formula, claimant: Int, account: Account, paid: Int) -> Payment {
   Payment { claimant, claimed: account.claimed, exact: account.top_up(formula), paid }
+}
+
+pub spec fn payment_up_to(
+  formula: Formula,
+  claimant: Int,
+  account: Account,
+  stop: Account,
+  paid: Int,
+) -> Payment {
+  Payment { claimant, claimed: account.claimed, exact: account.top_up_to(stop, formula), paid }
 }

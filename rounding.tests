@@ -1,4 +1,6 @@
+import big { Integer }
 import ./helpers { over }
+import ./ladder { Level }
 import ./model
 import ./shortfall { Rule, divide, divide_whole }
 
@@ -27,6 +29,27 @@ test "between equal claims, the earlier gets the spare unit" {
 test "more supply can lower a rounded award" {
   expect divide_whole([6, 6, 2], 10, :proportional) == [4, 4, 2]
   expect divide_whole([6, 6, 2], 11, :proportional) == [5, 5, 1]
+}
+
+// Awards everyone a third of their claim.
+fn a_third() -> Formula {
+  Formula.new(:proportion, Level { top: Integer.from_int(1), bottom: Integer.from_int(3) })
+}
+
+fn paid_so_far(claims: [Int], paid: [Int]) -> List<Account> {
+  List.filled_by(claims.size, i => Account { claimed: claims[i], paid: paid[i] })
+}
+
+test "with too little for the top-ups, the smallest remainders go without" {
+  accounts = paid_so_far([4, 5, 8, 20], [0, 0, 0, 7])
+  expect round(a_third(), accounts, 4) == [1, 1, 2, 0]
+  expect round(a_third(), accounts, 5) == [1, 1, 3, 0]
+}
+
+test "a top-up that has reached its stop gets no spare unit" {
+  claims = [4, 5, 8]
+  stops = paid_so_far(claims, [4, 5, 2])
+  expect round_up_to(a_third(), paid_so_far(claims, [0, 0, 1]), stops, 4) == [1, 2, 1]
 }
 
 test "rounding refuses what a division does" {

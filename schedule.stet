@@ -126,10 +126,15 @@ pub fn Schedule.whole_awards_at(self, supply: Int) -> List<Int> fails Refusal {
   formula = @formula_at(Fraction.from_int(supply))
   accounts = @claims.map(account.unpaid)
   proof rounding.first_top_ups_are_awards(formula, @claims, accounts)
-  awards = rounding.round(formula, accounts, Int(min(i128(supply), @ladder.total())))
+  payable = Int(min(i128(supply), @ladder.total()))
+  prove payable == min(supply, @claims.sum())
+  prove formula.scaled_total(@claims) == payable * formula.scale()
+  awards = rounding.round(formula, accounts, payable)
+  proof rounding.first_awards_are_fair(formula, @claims, accounts, awards)
   proof if @awards_at(Fraction.from_int(supply)) returns exact {
     favors_smaller = promises.equalizes_losses(@rule, @claims, supply)
-    rounding.spare_units_go_in_order(formula, favors_smaller, @claims, accounts, exact, awards)
+    prove formula.gives(@claims, exact)
+    rounding.awards_are_rounded(formula, favors_smaller, @claims, accounts, exact, awards)
   }
 
   awards

@@ -3,10 +3,42 @@
 
 part of rounding
 
-spec fn is_split(formula: Formula, account: Account, part: Part) -> Bool {
-  part.units * formula.scale() + part.remainder == account.scaled_top_up(formula)
+// Whether the part stands for the amount top / scale, which is due to this claim.
+spec fn stands_for(formula: Formula, claimed: Int, top: Int, part: Part) -> Bool {
+  part.units * formula.scale() + part.remainder == top
     and 0 <= part.remainder < formula.scale()
-    and part.priority == if formula.caps_losses() { -account.claimed } else { account.claimed }
+    and part.priority == if formula.caps_losses() { -claimed } else { claimed }
+}
+
+spec fn is_split(formula: Formula, account: Account, part: Part) -> Bool {
+  stands_for(formula, account.claimed, account.scaled_top_up(formula), part)
+}
+
+spec fn cut_off(part: Part, most: Int, stopped: Part) -> Bool {
+  stopped.claimant == part.claimant
+    and stopped.priority == part.priority
+    and if part.units < most {
+      stopped == part
+    } else {
+      stopped.units == most and stopped.remainder == 0
+    }
+}
+
+spec fn is_split_up_to(formula: Formula, account: Account, stop: Account, stopped: Part) -> Bool {
+  any part: Part {
+    is_split(formula, account, part) and cut_off(part, stop.paid - account.paid, stopped)
+  }
+}
+
+spec fn are_split_up_to(
+  formula: Formula,
+  accounts: [Account],
+  stops: [Account],
+  parts: [Part],
+) -> Bool {
+  parts.size == accounts.size and stops.size == accounts.size and every i in 0..accounts.size {
+    parts[i].claimant == i and is_split_up_to(formula, accounts[i], stops[i], parts[i])
+  }
 }
 
 spec fn are_split(formula: Formula, accounts: [Account], parts: [Part]) -> Bool {
@@ -19,50 +51,160 @@ spec fn rounded(part: Part, first_without: Part) -> Int {
   if goes_before(part, first_without) { part.units + 1 } else { part.units }
 }
 
-proof fn remainders_make_the_spare_units(
+// Whether there are fewer spare units than parts that have a remainder, if there are any at all.
+spec fn can_be_handed_out(parts: [Part], payable: Int) -> Bool {
+  spare = payable - parts.sum(part => part.units)
+  (spare == 0 or 0 < spare < parts.count(part => part.remainder > 0)) and every i in 0..parts.size {
+    parts[i].claimant == i
+      and parts[i].units >= 0
+      and parts[i].remainder >= 0
+      and (parts[i].remainder == 0 or parts[i].units < Int.max_value())
+  }
+}
+
+spec fn are_handed_out(parts: [Part], first_without: Part, awards: [Int]) -> Bool {
+  awards.size == parts.size and every i in 0..parts.size {
+    awards[i] == rounded(parts[i], first_without)
+      and (parts[i].remainder > 0 or not goes_before(parts[i], first_without))
+  }
+}
+
+proof fn splits_can_be_handed_out(
   formula: Formula,
   accounts: [Account],
   parts: [Part],
-  spare: Int,
+  payable: Int,
 ) {
-  require are_split(formula, accounts, parts), parts.size > 0
-  require scaled_cost(formula, accounts)
-    == (spare + parts.sum(part => part.units)) * formula.scale()
-  claim parts.sum(part => part.remainder) == spare * formula.scale()
-  claim 0 <= spare < parts.size
+  require are_split(formula, accounts, parts), can_be_rounded(formula, accounts, payable)
+  claim can_be_handed_out(parts, payable)
 
   parts_add_up(formula, accounts, parts)
-  sum_bounds(parts, part => part.remainder, 0, formula.scale() - 1)
+  remainders_make_the_spare_units(parts, payable - parts.sum(part => part.units), formula.scale())
+  prove every i in 0..parts.size {
+    parts[i].units >= 0 and (parts[i].remainder == 0 or parts[i].units < accounts[i].owed())
+  } by {
+    has_room_to_round_up(formula, accounts[i], parts[i])
+  }
+}
+
+proof fn stopped_splits_can_be_handed_out(
+  formula: Formula,
+  accounts: [Account],
+  stops: [Account],
+  parts: [Part],
+  payable: Int,
+) {
+  require are_split_up_to(formula, accounts, stops, parts), are_stops(accounts, stops)
+  require scaled_cost(formula, accounts) - scaled_cost(formula, stops) == payable * formula.scale()
+  claim can_be_handed_out(parts, payable)
+
+  prove every i in 0..parts.size { is_stopped(formula, accounts[i], stops[i], parts[i]) } by {
+    split_is_stopped(formula, accounts[i], stops[i], parts[i])
+  }
+
+  stopped_parts_add_up(formula, accounts, stops, parts)
+  remainders_make_the_spare_units(parts, payable - parts.sum(part => part.units), formula.scale())
+}
+
+proof fn remainders_make_the_spare_units(parts: [Part], spare: Int, scale: Int) {
+  remainders = parts.sum(part => part.remainder)
+
+  require scale > 0, every part in parts { 0 <= part.remainder < scale }
+
+  claim if spare * scale == remainders { spare >= 0 }
+  claim if 0 < spare and spare * scale <= remainders {
+    spare < parts.count(part => part.remainder > 0)
+  }
+
+  remainders_are_less_than_units(parts, scale)
+  scaling_keeps_order(spare, parts.count(part => part.remainder > 0), scale)
+}
+
+proof fn remainders_are_less_than_units(parts: [Part], scale: Int) {
+  count = parts.count(part => part.remainder > 0)
+
+  require every part in parts { 0 <= part.remainder < scale }
+
+  claim 0 <= parts.sum(part => part.remainder) <= count * scale - count
+
+  if parts.size > 0 {
+    remainders_are_less_than_units(parts[..parts.size - 1], scale)
+  }
 }
 
 proof fn parts_add_up(formula: Formula, accounts: [Account], parts: [Part]) {
   require are_split(formula, accounts, parts)
   claim scaled_cost(formula, accounts)
     == parts.sum(part => part.units) * formula.scale() + parts.sum(part => part.remainder)
+  claim whole_cost(formula, accounts) == parts.sum(part => part.units)
 
   if parts.size > 0 {
-    parts_add_up(formula, accounts[..parts.size - 1], parts[..parts.size - 1])
+    last = parts.size - 1
+    parts_add_up(formula, accounts[..last], parts[..last])
+    has_room_to_round_up(formula, accounts[last], parts[last])
+  }
+}
+
+spec fn is_stopped(formula: Formula, account: Account, stop: Account, part: Part) -> Bool {
+  most = stop.paid - account.paid
+  stands_for(formula, account.claimed, account.top_up_to(stop, formula).top, part)
+    and 0 <= part.units <= most
+    and (part.remainder == 0 or part.units < most)
+}
+
+proof fn split_is_stopped(formula: Formula, account: Account, stop: Account, stopped: Part) {
+  require stop.claimed == account.claimed, stop.paid >= account.paid
+  require is_split_up_to(formula, account, stop, stopped)
+  claim is_stopped(formula, account, stop, stopped)
+
+  prove every part: Part {
+    if is_split(formula, account, part) and cut_off(part, stop.paid - account.paid, stopped) {
+      is_stopped(formula, account, stop, stopped)
+    }
+  } by {
+    has_room_to_round_up(formula, account, part)
+    scaling_keeps_order(part.units, stop.paid - account.paid, formula.scale())
+    scaling_keeps_order(account.paid, stop.paid, formula.scale())
+  }
+}
+
+proof fn stopped_parts_add_up(
+  formula: Formula,
+  accounts: [Account],
+  stops: [Account],
+  parts: [Part],
+) {
+  require parts.size == accounts.size, stops.size == accounts.size
+  require every i in 0..parts.size { is_stopped(formula, accounts[i], stops[i], parts[i]) }
+  claim scaled_cost(formula, accounts) - scaled_cost(formula, stops)
+    == parts.sum(part => part.units) * formula.scale() + parts.sum(part => part.remainder)
+
+  if parts.size > 0 {
+    last = parts.size - 1
+    stopped_parts_add_up(formula, accounts[..last], stops[..last], parts[..last])
   }
 }
 
 // As many parts are rounded up as there are spare units, and none of those was whole already.
-proof fn queue_is_served(parts: [Part], queue: [Part], spare: Int, scale: Int) {
-  require is_permutation(queue, parts), queue.sorted(goes_before), 0 <= spare < queue.size
-  require every i in 0..parts.size { parts[i].claimant == i and 0 <= parts[i].remainder < scale }
-  require parts.sum(part => part.remainder) == spare * scale
+proof fn queue_is_served(parts: [Part], queue: [Part], spare: Int) {
+  require is_permutation(queue, parts), queue.sorted(goes_before), parts.size > 0
+  require every i in 0..parts.size { parts[i].claimant == i and parts[i].remainder >= 0 }
+  require spare == 0 or 0 < spare < parts.count(part => part.remainder > 0)
+  claim 0 <= spare < queue.size
   claim parts.count(part => goes_before(part, queue[spare])) == spare
   claim every part in parts { part.remainder > 0 or not goes_before(part, queue[spare]) }
 
-  // If a whole award were rounded up, the remainders would be too small to make the spare units.
-  if spare > 0 and queue[spare - 1].remainder == 0 {
-    sum_bounds(queue[..spare], part => part.remainder, 0, scale - 1)
-    sum_bounds(queue[spare..], part => part.remainder, 0, 0)
+  // If a whole award were rounded up, too few of the others would have a remainder.
+  if spare > 0 and queue[spare].remainder == 0 {
+    prove queue[spare..].count(part => part.remainder > 0) == 0
+    prove queue.count(part => part.remainder > 0) <= spare
   }
 }
 
 proof fn has_room_to_round_up(formula: Formula, account: Account, part: Part) {
   require is_split(formula, account, part)
   claim part.remainder == 0 or part.units < account.owed()
+  claim 0 <= part.units == whole_top_up(formula, account)
 }
 
 proof fn rounding_keeps_the_total(parts: [Part], first_without: Part, awards: [Int]) {
@@ -73,6 +215,130 @@ proof fn rounding_keeps_the_total(parts: [Part], first_without: Part, awards: [I
 
   if parts.size > 0 {
     rounding_keeps_the_total(parts[..parts.size - 1], first_without, awards[..parts.size - 1])
+  }
+}
+
+proof fn splits_are_rounded(formula: Formula, accounts: [Account], parts: [Part], awards: [Int]) {
+  require are_split(formula, accounts, parts)
+  require any first_without: Part { are_handed_out(parts, first_without, awards) }
+  claim are_rounded(formula, accounts, awards)
+
+  prove every first_without: Part {
+    if are_handed_out(parts, first_without, awards) { are_rounded(formula, accounts, awards) }
+  } by {
+    rounding_is_fair(formula, accounts, parts, first_without, awards)
+    rounding_follows_the_queue(formula, accounts, parts, first_without, awards)
+  }
+}
+
+proof fn stopped_splits_are_rounded(
+  formula: Formula,
+  accounts: [Account],
+  stops: [Account],
+  parts: [Part],
+  awards: [Int],
+) {
+  require are_split_up_to(formula, accounts, stops, parts), are_stops(accounts, stops)
+  require any first_without: Part { are_handed_out(parts, first_without, awards) }
+  claim are_rounded_up_to(formula, accounts, stops, awards)
+
+  prove every first_without: Part {
+    if are_handed_out(parts, first_without, awards) {
+      are_rounded_up_to(formula, accounts, stops, awards)
+    }
+  } by {
+    stopped_rounding_is_fair(formula, accounts, stops, parts, first_without, awards)
+  }
+}
+
+proof fn stopped_rounding_is_fair(
+  formula: Formula,
+  accounts: [Account],
+  stops: [Account],
+  parts: [Part],
+  first_without: Part,
+  awards: [Int],
+) {
+  require are_split_up_to(formula, accounts, stops, parts), are_stops(accounts, stops)
+  require are_handed_out(parts, first_without, awards)
+  claim are_rounded_up_to(formula, accounts, stops, awards)
+
+  prove every i in 0..parts.size {
+    is_stopped(formula, accounts[i], stops[i], parts[i])
+      and promises.is_rounding(awards[i], accounts[i].top_up_to(stops[i], formula))
+  } by {
+    split_is_stopped(formula, accounts[i], stops[i], parts[i])
+  }
+
+  prove every i in 0..parts.size {
+    every j in 0..parts.size {
+      payment_up_to(formula, i, accounts[i], stops[i], awards[i]).waits_its_turn(
+        payment_up_to(formula, j, accounts[j], stops[j], awards[j]),
+        formula.caps_losses(),
+      )
+    }
+  } by {
+    parts_wait_their_turn(
+      formula,
+      payment_up_to(formula, i, accounts[i], stops[i], awards[i]),
+      parts[i],
+      payment_up_to(formula, j, accounts[j], stops[j], awards[j]),
+      parts[j],
+      first_without,
+    )
+  }
+
+  prove every i in 0..parts.size {
+    every j in 0..parts.size {
+      if is_in_order(stops[i], stops[j]) {
+        stay_in_order(accounts[i], awards[i], accounts[j], awards[j])
+      }
+    }
+  } by {
+    stopped_splits_are_in_order(
+      formula,
+      accounts[i],
+      stops[i],
+      parts[i],
+      accounts[j],
+      stops[j],
+      parts[j],
+      first_without,
+    )
+  }
+}
+
+// Each total is the lesser of its stop and what it would have been, and both of those are in order.
+proof fn stopped_splits_are_in_order(
+  formula: Formula,
+  smaller: Account,
+  smaller_stop: Account,
+  a: Part,
+  larger: Account,
+  larger_stop: Account,
+  b: Part,
+  first_without: Part,
+) {
+  (to_a, to_b) = (rounded(a, first_without), rounded(b, first_without))
+
+  require smaller_stop.claimed == smaller.claimed, larger_stop.claimed == larger.claimed
+  require is_in_order(smaller_stop, larger_stop)
+  require is_split_up_to(formula, smaller, smaller_stop, a),
+    is_split_up_to(formula, larger, larger_stop, b)
+  require a.remainder > 0 or not goes_before(a, first_without)
+  require b.remainder > 0 or not goes_before(b, first_without)
+
+  claim stay_in_order(smaller, to_a, larger, to_b)
+
+  prove every mine: Part, theirs: Part {
+    if is_split(formula, smaller, mine)
+        and cut_off(mine, smaller_stop.paid - smaller.paid, a)
+        and is_split(formula, larger, theirs)
+        and cut_off(theirs, larger_stop.paid - larger.paid, b) {
+      stay_in_order(smaller, to_a, larger, to_b)
+    }
+  } by {
+    splits_are_in_order(formula, smaller, mine, larger, theirs, first_without)
   }
 }
 
@@ -175,23 +441,33 @@ proof fn rounding_follows_the_queue(
         .waits_its_turn(payment(formula, j, accounts[j], awards[j]), formula.caps_losses())
     }
   } by {
-    splits_wait_their_turn(formula, accounts[i], parts[i], accounts[j], parts[j], first_without)
+    parts_wait_their_turn(
+      formula,
+      payment(formula, i, accounts[i], awards[i]),
+      parts[i],
+      payment(formula, j, accounts[j], awards[j]),
+      parts[j],
+      first_without,
+    )
   }
 }
 
-proof fn splits_wait_their_turn(
+spec fn pays_for(formula: Formula, paid: Payment, part: Part, first_without: Part) -> Bool {
+  paid.claimant == part.claimant
+    and paid.paid == rounded(part, first_without)
+    and paid.exact.bottom == formula.scale()
+    and stands_for(formula, paid.claimed, paid.exact.top, part)
+}
+
+proof fn parts_wait_their_turn(
   formula: Formula,
-  my_account: Account,
+  mine: Payment,
   a: Part,
-  their_account: Account,
+  theirs: Payment,
   b: Part,
   first_without: Part,
 ) {
-  mine = payment(formula, a.claimant, my_account, rounded(a, first_without))
-  theirs = payment(formula, b.claimant, their_account, rounded(b, first_without))
-
-  require is_split(formula, my_account, a), is_split(formula, their_account, b)
-
+  require pays_for(formula, mine, a, first_without), pays_for(formula, theirs, b, first_without)
   claim mine.waits_its_turn(theirs, formula.caps_losses())
 
   scaled.same_order(
@@ -201,6 +477,37 @@ proof fn splits_wait_their_turn(
     b.remainder,
     formula.scale(),
   )
+}
+
+pub proof fn first_awards_are_fair(
+  formula: Formula,
+  claims: [Int],
+  accounts: [Account],
+  awards: [Int],
+) {
+  require are_rounded(formula, accounts, awards), accounts.size == claims.size
+  require every i in 0..claims.size { accounts[i].claimed == claims[i] and accounts[i].paid == 0 }
+  claim promises.whole_awards_are_fair(claims, awards)
+}
+
+// With nothing paid, rounding the top-ups is rounding the exact awards.
+pub proof fn awards_are_rounded(
+  formula: Formula,
+  favors_smaller: Bool,
+  claims: [Int],
+  accounts: [Account],
+  exact: [Fraction],
+  awards: [Int],
+) {
+  require formula.shape == :in_full or favors_smaller == formula.caps_losses()
+  require formula.gives(claims, exact), are_rounded(formula, accounts, awards)
+  require accounts.size == claims.size
+  require every i in 0..claims.size { accounts[i].claimed == claims[i] and accounts[i].paid == 0 }
+  claim every i in 0..claims.size { promises.is_rounding(awards[i], exact[i].value()) }
+  claim promises.take_turns(claims, exact, awards, favors_smaller)
+
+  first_top_ups_are_awards(formula, claims, accounts)
+  spare_units_go_in_order(formula, favors_smaller, claims, accounts, exact, awards)
 }
 
 pub proof fn spare_units_go_in_order(
