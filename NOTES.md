@@ -13,6 +13,7 @@
 10. With a small-claims limit, a small claim is never paid only in part, whichever rule I pick.
 11. If no claim is small, or the limit is 0, the exact and whole awards are those of a division without a limit.
 12. With a limit, a larger claim never receives less than a smaller one, and if one supply is accepted, so is every larger one. Both hold exactly and in whole units.
+13. A whole round never pays anyone more than they're due while paying someone else less than they're due.
 
 ## Other rules
 - Claims and the supply are whole numbers of the caller's smallest unit, such as cents or kilograms. Awards and supply levels are exact fractions of that unit.
@@ -35,8 +36,10 @@
 
 ### Rounds
 - A round starts from the claims as they now stand, the whole units that each claimant has been paid, and the new money in whole units. Earlier payments needn't have followed any rule, and a late claim is one that has been paid 0.
-- After a round, each claimant's exact total is the greater of what they had been paid and their exact award at one supply, the round's level. That's the lowest supply at which the payments add up as rule 7 says.
-- Whole payments have the same sum as the exact ones, and each is less than a unit from its exact one. Spare units go as they do in a division, with the round's level as the supply.
+- After an exact round, each claimant's exact total is the greater of what they had been paid and their exact award at one supply, the round's level. That's the lowest supply at which the payments add up as rule 7 says.
+- In a whole round, a claimant is due their exact award in one division of all the money, old and new, rounded down, less what they've been paid. If that's negative, they're due nothing.
+- If the new money covers all that's due, it's paid. Spare units then go as in that one division, with its remainders and ties, passing over anyone who already has their exact award or more.
+- If it doesn't, everyone is topped up at one level, but each payment stops at what's due. The level is the lowest at which those payments add up to the new money. They're rounded as in a division, with that level as the supply.
 - If nothing has been paid, a round's exact and whole payments are a division's exact and whole awards.
 - A wait is the most new money, as an exact amount, at which a claimant's exact payment is still 0. Someone who is paid in full has none, and that includes a claim of 0.
 - Catching up takes the least new money, as an exact amount, at which everyone's exact total is what the rule would award if all the money, old and new, were divided at once.

@@ -110,12 +110,18 @@ fn main() {
 }
 ```
 
-Those who are behind catch up first. After a round, each claimant's total is the greater of what they had been paid and their exact award at one supply, the round's *level*. That's the lowest supply at which the payments add up to the new money, or to all that's still owed if that's less. Earlier payments needn't have followed this rule, or any.
+Those who are behind catch up first. After an exact round, each claimant's total is the greater of what they had been paid and their exact award at one supply, the round's *level*. That's the lowest supply at which the payments add up to the new money, or to all that's still owed if that's less. Earlier payments needn't have followed this rule, or any.
+
+A whole round goes by what each claimant is *due*. That's their exact award in one division of all the money, old and new, rounded down, less what they've been paid, or nothing if they have that already.
+- If the new money covers all that's due, that's paid. Spare units go as in that one division, passing over anyone who already has their exact award.
+- If it doesn't, everyone is topped up at one level, but no further than what they're due. Those payments are rounded as `divide_whole` rounds, with the lowest such level as the supply.
+
+So whole payments needn't be the exact round's, rounded. And since spare units are never taken back, **a total can still fall more than a unit behind its one-off award.** By the contested garment, whole rounds of 10 and 2 among claims of 1, 1, 1, 3, 3 and 7 give the last one 5, where one division of 12 awards it 37/6.
 
 | Call | What it returns |
 |-|-|
 | `pay_round(claims, paid, new_money, rule)` | Each exact payment, as a `Fraction`. |
-| `pay_round_whole(claims, paid, new_money, rule)` | The payments in whole units, with the same total. They're rounded as `divide_whole` rounds, with the level as the supply. |
+| `pay_round_whole(claims, paid, new_money, rule)` | The payments in whole units, with the same total. What's due comes first. |
 | `waits(claims, paid, rule)` | For each claimant, the most new money at which their exact payment is still 0, as a `Fraction`. It's none for someone who is paid in full. |
 | `catch_up(claims, paid, rule)` | The least new money, as a `Fraction`, at which everyone's exact total is what the rule would award if all the money were divided at once. |
 
@@ -158,12 +164,9 @@ These hold under every rule, for all claims, supplies, limits, amounts paid and 
 - More new money never lowers an exact payment, which is above 0 exactly when the new money is more than the claimant's wait.
 - A wait is exact, even where it's a fraction. It's none exactly when the claimant is paid in full.
 - `catch_up` is exact, and never negative. It's the least new money at which dividing all the money, old and new, would award everyone at least what they've been paid.
-- A whole payment is less than a unit from that round's exact one, and those that are rounded up have the largest remainders.
-- Ties are broken as in a division. The contested garment counts as equalizing losses if the new money is more than it takes to bring everyone up to half of their claim.
+- A whole round never pays anyone more than they're due while paying someone else less than they're due.
 - After any number of whole rounds from nothing, with the same claims, a larger claim has never received less in total, or lost less, than a smaller one.
 - If nothing has been paid, the exact and whole payments are those of `divide` and `divide_whole`.
-
-A claimant's total over several whole rounds needn't be within a unit of their award in one division. Many small rounds can leave a large claim well behind it.
 
 **Fractions**
 - A fraction is always in lowest terms, and two are `==` exactly when their values are equal.
@@ -178,6 +181,7 @@ A claimant's total over several whole rounds needn't be within a unit of their a
 promises.stet, limit_promises.stet and round_promises.stet define most of these terms, and proved.stet has the laws that relate several calls. The proofs assume that memory doesn't run out, and rely on the claims of Stet's `big` and standard libraries, which are proved separately.
 
 ## What's only tested
+- Who gets a whole round's spare units, and how it shares money that doesn't cover what's due.
 - How a fraction, a stage, a treatment and a refusal print, and `to_float`.
 - That the calls are fast enough for many claimants. test/large.stet runs them on 100,000, and test/large_small_claims.stet and test/large_rounds.stet run those about limits and rounds on a million.
 

@@ -38,6 +38,19 @@ test "money that doesn't cover what's due tops everyone up, but no further than 
   expect pay_round_whole([100, 200, 300], [80, 20, 0], 75, :equal_awards) == [0, 27, 48]
 }
 
+test "a total can still fall more than a unit behind, since spare units aren't taken back" {
+  claims = [1, 1, 1, 3, 3, 7]
+  expect after_rounds(claims, [10, 2], :contested_garment) == [1, 1, 1, 2, 2, 5]
+  expect shortfall.divide(claims, 12, :contested_garment)[5] == over(37, 6)
+}
+
+test "all the money can be more than an Int holds" {
+  (most, rule) = (Int.max_value(), each(Rule.all))
+  expect pay_round_whole([most; 4], [most, most, 0, 0], 5, rule) == [0, 0, 3, 2]
+  expect pay_round_whole([most; 4], [most - 2; 4], 5, rule) == [2, 1, 1, 1]
+  expect pay_round_whole([most; 3], [most, most, 0], most, rule) == [0, 0, most]
+}
+
 // Checks a whole round against one division of all the money, with no model.
 fn expect_dues_first(claims: [Int], paid: [Int], new_money: Int, rule: Rule) {
   var all_money = over(new_money, 1)

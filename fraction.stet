@@ -35,6 +35,12 @@ pub fn Fraction.of(numerator: Int, denominator: Int) -> Fraction? {
   reduced(top, Integer.from_int(denominator).abs())
 }
 
+pub fn from_i128(whole: i128) -> Fraction {
+  claim result.value().top == whole and result.value().bottom == 1
+
+  Fraction { numerator: Integer.from_i128(whole), denominator: Integer.from_int(1) }
+}
+
 // Returns numerator / denominator in lowest terms.
 pub fn reduced(numerator: Integer, denominator: Integer) -> Fraction {
   proved require denominator.value() > 0

@@ -1,5 +1,6 @@
 // Laws that compare two calls of the package. This file is only here for its proofs.
 
+import ./dues { are_paid }
 import ./gcd
 import ./limit_promises { is_first_short, least_total, small_total }
 import ./promises {
@@ -293,6 +294,64 @@ pub proof fn a_whole_round_puts_what_is_due_first(
       and pay_round_whole(schedule.claims, paid, new_money, schedule.rule) returns units {
     round_promises.put_dues_first(paid, awards, units)
   }
+
+  (claims, rule) = (schedule.claims, schedule.rule)
+  if schedule.awards_at(all_money) returns awards
+      and pay_round_whole(claims, paid, new_money, rule) returns units
+      and open_accounts(claims, paid) returns accounts {
+    a_division_explains_a_whole_round(schedule, paid, new_money, all_money)
+    prove every division: Formula {
+      if are_paid(division, accounts, new_money, rule, units) and division.gives(claims, awards) {
+        round_promises.put_dues_first(paid, awards, units)
+      }
+    } by {
+      dues.dues_come_first(division, claims, paid, accounts, new_money, rule, awards, units)
+    }
+  }
+}
+
+proof fn a_division_explains_a_whole_round(
+  schedule: Schedule,
+  paid: [Int],
+  new_money: Int,
+  all_money: Fraction,
+) {
+  (claims, rule) = (schedule.claims, schedule.rule)
+
+  require all_money.value().equals(whole(paid.sum() + new_money))
+
+  claim if schedule.awards_at(all_money) returns awards
+      and pay_round_whole(claims, paid, new_money, rule) returns units
+      and open_accounts(claims, paid) returns accounts {
+    any division: Formula {
+      are_paid(division, accounts, new_money, rule, units) and division.gives(claims, awards)
+    }
+  }
+
+  if schedule.awards_at(all_money) returns awards
+      and pay_round_whole(claims, paid, new_money, rule) returns units
+      and open_accounts(claims, paid) returns accounts {
+    a_formula_explains(schedule, all_money)
+    prove any division: Formula { are_paid(division, accounts, new_money, rule, units) }
+    prove every division: Formula, formula: Formula {
+      if are_paid(division, accounts, new_money, rule, units)
+          and explains(formula, schedule, all_money.value(), awards) {
+        division.gives(claims, awards)
+      }
+    } by {
+      dues.division_gives_the_awards(
+        division,
+        formula,
+        claims,
+        paid,
+        accounts,
+        new_money,
+        rule,
+        all_money.value(),
+        awards,
+      )
+    }
+  }
 }
 
 // Pays a round in whole units for each amount, from nothing, and returns what everyone has
@@ -344,17 +403,28 @@ pub proof fn a_first_whole_round_is_a_whole_division(
   require is_nothing(paid)
   claim if pay_round_whole(claims, paid, supply, rule) returns units
       and divide_whole(claims, supply, rule) returns rounded
-      and pay_round(claims, paid, supply, rule) returns _
       and divide(claims, supply, rule) returns _ {
     units == rounded
   }
 
   if pay_round_whole(claims, paid, supply, rule) returns units
       and divide_whole(claims, supply, rule) returns rounded
-      and pay_round(claims, paid, supply, rule) returns _
-      and divide(claims, supply, rule) returns exact {
-    a_first_round_is_a_division(claims, paid, supply, rule)
+      and divide(claims, supply, rule) returns exact
+      and Schedule.new(claims, rule) returns schedule
+      and open_accounts(claims, paid) returns accounts {
     first_round.nothing_adds_up(claims, paid)
+    a_division_explains_a_whole_round(schedule, paid, supply, Fraction.from_int(supply))
+    prove every division: Formula {
+      if are_paid(division, accounts, supply, rule, units) and division.gives(claims, exact) {
+        every i in 0..claims.size { promises.is_rounding(units[i], exact[i].value()) }
+          and promises.spare_units_go_in_order(rule, claims, supply, exact, units)
+      }
+    } by {
+      dues.first_payments_are_rounded_awards(
+        division, claims, paid, accounts, supply, rule, exact, units,
+      )
+    }
+
     first_round.there_is_one_rounding(
       claims,
       exact,

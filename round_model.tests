@@ -76,17 +76,44 @@ pub fn Fund.round(self, new_money: Int) -> Round {
   }
 }
 
-// Each payment is rounded down, and then the spare units are handed out one at a time.
+// Returns the exact round's payments, each rounded up or down.
+pub fn Fund.rounded_payments(self, new_money: Int) -> List<Int> {
+  round = @round(new_money)
+  @hand_out(round, round.payments.sum() / round.bottom)
+}
+
 pub fn Fund.whole_payments(self, new_money: Int) -> List<Int> {
+  World { claims, paid } = @world
+  all_money = min(paid.sum() + new_money, claims.sum())
+  awards = model.awards(claims, all_money * model.drops_per_unit, @rule)
+  dues = List.filled_by(claims.size, i => max(awards[i].0 / awards[i].1 - paid[i], 0))
+
+  if new_money < dues.sum() {
+    steps = @steps.map(step => Step {
+      ..step,
+      top_ups: List.filled_by(claims.size, i => min(step.top_ups[i], dues[i] * specks_per_unit)),
+    })
+
+    return Fund { ..self, steps }.rounded_payments(new_money)
+  }
+
+  // The awards all have the same denominator. Whoever has theirs already is left with no remainder.
+  bottom = awards.first()?.1 else 1
+  lacking = List.filled_by(claims.size, i => max(awards[i].0 - paid[i] * bottom, 0))
+  @hand_out(Round { level: all_money * bottom, payments: lacking, bottom }, all_money - paid.sum())
+}
+
+// Each payment is rounded down, and then spare units are handed out one at a time, up to the total.
+fn Fund.hand_out(self, round: Round, total: Int) -> List<Int> {
   claims = @world.claims
-  Round { level, payments, bottom } = @round(new_money)
+  Round { level, payments, bottom } = round
   var units = payments.map(top => top / bottom)
   var remainders = payments.map(top => top % bottom)
 
   is_past_half = 2 * level > claims.sum() * bottom
   by_loss = @rule == :equal_losses or (@rule == :contested_garment and is_past_half)
   direction = if by_loss { 1 } else { -1 }
-  while units.sum() * bottom < payments.sum() {
+  while units.sum() < total {
     places = List.filled_by(claims.size, i => (-remainders[i], direction * claims[i], i))
     (_, _, next) = places.min() else panic("there's a claimant")
     units[next] += 1

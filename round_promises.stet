@@ -3,7 +3,6 @@
 
 import ./fraction { Fraction, Ratio }
 import ./promises { is_first_negative, total, whole }
-import ./rules { Rule }
 import ./schedule { Refusal }
 
 // Whether each claim has an amount paid, which is neither negative nor more than the claim.
@@ -80,20 +79,6 @@ pub spec fn put_dues_first(paid: [Int], awards: [Fraction], payments: [Int]) -> 
 
 pub spec fn is_nothing(paid: [Int]) -> Bool {
   every amount in paid { amount == 0 }
-}
-
-// Half of the total claimed awards everyone half of their claim. So the contested garment's level
-// is past that exactly when the new money is more than it takes to bring everyone up to their half.
-pub spec fn equalizes_losses(rule: Rule, claims: [Int], paid: [Int], new_money: Int) -> Bool {
-  rule == :equal_losses
-    or (rule == :contested_garment and 2 * new_money > short_of_half(claims, paid))
-}
-
-// What the claimants lack of half of their claims, in half units.
-pub spec fn short_of_half(claims: [Int], paid: [Int]) -> Int {
-  if claims.size == 0 or paid.size != claims.size { return 0 }
-  last = claims.size - 1
-  short_of_half(claims[..last], paid[..last]) + max(claims[last] - 2 * paid[last], 0)
 }
 
 // What it takes to bring someone up to an award. It's nothing if they've been paid as much already.

@@ -125,6 +125,9 @@ pub spec fn can_be_rounded(formula: Formula, accounts: [Account], payable: Int) 
 }
 
 pub spec fn whole_top_up(formula: Formula, account: Account) -> Int {
+  claim 0 <= result <= account.owed()
+  claim result * formula.scale() <= account.scaled_top_up(formula) < (result + 1) * formula.scale()
+
   account.scaled_top_up(formula) / formula.scale()
 }
 

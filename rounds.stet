@@ -47,7 +47,9 @@ pub fn payments(accounts: [Account], new_money: Int, rule: Rule) -> List<Fractio
   accounts.map(account => payment(formula, account))
 }
 
-pub fn whole_payments(accounts: [Account], new_money: Int, rule: Rule) -> List<Int> fails Refusal {
+// Returns the exact payments, each rounded up or down.
+pub fn rounded_payments(accounts: [Account], new_money: Int, rule: Rule) -> List<Int>
+    fails Refusal {
   claim fails == (new_money < 0)
   claim if fails Refusal(refusal) { refusal == :negative_new_money }
   claim if succeeds { result.sum() == payable(accounts, new_money) }
@@ -209,7 +211,7 @@ pub fn solve(accounts: [Account], new_money: Int, rule: Rule) -> Formula fails R
 
 // Amounts are counted in this many parts of a unit. With 2, a vessel that's as tall as a claim
 // stands for half of it.
-type Parts = Int where 1 <= it <= 2
+pub type Parts = Int where 1 <= it <= 2
 
 // The vessels that hold the payments while awards are equalized.
 fn gains(accounts: [Account], parts: Parts) -> Band {
@@ -225,8 +227,7 @@ fn gains(accounts: [Account], parts: Parts) -> Band {
     == if parts == 1 { sum_owed(accounts) } else { short_of_half(accounts) }
 
   proof vessels_add_up(accounts, parts)
-  floors = accounts.map(account => in_parts(account.paid, parts, account.claimed))
-  Band.new(floors, accounts.map(account => account.claimed))
+  Band.new(floors(accounts, parts), accounts.map(account => account.claimed))
 }
 
 // The vessels that hold what's still owed after the round, while losses are equalized.
@@ -247,7 +248,21 @@ fn losses(accounts: [Account], parts: Parts) -> Ladder {
     }
 
   proof vessels_add_up(accounts, parts)
-  Ladder.new(accounts.map(account => in_parts(account.owed(), parts, account.claimed)))
+  Ladder.new(depths(accounts, parts))
+}
+
+// Returns how much of each claim's vessel is filled by what has been paid.
+pub fn floors(accounts: [Account], parts: Parts) -> List<Int> {
+  claim result == floors_of(accounts, parts)
+
+  accounts.map(account => in_parts(account.paid, parts, account.claimed))
+}
+
+// Returns how much of each is filled by what's owed.
+pub fn depths(accounts: [Account], parts: Parts) -> List<Int> {
+  claim result == depths_of(accounts, parts)
+
+  accounts.map(account => in_parts(account.owed(), parts, account.claimed))
 }
 
 // Returns how much of a vessel of this height the amount fills.
@@ -264,7 +279,7 @@ fn from_parts(amount: i128, parts: Parts) -> Fraction {
   fraction.reduced(Integer.from_i128(amount), Integer.from_int(parts))
 }
 
-fn total_owed(accounts: [Account]) -> i128 {
+pub fn total_owed(accounts: [Account]) -> i128 {
   claim result == sum_owed(accounts) and 0 <= result <= 1 << 120
 
   var total: i128 = 0

@@ -77,6 +77,15 @@ pub fn Formula.award(self, claimed: Int) -> Fraction {
   fraction.reduced(@numerator(claimed), @denominator())
 }
 
+pub fn Formula.rounded_down(self, claimed: Int) -> Int {
+  proved require claimed >= 0
+  claim result * @scale() <= @scaled_award(claimed) < (result + 1) * @scale()
+  claim 0 <= result <= claimed
+
+  division = @numerator(claimed).div_rem_floor(@denominator()) else panic("a denominator isn't 0")
+  division.quotient.to_int() else panic("an award is at most its claim")
+}
+
 // Returns the award for a claim, times the denominator.
 pub fn Formula.numerator(self, claimed: Int) -> Integer {
   claim result.value() == @scaled_award(claimed)

@@ -8,6 +8,7 @@ pub module
 must not panic
 
 import ./comparison
+import ./dues
 import ./fraction
 import ./limit_promises
 import ./promises { whole }
@@ -165,7 +166,8 @@ pub fn pay_round(claims: [Int], paid: [Int], new_money: Int, rule: Rule) -> List
   payments
 }
 
-// Returns the next round's payments in whole units. Each is its exact payment rounded up or down.
+// Returns the next round's payments in whole units. Each claimant is due what they lack of their
+// award, rounded down, in one division of all the money, and that comes before any spare unit.
 pub fn pay_round_whole(claims: [Int], paid: [Int], new_money: Int, rule: Rule) -> List<Int>
     fails Refusal {
   claim terminates
@@ -177,15 +179,10 @@ pub fn pay_round_whole(claims: [Int], paid: [Int], new_money: Int, rule: Rule) -
 
   claim if succeeds { round_promises.whole_stay_within(claims, paid, result) }
   claim if succeeds { round_promises.keep_order(claims, paid, result) }
-  claim if succeeds and pay_round(claims, paid, new_money, rule) returns exact {
-    favors_smaller = round_promises.equalizes_losses(rule, claims, paid, new_money)
-    every i in 0..claims.size { promises.is_rounding(result[i], exact[i].value()) }
-      and promises.take_turns(claims, exact, result, favors_smaller)
-  }
 
   accounts = rounds.open_accounts(claims, paid)
-  units = rounds.whole_payments(accounts, new_money, rule)
-  proof rounds.whole_payments_keep_the_promises(claims, paid, accounts, new_money, rule, units)
+  units = dues.payments(accounts, new_money, rule)
+  proof dues.payments_keep_the_promises(claims, paid, accounts, new_money, rule, units)
   units
 }
 

@@ -79,11 +79,11 @@ pub fn Start.awards(self, rule: Rule) -> List<Fraction> fails Refusal {
 
 pub fn Start.whole_awards(self, rule: Rule) -> List<Int> fails Refusal {
   claim fails == (@left < 0)
-  claim if succeeds and rounds.whole_payments(@accounts, @left, rule) returns units {
+  claim if succeeds and rounds.rounded_payments(@accounts, @left, rule) returns units {
     are_added(@accounts, units, result)
   }
 
-  units = rounds.whole_payments(@accounts, @left, rule)
+  units = rounds.rounded_payments(@accounts, @left, rule)
   List.filled_by(units.size, i => @accounts[i].paid + units[i])
 }
 

@@ -214,7 +214,7 @@ fn expect_as_modeled(claims: [Int], limit: Int, rule: Rule) {
 
     round = fund.round(supply - needed)
     fractions = round.payments.map(top => (least * round.bottom + top, round.bottom))
-    units = fund.whole_payments(supply - needed).map(top_up => (least + top_up, 1))
+    units = fund.rounded_payments(supply - needed).map(top_up => (least + top_up, 1))
     expect outcomes.0 is :awarded(_) and outcomes.1 is :awarded(_)
     expect outcomes.0
       == judged(claims, model.with_limit(claims, supply, limit, (_, _) => fractions))

@@ -3,12 +3,12 @@
 
 import ../fraction { Fraction, Ratio }
 import ../promises { Payment, is_rounding, take_turns, total, whole }
-import ../round_promises { cost, go_by, is_nothing, payable, short_of_half, top_up }
+import ../round_promises { cost, go_by, is_nothing, payable, top_up }
 import ./scaled
 
 pub proof fn nothing_adds_up(claims: [Int], paid: [Int]) {
   require round_promises.are_valid(claims, paid), is_nothing(paid)
-  claim paid.sum() == 0 and short_of_half(claims, paid) == claims.sum()
+  claim paid.sum() == 0
 
   if claims.size > 0 {
     nothing_adds_up(claims[..claims.size - 1], paid[..claims.size - 1])

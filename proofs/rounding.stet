@@ -510,7 +510,7 @@ pub proof fn awards_are_rounded(
   spare_units_go_in_order(formula, favors_smaller, claims, accounts, exact, awards)
 }
 
-pub proof fn spare_units_go_in_order(
+proof fn spare_units_go_in_order(
   formula: Formula,
   favors_smaller: Bool,
   claims: [Int],

@@ -2,13 +2,13 @@
 
 part of rounds
 
-spec fn floors_of(accounts: [Account], parts: Int) -> [Int] {
+pub spec fn floors_of(accounts: [Account], parts: Int) -> [Int] {
   accounts.map(account => min(account.paid * parts, account.claimed))
 }
 
-spec fn ceilings_of(accounts: [Account]) -> [Int] { accounts.map(account => account.claimed) }
+pub spec fn ceilings_of(accounts: [Account]) -> [Int] { accounts.map(account => account.claimed) }
 
-spec fn depths_of(accounts: [Account], parts: Int) -> [Int] {
+pub spec fn depths_of(accounts: [Account], parts: Int) -> [Int] {
   accounts.map(account => min(account.owed() * parts, account.claimed))
 }
 
@@ -26,7 +26,7 @@ spec fn recovered(accounts: [Account], parts: Int, top: Int, bottom: Int) -> Int
   )
 }
 
-proof fn vessels_add_up(accounts: [Account], parts: Int) {
+pub proof fn vessels_add_up(accounts: [Account], parts: Int) {
   require parts == 1 or parts == 2
   claim ceilings_of(accounts).sum() - floors_of(accounts, parts).sum()
     == if parts == 1 { sum_owed(accounts) } else { short_of_half(accounts) }
@@ -85,7 +85,7 @@ spec fn depths_match(accounts: [Account], parts: Int, top: Int, bottom: Int) -> 
     == recovered(accounts, parts, top, bottom)
 }
 
-proof fn bands_hold(accounts: [Account], parts: Int, top: Int, bottom: Int) {
+pub proof fn bands_hold(accounts: [Account], parts: Int, top: Int, bottom: Int) {
   require bottom > 0
   claim bands_match(accounts, parts, top, bottom)
 
@@ -96,7 +96,7 @@ proof fn bands_hold(accounts: [Account], parts: Int, top: Int, bottom: Int) {
   }
 }
 
-proof fn depths_hold(accounts: [Account], parts: Int, top: Int, bottom: Int) {
+pub proof fn depths_hold(accounts: [Account], parts: Int, top: Int, bottom: Int) {
   require bottom > 0
   claim depths_match(accounts, parts, top, bottom)
 
@@ -116,7 +116,7 @@ proof fn smaller_scales(a: Int, b: Int, factor: Int) {
   claim min(a, b) * factor == min(a * factor, b * factor)
 }
 
-proof fn cost_by_shape(formula: Formula, accounts: [Account]) {
+pub proof fn cost_by_shape(formula: Formula, accounts: [Account]) {
   top = formula.level.top.value()
   bottom = formula.level.bottom.value()
 
@@ -135,7 +135,6 @@ proof fn cost_by_shape(formula: Formula, accounts: [Account]) {
 pub proof fn accounts_add_up(claims: [Int], paid: [Int], accounts: [Account]) {
   require are_opened(claims, paid, accounts)
   claim sum_claimed(accounts) == claims.sum() and sum_paid(accounts) == paid.sum()
-  claim short_of_half(accounts) == round_promises.short_of_half(claims, paid)
 
   if accounts.size > 0 {
     last = accounts.size - 1
@@ -171,34 +170,6 @@ pub proof fn payments_keep_the_promises(
     } by {
       top_up_is_within(formula, accounts[i], exact[i])
     }
-  }
-}
-
-pub proof fn whole_payments_keep_the_promises(
-  claims: [Int],
-  paid: [Int],
-  accounts: [Account],
-  new_money: Int,
-  rule: Rule,
-  units: [Int],
-) {
-  favors_smaller = round_promises.equalizes_losses(rule, claims, paid, new_money)
-
-  require are_opened(claims, paid, accounts)
-
-  claim payable(accounts, new_money) == round_promises.payable(claims, paid, new_money)
-  claim if solve(accounts, new_money, rule) returns formula
-      and rounding.are_rounded(formula, accounts, units)
-      and payments(accounts, new_money, rule) returns exact {
-    every i in 0..claims.size { promises.is_rounding(units[i], exact[i].value()) }
-      and promises.take_turns(claims, exact, units, favors_smaller)
-  }
-
-  accounts_add_up(claims, paid, accounts)
-  if solve(accounts, new_money, rule) returns formula
-      and rounding.are_rounded(formula, accounts, units)
-      and payments(accounts, new_money, rule) returns exact {
-    rounding.spare_units_go_in_order(formula, favors_smaller, claims, accounts, exact, units)
   }
 }
 

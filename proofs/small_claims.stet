@@ -171,7 +171,7 @@ pub proof fn whole_awards_keep_the_promises(
   require is_start(claims, supply, limit, start), limit >= 0
 
   claim if rounds.solve(accounts, start.left, rule) returns _
-      and rounds.whole_payments(accounts, start.left, rule) returns units
+      and rounds.rounded_payments(accounts, start.left, rule) returns units
       and are_added(accounts, units, awards) {
     limit_promises.whole_pay_small_claims(claims, limit, awards)
       and awards.sum() == min(supply, claims.sum())
@@ -183,7 +183,7 @@ pub proof fn whole_awards_keep_the_promises(
   }
 
   if rounds.solve(accounts, start.left, rule) returns formula
-      and rounds.whole_payments(accounts, start.left, rule) returns units
+      and rounds.rounded_payments(accounts, start.left, rule) returns units
       and are_added(accounts, units, awards) {
     start_adds_up(claims, supply, limit, start)
     start_is_in_order(claims, supply, limit, start)

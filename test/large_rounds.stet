@@ -27,6 +27,18 @@ fn main() {
         check(wait.compare(catch_up) <= 0, "catching up ends the wait of whoever was ahead")
       }
     }
+
+    pay_twice(claims, rule)
+  }
+}
+
+// The amounts paid above are far out of line, so no round there covers what's due. These ones do.
+fn pay_twice(claims: [Int], rule: Rule) {
+  half = Int.max_value() / 2
+  first = shortfall.pay_round_whole(claims, claims.map(_ => 0), half, rule)
+  second = shortfall.pay_round_whole(claims, first, half, rule)
+  for i, award in shortfall.divide_whole(claims, 2 * half, rule) {
+    check((first[i] + second[i] - award).abs() <= 1, "two rounds come close to one division")
   }
 }
 
