@@ -165,6 +165,8 @@ These hold under every rule, for all claims, supplies, limits, amounts paid and 
 - A wait is exact, even where it's a fraction. It's none exactly when the claimant is paid in full.
 - `catch_up` is exact, and never negative. It's the least new money at which dividing all the money, old and new, would award everyone at least what they've been paid.
 - A whole round never pays anyone more than they're due while paying someone else less than they're due.
+- If the new money covers what's due, everyone gets that, and at most one unit more. The spare units go by the remainders and ties of the one division, and never to someone who has their exact award already.
+- If it doesn't, each payment is less than a unit from its top-up, stopped at what's due, at any level where those add up to the new money. The largest remainders are rounded up, and ties are broken as in a division. The contested garment counts as equalizing losses if the new money is more than the stopped top-ups to half of each claim.
 - After any number of whole rounds from nothing, with the same claims, a larger claim has never received less in total, or lost less, than a smaller one.
 - If nothing has been paid, the exact and whole payments are those of `divide` and `divide_whole`.
 
@@ -181,7 +183,6 @@ These hold under every rule, for all claims, supplies, limits, amounts paid and 
 promises.stet, limit_promises.stet and round_promises.stet define most of these terms, and proved.stet has the laws that relate several calls. The proofs assume that memory doesn't run out, and rely on the claims of Stet's `big` and standard libraries, which are proved separately.
 
 ## What's only tested
-- Who gets a whole round's spare units, and how it shares money that doesn't cover what's due.
 - How a fraction, a stage, a treatment and a refusal print, and `to_float`.
 - That the calls are fast enough for many claimants. test/large.stet runs them on 100,000, and test/large_small_claims.stet and test/large_rounds.stet run those about limits and rounds on a million.
 

@@ -5,13 +5,13 @@ part proofs/dues
 
 import ./account { Account, are_stops, scaled_cost, sum_claimed, sum_paid }
 import ./band { Band }
-import ./fraction { Fraction, Ratio }
+import ./fraction { Fraction, Ratio, ratio }
 import ./ladder { Ladder, Level, held }
 import ./lineup { all_is_lacking_at_one, room }
-import ./promises { whole }
+import ./promises { Payment, whole }
 import ./proofs/scaled
 import ./proofs/top_ups
-import ./round_promises { due }
+import ./round_promises { due, stopped_cost, stopped_top_up, total_due }
 import ./rounding { whole_cost, whole_top_up }
 import ./rounds {
   Parts, are_opened, ceilings_of, depths, depths_of, floors, floors_of, payable, short_of_half,

@@ -14,7 +14,9 @@ import ./proofs/lines
 import ./proofs/zero_claims
 import ./proofs/scaled
 import ./proofs/top_ups
-import ./round_promises { cost, cover, go_by, is_nothing }
+import ./round_promises {
+  are_rounded, cost, cover, go_by, is_nothing, stopped_cost, stopped_top_ups, total_due,
+}
 import ./rounding
 import ./rounds { open_accounts }
 import ./rules { Formula }
@@ -306,6 +308,82 @@ pub proof fn a_whole_round_puts_what_is_due_first(
       }
     } by {
       dues.dues_come_first(division, claims, paid, accounts, new_money, rule, awards, units)
+    }
+  }
+}
+
+// A top-up that's rounded down is what's due, and someone who has their award has no remainder.
+pub proof fn enough_for_what_is_due_is_rounded_as_one_division(
+  schedule: Schedule,
+  paid: [Int],
+  new_money: Int,
+  all_money: Fraction,
+) {
+  (claims, rule) = (schedule.claims, schedule.rule)
+  favors_smaller = promises.equalizes_losses(rule, claims, paid.sum() + new_money)
+
+  require all_money.value().equals(whole(paid.sum() + new_money))
+
+  claim if schedule.awards_at(all_money) returns awards
+      and pay_round_whole(claims, paid, new_money, rule) returns units
+      and total_due(paid, awards) <= new_money {
+    are_rounded(claims, round_promises.top_ups(paid, awards), units, favors_smaller)
+  }
+
+  if schedule.awards_at(all_money) returns awards
+      and pay_round_whole(claims, paid, new_money, rule) returns units
+      and total_due(paid, awards) <= new_money
+      and open_accounts(claims, paid) returns accounts {
+    a_division_explains_a_whole_round(schedule, paid, new_money, all_money)
+    prove every division: Formula {
+      if are_paid(division, accounts, new_money, rule, units) and division.gives(claims, awards) {
+        are_rounded(claims, round_promises.top_ups(paid, awards), units, favors_smaller)
+      }
+    } by {
+      dues.enough_is_rounded(division, claims, paid, accounts, new_money, rule, awards, units)
+    }
+  }
+}
+
+pub proof fn less_than_is_due_tops_everyone_up_to_one_level(
+  schedule: Schedule,
+  paid: [Int],
+  new_money: Int,
+  all_money: Fraction,
+  level: Fraction,
+) {
+  (claims, rule) = (schedule.claims, schedule.rule)
+
+  require all_money.value().equals(whole(paid.sum() + new_money))
+
+  claim if schedule.awards_at(all_money) returns awards
+      and schedule.awards_at(level) returns shares
+      and pay_round_whole(claims, paid, new_money, rule) returns units
+      and new_money < total_due(paid, awards)
+      and stopped_cost(paid, awards, shares).equals(whole(new_money)) {
+    favors_smaller = round_promises.equalizes_losses(rule, claims, paid, awards, new_money)
+    are_rounded(claims, stopped_top_ups(paid, awards, shares), units, favors_smaller)
+  }
+
+  if schedule.awards_at(all_money) returns awards
+      and schedule.awards_at(level) returns shares
+      and pay_round_whole(claims, paid, new_money, rule) returns units
+      and new_money < total_due(paid, awards)
+      and stopped_cost(paid, awards, shares).equals(whole(new_money))
+      and open_accounts(claims, paid) returns accounts {
+    favors_smaller = round_promises.equalizes_losses(rule, claims, paid, awards, new_money)
+    a_division_explains_a_whole_round(schedule, paid, new_money, all_money)
+    a_formula_explains(schedule, level)
+    prove every division: Formula, formula: Formula {
+      if are_paid(division, accounts, new_money, rule, units)
+          and division.gives(claims, awards)
+          and explains(formula, schedule, level.value(), shares) {
+        are_rounded(claims, stopped_top_ups(paid, awards, shares), units, favors_smaller)
+      }
+    } by {
+      dues.too_little_is_rounded(
+        division, formula, claims, paid, accounts, new_money, rule, awards, shares, units,
+      )
     }
   }
 }

@@ -2,7 +2,8 @@
 // in promises.stet, these definitions share nothing with the code that works the payments out.
 
 import ./fraction { Fraction, Ratio }
-import ./promises { is_first_negative, total, whole }
+import ./promises { Payment, is_first_negative, is_rounding, lesser, total, whole }
+import ./rules { Rule }
 import ./schedule { Refusal }
 
 // Whether each claim has an amount paid, which is neither negative nor more than the claim.
@@ -73,6 +74,76 @@ pub spec fn put_dues_first(paid: [Int], awards: [Fraction], payments: [Int]) -> 
   awards.size == paid.size and payments.size == paid.size and every i in 0..paid.size {
     every j in 0..paid.size {
       payments[i] <= due(paid[i], awards[i]) or payments[j] >= due(paid[j], awards[j])
+    }
+  }
+}
+
+pub spec fn total_due(paid: [Int], awards: [Fraction]) -> Int {
+  if paid.size == 0 or awards.size != paid.size { return 0 }
+  last = paid.size - 1
+  total_due(paid[..last], awards[..last]) + due(paid[last], awards[last])
+}
+
+pub spec fn top_ups(paid: [Int], awards: [Fraction]) -> [Ratio] {
+  require awards.size == paid.size
+
+  range_list(0, paid.size).map(i => top_up(paid[i], awards[i]))
+}
+
+// What it takes to bring someone up to their share of a level, if that stops at what they're due.
+pub spec fn stopped_top_up(paid: Int, award: Fraction, share: Fraction) -> Ratio {
+  lesser(top_up(paid, share), whole(due(paid, award)))
+}
+
+pub spec fn stopped_top_ups(paid: [Int], awards: [Fraction], shares: [Fraction]) -> [Ratio] {
+  require awards.size == paid.size, shares.size == paid.size
+
+  range_list(0, paid.size).map(i => stopped_top_up(paid[i], awards[i], shares[i]))
+}
+
+pub spec fn stopped_cost(paid: [Int], awards: [Fraction], shares: [Fraction]) -> Ratio {
+  claim result.bottom > 0
+
+  if paid.size == 0 or awards.size != paid.size or shares.size != paid.size { return whole(0) }
+  last = paid.size - 1
+  stopped_cost(paid[..last], awards[..last], shares[..last])
+    .plus(stopped_top_up(paid[last], awards[last], shares[last]))
+}
+
+// Half of the total claimed awards everyone half of their claim. So the contested garment's lowest
+// level is past that exactly when the new money is more than the stopped top-ups to those halves.
+pub spec fn equalizes_losses(
+  rule: Rule,
+  claims: [Int],
+  paid: [Int],
+  awards: [Fraction],
+  new_money: Int,
+) -> Bool {
+  rule == :equal_losses
+    or (rule == :contested_garment and 2 * new_money > due_up_to_half(claims, paid, awards))
+}
+
+// What's due to the claimants without taking them past half of their claims, in half units.
+pub spec fn due_up_to_half(claims: [Int], paid: [Int], awards: [Fraction]) -> Int {
+  if claims.size == 0 or paid.size != claims.size or awards.size != claims.size { return 0 }
+  last = claims.size - 1
+  due_up_to_half(claims[..last], paid[..last], awards[..last])
+    + min(max(claims[last] - 2 * paid[last], 0), 2 * due(paid[last], awards[last]))
+}
+
+// Whether each payment is its exact amount rounded up or down, and everyone who was rounded up has
+// a better right to a spare unit than anyone who wasn't.
+pub spec fn are_rounded(
+  claims: [Int],
+  exact: [Ratio],
+  payments: [Int],
+  favors_smaller: Bool,
+) -> Bool {
+  exact.size == claims.size and payments.size == claims.size and every i in 0..claims.size {
+    is_rounding(payments[i], exact[i]) and every j in 0..claims.size {
+      mine = Payment { claimant: i, claimed: claims[i], exact: exact[i], paid: payments[i] }
+      theirs = Payment { claimant: j, claimed: claims[j], exact: exact[j], paid: payments[j] }
+      mine.waits_its_turn(theirs, favors_smaller)
     }
   }
 }

@@ -277,3 +277,395 @@ pub proof fn first_payments_are_rounded_awards(
   favors_smaller = promises.equalizes_losses(rule, claims, supply)
   rounding.awards_are_rounded(division, favors_smaller, claims, accounts, awards, units)
 }
+
+proof fn dues_are_the_same(
+  division: Formula,
+  claims: [Int],
+  paid: [Int],
+  accounts: [Account],
+  awards: [Fraction],
+) {
+  require are_opened(claims, paid, accounts), division.gives(claims, awards)
+  claim total_due(paid, awards) == whole_cost(division, accounts)
+  claim round_promises.due_up_to_half(claims, paid, awards)
+    == short_of_half(accounts) - short_of_half(stops_of(division, accounts))
+
+  if claims.size > 0 {
+    last = claims.size - 1
+    dues_are_the_same(division, claims[..last], paid[..last], accounts[..last], awards[..last])
+    due_is_the_whole_top_up(division, accounts[last], awards[last])
+  }
+}
+
+// Whether `exact` is another way to write `same`, whose denominator is the scale.
+spec fn is_same(exact: Ratio, same: Ratio, scale: Int) -> Bool {
+  exact.bottom > 0 and same.bottom == scale and exact.equals(same)
+}
+
+proof fn rounding_carries_over(
+  claims: [Int],
+  exact: [Ratio],
+  same: [Ratio],
+  scale: Int,
+  units: [Int],
+  favors_smaller: Bool,
+) {
+  require scale > 0,
+    exact.size == claims.size,
+    round_promises.are_rounded(claims, same, units, favors_smaller)
+  require every i in 0..claims.size { is_same(exact[i], same[i], scale) }
+  claim round_promises.are_rounded(claims, exact, units, favors_smaller)
+
+  prove every i in 0..claims.size { promises.is_rounding(units[i], exact[i]) } by {
+    top_ups.same_comparison(exact[i], same[i], whole(units[i] - 1), whole(units[i] - 1))
+    top_ups.same_comparison(exact[i], same[i], whole(units[i] + 1), whole(units[i] + 1))
+  }
+
+  prove every i in 0..claims.size {
+    every j in 0..claims.size {
+      mine = Payment { claimant: i, claimed: claims[i], exact: exact[i], paid: units[i] }
+      theirs = Payment { claimant: j, claimed: claims[j], exact: exact[j], paid: units[j] }
+      mine.waits_its_turn(theirs, favors_smaller)
+    }
+  } by {
+    rounding.same_turns(
+      Payment { claimant: i, claimed: claims[i], exact: same[i], paid: units[i] },
+      Payment { claimant: i, claimed: claims[i], exact: exact[i], paid: units[i] },
+      Payment { claimant: j, claimed: claims[j], exact: same[j], paid: units[j] },
+      Payment { claimant: j, claimed: claims[j], exact: exact[j], paid: units[j] },
+      scale,
+      favors_smaller,
+    )
+  }
+}
+
+pub proof fn enough_is_rounded(
+  division: Formula,
+  claims: [Int],
+  paid: [Int],
+  accounts: [Account],
+  new_money: Int,
+  rule: Rule,
+  awards: [Fraction],
+  units: [Int],
+) {
+  favors_smaller = promises.equalizes_losses(rule, claims, paid.sum() + new_money)
+
+  require are_opened(claims, paid, accounts), division.gives(claims, awards)
+  require are_paid(division, accounts, new_money, rule, units), total_due(paid, awards) <= new_money
+
+  claim round_promises.are_rounded(
+    claims,
+    round_promises.top_ups(paid, awards),
+    units,
+    favors_smaller,
+  )
+
+  rounds.accounts_add_up(claims, paid, accounts)
+  dues_are_the_same(division, claims, paid, accounts, awards)
+  top_ups_are_rounded(division, claims, paid, accounts, units, favors_smaller)
+  exact = round_promises.top_ups(paid, awards)
+  same = accounts.map(account => account.top_up(division))
+  prove every i in 0..claims.size { is_same(exact[i], same[i], division.scale()) } by {
+    top_ups.same_top_up(division, accounts[i], awards[i])
+  }
+
+  rounding_carries_over(claims, exact, same, division.scale(), units, favors_smaller)
+}
+
+proof fn top_ups_are_rounded(
+  formula: Formula,
+  claims: [Int],
+  paid: [Int],
+  accounts: [Account],
+  units: [Int],
+  favors_smaller: Bool,
+) {
+  require are_opened(claims, paid, accounts), rounding.are_rounded(formula, accounts, units)
+  require formula.shape == :in_full or favors_smaller == formula.caps_losses()
+  claim round_promises.are_rounded(
+    claims,
+    accounts.map(account => account.top_up(formula)),
+    units,
+    favors_smaller,
+  )
+
+  // Payments in full have no remainders, and so no ties.
+  prove every i in 0..claims.size {
+    formula.shape != :in_full
+      or not rounding.payment(formula, i, accounts[i], units[i]).is_rounded_up()
+  } by {
+    scaling_keeps_order(units[i], accounts[i].owed(), formula.scale())
+  }
+}
+
+// `formula` gives the shares of a level whose stopped top-ups add up to the new money.
+pub proof fn too_little_is_rounded(
+  division: Formula,
+  formula: Formula,
+  claims: [Int],
+  paid: [Int],
+  accounts: [Account],
+  new_money: Int,
+  rule: Rule,
+  awards: [Fraction],
+  shares: [Fraction],
+  units: [Int],
+) {
+  favors_smaller = round_promises.equalizes_losses(rule, claims, paid, awards, new_money)
+
+  require are_opened(claims, paid, accounts), division.gives(claims, awards)
+  require are_paid(division, accounts, new_money, rule, units), new_money < total_due(paid, awards)
+  require formula.suits(rule), formula.gives(claims, shares)
+  require stopped_cost(paid, awards, shares).equals(whole(new_money))
+
+  claim round_promises.are_rounded(
+    claims,
+    round_promises.stopped_top_ups(paid, awards, shares),
+    units,
+    favors_smaller,
+  )
+
+  stops = stops_of(division, accounts)
+  exact = round_promises.stopped_top_ups(paid, awards, shares)
+  dues_are_the_same(division, claims, paid, accounts, awards)
+  prove every i in 0..claims.size {
+    is_same(
+      stopped_top_up(paid[i], awards[i], shares[i]),
+      accounts[i].top_up_to(stops[i], formula),
+      formula.scale(),
+    )
+  } by {
+    due_is_the_whole_top_up(division, accounts[i], awards[i])
+    same_stopped_top_up(formula, accounts[i], stops[i], awards[i], shares[i])
+  }
+
+  same_stopped_cost(formula, paid, accounts, stops, awards, shares)
+  scaled.equals_is_transitive(
+    cost_up_to(formula, accounts, stops),
+    stopped_cost(paid, awards, shares),
+    whole(new_money),
+  )
+  prove every level: Formula {
+    if takes_the_money(level, accounts, stops, new_money, rule)
+        and rounding.are_rounded_up_to(level, accounts, stops, units) {
+      round_promises.are_rounded(claims, exact, units, favors_smaller)
+    }
+  } by {
+    any_such_level_will_do(
+      rule, formula, level, claims, paid, accounts, stops, new_money, exact, units,
+    )
+  }
+}
+
+spec fn cost_up_to(formula: Formula, accounts: [Account], stops: [Account]) -> Ratio {
+  ratio(scaled_cost(formula, accounts) - scaled_cost(formula, stops), formula.scale())
+}
+
+proof fn same_stopped_top_up(
+  formula: Formula,
+  account: Account,
+  stop: Account,
+  award: Fraction,
+  share: Fraction,
+) {
+  most = stop.paid - account.paid
+
+  require stop.claimed == account.claimed, most == due(account.paid, award)
+  require share.value().equals(formula.value(account.claimed))
+
+  claim is_same(
+    stopped_top_up(account.paid, award, share),
+    account.top_up_to(stop, formula),
+    formula.scale(),
+  )
+
+  scale = formula.scale()
+  top_ups.same_top_up(formula, account, share)
+  scaled.same_order(
+    round_promises.top_up(account.paid, share),
+    account.scaled_top_up(formula),
+    whole(most),
+    most * scale,
+    scale,
+  )
+  scaling_keeps_order(account.paid, stop.paid, scale)
+  prove account.top_up_to(stop, formula).top == min(account.scaled_top_up(formula), most * scale)
+}
+
+proof fn same_stopped_cost(
+  formula: Formula,
+  paid: [Int],
+  accounts: [Account],
+  stops: [Account],
+  awards: [Fraction],
+  shares: [Fraction],
+) {
+  require accounts.size == paid.size,
+    stops.size == paid.size,
+    awards.size == paid.size,
+    shares.size == paid.size
+  require every i in 0..paid.size {
+    stopped_top_up(paid[i], awards[i], shares[i]).equals(accounts[i].top_up_to(stops[i], formula))
+  }
+
+  claim stopped_cost(paid, awards, shares).equals(cost_up_to(formula, accounts, stops))
+
+  if paid.size > 0 {
+    last = paid.size - 1
+    same_stopped_cost(
+      formula,
+      paid[..last],
+      accounts[..last],
+      stops[..last],
+      awards[..last],
+      shares[..last],
+    )
+    scaled.same_sum(
+      stopped_cost(paid[..last], awards[..last], shares[..last]),
+      cost_up_to(formula, accounts[..last], stops[..last]).top,
+      stopped_top_up(paid[last], awards[last], shares[last]),
+      accounts[last].top_up_to(stops[last], formula).top,
+      formula.scale(),
+    )
+  }
+}
+
+proof fn any_such_level_will_do(
+  rule: Rule,
+  formula: Formula,
+  level: Formula,
+  claims: [Int],
+  paid: [Int],
+  accounts: [Account],
+  stops: [Account],
+  new_money: Int,
+  exact: [Ratio],
+  units: [Int],
+) {
+  require are_opened(claims, paid, accounts), are_stops(accounts, stops), exact.size == claims.size
+  require formula.suits(rule), cost_up_to(formula, accounts, stops).equals(whole(new_money))
+  require level.suits(rule), cost_up_to(level, accounts, stops).equals(whole(new_money))
+  require rounding.are_rounded_up_to(level, accounts, stops, units)
+  require every i in 0..claims.size {
+    is_same(exact[i], accounts[i].top_up_to(stops[i], formula), formula.scale())
+  }
+
+  claim round_promises.are_rounded(claims, exact, units, level.caps_losses())
+
+  same = range_list(0, claims.size).map(i => accounts[i].top_up_to(stops[i], level))
+  prove every i in 0..claims.size { same[i] == accounts[i].top_up_to(stops[i], level) }
+  scaled.equals_is_transitive(
+    cost_up_to(formula, accounts, stops),
+    whole(new_money),
+    cost_up_to(level, accounts, stops),
+  )
+  prove every i in 0..claims.size { is_same(exact[i], same[i], level.scale()) } by {
+    stopped_cost_decides(rule, accounts, stops, formula, level, i)
+    stopped_cost_decides(rule, accounts, stops, level, formula, i)
+    scaled.equals_is_transitive(exact[i], accounts[i].top_up_to(stops[i], formula), same[i])
+  }
+
+  rounding_carries_over(claims, exact, same, level.scale(), units, level.caps_losses())
+}
+
+// As without stops, a formula that costs more tops everyone up at least as far.
+proof fn stopped_cost_decides(
+  rule: Rule,
+  accounts: [Account],
+  stops: [Account],
+  less: Formula,
+  more: Formula,
+  at: Int,
+) {
+  require stops.size == accounts.size, are_stops(accounts, stops), 0 <= at < accounts.size
+  require less.suits(rule), more.suits(rule)
+  require cost_up_to(less, accounts, stops).is_at_most(cost_up_to(more, accounts, stops))
+  claim stays_or_rises(less, more, accounts[at], stops[at])
+
+  if not stays_or_rises(less, more, accounts[at], stops[at]) {
+    stopping_keeps_order(less, more, accounts[at], stops[at])
+    prove every i in 0..accounts.size { stays_or_rises(more, less, accounts[i], stops[i]) } by {
+      top_ups.awards_move_together(rule, more, less, accounts[at].claimed, accounts[i].claimed)
+      stopping_keeps_order(more, less, accounts[i], stops[i])
+    }
+
+    stopped_costs_compare(more, less, accounts, stops, at)
+  }
+}
+
+spec fn stays_or_rises(from: Formula, to: Formula, account: Account, stop: Account) -> Bool {
+  account.top_up_to(stop, from).is_at_most(account.top_up_to(stop, to))
+}
+
+proof fn stopping_keeps_order(from: Formula, to: Formula, account: Account, stop: Account) {
+  require stop.claimed == account.claimed, stop.paid >= account.paid
+  claim if from.value(account.claimed).is_at_most(to.value(account.claimed)) {
+    stays_or_rises(from, to, account, stop)
+  }
+
+  (a, b) = (from.value(account.claimed), to.value(account.claimed))
+  clamping_keeps_order(a, b, account.paid, stop.paid)
+  prove account.top_up_to(stop, from) == clamped(a, account.paid, stop.paid)
+  prove account.top_up_to(stop, to) == clamped(b, account.paid, stop.paid)
+}
+
+// How much of the stretch from low to high an award covers.
+spec fn clamped(award: Ratio, low: Int, high: Int) -> Ratio {
+  ratio(top_ups.excess(award, low).top - top_ups.excess(award, high).top, award.bottom)
+}
+
+proof fn clamping_keeps_order(a: Ratio, b: Ratio, low: Int, high: Int) {
+  require a.bottom > 0, b.bottom > 0, low <= high
+  claim if a.is_at_most(b) { clamped(a, low, high).is_at_most(clamped(b, low, high)) }
+
+  scaling_keeps_order(low, high, a.bottom * b.bottom)
+  excess_scales(a, low, b.bottom)
+  excess_scales(a, high, b.bottom)
+  excess_scales(b, low, a.bottom)
+  excess_scales(b, high, a.bottom)
+}
+
+proof fn excess_scales(award: Ratio, paid: Int, factor: Int) {
+  require factor > 0
+  claim top_ups.excess(award, paid).top * factor
+    == max(award.top * factor - paid * (award.bottom * factor), 0)
+}
+
+proof fn stopped_costs_compare(
+  from: Formula,
+  to: Formula,
+  accounts: [Account],
+  stops: [Account],
+  at: Int,
+) {
+  (before, after) = (cost_up_to(from, accounts, stops), cost_up_to(to, accounts, stops))
+
+  require stops.size == accounts.size
+  require every i in 0..accounts.size { stays_or_rises(from, to, accounts[i], stops[i]) }
+
+  claim before.is_at_most(after)
+  claim if 0 <= at < accounts.size and after.is_at_most(before) {
+    stays_or_rises(to, from, accounts[at], stops[at])
+  }
+
+  if accounts.size > 0 {
+    last = accounts.size - 1
+    stopped_costs_compare(from, to, accounts[..last], stops[..last], at)
+    totals_compare(
+      cost_up_to(from, accounts[..last], stops[..last]),
+      accounts[last].top_up_to(stops[last], from),
+      before,
+      cost_up_to(to, accounts[..last], stops[..last]),
+      accounts[last].top_up_to(stops[last], to),
+      after,
+    )
+  }
+}
+
+proof fn totals_compare(a: Ratio, b: Ratio, before: Ratio, c: Ratio, d: Ratio, after: Ratio) {
+  require a.bottom == b.bottom, before == ratio(a.top + b.top, a.bottom), a.is_at_most(c)
+  require c.bottom == d.bottom, after == ratio(c.top + d.top, c.bottom), b.is_at_most(d)
+  claim before.is_at_most(after)
+  claim if after.is_at_most(before) { c.is_at_most(a) and d.is_at_most(b) }
+}

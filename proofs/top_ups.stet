@@ -110,7 +110,7 @@ proof fn move_together(rule: Rule, from: Formula, to: Formula, mine: Account, th
   excess_keeps_order(from.value(theirs.claimed), to.value(theirs.claimed), theirs.paid)
 }
 
-proof fn awards_move_together(rule: Rule, from: Formula, to: Formula, mine: Int, theirs: Int) {
+pub proof fn awards_move_together(rule: Rule, from: Formula, to: Formula, mine: Int, theirs: Int) {
   require from.suits(rule), to.suits(rule), mine >= 0, theirs >= 0
   require not to.value(mine).is_at_most(from.value(mine))
   claim from.value(theirs).is_at_most(to.value(theirs))
@@ -162,7 +162,7 @@ pub proof fn same_comparison(a: Ratio, same_as_a: Ratio, b: Ratio, same_as_b: Ra
   claim b.is_at_most(a) == same_as_b.is_at_most(same_as_a)
 }
 
-proof fn same_top_up(formula: Formula, account: Account, award: Fraction) {
+pub proof fn same_top_up(formula: Formula, account: Account, award: Fraction) {
   require award.value().equals(formula.value(account.claimed))
   claim top_up(account.paid, award).equals(account.top_up(formula))
 
