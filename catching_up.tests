@@ -19,3 +19,22 @@ test "any other unit still has to be caught up with" {
   expect catch_up(claims, [5_002, 47_500, 47_500], :contested_garment) == over(1_895_002, 1)
   expect catch_up([100, 200, 300], [33, 67, 100], :proportional) == over(1, 1)
 }
+
+fn expect_little_to_catch_up(claims: [Int], supply: Int) {
+  paid = divide_whole(claims, supply, :contested_garment)
+  expect catch_up(claims, paid, :contested_garment).compare(over(claims.size, 1)) <= 0
+}
+
+test "a whole division leaves at most a unit each to catch up" (sizes: [u8; 5]) {
+  claims = sizes.map(size => Int(size))
+  for supply in 0..=claims.sum() + 1 { expect_little_to_catch_up(claims, supply) }
+}
+
+type Amount = Int where it >= 0
+
+test "a whole division leaves little to catch up at any size" (
+  sizes: List<Amount>,
+  supply: Amount,
+) {
+  expect_little_to_catch_up(sizes.map(size => Int(size)), supply)
+}

@@ -284,6 +284,15 @@ pub proof fn catching_up_takes_just_enough(schedule: Schedule, paid: [Int], supp
   }
 }
 
+// The proof goes by way of the exact division, so it supposes that this returns too.
+pub proof fn a_whole_division_leaves_little_to_catch_up(claims: [Int], supply: Int) {
+  claim if divide_whole(claims, supply, :contested_garment) returns paid
+      and divide(claims, supply, :contested_garment) returns _
+      and catch_up(claims, paid, :contested_garment) returns needed {
+    needed.value().is_at_most(whole(claims.size))
+  }
+}
+
 // All the money can be more than an Int holds, so it takes a schedule to divide it.
 pub proof fn a_whole_round_puts_what_is_due_first(
   schedule: Schedule,
