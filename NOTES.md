@@ -14,6 +14,7 @@
 11. If no claim is small, or the limit is 0, the exact and whole awards are those of a division without a limit.
 12. With a limit, a larger claim never receives less than a smaller one, and if one supply is accepted, so is every larger one. Both hold exactly and in whole units.
 13. A whole round never pays anyone more than they're due while paying someone else less than they're due.
+14. After one whole division by the contested garment, catching up takes no more than a unit for each claimant.
 
 ## Other rules
 - Claims and the supply are whole numbers of the caller's smallest unit, such as cents or kilograms. Awards and supply levels are exact fractions of that unit.
@@ -42,5 +43,5 @@
 - If it doesn't, everyone is topped up at one level, but each payment stops at what's due. The level is the lowest at which those payments add up to the new money. They're rounded as in a division, with that level as the supply.
 - If nothing has been paid, a round's exact and whole payments are a division's exact and whole awards.
 - A wait is the most new money, as an exact amount, at which a claimant's exact payment is still 0. Someone who is paid in full has none, and that includes a claim of 0.
-- Catching up takes the least new money, as an exact amount, at which everyone's exact total is what the rule would award if all the money, old and new, were divided at once.
+- Catching up takes the least new money, as an exact amount of 0 or more, at which one division of all the money, old and new, awards everyone at least what they've been paid. By the contested garment, someone who has been paid half of an odd claim, rounded up, needs an award of only half that claim. That includes a claim of 1 that's paid in full.
 - The refusal is the first of these that applies: a negative claim; a different number of amounts paid than of claims; the first position whose amount paid is negative or more than its claim; negative new money. Two empty lists are valid.

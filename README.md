@@ -123,9 +123,11 @@ So whole payments needn't be the exact round's, rounded. And since spare units a
 | `pay_round(claims, paid, new_money, rule)` | Each exact payment, as a `Fraction`. |
 | `pay_round_whole(claims, paid, new_money, rule)` | The payments in whole units, with the same total. What's due comes first. |
 | `waits(claims, paid, rule)` | For each claimant, the most new money at which their exact payment is still 0, as a `Fraction`. It's none for someone who is paid in full. |
-| `catch_up(claims, paid, rule)` | The least new money, as a `Fraction`, at which everyone's exact total is what the rule would award if all the money were divided at once. |
+| `catch_up(claims, paid, rule)` | The least new money, as a `Fraction`, at which one division of all the money, old and new, awards everyone at least what they've been paid. It's never negative. |
 
-These fail with the first `Refusal` that applies: `:negative_claim(position)`, `:wrong_number_paid`, `:negative_paid(position)` or `:overpaid(position)` for the first amount paid that's below 0 or above its claim, and `:negative_new_money`. The amounts paid may add up to more than an Int holds. For a million claimants, a round takes about half a second or less, and `waits` and `catch_up` one or two seconds each.
+`catch_up` overlooks one kind of spare unit. By the contested garment, someone who has been paid half of an odd claim, rounded up, needs an award of only half that claim. **Other spare units can still add to it,** since the amounts paid don't show which units were spare. In proportion, `divide_whole` pays claims of 100, 200 and 300 with 33, 67 and 100, and catching up then takes 1. It takes far more if a tiny claim was rounded up: claims of 1 and 1,000 that are paid 1 and 599 take all 401 that's owed.
+
+These fail with the first `Refusal` that applies: `:negative_claim(position)`, `:wrong_number_paid`, `:negative_paid(position)` or `:overpaid(position)` for the first amount paid that's below 0 or above its claim, and `:negative_new_money`. The amounts paid may add up to more than an Int holds. For a million claimants, a round takes under a second, and `waits` and `catch_up` one or two seconds each.
 
 ## What's proved
 These hold under every rule, for all claims, supplies, limits, amounts paid and new money that a call accepts. The last group says which it refuses.
@@ -163,7 +165,8 @@ These hold under every rule, for all claims, supplies, limits, amounts paid and 
 - The exact payments top everyone up to their award at the level, or at any other supply whose top-ups come to what the round pays out. Whoever already has that award gets nothing.
 - More new money never lowers an exact payment, which is above 0 exactly when the new money is more than the claimant's wait.
 - A wait is exact, even where it's a fraction. It's none exactly when the claimant is paid in full.
-- `catch_up` is exact, and never negative. It's the least new money at which dividing all the money, old and new, would award everyone at least what they've been paid.
+- `catch_up` is exact, and never negative. It's the least new money at which dividing all the money, old and new, would award everyone at least what they've been paid, or just half of an odd claim as above.
+- After one whole division by the contested garment, `catch_up` is no more than the number of claimants.
 - A whole round never pays anyone more than they're due while paying someone else less than they're due.
 - If the new money covers what's due, everyone gets that, and at most one unit more. The spare units go by the remainders and ties of the one division, and never to someone who has their exact award already.
 - If it doesn't, each payment is less than a unit from its top-up, stopped at what's due, at any level where those add up to the new money. The largest remainders are rounded up, and ties are broken as in a division. The contested garment counts as equalizing losses if the new money is more than the stopped top-ups to half of each claim.

@@ -18,6 +18,15 @@ test "any other unit still has to be caught up with" {
   claims = [10_001, 1_000_000, 1_000_000]
   expect catch_up(claims, [5_002, 47_500, 47_500], :contested_garment) == over(1_895_002, 1)
   expect catch_up([100, 200, 300], [33, 67, 100], :proportional) == over(1, 1)
+
+  expect divide_whole([1, 1000], 600, :proportional) == [1, 599]
+  expect catch_up([1, 1000], [1, 599], :proportional) == over(401, 1)
+}
+
+test "a claim of 1 that's paid in full counts as a half that's rounded up" {
+  expect catch_up([1, 100], [1, 10], :contested_garment) == over(0, 1)
+  expect catch_up([1, 100], [1, 0], :contested_garment) == over(0, 1)
+  expect catch_up([1, 100], [1, 0], :equal_losses) == over(100, 1)
 }
 
 fn expect_little_to_catch_up(claims: [Int], supply: Int) {

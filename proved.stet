@@ -1,5 +1,6 @@
 // Laws that compare two calls of the package. This file is only here for its proofs.
 
+import ./catching_up { is_enough }
 import ./dues { are_paid }
 import ./gcd
 import ./limit_promises { is_first_short, least_total, small_total }
@@ -250,7 +251,6 @@ pub proof fn a_wait_is_exact(schedule: Schedule, paid: [Int], claimant: Int, sup
   }
 }
 
-// The totals after a round are one division's awards exactly when those cover what's been paid.
 pub proof fn catching_up_takes_just_enough(schedule: Schedule, paid: [Int], supply: Fraction) {
   claims = schedule.claims
   rule = schedule.rule
@@ -258,19 +258,24 @@ pub proof fn catching_up_takes_just_enough(schedule: Schedule, paid: [Int], supp
 
   claim if schedule.awards_at(supply) returns awards
       and catch_up(claims, paid, rule) returns needed {
-    cover(paid, awards) == needed.value().is_at_most(new_money)
+    (new_money.top >= 0 and cover(rule, claims, paid, awards))
+      == needed.value().is_at_most(new_money)
   }
 
   if schedule.awards_at(supply) returns awards
       and catch_up(claims, paid, rule) returns needed
       and open_accounts(claims, paid) returns accounts {
+    rounds.accounts_add_up(claims, paid, accounts)
+    prove needed.value().is_at_most(new_money)
+      == is_enough(accounts, rule, accounts.size, supply.value())
     a_formula_explains(schedule, supply)
     prove every formula: Formula {
       if explains(formula, schedule, supply.value(), awards) {
-        cover(paid, awards) == needed.value().is_at_most(new_money)
+        (new_money.top >= 0 and cover(rule, claims, paid, awards))
+          == is_enough(accounts, rule, accounts.size, supply.value())
       }
     } by {
-      rounds.supply_shows_who_has_caught_up(
+      catching_up.supply_shows_who_has_caught_up(
         formula,
         rule,
         claims,
@@ -278,7 +283,6 @@ pub proof fn catching_up_takes_just_enough(schedule: Schedule, paid: [Int], supp
         accounts,
         supply.value(),
         awards,
-        needed.value(),
       )
     }
   }
@@ -290,6 +294,27 @@ pub proof fn a_whole_division_leaves_little_to_catch_up(claims: [Int], supply: I
       and divide(claims, supply, :contested_garment) returns _
       and catch_up(claims, paid, :contested_garment) returns needed {
     needed.value().is_at_most(whole(claims.size))
+  }
+
+  rule = Rule.contested_garment
+  if divide_whole(claims, supply, rule) returns paid
+      and divide(claims, supply, rule) returns awards
+      and catch_up(claims, paid, rule) returns needed
+      and Schedule.new(claims, rule) returns schedule
+      and open_accounts(claims, paid) returns accounts {
+    enough = whole(paid.sum() + claims.size)
+    rounds.accounts_add_up(claims, paid, accounts)
+    a_formula_explains(schedule, Fraction.from_int(supply))
+    prove every formula: Formula {
+      if explains(formula, schedule, whole(supply), awards) {
+        is_enough(accounts, rule, accounts.size, enough)
+      }
+    } by {
+      catching_up.a_unit_each_is_enough(formula, claims, paid, accounts, awards)
+    }
+
+    prove is_enough(accounts, rule, accounts.size, enough)
+    prove needed.value().is_at_most(enough.minus(whole(paid.sum())))
   }
 }
 

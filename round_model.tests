@@ -129,12 +129,21 @@ pub fn Fund.wait(self, claimant: Int) -> Int? {
   @steps.filter(step => step.top_ups[claimant] == 0).map(step => step.top_ups.sum()).max()
 }
 
-// Returns the least new money, in specks, at which the totals are the awards of one division.
+// Returns the least new money, in specks, at which one division awards everyone what they need.
 pub fn Fund.catch_up(self) -> Int {
+  World { claims, paid } = @world
+  needs = List.filled_by(claims.size, i => {
+    is_rounded_half = claims[i] % 2 == 1 and paid[i] == claims[i].ceil_div(2)
+    if @rule == :contested_garment and is_rounded_half {
+      claims[i] * specks_per_unit / 2
+    } else {
+      paid[i] * specks_per_unit
+    }
+  })
+
   caught_up = @steps.first_where(step => {
-    step.awards
-      == List.filled_by(step.awards.size, i => @world.paid[i] * specks_per_unit + step.top_ups[i])
+    List.filled_by(needs.size, i => step.awards[i] - needs[i]).all(ahead => ahead >= 0)
   }) else panic("the last step pays everyone in full")
 
-  caught_up.top_ups.sum()
+  max(caught_up.awards.sum() - paid.sum() * specks_per_unit, 0)
 }

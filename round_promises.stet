@@ -1,7 +1,7 @@
 // What a round has to satisfy, stated about the claims, the amounts paid and the payments alone. As
 // in promises.stet, these definitions share nothing with the code that works the payments out.
 
-import ./fraction { Fraction, Ratio }
+import ./fraction { Fraction, Ratio, ratio }
 import ./promises { Payment, is_first_negative, is_rounding, lesser, total, whole }
 import ./rules { Rule }
 import ./schedule { Refusal }
@@ -184,8 +184,17 @@ pub spec fn compare_alike(a: Ratio, b: Ratio, c: Ratio, d: Ratio) -> Bool {
   (not a.is_at_most(b) or c.is_at_most(d)) and (not b.is_at_most(a) or d.is_at_most(c))
 }
 
-// Whether nobody has been paid more than their award.
-pub spec fn cover(paid: [Int], awards: [Fraction]) -> Bool {
-  awards.size == paid.size
-    and every i in 0..paid.size { whole(paid[i]).is_at_most(awards[i].value()) }
+// The award that someone needs for the fund to have caught up with them.
+pub spec fn least_award(rule: Rule, claimed: Int, paid: Int) -> Ratio {
+  if rule == :contested_garment and 2 * paid == claimed + 1 {
+    ratio(claimed, 2)
+  } else {
+    whole(paid)
+  }
+}
+
+pub spec fn cover(rule: Rule, claims: [Int], paid: [Int], awards: [Fraction]) -> Bool {
+  paid.size == claims.size and awards.size == claims.size and every i in 0..claims.size {
+    least_award(rule, claims[i], paid[i]).is_at_most(awards[i].value())
+  }
 }

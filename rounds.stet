@@ -64,38 +64,18 @@ pub fn rounded_payments(accounts: [Account], new_money: Int, rule: Rule) -> List
 pub fn waits(accounts: [Account], rule: Rule) -> List<Fraction?> {
   claim are_waits(accounts, rule, result)
 
-  amounts = break_evens(accounts, rule, :last)
+  amounts = break_evens(accounts, rule)
   List.filled_by(accounts.size, i => if accounts[i].owed() > 0 { amounts[i] } else { none })
 }
 
-// The totals are those of one division as soon as nobody has been paid more than their award.
-pub fn catch_up(accounts: [Account], rule: Rule) -> Fraction {
-  claim is_last_to_break_even(accounts, rule, accounts.size, result.value())
-
-  amounts = break_evens(accounts, rule, :first)
-  var most = Fraction.from_int(0)
-  for at, amount in amounts {
-    invariant is_last_to_break_even(accounts, rule, at, most.value())
-
-    proof keeps_the_most(accounts, rule, at, most.value(), amount.value())
-    if accounts[at].paid > 0 and amount.compare(most) > 0 { most = amount }
-  }
-
-  most
-}
-
-// An award can stand still as the supply grows, so a break-even is at one end of a range.
-type End = first | last
-
-// Returns, for each account, the new money at which the rule awards just what it has been paid. The
-// first is only meaningful if something has been paid, and the last if something is still owed.
-fn break_evens(accounts: [Account], rule: Rule, end: End) -> List<Fraction> {
+// Returns, for each account, the most new money at which the rule awards just what it has been
+// paid. That's only meaningful if something is still owed.
+fn break_evens(accounts: [Account], rule: Rule) -> List<Fraction> {
   claim result.size == accounts.size
   claim every i in 0..accounts.size {
-    accounts[i].claimed == 0
-      or result[i].value().equals(break_even(accounts, rule, end, accounts[i]))
+    accounts[i].claimed == 0 or result[i].value().equals(break_even(accounts, rule, accounts[i]))
   } by {
-    break_even_by_rule(accounts, rule, end, accounts[i])
+    break_even_by_rule(accounts, rule, accounts[i])
   }
 
   owed = total_owed(accounts)
@@ -115,7 +95,7 @@ fn break_evens(accounts: [Account], rule: Rule, end: End) -> List<Fraction> {
     :contested_garment => {
       band = gains(accounts, 2)
       ladder = losses(accounts, 2)
-      accounts.map(account => if is_in_first_half(account, end) {
+      accounts.map(account => if is_in_first_half(account) {
         even_in_gains(band, 2, account)
       } else {
         even_in_losses(ladder, 2, owed, account)
@@ -153,11 +133,8 @@ fn even_in_proportion(line: Lineup, account: Account) -> Fraction {
   fraction.reduced(line.scaled_amount_at(account), Integer.from_int(account.claimed))
 }
 
-// A claim that's exactly half paid gets there while awards are equalized, and moves on while losses
-// are.
-fn is_in_first_half(account: Account, end: End) -> Bool {
-  account.paid < account.owed() or (account.paid == account.owed() and end == :first)
-}
+// A claim that's exactly half paid only moves on once losses are equalized.
+fn is_in_first_half(account: Account) -> Bool { account.paid < account.owed() }
 
 fn payment(formula: Formula, account: Account) -> Fraction {
   claim result.value().equals(account.top_up(formula))
@@ -266,14 +243,14 @@ pub fn depths(accounts: [Account], parts: Parts) -> List<Int> {
 }
 
 // Returns how much of a vessel of this height the amount fills.
-fn in_parts(amount: Int, parts: Parts, height: Int) -> Int {
+pub fn in_parts(amount: Int, parts: Parts, height: Int) -> Int {
   proved require amount >= 0
   claim result == min(amount * parts, height)
 
   Int(min(i128(amount) * parts, i128(height)))
 }
 
-fn from_parts(amount: i128, parts: Parts) -> Fraction {
+pub fn from_parts(amount: i128, parts: Parts) -> Fraction {
   claim result.value().equals(ratio(amount, parts))
 
   fraction.reduced(Integer.from_i128(amount), Integer.from_int(parts))

@@ -35,7 +35,7 @@ test "a round takes back no unit where a new division would" {
   expect exact(claims, paid, 1, :contested_garment) == "[1/2, 0, 1/2]"
   expect pay_round_whole(claims, paid, 1, :contested_garment) == [0, 0, 1]
   expect waits_text(claims, paid, :contested_garment) == "0, 9/2, 1/2"
-  expect shortfall.catch_up(claims, paid, :contested_garment) == over(9, 2)
+  expect shortfall.catch_up(claims, paid, :contested_garment) == over(0, 1)
 }
 
 test "by equal awards, those who have the least catch up first" {
@@ -184,8 +184,8 @@ fn expect_sound(claims: [Int], paid: [Int], new_money: Int, rule: Rule) {
   expect_least_catch_up(claims, paid, rule)
 }
 
-// Dividing all the money afresh takes nothing back once the fund has caught up, and does just
-// before.
+// Dividing all the money afresh awards everyone what they need once the fund has caught up, and
+// doesn't just before.
 fn expect_least_catch_up(claims: [Int], paid: [Int], rule: Rule) {
   needed = shortfall.catch_up(claims, paid, rule)
   expect needed.compare(over(0, 1)) >= 0
@@ -193,16 +193,25 @@ fn expect_least_catch_up(claims: [Int], paid: [Int], rule: Rule) {
   var supply = needed
   for amount in paid { supply = supply.add(over(amount, 1)) }
 
+  needs = List.filled_by(claims.size, i => {
+    is_rounded_half = claims[i] % 2 == 1 and paid[i] == claims[i] / 2 + 1
+    if rule == :contested_garment and is_rounded_half {
+      over(claims[i], 2)
+    } else {
+      over(paid[i], 1)
+    }
+  })
+
   schedule = Schedule.new(claims, rule)
-  expect not takes_back(schedule.awards_at(supply), paid)
+  expect not falls_short(schedule.awards_at(supply), needs)
   if needed != over(0, 1) {
-    expect takes_back(schedule.awards_at(supply.sub(over(1, Int.max_value()))), paid)
+    expect falls_short(schedule.awards_at(supply.sub(over(1, Int.max_value()))), needs)
   }
 }
 
-fn takes_back(awards: [Fraction], paid: [Int]) -> Bool {
+fn falls_short(awards: [Fraction], needs: [Fraction]) -> Bool {
   for i, award in awards {
-    if award.compare(over(paid[i], 1)) < 0 { return true }
+    if award.compare(needs[i]) < 0 { return true }
   }
 
   false

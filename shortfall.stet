@@ -7,6 +7,7 @@ pub module
 
 must not panic
 
+import ./catching_up
 import ./comparison
 import ./dues
 import ./fraction
@@ -200,13 +201,14 @@ pub fn waits(claims: [Int], paid: [Int], rule: Rule) -> List<Fraction?> fails Re
   rounds.waits(rounds.open_accounts(claims, paid), rule)
 }
 
-// Returns the least new money at which everyone's exact total is what the rule would award if all
-// the money, old and new, were divided at once.
+// Returns the least new money at which one division of all the money, old and new, awards everyone
+// at least what they've been paid. By the contested garment, someone who has been paid half of an
+// odd claim, rounded up, only needs an award of that half.
 pub fn catch_up(claims: [Int], paid: [Int], rule: Rule) -> Fraction fails Refusal {
   claim terminates
   claim fails == not round_promises.are_valid(claims, paid)
   claim if fails Refusal(refusal) { round_promises.comes_first(claims, paid, refusal) }
   claim if succeeds { result.value().top >= 0 }
 
-  rounds.catch_up(rounds.open_accounts(claims, paid), rule)
+  catching_up.new_money(rounds.open_accounts(claims, paid), rule)
 }

@@ -111,7 +111,7 @@ pub proof fn depths_hold(accounts: [Account], parts: Int, top: Int, bottom: Int)
   }
 }
 
-proof fn smaller_scales(a: Int, b: Int, factor: Int) {
+pub proof fn smaller_scales(a: Int, b: Int, factor: Int) {
   require factor > 0
   claim min(a, b) * factor == min(a * factor, b * factor)
 }

@@ -36,6 +36,11 @@ fn main() {
 fn pay_twice(claims: [Int], rule: Rule) {
   half = Int.max_value() / 2
   first = shortfall.pay_round_whole(claims, claims.map(_ => 0), half, rule)
+  if rule == :contested_garment {
+    behind = shortfall.catch_up(claims, first, rule)
+    check(behind.compare(Fraction.from_int(count)) <= 0, "a division leaves little to catch up")
+  }
+
   second = shortfall.pay_round_whole(claims, first, half, rule)
   for i, award in shortfall.divide_whole(claims, 2 * half, rule) {
     check((first[i] + second[i] - award).abs() <= 1, "two rounds come close to one division")
