@@ -3,7 +3,7 @@
 part proofs/catching_up
 
 import big { Integer }
-import ./account { Account, sum_claimed, sum_paid }
+import ./account { Account, sum_paid }
 import ./fraction { Fraction, Ratio, ratio }
 import ./ladder { Ladder, held }
 import ./promises { whole }
@@ -23,10 +23,10 @@ pub fn new_money(accounts: [Account], rule: Rule) -> Fraction {
   }
 
   claims = Ladder.new(accounts.map(account => account.claimed))
-  prove claims.rungs.sum() == sum_claimed(accounts)
   paid = fraction.from_i128(claims.total() - total_owed(accounts))
   var most = paid
   for at, account in accounts {
+    // `most` is the lowest supply that covers what's been paid, and meets every need so far.
     invariant is_least_enough(accounts, rule, at, most.value())
 
     needed = supply_for(claims, rule, account)

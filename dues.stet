@@ -7,7 +7,7 @@ import ./account { Account, are_stops, scaled_cost, sum_claimed, sum_paid }
 import ./band { Band }
 import ./fraction { Fraction, Ratio, ratio }
 import ./ladder { Ladder, Level, held }
-import ./lineup { all_is_lacking_at_one, room }
+import ./lineup { room }
 import ./promises { Payment, whole }
 import ./proofs/scaled
 import ./proofs/top_ups
@@ -42,7 +42,6 @@ pub fn payments(accounts: [Account], new_money: Int, rule: Rule) -> List<Int> fa
     rounding.round_up_to(solve(accounts, stops, new_money, rule), accounts, stops, new_money)
   }
 
-  prove are_paid(division, accounts, new_money, rule, units)
   units
 }
 
@@ -52,7 +51,6 @@ fn divide_all(accounts: [Account], new_money: Int, rule: Rule) -> Formula {
   claim divides_all(result, accounts, new_money, rule) and result.scale() <= i128.max_value()
 
   claims = Ladder.new(accounts.map(account => account.claimed))
-  proof account.sums_are_bounded(accounts)
   prove claims.rungs.sum() == sum_claimed(accounts) == ceilings_of(accounts).sum()
   all_money = claims.total() - total_owed(accounts) + new_money
   rules.solve(claims, rule, fraction.from_i128(all_money))
@@ -73,8 +71,6 @@ fn solve(accounts: [Account], stops: [Account], new_money: Int, rule: Rule) -> F
   claim result.scale() <= i128.max_value()
 
   missing = total_owed(accounts) - total_owed(stops) - new_money
-  proof all_is_lacking_at_one(accounts)
-  proof all_is_lacking_at_one(stops)
   proof vessels_add_up(accounts, stops, 1)
   proof vessels_add_up(accounts, stops, 2)
   (shape, level): (Shape, Level) = match rule {

@@ -86,6 +86,8 @@ fn count_reached(starting: Lineup, stopping: Lineup, amount: Int, line: Lineup) 
   claim is_cut(starting.accounts, stopping.accounts, amount, line.accounts, result)
 
   count = line.accounts.partition_point(account => reaches(starting, stopping, amount, account))
+
+  // The proof only needs to know about the two accounts on either side of the cut.
   prove count == 0 or reaches(starting, stopping, amount, line.accounts[count - 1])
   prove count == line.accounts.size or not reaches(starting, stopping, amount, line.accounts[count])
   count

@@ -55,10 +55,7 @@ fn hand_out(parts: [Part], payable: Int) -> List<Int> {
   claim result.sum() == payable
   claim any first_without: Part { are_handed_out(parts, first_without, result) }
 
-  if parts.is_empty() {
-    prove are_handed_out(parts, Part { claimant: 0, units: 0, remainder: 0, priority: 0 }, [])
-    return []
-  }
+  if parts.is_empty() { return [] }
 
   var spare: i128 = payable
   for at, part in parts {
@@ -75,7 +72,6 @@ fn hand_out(parts: [Part], payable: Int) -> List<Int> {
   awards =
     parts.map(part => if goes_before(part, first_without) { part.units + 1 } else { part.units })
   proof rounding_keeps_the_total(parts, first_without, awards)
-  prove are_handed_out(parts, first_without, awards)
   awards
 }
 
@@ -85,7 +81,6 @@ fn split_up_to(formula: Formula, claimant: Int, account: Account, stop: Account)
 
   part = split(formula, claimant, account)
   most = stop.paid - account.paid
-  prove is_split(formula, account, part)
   if part.units < most { part } else { Part { ..part, units: most, remainder: 0 } }
 }
 

@@ -8,7 +8,7 @@ import ./account { Account, are_top_ups, scaled_cost, sum_claimed, sum_paid, sum
 import ./band { Band }
 import ./fraction { Fraction, Ratio, ratio }
 import ./ladder { Ladder, Level, held }
-import ./lineup { Lineup, all_is_lacking_at_one, lack }
+import ./lineup { Lineup, lack }
 import ./promises { whole }
 import ./proofs/scaled
 import ./proofs/top_ups { cost_of, excess, excess_keeps_order, same_comparison, sums_compare }
@@ -162,7 +162,6 @@ pub fn solve(accounts: [Account], new_money: Int, rule: Rule) -> Formula fails R
   one = Integer.from_int(1)
   missing = total_owed(accounts) - new_money
   proof sums_are_bounded(accounts)
-  proof all_is_lacking_at_one(accounts)
   (shape, level): (Shape, Level) = match rule {
     _ if missing <= 0 => (:in_full, Level { top: Integer.from_int(0), bottom: one })
     :equal_awards => (:capped_award, gains(accounts, 1).level(new_money))

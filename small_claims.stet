@@ -108,8 +108,6 @@ pub fn first_short(claims: [Int], limit: Int, shares: [Fraction]) -> Int {
 
   least = Fraction.from_int(largest_small(claims, limit))
   for at, claimed in claims {
-    invariant every i in 0..at { not is_short(claims, limit, shares, i) }
-
     if claimed > limit and shares[at].compare(least) < 0 { return at }
   }
 

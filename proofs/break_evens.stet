@@ -77,11 +77,8 @@ proof fn awards_pass_together(formula: Formula, rule: Rule, mine: Account, claim
   bottom = formula.level.bottom.value()
   if rule == :proportional {
     scaling_keeps_order(mine.paid * bottom, mine.claimed * top, claimed)
-    scaling_keeps_order(mine.paid, mine.claimed, bottom)
   } else {
     scaling_keeps_order(mine.paid, mine.claimed, bottom)
-    scaling_keeps_order(2 * mine.paid, mine.claimed, bottom)
-    smaller_scales(claimed, mine.paid, bottom)
     smaller_scales(claimed, mine.owed(), bottom)
     smaller_scales(claimed, 2 * mine.paid, bottom)
     smaller_scales(claimed, 2 * mine.owed(), bottom)

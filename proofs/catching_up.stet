@@ -77,10 +77,7 @@ proof fn keeps_the_most(accounts: [Account], rule: Rule, at: Int, most: Ratio, n
       greater.is_at_most(supply) == is_enough(accounts, rule, at + 1, supply)
     }
   } by {
-    prove most.is_at_most(supply) == is_enough(accounts, rule, at, supply)
     same_comparison(next, pegged_supply(accounts, rule, accounts[at]), supply, supply)
-    scaled.is_transitive(next, most, supply)
-    scaled.is_transitive(most, next, supply)
   }
 }
 
@@ -96,18 +93,7 @@ proof fn difference_is_least_enough(accounts: [Account], rule: Rule, most: Ratio
       amount.is_at_most(supply.minus(whole(paid)))
         == is_enough(accounts, rule, accounts.size, supply)
     }
-  } by {
-    same_difference(most, paid, amount, supply)
   }
-}
-
-proof fn same_difference(most: Ratio, paid: Int, difference: Ratio, supply: Ratio) {
-  require most.bottom > 0, supply.bottom > 0
-  require difference.bottom > 0, difference.equals(most.minus(whole(paid)))
-  claim difference.is_at_most(supply.minus(whole(paid))) == most.is_at_most(supply)
-
-  spare = supply.minus(whole(paid))
-  same_comparison(difference, most.minus(whole(paid)), spare, spare)
 }
 
 spec fn is_met(formula: Formula, rule: Rule, mine: Account) -> Bool {
@@ -133,7 +119,6 @@ proof fn awards_pass_together(formula: Formula, rule: Rule, mine: Account, claim
   } else {
     scaling_keeps_order(2 * mine.paid, mine.claimed, bottom)
     scaling_keeps_order(2 * mine.paid, mine.claimed + 1, bottom)
-    rounds.smaller_scales(claimed, mine.claimed, bottom)
     rounds.smaller_scales(claimed, mine.paid, bottom)
     rounds.smaller_scales(claimed, mine.owed(), bottom)
     rounds.smaller_scales(claimed, 2 * mine.paid, bottom)
@@ -229,8 +214,6 @@ pub proof fn supply_shows_who_has_caught_up(
     == (whole(paid.sum()).is_at_most(supply) and round_promises.cover(rule, claims, paid, awards))
 
   total = total_of(formula, accounts)
-  rounds.accounts_add_up(claims, paid, accounts)
-  awards_add_up(formula, claims, paid, accounts)
   total_is_the_supply(total, supply, claims.sum())
   prove every i in 0..claims.size {
     least_award(rule, claims[i], paid[i]).is_at_most(awards[i].value())
@@ -240,8 +223,6 @@ pub proof fn supply_shows_who_has_caught_up(
     same_comparison(need, need, awards[i].value(), formula.value(claims[i]))
     my_peg_is_what_i_need(formula, rule, accounts[i])
     total_shows_who_is_met(formula, rule, accounts, accounts[i])
-    scaled.is_transitive(pegged_supply(accounts, rule, accounts[i]), total, supply)
-    scaled.is_transitive(pegged_supply(accounts, rule, accounts[i]), supply, total)
   }
 }
 
@@ -257,12 +238,8 @@ proof fn a_peg_is_within_a_unit(formula: Formula, mine: Account, claimed: Int) {
     <= (formula.scaled_award(claimed) + scale) * scale_of(rule, mine)
 
   bottom = formula.level.bottom.value()
-  scaling_keeps_order(mine.paid, mine.claimed, bottom)
-  scaling_keeps_order(2 * mine.paid, mine.claimed, bottom)
   scaling_keeps_order(2 * mine.paid, mine.claimed + 2, bottom)
-  rounds.smaller_scales(claimed, mine.claimed, bottom)
   rounds.smaller_scales(claimed, 2 * mine.paid, bottom)
-  rounds.smaller_scales(claimed, 2 * mine.owed(), bottom)
 }
 
 proof fn pegs_are_within_a_unit_each(formula: Formula, accounts: [Account], mine: Account) {
@@ -300,7 +277,6 @@ pub proof fn a_unit_each_is_enough(
   claim is_enough(accounts, rule, accounts.size, supply)
 
   scale = formula.scale()
-  rounds.accounts_add_up(claims, paid, accounts)
   awards_add_up(formula, claims, paid, accounts)
   prove every i in 0..claims.size {
     pegged_supply(accounts, rule, accounts[i]).is_at_most(supply)

@@ -88,7 +88,6 @@ proof fn vessels_add_up(accounts: [Account], stops: [Account], parts: Int) {
   claim gained == if parts == 1 { dues } else { short_of_half(accounts) - short_of_half(stops) }
   claim lost == if parts == 1 { dues } else { 2 * dues - gained }
 
-  prove ceilings_of(stops) == ceilings_of(accounts)
   rounds.vessels_add_up(accounts, parts)
   rounds.vessels_add_up(stops, parts)
 }
@@ -107,7 +106,6 @@ pub proof fn payments_keep_the_promises(
   claim round_promises.whole_stay_within(claims, paid, units)
   claim round_promises.keep_order(claims, paid, units)
 
-  rounds.accounts_add_up(claims, paid, accounts)
   prove every division: Formula {
     if are_paid(division, accounts, new_money, rule, units) { are_fair(accounts, units) }
   } by {
@@ -203,9 +201,6 @@ proof fn supply_is_the_total(total: Ratio, supply: Ratio, amount: Int, claimed: 
   require supply.bottom > 0, supply.equals(whole(amount))
   require total.top * supply.bottom == min(supply.top, claimed * supply.bottom) * total.bottom
   claim total.equals(whole(min(amount, claimed)))
-
-  scaling_keeps_order(amount, claimed, supply.bottom)
-  scaling_keeps_order(total.top, min(amount, claimed) * total.bottom, supply.bottom)
 }
 
 proof fn due_is_the_whole_top_up(division: Formula, account: Account, award: Fraction) {
@@ -316,11 +311,6 @@ proof fn rounding_carries_over(
   require every i in 0..claims.size { is_same(exact[i], same[i], scale) }
   claim round_promises.are_rounded(claims, exact, units, favors_smaller)
 
-  prove every i in 0..claims.size { promises.is_rounding(units[i], exact[i]) } by {
-    top_ups.same_comparison(exact[i], same[i], whole(units[i] - 1), whole(units[i] - 1))
-    top_ups.same_comparison(exact[i], same[i], whole(units[i] + 1), whole(units[i] + 1))
-  }
-
   prove every i in 0..claims.size {
     every j in 0..claims.size {
       mine = Payment { claimant: i, claimed: claims[i], exact: exact[i], paid: units[i] }
@@ -394,8 +384,6 @@ proof fn top_ups_are_rounded(
   prove every i in 0..claims.size {
     formula.shape != :in_full
       or not rounding.payment(formula, i, accounts[i], units[i]).is_rounded_up()
-  } by {
-    scaling_keeps_order(units[i], accounts[i].owed(), formula.scale())
   }
 }
 
@@ -489,8 +477,6 @@ proof fn same_stopped_top_up(
     most * scale,
     scale,
   )
-  scaling_keeps_order(account.paid, stop.paid, scale)
-  prove account.top_up_to(stop, formula).top == min(account.scaled_top_up(formula), most * scale)
 }
 
 proof fn same_stopped_cost(
@@ -555,15 +541,9 @@ proof fn any_such_level_will_do(
 
   same = range_list(0, claims.size).map(i => accounts[i].top_up_to(stops[i], level))
   prove every i in 0..claims.size { same[i] == accounts[i].top_up_to(stops[i], level) }
-  scaled.equals_is_transitive(
-    cost_up_to(formula, accounts, stops),
-    whole(new_money),
-    cost_up_to(level, accounts, stops),
-  )
   prove every i in 0..claims.size { is_same(exact[i], same[i], level.scale()) } by {
     stopped_cost_decides(rule, accounts, stops, formula, level, i)
     stopped_cost_decides(rule, accounts, stops, level, formula, i)
-    scaled.equals_is_transitive(exact[i], accounts[i].top_up_to(stops[i], formula), same[i])
   }
 
   rounding_carries_over(claims, exact, same, level.scale(), units, level.caps_losses())
@@ -587,7 +567,6 @@ proof fn stopped_cost_decides(
     stopping_keeps_order(less, more, accounts[at], stops[at])
     prove every i in 0..accounts.size { stays_or_rises(more, less, accounts[i], stops[i]) } by {
       top_ups.awards_move_together(rule, more, less, accounts[at].claimed, accounts[i].claimed)
-      stopping_keeps_order(more, less, accounts[i], stops[i])
     }
 
     stopped_costs_compare(more, less, accounts, stops, at)
@@ -606,8 +585,6 @@ proof fn stopping_keeps_order(from: Formula, to: Formula, account: Account, stop
 
   (a, b) = (from.value(account.claimed), to.value(account.claimed))
   clamping_keeps_order(a, b, account.paid, stop.paid)
-  prove account.top_up_to(stop, from) == clamped(a, account.paid, stop.paid)
-  prove account.top_up_to(stop, to) == clamped(b, account.paid, stop.paid)
 }
 
 // How much of the stretch from low to high an award covers.
@@ -622,8 +599,6 @@ proof fn clamping_keeps_order(a: Ratio, b: Ratio, low: Int, high: Int) {
   scaling_keeps_order(low, high, a.bottom * b.bottom)
   excess_scales(a, low, b.bottom)
   excess_scales(a, high, b.bottom)
-  excess_scales(b, low, a.bottom)
-  excess_scales(b, high, a.bottom)
 }
 
 proof fn excess_scales(award: Ratio, paid: Int, factor: Int) {

@@ -141,12 +141,7 @@ proof fn cut_is_affordable(
     and not is_affordable(accounts, stops, amount, after)
   claim 0 <= before.top and before.bottom > 0 and after.top <= after.bottom and after.bottom > 0
 
-  lack_on_one_side(accounts, 0, 1)
-  lack_on_one_side(stops, 0, 1)
   line_lacks_the_same(accounts, starting, before.top, before.bottom)
-  line_lacks_the_same(stops, stopping, before.top, before.bottom)
-  line_lacks_the_same(accounts, starting, after.top, after.bottom)
-  line_lacks_the_same(stops, stopping, after.top, after.bottom)
 }
 
 proof fn lower_is_affordable(
@@ -217,15 +212,10 @@ proof fn room_is_straight(
     == (sum_claimed(starting[..started]) - sum_claimed(stopping[..stopped])) * level.top
       - (sum_paid(starting[..started]) - sum_paid(stopping[..stopped])) * level.bottom
 
-  scaled.is_transitive(level_before(starting, started), low, level)
-  scaled.is_transitive(level, high, level_at(starting, started))
   lack_of_the_first(starting, started, level.top, level.bottom)
   line_lacks_the_same(accounts, starting, level.top, level.bottom)
 
-  scaled.is_transitive(level_before(stopping, stopped), low, level)
-  scaled.is_transitive(level, high, level_at(stopping, stopped))
   lack_of_the_first(stopping, stopped, level.top, level.bottom)
-  line_lacks_the_same(stops, stopping, level.top, level.bottom)
 }
 
 // A line that's at most the target at one level, and above it at a higher one, crosses it between.
@@ -238,12 +228,6 @@ proof fn crossing_is_between(slope: Int, target: Int, low: Ratio, high: Ratio) {
   require slope * low.top <= target * low.bottom, slope * high.top > target * high.bottom
   claim slope > 0 and 0 <= target <= slope
   claim low.is_at_most(ratio(target, slope)) and ratio(target, slope).is_at_most(high)
-
-  scaling_keeps_order(slope * low.top, target * low.bottom, high.bottom)
-  scaling_keeps_order(slope * high.top, target * high.bottom, low.bottom)
-  if slope <= 0 {
-    scaling_keeps_order(low.top * high.bottom, high.top * low.bottom, -slope)
-  }
 }
 
 // A claim of 0 neither lacks nor is owed anything, so the line can leave it out.
@@ -255,10 +239,4 @@ proof fn empty_claims_count_for_nothing(accounts: [Account], top: Int, bottom: I
   if accounts.size > 0 {
     empty_claims_count_for_nothing(accounts[..accounts.size - 1], top, bottom)
   }
-}
-
-pub proof fn all_is_lacking_at_one(accounts: [Account]) {
-  claim lack(accounts, 1, 1) == sum_claimed(accounts) - sum_paid(accounts)
-
-  lack_on_one_side(accounts, 1, 1)
 }

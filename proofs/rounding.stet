@@ -117,7 +117,6 @@ proof fn remainders_make_the_spare_units(parts: [Part], spare: Int, scale: Int) 
   }
 
   remainders_are_less_than_units(parts, scale)
-  scaling_keeps_order(spare, parts.count(part => part.remainder > 0), scale)
 }
 
 proof fn remainders_are_less_than_units(parts: [Part], scale: Int) {
@@ -161,10 +160,6 @@ proof fn split_is_stopped(formula: Formula, account: Account, stop: Account, sto
     if is_split(formula, account, part) and cut_off(part, stop.paid - account.paid, stopped) {
       is_stopped(formula, account, stop, stopped)
     }
-  } by {
-    has_room_to_round_up(formula, account, part)
-    scaling_keeps_order(part.units, stop.paid - account.paid, formula.scale())
-    scaling_keeps_order(account.paid, stop.paid, formula.scale())
   }
 }
 
@@ -361,13 +356,6 @@ proof fn rounding_is_fair(
   claim keep_order(accounts, awards)
 
   prove every i in 0..accounts.size {
-    0 <= awards[i] <= accounts[i].owed()
-      and promises.is_rounding(awards[i], accounts[i].top_up(formula))
-  } by {
-    has_room_to_round_up(formula, accounts[i], parts[i])
-  }
-
-  prove every i in 0..accounts.size {
     every j in 0..accounts.size {
       stay_in_order(accounts[i], awards[i], accounts[j], awards[j])
     }
@@ -399,12 +387,13 @@ proof fn splits_are_in_order(
 
   scale = formula.scale()
   awards_are_in_order(formula, smaller.claimed, larger.claimed)
-  scaling_keeps_order(smaller.paid, larger.paid, scale)
   scaling_keeps_order(smaller.paid + a.units, larger.paid + b.units, scale)
   scaling_keeps_order(smaller.owed() - a.units, larger.owed() - b.units, scale)
 
   // These are the two ways in which one spare unit could upset the order.
   prove if smaller.paid + a.units == larger.paid + b.units { a.remainder == 0 or goes_before(b, a) }
+
+  // This one is about the losses.
   prove if smaller.owed() - a.units == larger.owed() - b.units {
     b.remainder == 0 or goes_before(a, b)
   }
@@ -506,7 +495,6 @@ pub proof fn awards_are_rounded(
   claim every i in 0..claims.size { promises.is_rounding(awards[i], exact[i].value()) }
   claim promises.take_turns(claims, exact, awards, favors_smaller)
 
-  first_top_ups_are_awards(formula, claims, accounts)
   spare_units_go_in_order(formula, favors_smaller, claims, accounts, exact, awards)
 }
 

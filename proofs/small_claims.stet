@@ -75,7 +75,6 @@ pub proof fn awards_keep_the_promises(
   if rounds.solve(accounts, start.left, rule) returns formula
       and are_totals(formula, accounts, awards) {
     start_adds_up(claims, supply, limit, start)
-    start_is_in_order(claims, supply, limit, start)
     totals_add_up(formula, accounts, awards)
     scale = formula.scale()
     scaled.equals_is_transitive(
@@ -130,8 +129,6 @@ proof fn total_is_within(formula: Formula, account: Account, award: Ratio) {
   scale = formula.scale()
   x = total_after(formula, account).top
   scaling_keeps_order(account.paid, account.claimed, scale)
-  prove 0 <= x <= account.claimed * scale
-  scaled.same_order(award, x, whole(0), 0, scale)
   scaled.same_order(award, x, whole(account.claimed), account.claimed * scale, scale)
 }
 
@@ -152,7 +149,6 @@ proof fn totals_are_in_order(formula: Formula, a: Account, to_a: Ratio, b: Accou
   if a.claimed < b.claimed { rounding.awards_are_in_order(formula, a.claimed, b.claimed) }
   scaling_keeps_order(a.paid, b.paid, scale)
   scaling_keeps_order(a.owed(), b.owed(), scale)
-  prove x <= y and a.claimed * scale - x <= b.claimed * scale - y
   scaled.same_order(to_a, x, to_b, y, scale)
   scaled.same_order(mine.loss(), a.claimed * scale - x, theirs.loss(), b.claimed * scale - y, scale)
 }
@@ -299,8 +295,6 @@ proof fn turns_go_by_remainders(a: Payment, b: Payment, scale: Int, favors_small
 
   claim a.waits_its_turn(b, favors_smaller)
     == (x >= scale or y < 0 or x > y or (x == y and wins_a_tie))
-
-  scaled.same_order(a.exact.minus(whole(a.paid - 1)), x, b.exact.minus(whole(b.paid)), y, scale)
 }
 
 pub proof fn whole_shares_add_up(units: [Int], shares: [Fraction]) {
@@ -482,7 +476,6 @@ proof fn raised_shares_add_up(
   if claims[last] > limit {
     mine = shares[shares.size - 1].value()
     raised_share_is_a_total(formula, accounts[last], mine)
-    prove raised_total(shares, least) == raised_total(earlier, least).plus(raised(mine, least))
     scaled.same_sum(
       raised_total(earlier, least),
       others_total(formula, limit, accounts[..last]),
@@ -545,13 +538,4 @@ pub proof fn nobody_is_raised(rule: Rule, claims: [Int], supply: Int, limit: Int
   claim small_total(claims, limit) == 0 and least_total(claims, limit) == 0
   claim limit_promises.equalizes_losses(rule, claims, supply, limit)
     == promises.equalizes_losses(rule, claims, supply)
-
-  prove limit_promises.largest_small(claims, limit) == 0
-
-  sum_bounds(claims, claimed => if claimed <= limit { claimed } else { 0 }, 0, 0)
-  sum_same(
-    claims,
-    claimed => max(2 * least_award(claims, limit, claimed), claimed),
-    claimed => claimed,
-  )
 }
