@@ -125,9 +125,9 @@ So whole payments needn't be the exact round's, rounded. And since spare units a
 | `waits(claims, paid, rule)` | For each claimant, the most new money at which their exact payment is still 0, as a `Fraction`. It's none for someone who is paid in full. |
 | `catch_up(claims, paid, rule)` | The least new money, as a `Fraction`, at which one division of all the money, old and new, awards everyone at least what they've been paid. It's never negative. |
 
-`catch_up` overlooks one kind of spare unit. By the contested garment, someone who has been paid half of an odd claim, rounded up, needs an award of only half that claim. **Other spare units can still add to it,** since the amounts paid don't show which units were spare. In proportion, `divide_whole` pays claims of 100, 200 and 300 with 33, 67 and 100, and catching up then takes 1. It takes far more if a tiny claim was rounded up: claims of 1 and 1,000 that are paid 1 and 599 take all 401 that's owed.
+These fail with the first `Refusal` that applies: `:negative_claim(position)`, `:wrong_number_paid`, `:negative_paid(position)` or `:overpaid(position)` for the first amount paid that's below 0 or above its claim, and `:negative_new_money`. The amounts paid may add up to more than an Int holds. For a million claimants, a round or `catch_up` takes about a second or less, and `waits` one or two.
 
-These fail with the first `Refusal` that applies: `:negative_claim(position)`, `:wrong_number_paid`, `:negative_paid(position)` or `:overpaid(position)` for the first amount paid that's below 0 or above its claim, and `:negative_new_money`. The amounts paid may add up to more than an Int holds. For a million claimants, a round takes under a second, and `waits` and `catch_up` one or two seconds each.
+`catch_up` overlooks one kind of spare unit. By the contested garment, someone who has been paid half of an odd claim, rounded up, needs an award of only half that claim. **Other spare units can still add to it,** since the amounts paid don't show which units were spare. In proportion, `divide_whole` pays claims of 100, 200 and 300 with 33, 67 and 100, and catching up then takes 1. It takes far more if a tiny claim was rounded up: claims of 1 and 1,000 that are paid 1 and 599 take all 401 that's owed.
 
 ## What's proved
 These hold under every rule, for all claims, supplies, limits, amounts paid and new money that a call accepts. The last group says which it refuses.

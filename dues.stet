@@ -35,14 +35,12 @@ pub fn payments(accounts: [Account], new_money: Int, rule: Rule) -> List<Int> fa
   prove stops == stops_of(division, accounts)
   proof dues_add_up(division, accounts, new_money, rule)
   owed = total_owed(accounts)
-  units = if owed - total_owed(stops) <= new_money {
+  if owed - total_owed(stops) <= new_money {
     // Rounded down, the division's top-ups are just what's due.
     rounding.round(division, accounts, Int(min(i128(new_money), owed)))
   } else {
     rounding.round_up_to(solve(accounts, stops, new_money, rule), accounts, stops, new_money)
   }
-
-  units
 }
 
 // Returns the formula by which the rule divides all the money, old and new.

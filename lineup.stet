@@ -1,6 +1,6 @@
 // Shares an amount in proportion to the claims, among claimants who already have something. Those
 // who have been paid the least fraction of their claim are first in line, and the others join them
-// as that fraction, the level, rises to their own.
+// as that fraction, the level, rises to their own. Anyone who has a stop drops out again there.
 
 part proofs/lineup
 
