@@ -20,6 +20,11 @@ test "rules that tie are all listed" {
   expect middle.best_rules() == Rule.all and middle.worst_rules() == Rule.all
 }
 
+test "every rule is both best and worst for a claim of 0" {
+  row = shortfall.compare([30, 0, 30, 60], 50)[1]
+  expect row.best_rules() == Rule.all and row.worst_rules() == Rule.all
+}
+
 test "a comparison refuses what a division does" {
   expect shortfall.compare([5, -1], 3) fails :negative_claim(1)
   expect shortfall.compare([], -1) fails :negative_supply

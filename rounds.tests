@@ -63,6 +63,32 @@ test "where many supplies give the same totals, the level is the lowest" {
   expect shortfall.catch_up(claims, paid, :contested_garment) == over(4, 1)
 }
 
+test "in proportion, a whole round that doesn't cover what's due stops at it" {
+  // The claimants are due 0, 0, 6 and 8.
+  (claims, paid) = ([3, 4, 20, 27], [0, 4, 0, 0])
+  expect exact(claims, paid, 13, :proportional) == "[39/50, 0, 26/5, 351/50]"
+  expect pay_round_whole(claims, paid, 13, :proportional) == [0, 0, 6, 7]
+}
+
+test "by the contested garment, a whole round stops at what's due past half of the total too" {
+  // The claimants are due 0, 2, 0 and 9.
+  (claims, paid) = ([5, 5, 11, 18], [5, 0, 11, 6])
+  expect exact(claims, paid, 8, :contested_garment) == "[0, 5/2, 0, 11/2]"
+  expect pay_round_whole(claims, paid, 8, :contested_garment) == [0, 2, 0, 6]
+  expect waits_text(claims, paid, :contested_garment) == "none, 0, none, 5/2"
+  expect shortfall.catch_up(claims, paid, :contested_garment) == over(17, 1)
+}
+
+test "a fund can change its rule between rounds" {
+  claims = [100, 200, 300]
+  paid = divide_whole(claims, 200, :equal_awards)
+  expect paid == [66, 67, 67]
+  expect exact(claims, paid, 101, :equal_losses) == "[0, 1/2, 201/2]"
+  expect pay_round_whole(claims, paid, 101, :equal_losses) == [0, 1, 100]
+  expect waits_text(claims, paid, :equal_losses) == "298, 100, 0"
+  expect shortfall.catch_up(claims, paid, :equal_losses) == over(298, 1)
+}
+
 test "a round pays no more than is owed" {
   (claims, paid) = ([100, 200, 300], [100, 150, 290])
   expect exact(claims, paid, 1000, :proportional) == "[0, 50, 10]"

@@ -9,6 +9,14 @@ test "a schedule divides a supply that isn't whole" {
   expect schedule.award_at(0, over(-1, 7)) fails :negative_supply
 }
 
+test "one schedule gives whole awards at several supplies in turn" {
+  schedule = Schedule.new([30, 0, 30, 60], :equal_losses)
+  expect schedule.whole_awards_at(50) == [7, 0, 7, 36]
+  expect schedule.whole_awards_at(29) == [0, 0, 0, 29]
+  expect schedule.whole_awards_at(121) == [30, 0, 30, 60]
+  expect schedule.whole_awards_at(-1) fails :negative_supply
+}
+
 test "every small schedule matches the model at each half unit" {
   rule = each(Rule.all)
   for claims in model.small_worlds() {

@@ -73,6 +73,18 @@ test "a claim that the rule would give less than a small one is brought up to it
   expect divide_whole_with_limit(claims, 300, 25, :equal_losses) == [20, 20, 80, 180]
 }
 
+test "two claims are brought up at once, beside a claim of 0" {
+  claims = [10, 12, 15, 200, 100, 0]
+  expect exact(claims, 131, 10, :proportional) == "[10, 10, 10, 202/3, 101/3, 0]"
+  expect divide_whole_with_limit(claims, 131, 10, :proportional) == [10, 10, 10, 67, 34, 0]
+}
+
+test "a claim over the limit can be paid in full by the rule" {
+  claims = [5, 8, 30, 30, 100]
+  expect exact(claims, 68, 5, :equal_awards) == "[5, 8, 55/3, 55/3, 55/3]"
+  expect divide_whole_with_limit(claims, 68, 5, :equal_awards) == [5, 8, 18, 18, 19]
+}
+
 test "one more unit doesn't turn a division into a refusal" {
   claims = [1, 2, 5, 5]
   expect divide_whole_with_limit(claims, 4, 1, :proportional) == [1, 1, 1, 1]

@@ -16,6 +16,13 @@ test "a contested claim is held at half while the larger ones catch up" {
     == "[0, 150, 250, 300, 350, 450, 600]"
 }
 
+test "equal claims go through the same stages, and a claim of 0 adds no breakpoint" {
+  claims = [30, 0, 30, 60]
+  expect "{Schedule.new(claims, :contested_garment).breakpoints()}" == "[0, 45, 60, 75, 120]"
+  expect story(claims, :contested_garment, each(0, 2))
+    == "0 equal_award, 45 half_claim, 75 equal_loss, 120 paid_in_full"
+}
+
 test "the other rules' stages" {
   expect story([100, 200, 300], :equal_awards, 1) == "0 equal_award, 500 paid_in_full"
   expect story([100, 200, 300], :equal_losses, 1) == "0 nothing, 100 equal_loss, 600 paid_in_full"
