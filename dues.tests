@@ -1,22 +1,14 @@
-import ./helpers { over }
+import ./helpers { Amount, from_pairs, over, totals_after_rounds }
+import ./round_model { World }
 import ./rules { Rule }
 import ./shortfall { Schedule, pay_round_whole }
-
-// Returns what everyone has after paying these amounts in whole rounds, from nothing.
-fn after_rounds(claims: [Int], amounts: [Int], rule: Rule) -> List<Int> {
-  var paid = claims.map(_ => 0)
-  for new_money in amounts {
-    for i, units in pay_round_whole(claims, paid, new_money, rule) { paid[i] += units }
-  }
-
-  paid
-}
 
 test "small rounds give a large claim what one division would" {
   (small, rule): (Int, Rule) = each((1, :contested_garment), (2, :proportional))
   step = each(100, 50, 10, 1)
   claims = [200] + List.filled(100, small)
-  expect after_rounds(claims, List.filled(100 / step, step), rule)[0] == 50
+  totals = totals_after_rounds(claims, List.filled(100 / step, step), rule)
+  expect totals[totals.size - 1][0] == 50
 }
 
 test "what's due is paid before any spare unit" {
@@ -40,7 +32,7 @@ test "money that doesn't cover what's due tops everyone up, but no further than 
 
 test "a total can still fall more than a unit behind, since spare units aren't taken back" {
   claims = [1, 1, 1, 3, 3, 7]
-  expect after_rounds(claims, [10, 2], :contested_garment) == [1, 1, 1, 2, 2, 5]
+  expect totals_after_rounds(claims, [10, 2], :contested_garment)[1] == [1, 1, 1, 2, 2, 5]
   expect shortfall.divide(claims, 12, :contested_garment)[5] == over(37, 6)
 }
 
@@ -74,20 +66,17 @@ test "nobody gets more than is due while another gets less" (
   pairs: [(Small, Small); 6],
   rule: Rule,
 ) {
-  claims = pairs.map(((a, b)) => Int(max(a, b)))
-  paid = pairs.map(((a, b)) => Int(min(a, b)))
+  World { claims, paid } = from_pairs(pairs, n => Int(n))
   for new_money in 0..=claims.sum() - paid.sum() + 1 {
     expect_dues_first(claims, paid, new_money, rule)
   }
 }
-
-type Amount = Int where it >= 0
 
 test "what's due comes first at any size" (
   pairs: List<(Amount, Amount)>,
   money: Amount,
   rule: Rule,
 ) {
-  claims = pairs.map(((a, b)) => Int(max(a, b)))
-  expect_dues_first(claims, pairs.map(((a, b)) => Int(min(a, b))), money, rule)
+  World { claims, paid } = from_pairs(pairs, n => Int(n))
+  expect_dues_first(claims, paid, money, rule)
 }

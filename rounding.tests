@@ -1,5 +1,5 @@
 import big { Integer }
-import ./helpers { over }
+import ./helpers { Amount, over }
 import ./ladder { Level }
 import ./model
 import ./shortfall { Rule, divide, divide_whole }
@@ -92,8 +92,6 @@ test "every small division gives the spare units to those that the model does" {
     }
   }
 }
-
-type Amount = Int where it >= 0
 
 test "rounding is fair at any size" (sizes: List<Amount>, supply: Amount, rule: Rule) {
   expect_fair_rounding(sizes.map(size => Int(size)), supply, rule)

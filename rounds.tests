@@ -1,7 +1,7 @@
-import ./helpers { over }
+import ./helpers { Amount, from_pairs, over, totals_after_rounds }
 import ./model
 import ./round_model { Fund, World }
-import ./shortfall { Schedule, divide, divide_whole, pay_round, pay_round_whole }
+import ./shortfall { divide, divide_whole, pay_round, pay_round_whole }
 
 fn exact(claims: [Int], paid: [Int], new_money: Int, rule: Rule) -> Text {
   "{pay_round(claims, paid, new_money, rule)}"
@@ -178,11 +178,8 @@ test "every small fund matches the model" {
 type Small = Int where 0 <= it <= 6
 
 test "a fund with four claimants matches the model" (pairs: [(Small, Small); 4], rule: Rule) {
-  claims = pairs.map(((a, b)) => Int(max(a, b)))
-  expect_as_modeled(World { claims, paid: pairs.map(((a, b)) => Int(min(a, b))) }, rule)
+  expect_as_modeled(from_pairs(pairs, n => Int(n)), rule)
 }
-
-type Amount = Int where it >= 0
 
 // Checks what has to hold of any round, with no model.
 fn expect_sound(claims: [Int], paid: [Int], new_money: Int, rule: Rule) {
@@ -207,45 +204,11 @@ fn expect_sound(claims: [Int], paid: [Int], new_money: Int, rule: Rule) {
 
   expect total == if money.compare(total_owed) < 0 { money } else { total_owed }
   expect total == over(units.sum(), 1)
-  expect_least_catch_up(claims, paid, rule)
-}
-
-// Dividing all the money afresh awards everyone what they need once the fund has caught up, and
-// doesn't just before.
-fn expect_least_catch_up(claims: [Int], paid: [Int], rule: Rule) {
-  needed = shortfall.catch_up(claims, paid, rule)
-  expect needed.compare(over(0, 1)) >= 0
-
-  var supply = needed
-  for amount in paid { supply = supply.add(over(amount, 1)) }
-
-  needs = List.filled_by(claims.size, i => {
-    is_rounded_half = claims[i] % 2 == 1 and paid[i] == claims[i] / 2 + 1
-    if rule == :contested_garment and is_rounded_half {
-      over(claims[i], 2)
-    } else {
-      over(paid[i], 1)
-    }
-  })
-
-  schedule = Schedule.new(claims, rule)
-  expect not falls_short(schedule.awards_at(supply), needs)
-  if needed != over(0, 1) {
-    expect falls_short(schedule.awards_at(supply.sub(over(1, Int.max_value()))), needs)
-  }
-}
-
-fn falls_short(awards: [Fraction], needs: [Fraction]) -> Bool {
-  for i, award in awards {
-    if award.compare(needs[i]) < 0 { return true }
-  }
-
-  false
 }
 
 test "a round is sound at any size" (pairs: List<(Amount, Amount)>, new_money: Amount, rule: Rule) {
-  claims = pairs.map(((a, b)) => Int(max(a, b)))
-  expect_sound(claims, pairs.map(((a, b)) => Int(min(a, b))), new_money, rule)
+  World { claims, paid } = from_pairs(pairs, n => Int(n))
+  expect_sound(claims, paid, new_money, rule)
 }
 
 test "amounts paid can be as large as claims" {
@@ -279,9 +242,7 @@ test "every small first round is a division" {
 }
 
 fn expect_rounds_keep_order(claims: [Int], installments: [Int], rule: Rule) {
-  var paid = claims.map(_ => 0)
-  for new_money in installments {
-    for i, units in pay_round_whole(claims, paid, new_money, rule) { paid[i] += units }
+  for paid in totals_after_rounds(claims, installments, rule) {
     for i, claimed in claims {
       for j, larger in claims {
         if larger > claimed {

@@ -1,4 +1,4 @@
-import ./helpers { modeled, over }
+import ./helpers { Amount, modeled, over }
 import ./model
 
 fn divided(claims: [Int], supply: Int, rule: Rule) -> Text { "{divide(claims, supply, rule)}" }
@@ -78,8 +78,6 @@ fn conceded(garment: Fraction, claimed: Int) -> Fraction {
   rest = garment.sub(Fraction.from_int(claimed))
   if rest.numerator.sign() > 0 { rest } else { Fraction.from_int(0) }
 }
-
-type Amount = Int where it >= 0
 
 test "the promises hold at any size" (sizes: List<Amount>, a: Amount, b: Amount, rule: Rule) {
   claims = sizes.map(size => Int(size))

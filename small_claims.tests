@@ -1,4 +1,4 @@
-import ./helpers { over }
+import ./helpers { Amount, over }
 import ./model
 import ./round_model { Fund, World }
 import ./rules { Rule }
@@ -244,8 +244,6 @@ type Few = Int where 0 <= it <= 12
 test "four claims match the model at every supply" (a: Few, b: Few, c: Few, d: Few, limit: Few) {
   for rule in Rule.all { expect_as_modeled([a, b, c, d], limit, rule) }
 }
-
-type Amount = Int where it >= 0
 
 test "a limit that no claim above 0 is within changes nothing" (
   sizes: List<Amount>,

@@ -1,4 +1,4 @@
-import ./helpers { modeled, over }
+import ./helpers { Amount, modeled, over }
 import ./model
 import ./schedule { Schedule }
 
@@ -107,8 +107,6 @@ test "every small schedule changes where the model does, and nowhere else" {
     expect schedule.breakpoints() == changes
   }
 }
-
-type Amount = Int where it >= 0
 
 test "the breakpoints are 0 and the stages' starts, at any size" (sizes: List<Amount>, rule: Rule) {
   schedule = Schedule.new(sizes.map(size => Int(size)), rule)

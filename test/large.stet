@@ -3,6 +3,7 @@
 
 import random
 import shortfall { Fraction, Rule, Schedule }
+import ./checks { check }
 
 const count = 100_000
 
@@ -27,8 +28,4 @@ fn main() {
   }
 
   check(shortfall.compare(claims, supply).size == count, "everyone is compared")
-}
-
-fn check(holds: Bool, rule: Str) {
-  if not holds { panic("this should hold: {rule}") }
 }

@@ -3,6 +3,7 @@
 
 import random
 import shortfall { Fraction, Rule }
+import ./checks { check }
 
 const count = 1_000_000
 
@@ -45,8 +46,4 @@ fn pay_twice(claims: [Int], rule: Rule) {
   for i, award in shortfall.divide_whole(claims, 2 * half, rule) {
     check((first[i] + second[i] - award).abs() <= 1, "two rounds come close to one division")
   }
-}
-
-fn check(holds: Bool, rule: Str) {
-  if not holds { panic("this should hold: {rule}") }
 }

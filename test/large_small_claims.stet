@@ -4,6 +4,7 @@
 
 import random
 import shortfall { Fraction, Rule }
+import ./checks { check }
 
 const count = 1_000_000
 const limit = 1_000_000
@@ -74,8 +75,4 @@ fn is_refused(claims: [Int], supply: Int, rule: Rule) -> Bool {
   }
 
   false
-}
-
-fn check(holds: Bool, rule: Str) {
-  if not holds { panic("this should hold: {rule}") }
 }
