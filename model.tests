@@ -59,23 +59,3 @@ pub fn whole_awards(claims: [Int], supply: Int, rule: Rule) -> List<Int> {
 
   paid
 }
-
-// Returns the awards with a small-claims limit, or none if the supply doesn't cover the small
-// claims. They're taken out of the list, what's left is divided, and the two lists are put back
-// together. The others get whatever `divide` gives them, even if it breaks the claims' order.
-pub fn with_limit(
-  claims: [Int],
-  supply: Int,
-  limit: Int,
-  divide: fn([Int], Int) -> List<(Int, Int)>,
-) -> List<(Int, Int)>? {
-  left = supply - claims.filter(claimed => claimed <= limit).sum()
-  if left < 0 { return none }
-
-  var merged = divide(claims.filter(claimed => claimed > limit), left)
-  for at, claimed in claims {
-    if claimed <= limit { merged.insert(at, (claimed, 1)) }
-  }
-
-  merged
-}

@@ -1,5 +1,5 @@
 // A slow, plain version of paying in rounds. It follows the model's awards as the supply grows, and
-// is written from the rules in NOTES.md.
+// is written from the rules in README.md and NOTES.md.
 
 import ./model
 import ./rules { Rule }

@@ -1,6 +1,6 @@
-import ./helpers { Amount, over }
+import ./helpers { Amount }
+import ./limit_model { Division, Outcome, Units }
 import ./model
-import ./round_model { Fund, World }
 import ./rules { Rule }
 import ./shortfall { divide, divide_whole, divide_whole_with_limit, divide_with_limit }
 
@@ -163,74 +163,43 @@ test "the refusals of a division with a limit say what's wrong" {
     == "the claim at position 1 would get less than a small claim"
 }
 
-type Outcome = awarded(List<Fraction>) | refused(Refusal)
-
-fn exact_outcome(claims: [Int], supply: Int, limit: Int, rule: Rule) -> Outcome {
-  :awarded(divide_with_limit(claims, supply, limit, rule) catch e { return :refused(e) })
-}
-
-fn whole_outcome(claims: [Int], supply: Int, limit: Int, rule: Rule) -> Outcome {
-  units = divide_whole_with_limit(claims, supply, limit, rule) catch e { return :refused(e) }
-  :awarded(units.map(Fraction.from_int))
-}
-
-// The model's awards stand unless any claim at all receives less than a smaller one.
-fn judged(claims: [Int], modeled: List<(Int, Int)>?) -> Outcome {
-  pairs = modeled else return :refused(:small_claims_not_covered)
-  awards = pairs.map(((top, bottom)) => over(top, bottom))
-  for i, award in awards {
-    for j, other in awards {
-      if claims[i] > claims[j] and award.compare(other) < 0 {
-        return :refused(:less_than_a_small_claim(i))
+fn outcome(claims: [Int], supply: Int, limit: Int, rule: Rule, units: Units) -> Outcome {
+  awards = match units {
+    :exact => divide_with_limit(claims, supply, limit, rule) catch e { return :refused(e) }
+    :whole => {
+      whole_awards = divide_whole_with_limit(claims, supply, limit, rule) catch e {
+        return :refused(e)
       }
+
+      whole_awards.map(Fraction.from_int)
     }
   }
 
   :awarded(awards)
 }
 
-// Divides by the rule alone among the other claims, and returns the exact and whole outcomes.
-fn unraised(claims: [Int], supply: Int, limit: Int, rule: Rule) -> (Outcome, Outcome) {
-  fractions = model.with_limit(
-    claims,
-    supply,
-    limit,
-    (others, left) => model.awards(others, left * model.drops_per_unit, rule),
-  )
+fn expect_as_modeled(claims: [Int], limit: Int, rule: Rule) {
+  division = Division.new(claims, limit, rule)
+  for supply in 0..=claims.sum() + 1 {
+    for units in Units.all {
+      actual = outcome(claims, supply, limit, rule, units)
+      expect actual == division.outcome(supply, units)
 
-  units = model.with_limit(
-    claims,
-    supply,
-    limit,
-    (others, left) => model.whole_awards(others, left, rule).map(award => (award, 1)),
-  )
-
-  (judged(claims, fractions), judged(claims, units))
+      // These two follow from the rule, and would show a mistake that the model shared.
+      :awarded(awards) = actual else continue
+      expect_in_order(claims, awards)
+      if division.first_short(division.by_the_rule_alone(supply, :exact)) is none {
+        expect awards == division.by_the_rule_alone(supply, units)
+      }
+    }
+  }
 }
 
-fn expect_as_modeled(claims: [Int], limit: Int, rule: Rule) {
-  // The fund follows the other claims' awards alone, and lets none be less than `least`.
-  least = claims.filter(claimed => claimed <= limit).max() else 0
-  others = claims.filter(claimed => claimed > limit)
-  fund = Fund.new(World { claims: others, paid: others.map(_ => least) }, rule)
-  needed = claims.filter(claimed => claimed <= limit).sum() + least * others.size
-
-  for supply in 0..=claims.sum() + 1 {
-    outcomes =
-      (exact_outcome(claims, supply, limit, rule), whole_outcome(claims, supply, limit, rule))
-
-    // The rule alone names a refusal's claim, and stands wherever it leaves nobody short.
-    plain = unraised(claims, supply, limit, rule)
-    if supply < needed or plain.0 is :awarded(_) { expect outcomes == plain }
-    if supply < needed { continue }
-
-    round = fund.round(supply - needed)
-    fractions = round.payments.map(top => (least * round.bottom + top, round.bottom))
-    units = fund.rounded_payments(supply - needed).map(top_up => (least + top_up, 1))
-    expect outcomes.0 is :awarded(_) and outcomes.1 is :awarded(_)
-    expect outcomes.0
-      == judged(claims, model.with_limit(claims, supply, limit, (_, _) => fractions))
-    expect outcomes.1 == judged(claims, model.with_limit(claims, supply, limit, (_, _) => units))
+fn expect_in_order(claims: [Int], awards: [Fraction]) {
+  for i, award in awards {
+    for j, other in awards {
+      if claims[i] > claims[j] { expect award.compare(other) >= 0 }
+    }
   }
 }
 
