@@ -3,8 +3,9 @@
 part proofs/comparison
 
 import ./fraction { Fraction }
+import ./refusal { Refusal }
 import ./rules { Rule }
-import ./schedule { Refusal, Schedule }
+import ./schedule { Schedule }
 
 // One claim, and its exact award under each rule.
 pub data Comparison {

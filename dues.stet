@@ -11,6 +11,7 @@ import ./lineup { room }
 import ./promises { Payment, whole }
 import ./proofs/scaled
 import ./proofs/top_ups
+import ./refusal { Refusal }
 import ./round_promises { due, stopped_cost, stopped_top_up, total_due }
 import ./rounding { whole_cost, whole_top_up }
 import ./rounds {
@@ -18,7 +19,6 @@ import ./rounds {
   sum_owed, total_owed,
 }
 import ./rules { Formula, Rule, Shape }
-import ./schedule { Refusal }
 
 pub fn payments(accounts: [Account], new_money: Int, rule: Rule) -> List<Int> fails Refusal {
   claim fails == (new_money < 0)

@@ -3,9 +3,9 @@
 
 import ./fraction { Fraction, Ratio }
 import ./promises { is_first_negative, whole }
+import ./refusal { Refusal }
 import ./round_promises { compare_alike }
 import ./rules { Rule }
-import ./schedule { Refusal }
 
 pub spec fn small_total(claims: [Int], limit: Int) -> Int {
   claims.sum(claimed => if claimed <= limit { claimed } else { 0 })

@@ -3,8 +3,8 @@
 
 import ./fraction { Fraction, Ratio, ratio }
 import ./promises { Payment, is_first_negative, is_rounding, lesser, total, whole }
+import ./refusal { Refusal }
 import ./rules { Rule }
-import ./schedule { Refusal }
 
 // Whether each claim has an amount paid, which is neither negative nor more than the claim.
 pub spec fn are_valid(claims: [Int], paid: [Int]) -> Bool {

@@ -12,10 +12,10 @@ import ./lineup { Lineup, lack }
 import ./promises { whole }
 import ./proofs/scaled
 import ./proofs/top_ups { cost_of, excess, excess_keeps_order, same_comparison, sums_compare }
+import ./refusal { Refusal }
 import ./round_promises
 import ./rounding
 import ./rules { Formula, Rule, Shape }
-import ./schedule { Refusal }
 
 // Pairs each claim with what it has been paid.
 pub fn open_accounts(claims: [Int], paid: [Int]) -> List<Account> fails Refusal {

@@ -11,38 +11,10 @@ import ./proofs/lines
 import ./proofs/scaled
 import ./proofs/treatments
 import ./proofs/vessels { Line }
+import ./refusal { Refusal }
 import ./rounding
 import ./rules { Formula, Rule }
 import ./stages { Stage, due, stages_of }
-
-// A case's Int is the first position that's at fault. After the first two, four only come from
-// rounds, and the last three only from a division with a small-claims limit.
-pub type Refusal =
-  | negative_claim(Int)
-  | negative_supply
-  | wrong_number_paid
-  | negative_paid(Int)
-  | overpaid(Int)
-  | negative_new_money
-  | negative_limit
-  | small_claims_not_covered
-  | less_than_a_small_claim(Int)
-
-Refusal is Shown {
-  fn text(self) -> Text {
-    match self {
-      :negative_claim(at) => "the claim at position {at} is negative"
-      :negative_supply => "the supply is negative"
-      :wrong_number_paid => "the number of amounts paid isn't the number of claims"
-      :negative_paid(at) => "the amount paid at position {at} is negative"
-      :overpaid(at) => "the amount paid at position {at} is more than its claim"
-      :negative_new_money => "the new money is negative"
-      :negative_limit => "the small-claims limit is negative"
-      :small_claims_not_covered => "the supply doesn't cover the small claims"
-      :less_than_a_small_claim(at) => "the claim at position {at} would get less than a small claim"
-    }
-  }
-}
 
 // A claimant is named by the position of their claim, from 0.
 pub type Schedule { pub readonly claims: List<Int>, pub readonly rule: Rule, ladder: Ladder }

@@ -13,6 +13,7 @@ import ./dues
 import ./fraction
 import ./limit_promises
 import ./promises { whole }
+import ./refusal
 import ./round_promises
 import ./rounds
 import ./rules
@@ -22,7 +23,7 @@ import ./stages
 
 pub type Comparison = comparison.Comparison
 pub type Fraction = fraction.Fraction
-pub type Refusal = schedule.Refusal
+pub type Refusal = refusal.Refusal
 pub type Rule = rules.Rule
 pub type Schedule = schedule.Schedule
 pub type Stage = stages.Stage

@@ -12,11 +12,11 @@ import ./promises { Payment, Share, share, total, whole }
 import ./proofs/growth
 import ./proofs/scaled
 import ./proofs/top_ups { cost_of }
+import ./refusal { Refusal }
 import ./round_promises { compare_alike }
 import ./rounding
 import ./rounds
 import ./rules { Formula, Rule }
-import ./schedule { Refusal }
 
 // What's left once the small claims are paid. A small claim keeps its position as a claim of 0,
 // which gets nothing and makes no difference to the others.
