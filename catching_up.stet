@@ -3,14 +3,15 @@
 part proofs/catching_up
 
 import big { Integer }
-import ./account { Account, sum_paid }
+import ./account { Account, are_opened, claims_of, sum_paid, total_owed }
 import ./fraction { Fraction, Ratio, ratio }
+import ./halves { from_parts, in_parts }
 import ./ladder { Ladder, held }
 import ./promises { whole }
 import ./proofs/scaled
 import ./proofs/top_ups { same_comparison, sums_compare }
 import ./round_promises { least_award }
-import ./rounds { are_opened, ceilings_of, from_parts, in_parts, peg_scale, total_owed }
+import ./rounds { peg_scale }
 import ./rules { Formula, Rule }
 
 pub fn new_money(accounts: [Account], rule: Rule) -> Fraction {

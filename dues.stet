@@ -3,9 +3,13 @@
 
 part proofs/dues
 
-import ./account { Account, are_stops, scaled_cost, sum_claimed, sum_paid }
+import ./account {
+  Account, accounts_add_up, are_opened, are_stops, claims_of, payable, scaled_cost, short_of_half,
+  sum_claimed, sum_owed, sum_paid, total_owed,
+}
 import ./band { Band }
 import ./fraction { Fraction, Ratio, ratio }
+import ./halves { Parts }
 import ./ladder { Ladder, Level, held }
 import ./lineup { room }
 import ./promises { Payment, whole }
@@ -14,10 +18,7 @@ import ./proofs/top_ups
 import ./refusal { Refusal }
 import ./round_promises { due, stopped_cost, stopped_top_up, total_due }
 import ./rounding { whole_cost, whole_top_up }
-import ./rounds {
-  Parts, are_opened, ceilings_of, depths, depths_of, floors, floors_of, payable, short_of_half,
-  sum_owed, total_owed,
-}
+import ./rounds { depths, depths_of, floors, floors_of }
 import ./rules { Formula, Rule, Shape }
 
 pub fn payments(accounts: [Account], new_money: Int, rule: Rule) -> List<Int> fails Refusal {
@@ -49,7 +50,7 @@ fn divide_all(accounts: [Account], new_money: Int, rule: Rule) -> Formula {
   claim divides_all(result, accounts, new_money, rule) and result.scale() <= i128.max_value()
 
   claims = Ladder.new(accounts.map(account => account.claimed))
-  prove claims.rungs.sum() == sum_claimed(accounts) == ceilings_of(accounts).sum()
+  prove claims.rungs.sum() == sum_claimed(accounts) == claims_of(accounts).sum()
   all_money = claims.total() - total_owed(accounts) + new_money
   rules.solve(claims, rule, fraction.from_i128(all_money))
 }
@@ -121,7 +122,7 @@ fn losses(accounts: [Account], stops: [Account], parts: Parts) -> Band {
 spec fn divides_all(formula: Formula, accounts: [Account], new_money: Int, rule: Rule) -> Bool {
   all_money = whole(sum_paid(accounts) + new_money)
   formula.suits(rule)
-    and formula.hands_out(ceilings_of(accounts), all_money)
+    and formula.hands_out(claims_of(accounts), all_money)
     and formula.suits_half(sum_claimed(accounts), all_money)
 }
 

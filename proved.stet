@@ -1,5 +1,6 @@
 // Laws that compare two calls of the package. This file is only here for its proofs.
 
+import ./account { open_accounts }
 import ./catching_up { is_enough }
 import ./dues { are_paid }
 import ./gcd
@@ -12,14 +13,14 @@ import ./proofs/first_round
 import ./proofs/formulas
 import ./proofs/growth
 import ./proofs/lines
-import ./proofs/zero_claims
 import ./proofs/scaled
 import ./proofs/top_ups
+import ./proofs/zero_claims
 import ./round_promises {
   are_rounded, cost, cover, go_by, is_nothing, stopped_cost, stopped_top_ups, total_due,
 }
 import ./rounding
-import ./rounds { open_accounts }
+import ./rounds
 import ./rules { Formula }
 import ./schedule { a_formula_explains, award_is_on_its_line, explains, line_from }
 import ./shortfall {
@@ -175,8 +176,8 @@ pub proof fn more_new_money_never_lowers_a_payment(
       and rounds.solve(accounts, less, rule) returns first
       and rounds.solve(accounts, more, rule) returns second {
     scaling_keeps_order(
-      rounds.payable(accounts, less),
-      rounds.payable(accounts, more),
+      account.payable(accounts, less),
+      account.payable(accounts, more),
       first.scale() * second.scale(),
     )
     top_ups.payments_grow(rule, accounts, first, second, before, after)
@@ -202,7 +203,7 @@ pub proof fn a_payment_starts_when_the_wait_is_over(
       and open_accounts(claims, paid) returns accounts
       and rounds.solve(accounts, new_money, rule) returns formula
       and amounts[claimant] is some(wait) {
-    payable = whole(rounds.payable(accounts, new_money))
+    payable = whole(account.payable(accounts, new_money))
     rounds.cost_shows_the_wait(formula, rule, accounts, amounts, claimant, payable)
     scaled.is_transitive(payable, whole(new_money), wait.value())
     top_ups.same_comparison(
@@ -265,7 +266,7 @@ pub proof fn catching_up_takes_just_enough(schedule: Schedule, paid: [Int], supp
   if schedule.awards_at(supply) returns awards
       and catch_up(claims, paid, rule) returns needed
       and open_accounts(claims, paid) returns accounts {
-    rounds.accounts_add_up(claims, paid, accounts)
+    account.accounts_add_up(claims, paid, accounts)
     prove needed.value().is_at_most(new_money)
       == is_enough(accounts, rule, accounts.size, supply.value())
     a_formula_explains(schedule, supply)
@@ -303,7 +304,7 @@ pub proof fn a_whole_division_leaves_little_to_catch_up(claims: [Int], supply: I
       and Schedule.new(claims, rule) returns schedule
       and open_accounts(claims, paid) returns accounts {
     enough = whole(paid.sum() + claims.size)
-    rounds.accounts_add_up(claims, paid, accounts)
+    account.accounts_add_up(claims, paid, accounts)
     a_formula_explains(schedule, Fraction.from_int(supply))
     prove every formula: Formula {
       if explains(formula, schedule, whole(supply), awards) {
@@ -752,8 +753,8 @@ pub proof fn more_supply_never_lowers_an_award_with_a_limit(
       and rounds.solve(b.accounts, b.left, rule) returns second {
     prove a.accounts == b.accounts
     scaling_keeps_order(
-      rounds.payable(a.accounts, a.left),
-      rounds.payable(a.accounts, b.left),
+      account.payable(a.accounts, a.left),
+      account.payable(a.accounts, b.left),
       first.scale() * second.scale(),
     )
     small_claims.totals_grow(rule, a.accounts, first, second, before, after)

@@ -4,9 +4,13 @@
 part proofs/rounds, proofs/break_evens
 
 import big { Integer }
-import ./account { Account, are_top_ups, scaled_cost, sum_claimed, sum_paid, sums_are_bounded }
+import ./account {
+  Account, accounts_add_up, are_opened, are_top_ups, claims_of, payable, scaled_cost, short_of_half,
+  sum_owed, sums_are_bounded, total_owed,
+}
 import ./band { Band }
 import ./fraction { Fraction, Ratio, ratio }
+import ./halves { Parts, from_parts, in_parts }
 import ./ladder { Ladder, Level, held }
 import ./lineup { Lineup, lack }
 import ./promises { whole }
@@ -16,25 +20,6 @@ import ./refusal { Refusal }
 import ./round_promises
 import ./rounding
 import ./rules { Formula, Rule, Shape }
-
-// Pairs each claim with what it has been paid.
-pub fn open_accounts(claims: [Int], paid: [Int]) -> List<Account> fails Refusal {
-  claim fails == not round_promises.are_valid(claims, paid)
-  claim if fails Refusal(refusal) { round_promises.comes_first(claims, paid, refusal) }
-  claim if succeeds { are_opened(claims, paid, result) }
-
-  if claims.find_where(claimed => claimed < 0) is some(at) { fail :negative_claim(at) }
-  if paid.size != claims.size { fail :wrong_number_paid }
-
-  var accounts = List<Account>()
-  for at, claimed in claims {
-    if paid[at] < 0 { fail :negative_paid(at) }
-    if paid[at] > claimed { fail :overpaid(at) }
-    accounts.push(Account { claimed, paid: paid[at] })
-  }
-
-  accounts
-}
 
 pub fn payments(accounts: [Account], new_money: Int, rule: Rule) -> List<Fraction> fails Refusal {
   claim fails == (new_money < 0)
@@ -185,14 +170,10 @@ pub fn solve(accounts: [Account], new_money: Int, rule: Rule) -> Formula fails R
   formula
 }
 
-// Amounts are counted in this many parts of a unit. With 2, a vessel that's as tall as a claim
-// stands for half of it.
-pub type Parts = Int where 1 <= it <= 2
-
 // The vessels that hold the payments while awards are equalized.
 fn gains(accounts: [Account], parts: Parts) -> Band {
   claim is_permutation(result.floors.rungs, floors_of(accounts, parts))
-  claim is_permutation(result.ceilings.rungs, ceilings_of(accounts))
+  claim is_permutation(result.ceilings.rungs, claims_of(accounts))
   claim every height: Int {
     result.holds(height, 1) == gained(accounts, parts, height, 1)
   } by {
@@ -239,49 +220,4 @@ pub fn depths(accounts: [Account], parts: Parts) -> List<Int> {
   claim result == depths_of(accounts, parts)
 
   accounts.map(account => in_parts(account.owed(), parts, account.claimed))
-}
-
-// Returns how much of a vessel of this height the amount fills.
-pub fn in_parts(amount: Int, parts: Parts, height: Int) -> Int {
-  proved require amount >= 0
-  claim result == min(amount * parts, height)
-
-  Int(min(i128(amount) * parts, i128(height)))
-}
-
-pub fn from_parts(amount: i128, parts: Parts) -> Fraction {
-  claim result.value().equals(ratio(amount, parts))
-
-  fraction.reduced(Integer.from_i128(amount), Integer.from_int(parts))
-}
-
-pub fn total_owed(accounts: [Account]) -> i128 {
-  claim result == sum_owed(accounts) and 0 <= result <= 1 << 120
-
-  var total: i128 = 0
-  for at, account in accounts {
-    invariant total == sum_owed(accounts[..at]) and 0 <= total <= at * Int.max_value()
-
-    total += account.owed()
-  }
-
-  total
-}
-
-// Claims are written in terms of these definitions, which are never compiled.
-
-pub spec fn are_opened(claims: [Int], paid: [Int], accounts: [Account]) -> Bool {
-  accounts.size == claims.size and accounts.size == paid.size and every i in 0..accounts.size {
-    accounts[i].claimed == claims[i] and accounts[i].paid == paid[i]
-  }
-}
-
-pub spec fn sum_owed(accounts: [Account]) -> Int { sum_claimed(accounts) - sum_paid(accounts) }
-
-pub spec fn payable(accounts: [Account], new_money: Int) -> Int {
-  min(new_money, sum_owed(accounts))
-}
-
-pub spec fn short_of_half(accounts: [Account]) -> Int {
-  accounts.sum(account => max(account.claimed - 2 * account.paid, 0))
 }

@@ -7,6 +7,7 @@ pub module
 
 must not panic
 
+import ./account { open_accounts }
 import ./catching_up
 import ./comparison
 import ./dues
@@ -162,7 +163,7 @@ pub fn pay_round(claims: [Int], paid: [Int], new_money: Int, rule: Rule) -> List
 
   claim if succeeds { round_promises.stay_within(claims, paid, result) }
 
-  accounts = rounds.open_accounts(claims, paid)
+  accounts = open_accounts(claims, paid)
   payments = rounds.payments(accounts, new_money, rule)
   proof rounds.payments_keep_the_promises(claims, paid, accounts, new_money, rule, payments)
   payments
@@ -182,7 +183,7 @@ pub fn pay_round_whole(claims: [Int], paid: [Int], new_money: Int, rule: Rule) -
   claim if succeeds { round_promises.whole_stay_within(claims, paid, result) }
   claim if succeeds { round_promises.keep_order(claims, paid, result) }
 
-  accounts = rounds.open_accounts(claims, paid)
+  accounts = open_accounts(claims, paid)
   units = dues.payments(accounts, new_money, rule)
   proof dues.payments_keep_the_promises(claims, paid, accounts, new_money, rule, units)
   units
@@ -199,7 +200,7 @@ pub fn waits(claims: [Int], paid: [Int], rule: Rule) -> List<Fraction?> fails Re
       and every i in 0..claims.size { (result[i] is none) == (paid[i] == claims[i]) }
   }
 
-  rounds.waits(rounds.open_accounts(claims, paid), rule)
+  rounds.waits(open_accounts(claims, paid), rule)
 }
 
 // Returns the least new money at which one division of all the money, old and new, awards everyone
@@ -211,5 +212,5 @@ pub fn catch_up(claims: [Int], paid: [Int], rule: Rule) -> Fraction fails Refusa
   claim if fails Refusal(refusal) { round_promises.comes_first(claims, paid, refusal) }
   claim if succeeds { result.value().top >= 0 }
 
-  catching_up.new_money(rounds.open_accounts(claims, paid), rule)
+  catching_up.new_money(open_accounts(claims, paid), rule)
 }

@@ -3,7 +3,7 @@
 
 part proofs/small_claims
 
-import ./account { Account, scaled_cost, sum_claimed, sum_paid }
+import ./account { Account, payable, scaled_cost, short_of_half, sum_claimed, sum_paid }
 import ./fraction { Fraction, Ratio, ratio }
 import ./limit_promises {
   falls_short, least_award, least_total, place, raised, raised_total, small_total,

@@ -79,9 +79,9 @@ proof fn awards_pass_together(formula: Formula, rule: Rule, mine: Account, claim
     scaling_keeps_order(mine.paid * bottom, mine.claimed * top, claimed)
   } else {
     scaling_keeps_order(mine.paid, mine.claimed, bottom)
-    smaller_scales(claimed, mine.owed(), bottom)
-    smaller_scales(claimed, 2 * mine.paid, bottom)
-    smaller_scales(claimed, 2 * mine.owed(), bottom)
+    scaled.smaller_scales(claimed, mine.owed(), bottom)
+    scaled.smaller_scales(claimed, 2 * mine.paid, bottom)
+    scaled.smaller_scales(claimed, 2 * mine.owed(), bottom)
   }
 }
 

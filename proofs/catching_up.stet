@@ -43,14 +43,14 @@ spec fn supply_from(claims: [Int], rule: Rule, mine: Account) -> Ratio {
 }
 
 proof fn supply_by_rule(accounts: [Account], rungs: [Int], rule: Rule, mine: Account) {
-  require is_permutation(rungs, ceilings_of(accounts))
+  require is_permutation(rungs, claims_of(accounts))
   claim supply_from(rungs, rule, mine) == pegged_supply(accounts, rule, mine)
 
   pegs_add_up(accounts, rule, mine)
 }
 
 proof fn pegs_add_up(accounts: [Account], rule: Rule, mine: Account) {
-  claim supply_from(ceilings_of(accounts), rule, mine) == pegged_supply(accounts, rule, mine)
+  claim supply_from(claims_of(accounts), rule, mine) == pegged_supply(accounts, rule, mine)
 
   if accounts.size > 0 { pegs_add_up(accounts[..accounts.size - 1], rule, mine) }
 }
@@ -119,10 +119,10 @@ proof fn awards_pass_together(formula: Formula, rule: Rule, mine: Account, claim
   } else {
     scaling_keeps_order(2 * mine.paid, mine.claimed, bottom)
     scaling_keeps_order(2 * mine.paid, mine.claimed + 1, bottom)
-    rounds.smaller_scales(claimed, mine.paid, bottom)
-    rounds.smaller_scales(claimed, mine.owed(), bottom)
-    rounds.smaller_scales(claimed, 2 * mine.paid, bottom)
-    rounds.smaller_scales(claimed, 2 * mine.owed(), bottom)
+    scaled.smaller_scales(claimed, mine.paid, bottom)
+    scaled.smaller_scales(claimed, mine.owed(), bottom)
+    scaled.smaller_scales(claimed, 2 * mine.paid, bottom)
+    scaled.smaller_scales(claimed, 2 * mine.owed(), bottom)
   }
 }
 
@@ -239,7 +239,7 @@ proof fn a_peg_is_within_a_unit(formula: Formula, mine: Account, claimed: Int) {
 
   bottom = formula.level.bottom.value()
   scaling_keeps_order(2 * mine.paid, mine.claimed + 2, bottom)
-  rounds.smaller_scales(claimed, 2 * mine.paid, bottom)
+  scaled.smaller_scales(claimed, 2 * mine.paid, bottom)
 }
 
 proof fn pegs_are_within_a_unit_each(formula: Formula, accounts: [Account], mine: Account) {

@@ -18,9 +18,9 @@ proof fn dues_add_up(division: Formula, accounts: [Account], new_money: Int, rul
 proof fn top_ups_add_up(division: Formula, accounts: [Account]) {
   claim sum_owed(accounts) - sum_owed(stops_of(division, accounts))
     == whole_cost(division, accounts)
-  claim ceilings_of(accounts).sum() == sum_claimed(accounts)
+  claim claims_of(accounts).sum() == sum_claimed(accounts)
   claim scaled_cost(division, accounts)
-    >= division.scaled_total(ceilings_of(accounts)) - sum_paid(accounts) * division.scale()
+    >= division.scaled_total(claims_of(accounts)) - sum_paid(accounts) * division.scale()
   claim whole_cost(division, accounts) * division.scale() <= scaled_cost(division, accounts)
 
   if accounts.size > 0 { top_ups_add_up(division, accounts[..accounts.size - 1]) }
@@ -69,7 +69,7 @@ proof fn level_takes_the_money(
 
   claim scaled_cost(formula, accounts) - scaled_cost(formula, stops) == new_money * formula.scale()
 
-  prove ceilings_of(stops) == ceilings_of(accounts)
+  prove claims_of(stops) == claims_of(accounts)
   rounds.cost_by_shape(formula, accounts)
   rounds.cost_by_shape(formula, stops)
   rounds.bands_hold(accounts, parts, top, bottom)
@@ -170,8 +170,8 @@ pub proof fn division_gives_the_awards(
   require formula.suits(rule), formula.gives(claims, awards), formula.hands_out(claims, all_money)
   claim division.gives(claims, awards)
 
-  rounds.accounts_add_up(claims, paid, accounts)
-  prove ceilings_of(accounts) == claims
+  accounts_add_up(claims, paid, accounts)
+  prove claims_of(accounts) == claims
   unpaid = accounts.map(account => Account { ..account, paid: 0 })
   rounding.first_top_ups_are_awards(division, claims, unpaid)
   rounding.first_top_ups_are_awards(formula, claims, unpaid)
@@ -264,8 +264,8 @@ pub proof fn first_payments_are_rounded_awards(
   claim every i in 0..claims.size { promises.is_rounding(units[i], awards[i].value()) }
   claim promises.spare_units_go_in_order(rule, claims, supply, awards, units)
 
-  rounds.accounts_add_up(claims, paid, accounts)
-  prove ceilings_of(accounts) == claims
+  accounts_add_up(claims, paid, accounts)
+  prove claims_of(accounts) == claims
   rounding.first_top_ups_are_awards(division, claims, accounts)
   top_ups_add_up(division, accounts)
   scaling_keeps_order(whole_cost(division, accounts), min(supply, claims.sum()), division.scale())
@@ -351,7 +351,7 @@ pub proof fn enough_is_rounded(
     favors_smaller,
   )
 
-  rounds.accounts_add_up(claims, paid, accounts)
+  accounts_add_up(claims, paid, accounts)
   dues_are_the_same(division, claims, paid, accounts, awards)
   top_ups_are_rounded(division, claims, paid, accounts, units, favors_smaller)
   exact = round_promises.top_ups(paid, awards)

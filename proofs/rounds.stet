@@ -6,8 +6,6 @@ pub spec fn floors_of(accounts: [Account], parts: Int) -> [Int] {
   accounts.map(account => min(account.paid * parts, account.claimed))
 }
 
-pub spec fn ceilings_of(accounts: [Account]) -> [Int] { accounts.map(account => account.claimed) }
-
 pub spec fn depths_of(accounts: [Account], parts: Int) -> [Int] {
   accounts.map(account => min(account.owed() * parts, account.claimed))
 }
@@ -28,7 +26,7 @@ spec fn recovered(accounts: [Account], parts: Int, top: Int, bottom: Int) -> Int
 
 pub proof fn vessels_add_up(accounts: [Account], parts: Int) {
   require parts == 1 or parts == 2
-  claim ceilings_of(accounts).sum() - floors_of(accounts, parts).sum()
+  claim claims_of(accounts).sum() - floors_of(accounts, parts).sum()
     == if parts == 1 { sum_owed(accounts) } else { short_of_half(accounts) }
   claim depths_of(accounts, parts).sum()
     == if parts == 1 {
@@ -45,7 +43,7 @@ proof fn level_takes_the_money(formula: Formula, accounts: [Account], new_money:
   top = formula.level.top.value()
   bottom = formula.level.bottom.value()
   missing = sum_owed(accounts) - new_money
-  ceilings = held(ceilings_of(accounts), top, bottom)
+  ceilings = held(claims_of(accounts), top, bottom)
 
   require (formula.shape == :in_full) == (missing <= 0)
   require if formula.shape == :proportion { lack(accounts, top, bottom) == new_money * bottom }
@@ -76,7 +74,7 @@ proof fn level_takes_the_money(formula: Formula, accounts: [Account], new_money:
 }
 
 spec fn bands_match(accounts: [Account], parts: Int, top: Int, bottom: Int) -> Bool {
-  held(ceilings_of(accounts), top, bottom) - held(floors_of(accounts, parts), top, bottom)
+  held(claims_of(accounts), top, bottom) - held(floors_of(accounts, parts), top, bottom)
     == gained(accounts, parts, top, bottom)
 }
 
@@ -92,7 +90,7 @@ pub proof fn bands_hold(accounts: [Account], parts: Int, top: Int, bottom: Int) 
   if accounts.size > 0 {
     last = accounts[accounts.size - 1]
     bands_hold(accounts[..accounts.size - 1], parts, top, bottom)
-    smaller_scales(last.paid * parts, last.claimed, bottom)
+    scaled.smaller_scales(last.paid * parts, last.claimed, bottom)
   }
 }
 
@@ -111,11 +109,6 @@ pub proof fn depths_hold(accounts: [Account], parts: Int, top: Int, bottom: Int)
   }
 }
 
-pub proof fn smaller_scales(a: Int, b: Int, factor: Int) {
-  require factor > 0
-  claim min(a, b) * factor == min(a * factor, b * factor)
-}
-
 pub proof fn cost_by_shape(formula: Formula, accounts: [Account]) {
   top = formula.level.top.value()
   bottom = formula.level.bottom.value()
@@ -130,16 +123,6 @@ pub proof fn cost_by_shape(formula: Formula, accounts: [Account]) {
   }
 
   if accounts.size > 0 { cost_by_shape(formula, accounts[..accounts.size - 1]) }
-}
-
-pub proof fn accounts_add_up(claims: [Int], paid: [Int], accounts: [Account]) {
-  require are_opened(claims, paid, accounts)
-  claim sum_claimed(accounts) == claims.sum() and sum_paid(accounts) == paid.sum()
-
-  if accounts.size > 0 {
-    last = accounts.size - 1
-    accounts_add_up(claims[..last], paid[..last], accounts[..last])
-  }
 }
 
 pub proof fn payments_keep_the_promises(
@@ -161,7 +144,7 @@ pub proof fn payments_keep_the_promises(
 
   if solve(accounts, new_money, rule) returns formula and are_top_ups(formula, accounts, exact) {
     accounts_add_up(claims, paid, accounts)
-    total_is_the_cost(formula, accounts, exact)
+    top_ups.total_is_the_cost(formula, accounts, exact)
     cost = ratio(scaled_cost(formula, accounts), formula.scale())
     scaled.equals_is_transitive(promises.total(exact), cost, whole(amount))
     prove every i in 0..claims.size {
@@ -180,21 +163,4 @@ proof fn top_up_is_within(formula: Formula, account: Account, payment: Fraction)
   scale = formula.scale()
   mine = account.scaled_top_up(formula)
   prove mine <= account.owed() * scale
-}
-
-pub proof fn total_is_the_cost(formula: Formula, accounts: [Account], payments: [Fraction]) {
-  require are_top_ups(formula, accounts, payments)
-  claim promises.total(payments).equals(ratio(scaled_cost(formula, accounts), formula.scale()))
-
-  if accounts.size > 0 {
-    last = accounts.size - 1
-    total_is_the_cost(formula, accounts[..last], payments[..last])
-    scaled.same_sum(
-      promises.total(payments[..last]),
-      scaled_cost(formula, accounts[..last]),
-      payments[last].value(),
-      accounts[last].scaled_top_up(formula),
-      formula.scale(),
-    )
-  }
 }

@@ -78,3 +78,8 @@ pub proof fn equals_is_transitive(a: Ratio, b: Ratio, c: Ratio) {
   require b.bottom > 0, a.equals(b), b.equals(c)
   claim a.equals(c)
 }
+
+pub proof fn smaller_scales(a: Int, b: Int, factor: Int) {
+  require factor > 0
+  claim min(a, b) * factor == min(a * factor, b * factor)
+}

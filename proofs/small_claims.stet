@@ -20,7 +20,7 @@ proof fn accounts_add_up(claims: [Int], limit: Int, least: Int, accounts: [Accou
   require start_from(claims, limit, least, accounts)
   claim sum_claimed(accounts) == claims.sum()
   claim sum_paid(accounts) == claims.sum(claimed => if claimed <= limit { claimed } else { least })
-  claim 2 * sum_paid(accounts) + rounds.short_of_half(accounts)
+  claim 2 * sum_paid(accounts) + short_of_half(accounts)
     == claims.sum(claimed => max(2 * (if claimed <= limit { claimed } else { least }), claimed))
 
   if claims.size > 0 {
@@ -32,10 +32,10 @@ proof fn accounts_add_up(claims: [Int], limit: Int, least: Int, accounts: [Accou
 pub proof fn start_adds_up(claims: [Int], supply: Int, limit: Int, start: Start) {
   require is_start(claims, supply, limit, start)
   claim sum_paid(start.accounts) == least_total(claims, limit)
-  claim least_total(claims, limit) + rounds.payable(start.accounts, start.left)
+  claim least_total(claims, limit) + payable(start.accounts, start.left)
     == min(supply, claims.sum())
   claim limit_promises.equalizes_losses(:contested_garment, claims, supply, limit)
-    == (2 * start.left > rounds.short_of_half(start.accounts))
+    == (2 * start.left > short_of_half(start.accounts))
 
   accounts_add_up(claims, limit, limit_promises.largest_small(claims, limit), start.accounts)
 }
@@ -398,7 +398,7 @@ pub proof fn awards_go_by_the_shares(
   require is_start(claims, supply, limit, start), division.suits(rule), round.suits(rule)
   require division.gives(limit_promises.others(claims, limit), shares)
   require are_totals(round, accounts, awards)
-  require scaled_cost(round, accounts) == rounds.payable(accounts, start.left) * round.scale()
+  require scaled_cost(round, accounts) == payable(accounts, start.left) * round.scale()
 
   claim limit_promises.go_by(claims, supply, limit, shares, awards)
 

@@ -1,11 +1,10 @@
 // Why a formula that costs more tops everyone up at least as far. No rule lets two awards move in
 // opposite directions, so if anyone's top-up were less, nobody's would be more.
 
-import ../account { Account, are_top_ups, scaled_cost }
+import ../account { Account, are_opened, are_top_ups, scaled_cost }
 import ../fraction { Fraction, Ratio, ratio }
 import ../promises { Share, never_fall, total, whole }
 import ../round_promises { compare_alike, cost, go_by, top_up }
-import ../rounds { are_opened, total_is_the_cost }
 import ../rules { Formula, Rule }
 import ./formulas { share_is_within, shares_follow }
 import ./growth
@@ -13,6 +12,23 @@ import ./scaled
 
 pub spec fn cost_of(formula: Formula, accounts: [Account]) -> Ratio {
   ratio(scaled_cost(formula, accounts), formula.scale())
+}
+
+pub proof fn total_is_the_cost(formula: Formula, accounts: [Account], payments: [Fraction]) {
+  require are_top_ups(formula, accounts, payments)
+  claim total(payments).equals(ratio(scaled_cost(formula, accounts), formula.scale()))
+
+  if accounts.size > 0 {
+    last = accounts.size - 1
+    total_is_the_cost(formula, accounts[..last], payments[..last])
+    scaled.same_sum(
+      total(payments[..last]),
+      scaled_cost(formula, accounts[..last]),
+      payments[last].value(),
+      accounts[last].scaled_top_up(formula),
+      formula.scale(),
+    )
+  }
 }
 
 // A round for more money pays nobody less.
