@@ -83,10 +83,6 @@ pub spec fn are_stops(accounts: [Account], stops: [Account]) -> Bool {
   }
 }
 
-pub spec fn Account.top_up_to(self, stop: Account, formula: Formula) -> Ratio {
-  ratio(@scaled_top_up(formula) - stop.scaled_top_up(formula), formula.scale())
-}
-
 pub spec fn sum_claimed(accounts: [Account]) -> Int { accounts.sum(account => account.claimed) }
 
 pub spec fn sum_paid(accounts: [Account]) -> Int { accounts.sum(account => account.paid) }

@@ -4,8 +4,8 @@
 part proofs/dues
 
 import ./account {
-  Account, accounts_add_up, are_opened, are_stops, claims_of, payable, scaled_cost, short_of_half,
-  sum_claimed, sum_owed, sum_paid, total_owed,
+  Account, accounts_add_up, are_opened, claims_of, payable, scaled_cost, short_of_half, sum_claimed,
+  sum_owed, sum_paid, total_owed,
 }
 import ./band { Band }
 import ./fraction { Fraction, Ratio, ratio }
@@ -20,6 +20,7 @@ import ./round_promises { due, stopped_cost, stopped_top_up, total_due }
 import ./rounding { whole_cost, whole_top_up }
 import ./rounds { depths, depths_of, floors, floors_of }
 import ./rules { Formula, Rule, Shape }
+import ./stops { are_stops, room_below_half, scaled_cost_up_to, sum_room, top_up_to, total_room }
 
 pub fn payments(accounts: [Account], new_money: Int, rule: Rule) -> List<Int> fails Refusal {
   claim fails == (new_money < 0)
@@ -32,15 +33,14 @@ pub fn payments(accounts: [Account], new_money: Int, rule: Rule) -> List<Int> fa
   if new_money < 0 { fail :negative_new_money }
 
   division = divide_all(accounts, new_money, rule)
-  stops = accounts.map(account => settled(division, account))
-  prove stops == stops_of(division, accounts)
+  dues = accounts.map(account => amount_due(division, account))
+  prove dues == dues_of(division, accounts)
   proof dues_add_up(division, accounts, new_money, rule)
-  owed = total_owed(accounts)
-  if owed - total_owed(stops) <= new_money {
+  if total_room(accounts, dues) <= new_money {
     // Rounded down, the division's top-ups are just what's due.
-    rounding.round(division, accounts, Int(min(i128(new_money), owed)))
+    rounding.round(division, accounts, [], Int(min(i128(new_money), total_owed(accounts))))
   } else {
-    rounding.round_up_to(solve(accounts, stops, new_money, rule), accounts, stops, new_money)
+    rounding.round(solve(accounts, dues, new_money, rule), accounts, dues, new_money)
   }
 }
 
@@ -55,20 +55,20 @@ fn divide_all(accounts: [Account], new_money: Int, rule: Rule) -> Formula {
   rules.solve(claims, rule, fraction.from_i128(all_money))
 }
 
-// Returns the account as it stands once it has been paid what it's due.
-fn settled(division: Formula, account: Account) -> Account {
-  claim result == stop_of(division, account)
+fn amount_due(division: Formula, account: Account) -> Int {
+  claim result == whole_top_up(division, account)
 
-  Account { ..account, paid: max(account.paid, division.rounded_down(account.claimed)) }
+  max(division.rounded_down(account.claimed) - account.paid, 0)
 }
 
 // Returns a formula whose top-ups add up to the new money, if nobody is brought past their stop.
-fn solve(accounts: [Account], stops: [Account], new_money: Int, rule: Rule) -> Formula {
-  proved require stops.size == accounts.size, are_stops(accounts, stops)
-  proved require 0 <= new_money < sum_owed(accounts) - sum_owed(stops)
-  claim takes_the_money(result, accounts, stops, new_money, rule)
+fn solve(accounts: [Account], dues: [Int], new_money: Int, rule: Rule) -> Formula {
+  proved require dues.size == accounts.size, are_stops(accounts, dues), 0 <= new_money < dues.sum()
+  claim takes_the_money(result, accounts, dues, new_money, rule)
   claim result.scale() <= i128.max_value()
 
+  stops =
+    List.filled_by(dues.size, i => Account { ..accounts[i], paid: accounts[i].paid + dues[i] })
   missing = total_owed(accounts) - total_owed(stops) - new_money
   proof vessels_add_up(accounts, stops, 1)
   proof vessels_add_up(accounts, stops, 2)
@@ -126,26 +126,22 @@ spec fn divides_all(formula: Formula, accounts: [Account], new_money: Int, rule:
     and formula.suits_half(sum_claimed(accounts), all_money)
 }
 
-spec fn stop_of(division: Formula, account: Account) -> Account {
-  Account { ..account, paid: account.paid + whole_top_up(division, account) }
-}
-
-spec fn stops_of(division: Formula, accounts: [Account]) -> [Account] {
-  accounts.map(account => stop_of(division, account))
+spec fn dues_of(division: Formula, accounts: [Account]) -> [Int] {
+  accounts.map(account => whole_top_up(division, account))
 }
 
 spec fn takes_the_money(
   formula: Formula,
   accounts: [Account],
-  stops: [Account],
+  stops: [Int],
   new_money: Int,
   rule: Rule,
 ) -> Bool {
-  is_past_half = 2 * new_money > short_of_half(accounts) - short_of_half(stops)
+  is_past_half = 2 * new_money > room_below_half(accounts, stops)
   formula.suits(rule)
     and formula.caps_losses()
       == (rule == :equal_losses or (rule == :contested_garment and is_past_half))
-    and scaled_cost(formula, accounts) - scaled_cost(formula, stops) == new_money * formula.scale()
+    and scaled_cost_up_to(formula, accounts, stops) == new_money * formula.scale()
 }
 
 // Whether `division` divides all the money, and the payments go by what that makes everyone due.
@@ -156,14 +152,14 @@ pub spec fn are_paid(
   rule: Rule,
   units: [Int],
 ) -> Bool {
-  stops = stops_of(division, accounts)
+  stops = dues_of(division, accounts)
   divides_all(division, accounts, new_money, rule)
     and if whole_cost(division, accounts) <= new_money {
-      rounding.are_rounded(division, accounts, units)
+      rounding.are_rounded(division, accounts, [], units)
     } else {
       any level: Formula {
         takes_the_money(level, accounts, stops, new_money, rule)
-          and rounding.are_rounded_up_to(level, accounts, stops, units)
+          and rounding.are_rounded(level, accounts, stops, units)
       }
     }
 }

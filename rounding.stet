@@ -1,51 +1,33 @@
 // Rounds exact awards to whole units by the largest remainder method. Each is rounded down, and the
 // units that are left go to those who were rounded down the most. In a round, someone who has been
-// paid more than their award gets nothing, and has no remainder.
+// paid more than their award gets nothing, and has no remainder. Nor has a top-up at its stop.
 
 part proofs/rounding
 
-import ./account { Account, are_stops, are_top_ups, scaled_cost }
+import ./account { Account, are_top_ups, scaled_cost }
 import ./fraction { Fraction }
 import ./promises { Payment, whole }
 import ./proofs/scaled
-import ./rules { Formula, Rule }
+import ./rules { Formula }
+import ./stops { are_stops, scaled_cost_up_to, stop_at, stop_for, top_up_to }
 
 // An exact top-up, as whole units and a remainder over the awards' common denominator.
 data Part { claimant: Int, units: Int, remainder: i128, priority: Int }
 
-// Returns what each account lacks of the formula's award, in whole units that add up to `payable`.
-// The exact top-ups have to add up to that too, or to more so long as their whole units don't.
-pub fn round(formula: Formula, accounts: [Account], payable: Int) -> List<Int> {
-  proved require can_be_rounded(formula, accounts, payable)
+// Returns the accounts' top-ups to the formula's awards, in whole units that add up to `payable`.
+// The exact top-ups have to add up to that too. Without stops, they may add up to more, so long as
+// their whole units don't.
+pub fn round(formula: Formula, accounts: [Account], stops: [Int], payable: Int) -> List<Int> {
+  proved require are_stops(accounts, stops), can_be_rounded(formula, accounts, stops, payable)
   proved require formula.scale() <= i128.max_value()
   claim result.sum() == payable
-  claim are_rounded(formula, accounts, result)
+  claim are_rounded(formula, accounts, stops, result)
 
-  parts = List.filled_by(accounts.size, i => split(formula, i, accounts[i]))
-  proof splits_can_be_handed_out(formula, accounts, parts, payable)
+  parts =
+    List.filled_by(accounts.size, i => split(formula, i, accounts[i], stop_for(accounts, stops, i)))
+  proof splits_can_be_handed_out(formula, accounts, stops, parts, payable)
   awards = hand_out(parts, payable)
-  proof splits_are_rounded(formula, accounts, parts, awards)
-  awards
-}
-
-// Does the same, except that nobody is brought past their stop.
-pub fn round_up_to(
-  formula: Formula,
-  accounts: [Account],
-  stops: [Account],
-  payable: Int,
-) -> List<Int> {
-  proved require stops.size == accounts.size, are_stops(accounts, stops)
-  proved require scaled_cost(formula, accounts) - scaled_cost(formula, stops)
-    == payable * formula.scale()
-  proved require formula.scale() <= i128.max_value()
-  claim result.sum() == payable
-  claim are_rounded_up_to(formula, accounts, stops, result)
-
-  parts = List.filled_by(accounts.size, i => split_up_to(formula, i, accounts[i], stops[i]))
-  proof stopped_splits_can_be_handed_out(formula, accounts, stops, parts, payable)
-  awards = hand_out(parts, payable)
-  proof stopped_splits_are_rounded(formula, accounts, stops, parts, awards)
+  proof splits_are_rounded(formula, accounts, stops, parts, awards)
   awards
 }
 
@@ -75,18 +57,9 @@ fn hand_out(parts: [Part], payable: Int) -> List<Int> {
   awards
 }
 
-fn split_up_to(formula: Formula, claimant: Int, account: Account, stop: Account) -> Part {
-  proved require formula.scale() <= i128.max_value()
-  claim result.claimant == claimant and is_split_up_to(formula, account, stop, result)
-
-  part = split(formula, claimant, account)
-  most = stop.paid - account.paid
-  if part.units < most { part } else { Part { ..part, units: most, remainder: 0 } }
-}
-
-fn split(formula: Formula, claimant: Int, account: Account) -> Part {
-  proved require formula.scale() <= i128.max_value()
-  claim result.claimant == claimant and is_split(formula, account, result)
+fn split(formula: Formula, claimant: Int, account: Account, stop: Int) -> Part {
+  proved require stop >= 0, formula.scale() <= i128.max_value()
+  claim result.claimant == claimant and is_split(formula, account, stop, result)
 
   Account { claimed, paid } = account
   division = formula.numerator(claimed).div_rem_floor(formula.denominator())
@@ -99,6 +72,9 @@ fn split(formula: Formula, claimant: Int, account: Account) -> Part {
 
   units = division.quotient.to_int() else panic("an award is at most its claim")
   if units < paid { return Part { claimant, units: 0, remainder: 0, priority } }
+  if units - paid >= stop {
+    return Part { claimant, units: stop, remainder: 0, priority }
+  }
 
   Part {
     claimant,
@@ -114,9 +90,16 @@ fn goes_before(a: Part, b: Part) -> Bool {
   a.claimant < b.claimant
 }
 
-pub spec fn can_be_rounded(formula: Formula, accounts: [Account], payable: Int) -> Bool {
-  surplus = scaled_cost(formula, accounts) - payable * formula.scale()
-  surplus == 0 or (surplus > 0 and whole_cost(formula, accounts) <= payable)
+// Claims are written in terms of these definitions, which are never compiled.
+
+pub spec fn can_be_rounded(
+  formula: Formula,
+  accounts: [Account],
+  stops: [Int],
+  payable: Int,
+) -> Bool {
+  surplus = scaled_cost_up_to(formula, accounts, stops) - payable * formula.scale()
+  surplus == 0 or (surplus > 0 and stops.size == 0 and whole_cost(formula, accounts) <= payable)
 }
 
 pub spec fn whole_top_up(formula: Formula, account: Account) -> Int {
@@ -131,77 +114,60 @@ pub spec fn whole_cost(formula: Formula, accounts: [Account]) -> Int {
 }
 
 // Whether the awards are the formula's top-ups, each rounded up or down as it should be.
-pub spec fn are_rounded(formula: Formula, accounts: [Account], awards: [Int]) -> Bool {
-  keep_order(accounts, awards)
-    and are_served_in_order(formula, accounts, awards)
-    and every i in 0..accounts.size {
-      0 <= awards[i] <= accounts[i].owed()
-        and promises.is_rounding(awards[i], accounts[i].top_up(formula))
-    }
-}
-
-// The same, with stops. The claims can only stay in order if their stops are.
-pub spec fn are_rounded_up_to(
+pub spec fn are_rounded(
   formula: Formula,
   accounts: [Account],
-  stops: [Account],
+  stops: [Int],
   awards: [Int],
 ) -> Bool {
-  stops.size == accounts.size and awards.size == accounts.size and every i in 0..accounts.size {
-    mine = payment_up_to(formula, i, accounts[i], stops[i], awards[i])
-    0 <= awards[i] <= stops[i].paid - accounts[i].paid
-      and promises.is_rounding(awards[i], mine.exact)
-      and every j in 0..accounts.size {
-        theirs = payment_up_to(formula, j, accounts[j], stops[j], awards[j])
-        mine.waits_its_turn(theirs, formula.caps_losses())
-          and (not is_in_order(stops[i], stops[j])
-            or stay_in_order(accounts[i], awards[i], accounts[j], awards[j]))
-      }
-  }
-}
-
-// Whether b has the larger claim, and has neither received nor lost less.
-pub spec fn is_in_order(a: Account, b: Account) -> Bool {
-  a.claimed < b.claimed and a.paid <= b.paid and a.owed() <= b.owed()
-}
-
-// Whether a larger claim that had neither received nor lost less still hasn't after the awards.
-pub spec fn keep_order(accounts: [Account], awards: [Int]) -> Bool {
-  awards.size == accounts.size and every i in 0..accounts.size {
-    every j in 0..accounts.size {
-      stay_in_order(accounts[i], awards[i], accounts[j], awards[j])
+  keep_order(accounts, stops, awards)
+    and are_served_in_order(formula, accounts, stops, awards)
+    and every i in 0..accounts.size {
+      stop = stop_at(accounts, stops, i)
+      0 <= awards[i] <= stop
+        and promises.is_rounding(awards[i], top_up_to(formula, accounts[i], stop))
     }
-  }
 }
 
-pub spec fn stay_in_order(a: Account, to_a: Int, b: Account, to_b: Int) -> Bool {
-  if is_in_order(a, b) {
-    a.paid + to_a <= b.paid + to_b and a.owed() - to_a <= b.owed() - to_b
-  } else {
-    true
+// Whether b has the larger claim, and has neither received nor lost less after these payments.
+pub spec fn is_in_order(a: Account, to_a: Int, b: Account, to_b: Int) -> Bool {
+  a.claimed < b.claimed and a.paid + to_a <= b.paid + to_b and a.owed() - to_a <= b.owed() - to_b
+}
+
+// Whether two claims that were in order, and would be at their stops, are after the awards too.
+pub spec fn keep_order(accounts: [Account], stops: [Int], awards: [Int]) -> Bool {
+  awards.size == accounts.size and every i, a in accounts {
+    every j, b in accounts {
+      if is_in_order(a, 0, b, 0)
+          and is_in_order(a, stop_at(accounts, stops, i), b, stop_at(accounts, stops, j)) {
+        is_in_order(a, awards[i], b, awards[j])
+      }
+    }
   }
 }
 
 // promises.spare_units_go_in_order, for a formula's top-ups.
-pub spec fn are_served_in_order(formula: Formula, accounts: [Account], awards: [Int]) -> Bool {
+pub spec fn are_served_in_order(
+  formula: Formula,
+  accounts: [Account],
+  stops: [Int],
+  awards: [Int],
+) -> Bool {
   awards.size == accounts.size and every i in 0..accounts.size {
     every j in 0..accounts.size {
-      payment(formula, i, accounts[i], awards[i])
-        .waits_its_turn(payment(formula, j, accounts[j], awards[j]), formula.caps_losses())
+      mine = payment(formula, i, accounts[i], stop_at(accounts, stops, i), awards[i])
+      theirs = payment(formula, j, accounts[j], stop_at(accounts, stops, j), awards[j])
+      mine.waits_its_turn(theirs, formula.caps_losses())
     }
   }
 }
 
-pub spec fn payment(formula: Formula, claimant: Int, account: Account, paid: Int) -> Payment {
-  Payment { claimant, claimed: account.claimed, exact: account.top_up(formula), paid }
-}
-
-pub spec fn payment_up_to(
+pub spec fn payment(
   formula: Formula,
   claimant: Int,
   account: Account,
-  stop: Account,
+  stop: Int,
   paid: Int,
 ) -> Payment {
-  Payment { claimant, claimed: account.claimed, exact: account.top_up_to(stop, formula), paid }
+  Payment { claimant, claimed: account.claimed, exact: top_up_to(formula, account, stop), paid }
 }

@@ -42,14 +42,12 @@ fn paid_so_far(claims: [Int], paid: [Int]) -> List<Account> {
 
 test "with too little for the top-ups, the smallest remainders go without" {
   accounts = paid_so_far([4, 5, 8, 20], [0, 0, 0, 7])
-  expect round(a_third(), accounts, 4) == [1, 1, 2, 0]
-  expect round(a_third(), accounts, 5) == [1, 1, 3, 0]
+  expect round(a_third(), accounts, [], 4) == [1, 1, 2, 0]
+  expect round(a_third(), accounts, [], 5) == [1, 1, 3, 0]
 }
 
 test "a top-up that has reached its stop gets no spare unit" {
-  claims = [4, 5, 8]
-  stops = paid_so_far(claims, [4, 5, 2])
-  expect round_up_to(a_third(), paid_so_far(claims, [0, 0, 1]), stops, 4) == [1, 2, 1]
+  expect round(a_third(), paid_so_far([4, 5, 8], [0, 0, 1]), [4, 5, 1], 4) == [1, 2, 1]
 }
 
 test "rounding refuses what a division does" {

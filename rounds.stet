@@ -39,11 +39,11 @@ pub fn rounded_payments(accounts: [Account], new_money: Int, rule: Rule) -> List
   claim if fails Refusal(refusal) { refusal == :negative_new_money }
   claim if succeeds { result.sum() == payable(accounts, new_money) }
   claim if succeeds and solve(accounts, new_money, rule) returns formula {
-    rounding.are_rounded(formula, accounts, result)
+    rounding.are_rounded(formula, accounts, [], result)
   }
 
   formula = solve(accounts, new_money, rule)
-  rounding.round(formula, accounts, Int(min(i128(new_money), total_owed(accounts))))
+  rounding.round(formula, accounts, [], Int(min(i128(new_money), total_owed(accounts))))
 }
 
 pub fn waits(accounts: [Account], rule: Rule) -> List<Fraction?> {

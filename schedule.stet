@@ -101,7 +101,7 @@ pub fn Schedule.whole_awards_at(self, supply: Int) -> List<Int> fails Refusal {
   payable = Int(min(i128(supply), @ladder.total()))
   prove payable == min(supply, @claims.sum())
   prove formula.scaled_total(@claims) == payable * formula.scale()
-  awards = rounding.round(formula, accounts, payable)
+  awards = rounding.round(formula, accounts, [], payable)
   proof rounding.first_awards_are_fair(formula, @claims, accounts, awards)
   proof if @awards_at(Fraction.from_int(supply)) returns exact {
     favors_smaller = promises.equalizes_losses(@rule, @claims, supply)

@@ -4,20 +4,19 @@ part of dues
 
 // The division's top-ups cost at least what there is to pay, since some may have more already.
 proof fn dues_add_up(division: Formula, accounts: [Account], new_money: Int, rule: Rule) {
-  stops = stops_of(division, accounts)
+  stops = dues_of(division, accounts)
 
   require divides_all(division, accounts, new_money, rule)
 
   claim are_stops(accounts, stops)
-  claim sum_owed(accounts) - sum_owed(stops) == whole_cost(division, accounts)
+  claim sum_room(accounts, stops) == whole_cost(division, accounts)
   claim scaled_cost(division, accounts) >= payable(accounts, new_money) * division.scale()
 
   top_ups_add_up(division, accounts)
 }
 
 proof fn top_ups_add_up(division: Formula, accounts: [Account]) {
-  claim sum_owed(accounts) - sum_owed(stops_of(division, accounts))
-    == whole_cost(division, accounts)
+  claim dues_of(division, accounts).sum() == whole_cost(division, accounts)
   claim claims_of(accounts).sum() == sum_claimed(accounts)
   claim scaled_cost(division, accounts)
     >= division.scaled_total(claims_of(accounts)) - sum_paid(accounts) * division.scale()
@@ -57,7 +56,7 @@ proof fn level_takes_the_money(
   missing = sum_owed(accounts) - sum_owed(stops) - new_money
   parts = if formula.shape is :half_capped_award | :half_capped_loss { 2 } else { 1 }
 
-  require stops.size == accounts.size, are_stops(accounts, stops)
+  require stops.size == accounts.size, account.are_stops(accounts, stops)
   require match formula.shape {
     :in_full => false
     :proportion => room(accounts, stops, top, bottom) == new_money * bottom
@@ -83,7 +82,7 @@ proof fn vessels_add_up(accounts: [Account], stops: [Account], parts: Int) {
   lost = depths_of(accounts, parts).sum() - depths_of(stops, parts).sum()
   dues = sum_owed(accounts) - sum_owed(stops)
 
-  require stops.size == accounts.size, are_stops(accounts, stops), parts == 1 or parts == 2
+  require stops.size == accounts.size, account.are_stops(accounts, stops), parts == 1 or parts == 2
 
   claim gained == if parts == 1 { dues } else { short_of_half(accounts) - short_of_half(stops) }
   claim lost == if parts == 1 { dues } else { 2 * dues - gained }
@@ -114,7 +113,7 @@ pub proof fn payments_keep_the_promises(
 }
 
 spec fn are_fair(accounts: [Account], units: [Int]) -> Bool {
-  rounding.keep_order(accounts, units)
+  rounding.keep_order(accounts, [], units)
     and every i in 0..accounts.size { 0 <= units[i] <= accounts[i].owed() }
 }
 
@@ -128,29 +127,29 @@ proof fn payments_are_fair(
   require are_paid(division, accounts, new_money, rule, units)
   claim are_fair(accounts, units)
 
-  prove every i in 0..accounts.size {
-    every j in 0..accounts.size {
-      if rounding.is_in_order(accounts[i], accounts[j]) {
-        rounding.is_in_order(stop_of(division, accounts[i]), stop_of(division, accounts[j]))
+  prove every a in accounts {
+    every b in accounts {
+      if rounding.is_in_order(a, 0, b, 0) {
+        rounding.is_in_order(a, whole_top_up(division, a), b, whole_top_up(division, b))
       }
     }
   } by {
-    stops_are_in_order(division, accounts[i], accounts[j])
+    dues_are_in_order(division, a, b)
   }
 }
 
 // Awards that are in order still are once they're rounded down.
-proof fn stops_are_in_order(division: Formula, a: Account, b: Account) {
-  (stop_a, stop_b) = (stop_of(division, a), stop_of(division, b))
+proof fn dues_are_in_order(division: Formula, a: Account, b: Account) {
+  (due_a, due_b) = (whole_top_up(division, a), whole_top_up(division, b))
 
-  require rounding.is_in_order(a, b)
+  require rounding.is_in_order(a, 0, b, 0)
 
-  claim rounding.is_in_order(stop_a, stop_b)
+  claim rounding.is_in_order(a, due_a, b, due_b)
 
   scale = division.scale()
   rounding.awards_are_in_order(division, a.claimed, b.claimed)
-  scaling_keeps_order(stop_a.paid, stop_b.paid + 1, scale)
-  scaling_keeps_order(stop_b.owed(), stop_a.owed() - 1, scale)
+  scaling_keeps_order(a.paid + due_a, b.paid + due_b + 1, scale)
+  scaling_keeps_order(b.owed() - due_b, a.owed() - due_a - 1, scale)
 }
 
 // `formula` is a schedule's, and gives its awards of all the money. So the round's own does too.
@@ -283,7 +282,7 @@ proof fn dues_are_the_same(
   require are_opened(claims, paid, accounts), division.gives(claims, awards)
   claim total_due(paid, awards) == whole_cost(division, accounts)
   claim round_promises.due_up_to_half(claims, paid, awards)
-    == short_of_half(accounts) - short_of_half(stops_of(division, accounts))
+    == room_below_half(accounts, dues_of(division, accounts))
 
   if claims.size > 0 {
     last = claims.size - 1
@@ -371,7 +370,7 @@ proof fn top_ups_are_rounded(
   units: [Int],
   favors_smaller: Bool,
 ) {
-  require are_opened(claims, paid, accounts), rounding.are_rounded(formula, accounts, units)
+  require are_opened(claims, paid, accounts), rounding.are_rounded(formula, accounts, [], units)
   require formula.shape == :in_full or favors_smaller == formula.caps_losses()
   claim round_promises.are_rounded(
     claims,
@@ -383,7 +382,7 @@ proof fn top_ups_are_rounded(
   // Payments in full have no remainders, and so no ties.
   prove every i in 0..claims.size {
     formula.shape != :in_full
-      or not rounding.payment(formula, i, accounts[i], units[i]).is_rounded_up()
+      or not rounding.payment(formula, i, accounts[i], accounts[i].owed(), units[i]).is_rounded_up()
   }
 }
 
@@ -414,13 +413,13 @@ pub proof fn too_little_is_rounded(
     favors_smaller,
   )
 
-  stops = stops_of(division, accounts)
+  stops = dues_of(division, accounts)
   exact = round_promises.stopped_top_ups(paid, awards, shares)
   dues_are_the_same(division, claims, paid, accounts, awards)
   prove every i in 0..claims.size {
     is_same(
       stopped_top_up(paid[i], awards[i], shares[i]),
-      accounts[i].top_up_to(stops[i], formula),
+      top_up_to(formula, accounts[i], stops[i]),
       formula.scale(),
     )
   } by {
@@ -436,7 +435,7 @@ pub proof fn too_little_is_rounded(
   )
   prove every level: Formula {
     if takes_the_money(level, accounts, stops, new_money, rule)
-        and rounding.are_rounded_up_to(level, accounts, stops, units) {
+        and rounding.are_rounded(level, accounts, stops, units) {
       round_promises.are_rounded(claims, exact, units, favors_smaller)
     }
   } by {
@@ -446,25 +445,21 @@ pub proof fn too_little_is_rounded(
   }
 }
 
-spec fn cost_up_to(formula: Formula, accounts: [Account], stops: [Account]) -> Ratio {
-  ratio(scaled_cost(formula, accounts) - scaled_cost(formula, stops), formula.scale())
+spec fn cost_up_to(formula: Formula, accounts: [Account], stops: [Int]) -> Ratio {
+  ratio(scaled_cost_up_to(formula, accounts, stops), formula.scale())
 }
 
 proof fn same_stopped_top_up(
   formula: Formula,
   account: Account,
-  stop: Account,
+  stop: Int,
   award: Fraction,
   share: Fraction,
 ) {
-  most = stop.paid - account.paid
-
-  require stop.claimed == account.claimed, most == due(account.paid, award)
-  require share.value().equals(formula.value(account.claimed))
-
+  require stop == due(account.paid, award), share.value().equals(formula.value(account.claimed))
   claim is_same(
     stopped_top_up(account.paid, award, share),
-    account.top_up_to(stop, formula),
+    top_up_to(formula, account, stop),
     formula.scale(),
   )
 
@@ -473,8 +468,8 @@ proof fn same_stopped_top_up(
   scaled.same_order(
     round_promises.top_up(account.paid, share),
     account.scaled_top_up(formula),
-    whole(most),
-    most * scale,
+    whole(stop),
+    stop * scale,
     scale,
   )
 }
@@ -483,7 +478,7 @@ proof fn same_stopped_cost(
   formula: Formula,
   paid: [Int],
   accounts: [Account],
-  stops: [Account],
+  stops: [Int],
   awards: [Fraction],
   shares: [Fraction],
 ) {
@@ -492,7 +487,7 @@ proof fn same_stopped_cost(
     awards.size == paid.size,
     shares.size == paid.size
   require every i in 0..paid.size {
-    stopped_top_up(paid[i], awards[i], shares[i]).equals(accounts[i].top_up_to(stops[i], formula))
+    stopped_top_up(paid[i], awards[i], shares[i]).equals(top_up_to(formula, accounts[i], stops[i]))
   }
 
   claim stopped_cost(paid, awards, shares).equals(cost_up_to(formula, accounts, stops))
@@ -511,7 +506,7 @@ proof fn same_stopped_cost(
       stopped_cost(paid[..last], awards[..last], shares[..last]),
       cost_up_to(formula, accounts[..last], stops[..last]).top,
       stopped_top_up(paid[last], awards[last], shares[last]),
-      accounts[last].top_up_to(stops[last], formula).top,
+      top_up_to(formula, accounts[last], stops[last]).top,
       formula.scale(),
     )
   }
@@ -524,7 +519,7 @@ proof fn any_such_level_will_do(
   claims: [Int],
   paid: [Int],
   accounts: [Account],
-  stops: [Account],
+  stops: [Int],
   new_money: Int,
   exact: [Ratio],
   units: [Int],
@@ -532,15 +527,15 @@ proof fn any_such_level_will_do(
   require are_opened(claims, paid, accounts), are_stops(accounts, stops), exact.size == claims.size
   require formula.suits(rule), cost_up_to(formula, accounts, stops).equals(whole(new_money))
   require level.suits(rule), cost_up_to(level, accounts, stops).equals(whole(new_money))
-  require rounding.are_rounded_up_to(level, accounts, stops, units)
+  require rounding.are_rounded(level, accounts, stops, units)
   require every i in 0..claims.size {
-    is_same(exact[i], accounts[i].top_up_to(stops[i], formula), formula.scale())
+    is_same(exact[i], top_up_to(formula, accounts[i], stops[i]), formula.scale())
   }
 
   claim round_promises.are_rounded(claims, exact, units, level.caps_losses())
 
-  same = range_list(0, claims.size).map(i => accounts[i].top_up_to(stops[i], level))
-  prove every i in 0..claims.size { same[i] == accounts[i].top_up_to(stops[i], level) }
+  same = range_list(0, claims.size).map(i => top_up_to(level, accounts[i], stops[i]))
+  prove every i in 0..claims.size { same[i] == top_up_to(level, accounts[i], stops[i]) }
   prove every i in 0..claims.size { is_same(exact[i], same[i], level.scale()) } by {
     stopped_cost_decides(rule, accounts, stops, formula, level, i)
     stopped_cost_decides(rule, accounts, stops, level, formula, i)
@@ -553,7 +548,7 @@ proof fn any_such_level_will_do(
 proof fn stopped_cost_decides(
   rule: Rule,
   accounts: [Account],
-  stops: [Account],
+  stops: [Int],
   less: Formula,
   more: Formula,
   at: Int,
@@ -573,18 +568,18 @@ proof fn stopped_cost_decides(
   }
 }
 
-spec fn stays_or_rises(from: Formula, to: Formula, account: Account, stop: Account) -> Bool {
-  account.top_up_to(stop, from).is_at_most(account.top_up_to(stop, to))
+spec fn stays_or_rises(from: Formula, to: Formula, account: Account, stop: Int) -> Bool {
+  top_up_to(from, account, stop).is_at_most(top_up_to(to, account, stop))
 }
 
-proof fn stopping_keeps_order(from: Formula, to: Formula, account: Account, stop: Account) {
-  require stop.claimed == account.claimed, stop.paid >= account.paid
+proof fn stopping_keeps_order(from: Formula, to: Formula, account: Account, stop: Int) {
+  require stop >= 0
   claim if from.value(account.claimed).is_at_most(to.value(account.claimed)) {
     stays_or_rises(from, to, account, stop)
   }
 
   (a, b) = (from.value(account.claimed), to.value(account.claimed))
-  clamping_keeps_order(a, b, account.paid, stop.paid)
+  clamping_keeps_order(a, b, account.paid, account.paid + stop)
 }
 
 // How much of the stretch from low to high an award covers.
@@ -611,7 +606,7 @@ proof fn stopped_costs_compare(
   from: Formula,
   to: Formula,
   accounts: [Account],
-  stops: [Account],
+  stops: [Int],
   at: Int,
 ) {
   (before, after) = (cost_up_to(from, accounts, stops), cost_up_to(to, accounts, stops))
@@ -629,10 +624,10 @@ proof fn stopped_costs_compare(
     stopped_costs_compare(from, to, accounts[..last], stops[..last], at)
     totals_compare(
       cost_up_to(from, accounts[..last], stops[..last]),
-      accounts[last].top_up_to(stops[last], from),
+      top_up_to(from, accounts[last], stops[last]),
       before,
       cost_up_to(to, accounts[..last], stops[..last]),
-      accounts[last].top_up_to(stops[last], to),
+      top_up_to(to, accounts[last], stops[last]),
       after,
     )
   }

@@ -10,40 +10,13 @@ spec fn stands_for(formula: Formula, claimed: Int, top: Int, part: Part) -> Bool
     and part.priority == if formula.caps_losses() { -claimed } else { claimed }
 }
 
-spec fn is_split(formula: Formula, account: Account, part: Part) -> Bool {
-  stands_for(formula, account.claimed, account.scaled_top_up(formula), part)
+spec fn is_split(formula: Formula, account: Account, stop: Int, part: Part) -> Bool {
+  stands_for(formula, account.claimed, top_up_to(formula, account, stop).top, part)
 }
 
-spec fn cut_off(part: Part, most: Int, stopped: Part) -> Bool {
-  stopped.claimant == part.claimant
-    and stopped.priority == part.priority
-    and if part.units < most {
-      stopped == part
-    } else {
-      stopped.units == most and stopped.remainder == 0
-    }
-}
-
-spec fn is_split_up_to(formula: Formula, account: Account, stop: Account, stopped: Part) -> Bool {
-  any part: Part {
-    is_split(formula, account, part) and cut_off(part, stop.paid - account.paid, stopped)
-  }
-}
-
-spec fn are_split_up_to(
-  formula: Formula,
-  accounts: [Account],
-  stops: [Account],
-  parts: [Part],
-) -> Bool {
-  parts.size == accounts.size and stops.size == accounts.size and every i in 0..accounts.size {
-    parts[i].claimant == i and is_split_up_to(formula, accounts[i], stops[i], parts[i])
-  }
-}
-
-spec fn are_split(formula: Formula, accounts: [Account], parts: [Part]) -> Bool {
-  parts.size == accounts.size and every i in 0..accounts.size {
-    parts[i].claimant == i and is_split(formula, accounts[i], parts[i])
+spec fn are_split(formula: Formula, accounts: [Account], stops: [Int], parts: [Part]) -> Bool {
+  are_stops(accounts, stops) and parts.size == accounts.size and every i in 0..accounts.size {
+    parts[i].claimant == i and is_split(formula, accounts[i], stop_at(accounts, stops, i), parts[i])
   }
 }
 
@@ -72,38 +45,21 @@ spec fn are_handed_out(parts: [Part], first_without: Part, awards: [Int]) -> Boo
 proof fn splits_can_be_handed_out(
   formula: Formula,
   accounts: [Account],
+  stops: [Int],
   parts: [Part],
   payable: Int,
 ) {
-  require are_split(formula, accounts, parts), can_be_rounded(formula, accounts, payable)
+  require are_split(formula, accounts, stops, parts)
+  require can_be_rounded(formula, accounts, stops, payable)
   claim can_be_handed_out(parts, payable)
 
-  parts_add_up(formula, accounts, parts)
+  parts_add_up(formula, accounts, stops, parts)
   remainders_make_the_spare_units(parts, payable - parts.sum(part => part.units), formula.scale())
   prove every i in 0..parts.size {
     parts[i].units >= 0 and (parts[i].remainder == 0 or parts[i].units < accounts[i].owed())
   } by {
-    has_room_to_round_up(formula, accounts[i], parts[i])
+    has_room_to_round_up(formula, accounts[i], stop_at(accounts, stops, i), parts[i])
   }
-}
-
-proof fn stopped_splits_can_be_handed_out(
-  formula: Formula,
-  accounts: [Account],
-  stops: [Account],
-  parts: [Part],
-  payable: Int,
-) {
-  require are_split_up_to(formula, accounts, stops, parts), are_stops(accounts, stops)
-  require scaled_cost(formula, accounts) - scaled_cost(formula, stops) == payable * formula.scale()
-  claim can_be_handed_out(parts, payable)
-
-  prove every i in 0..parts.size { is_stopped(formula, accounts[i], stops[i], parts[i]) } by {
-    split_is_stopped(formula, accounts[i], stops[i], parts[i])
-  }
-
-  stopped_parts_add_up(formula, accounts, stops, parts)
-  remainders_make_the_spare_units(parts, payable - parts.sum(part => part.units), formula.scale())
 }
 
 proof fn remainders_make_the_spare_units(parts: [Part], spare: Int, scale: Int) {
@@ -131,52 +87,18 @@ proof fn remainders_are_less_than_units(parts: [Part], scale: Int) {
   }
 }
 
-proof fn parts_add_up(formula: Formula, accounts: [Account], parts: [Part]) {
-  require are_split(formula, accounts, parts)
-  claim scaled_cost(formula, accounts)
+proof fn parts_add_up(formula: Formula, accounts: [Account], stops: [Int], parts: [Part]) {
+  require are_split(formula, accounts, stops, parts)
+  claim scaled_cost_up_to(formula, accounts, stops)
     == parts.sum(part => part.units) * formula.scale() + parts.sum(part => part.remainder)
-  claim whole_cost(formula, accounts) == parts.sum(part => part.units)
+  claim if stops.size == 0 {
+    whole_cost(formula, accounts) == parts.sum(part => part.units)
+  }
 
   if parts.size > 0 {
     last = parts.size - 1
-    parts_add_up(formula, accounts[..last], parts[..last])
-    has_room_to_round_up(formula, accounts[last], parts[last])
-  }
-}
-
-spec fn is_stopped(formula: Formula, account: Account, stop: Account, part: Part) -> Bool {
-  most = stop.paid - account.paid
-  stands_for(formula, account.claimed, account.top_up_to(stop, formula).top, part)
-    and 0 <= part.units <= most
-    and (part.remainder == 0 or part.units < most)
-}
-
-proof fn split_is_stopped(formula: Formula, account: Account, stop: Account, stopped: Part) {
-  require stop.claimed == account.claimed, stop.paid >= account.paid
-  require is_split_up_to(formula, account, stop, stopped)
-  claim is_stopped(formula, account, stop, stopped)
-
-  prove every part: Part {
-    if is_split(formula, account, part) and cut_off(part, stop.paid - account.paid, stopped) {
-      is_stopped(formula, account, stop, stopped)
-    }
-  }
-}
-
-proof fn stopped_parts_add_up(
-  formula: Formula,
-  accounts: [Account],
-  stops: [Account],
-  parts: [Part],
-) {
-  require parts.size == accounts.size, stops.size == accounts.size
-  require every i in 0..parts.size { is_stopped(formula, accounts[i], stops[i], parts[i]) }
-  claim scaled_cost(formula, accounts) - scaled_cost(formula, stops)
-    == parts.sum(part => part.units) * formula.scale() + parts.sum(part => part.remainder)
-
-  if parts.size > 0 {
-    last = parts.size - 1
-    stopped_parts_add_up(formula, accounts[..last], stops[..last], parts[..last])
+    parts_add_up(formula, accounts[..last], stops[..min(stops.size, last)], parts[..last])
+    has_room_to_round_up(formula, accounts[last], stop_at(accounts, stops, last), parts[last])
   }
 }
 
@@ -196,10 +118,10 @@ proof fn queue_is_served(parts: [Part], queue: [Part], spare: Int) {
   }
 }
 
-proof fn has_room_to_round_up(formula: Formula, account: Account, part: Part) {
-  require is_split(formula, account, part)
-  claim part.remainder == 0 or part.units < account.owed()
-  claim 0 <= part.units == whole_top_up(formula, account)
+proof fn has_room_to_round_up(formula: Formula, account: Account, stop: Int, part: Part) {
+  require stop >= 0, is_split(formula, account, stop, part)
+  claim 0 <= part.units <= stop and (part.remainder == 0 or part.units < stop)
+  claim if stop == account.owed() { part.units == whole_top_up(formula, account) }
 }
 
 proof fn rounding_keeps_the_total(parts: [Part], first_without: Part, awards: [Int]) {
@@ -213,154 +135,56 @@ proof fn rounding_keeps_the_total(parts: [Part], first_without: Part, awards: [I
   }
 }
 
-proof fn splits_are_rounded(formula: Formula, accounts: [Account], parts: [Part], awards: [Int]) {
-  require are_split(formula, accounts, parts)
-  require any first_without: Part { are_handed_out(parts, first_without, awards) }
-  claim are_rounded(formula, accounts, awards)
-
-  prove every first_without: Part {
-    if are_handed_out(parts, first_without, awards) { are_rounded(formula, accounts, awards) }
-  } by {
-    rounding_is_fair(formula, accounts, parts, first_without, awards)
-    rounding_follows_the_queue(formula, accounts, parts, first_without, awards)
-  }
-}
-
-proof fn stopped_splits_are_rounded(
+proof fn splits_are_rounded(
   formula: Formula,
   accounts: [Account],
-  stops: [Account],
+  stops: [Int],
   parts: [Part],
   awards: [Int],
 ) {
-  require are_split_up_to(formula, accounts, stops, parts), are_stops(accounts, stops)
+  require are_split(formula, accounts, stops, parts)
   require any first_without: Part { are_handed_out(parts, first_without, awards) }
-  claim are_rounded_up_to(formula, accounts, stops, awards)
+  claim are_rounded(formula, accounts, stops, awards)
 
   prove every first_without: Part {
     if are_handed_out(parts, first_without, awards) {
-      are_rounded_up_to(formula, accounts, stops, awards)
+      are_rounded(formula, accounts, stops, awards)
     }
   } by {
-    stopped_rounding_is_fair(formula, accounts, stops, parts, first_without, awards)
-  }
-}
-
-proof fn stopped_rounding_is_fair(
-  formula: Formula,
-  accounts: [Account],
-  stops: [Account],
-  parts: [Part],
-  first_without: Part,
-  awards: [Int],
-) {
-  require are_split_up_to(formula, accounts, stops, parts), are_stops(accounts, stops)
-  require are_handed_out(parts, first_without, awards)
-  claim are_rounded_up_to(formula, accounts, stops, awards)
-
-  prove every i in 0..parts.size {
-    is_stopped(formula, accounts[i], stops[i], parts[i])
-      and promises.is_rounding(awards[i], accounts[i].top_up_to(stops[i], formula))
-  } by {
-    split_is_stopped(formula, accounts[i], stops[i], parts[i])
-  }
-
-  prove every i in 0..parts.size {
-    every j in 0..parts.size {
-      payment_up_to(formula, i, accounts[i], stops[i], awards[i]).waits_its_turn(
-        payment_up_to(formula, j, accounts[j], stops[j], awards[j]),
-        formula.caps_losses(),
-      )
-    }
-  } by {
-    parts_wait_their_turn(
-      formula,
-      payment_up_to(formula, i, accounts[i], stops[i], awards[i]),
-      parts[i],
-      payment_up_to(formula, j, accounts[j], stops[j], awards[j]),
-      parts[j],
-      first_without,
-    )
-  }
-
-  prove every i in 0..parts.size {
-    every j in 0..parts.size {
-      if is_in_order(stops[i], stops[j]) {
-        stay_in_order(accounts[i], awards[i], accounts[j], awards[j])
-      }
-    }
-  } by {
-    stopped_splits_are_in_order(
-      formula,
-      accounts[i],
-      stops[i],
-      parts[i],
-      accounts[j],
-      stops[j],
-      parts[j],
-      first_without,
-    )
-  }
-}
-
-// Each total is the lesser of its stop and what it would have been, and both of those are in order.
-proof fn stopped_splits_are_in_order(
-  formula: Formula,
-  smaller: Account,
-  smaller_stop: Account,
-  a: Part,
-  larger: Account,
-  larger_stop: Account,
-  b: Part,
-  first_without: Part,
-) {
-  (to_a, to_b) = (rounded(a, first_without), rounded(b, first_without))
-
-  require smaller_stop.claimed == smaller.claimed, larger_stop.claimed == larger.claimed
-  require is_in_order(smaller_stop, larger_stop)
-  require is_split_up_to(formula, smaller, smaller_stop, a),
-    is_split_up_to(formula, larger, larger_stop, b)
-  require a.remainder > 0 or not goes_before(a, first_without)
-  require b.remainder > 0 or not goes_before(b, first_without)
-
-  claim stay_in_order(smaller, to_a, larger, to_b)
-
-  prove every mine: Part, theirs: Part {
-    if is_split(formula, smaller, mine)
-        and cut_off(mine, smaller_stop.paid - smaller.paid, a)
-        and is_split(formula, larger, theirs)
-        and cut_off(theirs, larger_stop.paid - larger.paid, b) {
-      stay_in_order(smaller, to_a, larger, to_b)
-    }
-  } by {
-    splits_are_in_order(formula, smaller, mine, larger, theirs, first_without)
+    rounding_is_fair(formula, accounts, stops, parts, first_without, awards)
+    rounding_follows_the_queue(formula, accounts, stops, parts, first_without, awards)
   }
 }
 
 proof fn rounding_is_fair(
   formula: Formula,
   accounts: [Account],
+  stops: [Int],
   parts: [Part],
   first_without: Part,
   awards: [Int],
 ) {
-  require are_split(formula, accounts, parts)
-  require every part in parts { part.remainder > 0 or not goes_before(part, first_without) }
-  require awards.size == parts.size
-  require every i in 0..parts.size { awards[i] == rounded(parts[i], first_without) }
+  require are_split(formula, accounts, stops, parts), are_handed_out(parts, first_without, awards)
   claim every i in 0..accounts.size {
-    0 <= awards[i] <= accounts[i].owed()
-      and promises.is_rounding(awards[i], accounts[i].top_up(formula))
+    stop = stop_at(accounts, stops, i)
+    0 <= awards[i] <= stop
+      and promises.is_rounding(awards[i], top_up_to(formula, accounts[i], stop))
+  } by {
+    has_room_to_round_up(formula, accounts[i], stop_at(accounts, stops, i), parts[i])
   }
 
-  claim keep_order(accounts, awards)
+  claim keep_order(accounts, stops, awards)
 
-  prove every i in 0..accounts.size {
-    every j in 0..accounts.size {
-      stay_in_order(accounts[i], awards[i], accounts[j], awards[j])
+  prove every i, a in accounts {
+    every j, b in accounts {
+      if is_in_order(a, 0, b, 0)
+          and is_in_order(a, stop_at(accounts, stops, i), b, stop_at(accounts, stops, j)) {
+        is_in_order(a, awards[i], b, awards[j])
+      }
     }
   } by {
-    splits_are_in_order(formula, accounts[i], parts[i], accounts[j], parts[j], first_without)
+    (stop_a, stop_b) = (stop_at(accounts, stops, i), stop_at(accounts, stops, j))
+    splits_are_in_order(formula, a, stop_a, parts[i], b, stop_b, parts[j], first_without)
   }
 }
 
@@ -369,24 +193,26 @@ proof fn rounding_is_fair(
 proof fn splits_are_in_order(
   formula: Formula,
   smaller: Account,
+  stop_a: Int,
   a: Part,
   larger: Account,
+  stop_b: Int,
   b: Part,
   first_without: Part,
 ) {
-  require is_split(formula, smaller, a), is_split(formula, larger, b)
+  require stop_a >= 0, is_split(formula, smaller, stop_a, a)
+  require stop_b >= 0, is_split(formula, larger, stop_b, b)
+  require is_in_order(smaller, 0, larger, 0), is_in_order(smaller, stop_a, larger, stop_b)
   require a.remainder > 0 or not goes_before(a, first_without)
   require b.remainder > 0 or not goes_before(b, first_without)
-  claim stay_in_order(smaller, rounded(a, first_without), larger, rounded(b, first_without))
-
-  if smaller.claimed >= larger.claimed
-      or smaller.paid > larger.paid
-      or smaller.owed() > larger.owed() {
-    return
-  }
+  claim is_in_order(smaller, rounded(a, first_without), larger, rounded(b, first_without))
 
   scale = formula.scale()
   awards_are_in_order(formula, smaller.claimed, larger.claimed)
+  scaling_keeps_order(smaller.paid, larger.paid, scale)
+  scaling_keeps_order(smaller.owed(), larger.owed(), scale)
+  scaling_keeps_order(smaller.paid + stop_a, larger.paid + stop_b, scale)
+  scaling_keeps_order(smaller.owed() - stop_a, larger.owed() - stop_b, scale)
   scaling_keeps_order(smaller.paid + a.units, larger.paid + b.units, scale)
   scaling_keeps_order(smaller.owed() - a.units, larger.owed() - b.units, scale)
 
@@ -416,28 +242,24 @@ pub proof fn awards_are_in_order(formula: Formula, smaller: Int, larger: Int) {
 proof fn rounding_follows_the_queue(
   formula: Formula,
   accounts: [Account],
+  stops: [Int],
   parts: [Part],
   first_without: Part,
   awards: [Int],
 ) {
-  require are_split(formula, accounts, parts), awards.size == parts.size
-  require every i in 0..parts.size { awards[i] == rounded(parts[i], first_without) }
-  claim are_served_in_order(formula, accounts, awards)
+  require are_split(formula, accounts, stops, parts), are_handed_out(parts, first_without, awards)
+  claim are_served_in_order(formula, accounts, stops, awards)
 
   prove every i in 0..accounts.size {
     every j in 0..accounts.size {
-      payment(formula, i, accounts[i], awards[i])
-        .waits_its_turn(payment(formula, j, accounts[j], awards[j]), formula.caps_losses())
+      mine = payment(formula, i, accounts[i], stop_at(accounts, stops, i), awards[i])
+      theirs = payment(formula, j, accounts[j], stop_at(accounts, stops, j), awards[j])
+      mine.waits_its_turn(theirs, formula.caps_losses())
     }
   } by {
-    parts_wait_their_turn(
-      formula,
-      payment(formula, i, accounts[i], awards[i]),
-      parts[i],
-      payment(formula, j, accounts[j], awards[j]),
-      parts[j],
-      first_without,
-    )
+    mine = payment(formula, i, accounts[i], stop_at(accounts, stops, i), awards[i])
+    theirs = payment(formula, j, accounts[j], stop_at(accounts, stops, j), awards[j])
+    parts_wait_their_turn(formula, mine, parts[i], theirs, parts[j], first_without)
   }
 }
 
@@ -474,7 +296,7 @@ pub proof fn first_awards_are_fair(
   accounts: [Account],
   awards: [Int],
 ) {
-  require are_rounded(formula, accounts, awards), accounts.size == claims.size
+  require are_rounded(formula, accounts, [], awards), accounts.size == claims.size
   require every i in 0..claims.size { accounts[i].claimed == claims[i] and accounts[i].paid == 0 }
   claim promises.whole_awards_are_fair(claims, awards)
 }
@@ -489,7 +311,7 @@ pub proof fn awards_are_rounded(
   awards: [Int],
 ) {
   require formula.shape == :in_full or favors_smaller == formula.caps_losses()
-  require formula.gives(claims, exact), are_rounded(formula, accounts, awards)
+  require formula.gives(claims, exact), are_rounded(formula, accounts, [], awards)
   require accounts.size == claims.size
   require every i in 0..claims.size { accounts[i].claimed == claims[i] and accounts[i].paid == 0 }
   claim every i in 0..claims.size { promises.is_rounding(awards[i], exact[i].value()) }
@@ -507,7 +329,7 @@ proof fn spare_units_go_in_order(
   awards: [Int],
 ) {
   require formula.shape == :in_full or favors_smaller == formula.caps_losses()
-  require are_top_ups(formula, accounts, exact), are_served_in_order(formula, accounts, awards)
+  require are_top_ups(formula, accounts, exact), are_served_in_order(formula, accounts, [], awards)
   require claims.size == accounts.size,
     every i in 0..claims.size {
       claims[i] == accounts[i].claimed and awards[i] <= accounts[i].owed()
@@ -542,8 +364,8 @@ proof fn turns_carry_over(
   b: Payment,
   favors_smaller: Bool,
 ) {
-  mine = payment(formula, a.claimant, my_account, a.paid)
-  theirs = payment(formula, b.claimant, their_account, b.paid)
+  mine = payment(formula, a.claimant, my_account, my_account.owed(), a.paid)
+  theirs = payment(formula, b.claimant, their_account, their_account.owed(), b.paid)
 
   require a.exact.bottom > 0, a.exact.equals(mine.exact), a.claimed == mine.claimed
   require b.exact.bottom > 0, b.exact.equals(theirs.exact), b.claimed == theirs.claimed

@@ -211,7 +211,7 @@ proof fn totals_are_rounded(
   awards: [Int],
 ) {
   require formula.shape == :in_full or favors_smaller == formula.caps_losses()
-  require rounding.are_rounded(formula, accounts, units)
+  require rounding.are_rounded(formula, accounts, [], units)
   require are_totals(formula, accounts, exact), are_added(accounts, units, awards)
   require claims.size == accounts.size,
     every i in 0..claims.size { claims[i] == accounts[i].claimed }
@@ -261,22 +261,22 @@ proof fn totals_wait_their_turn(
 ) {
   mine = Payment { ..a, exact: total_after(formula, my_account) }
   theirs = Payment { ..b, exact: total_after(formula, their_account) }
+  my_top_up = Payment { ..a, exact: my_account.top_up(formula), paid: a.paid - my_account.paid }
+  their_top_up = Payment {
+    ..b,
+    exact: their_account.top_up(formula),
+    paid: b.paid - their_account.paid,
+  }
 
   require a.exact.bottom > 0, a.exact.equals(mine.exact), a.claimed == my_account.claimed
   require b.exact.bottom > 0, b.exact.equals(theirs.exact), b.claimed == their_account.claimed
   require a.paid <= a.claimed
   require formula.shape == :in_full or favors_smaller == formula.caps_losses()
-  require rounding.payment(formula, a.claimant, my_account, a.paid - my_account.paid)
-    .waits_its_turn(
-      rounding.payment(formula, b.claimant, their_account, b.paid - their_account.paid),
-      formula.caps_losses(),
-    )
+  require my_top_up.waits_its_turn(their_top_up, formula.caps_losses())
 
   claim a.waits_its_turn(b, favors_smaller)
 
   scale = formula.scale()
-  my_top_up = rounding.payment(formula, a.claimant, my_account, a.paid - my_account.paid)
-  their_top_up = rounding.payment(formula, b.claimant, their_account, b.paid - their_account.paid)
   turns_go_by_remainders(my_top_up, their_top_up, scale, formula.caps_losses())
   turns_go_by_remainders(mine, theirs, scale, favors_smaller)
   rounding.same_turns(mine, a, theirs, b, scale, favors_smaller)
