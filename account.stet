@@ -75,14 +75,6 @@ pub spec fn are_top_ups(formula: Formula, accounts: [Account], payments: [Fracti
     and every i in 0..accounts.size { payments[i].value().equals(accounts[i].top_up(formula)) }
 }
 
-// Whether each stop is the account at its position, as it stands when its top-up has to stop.
-// Accounts that are past the end of the stops have none.
-pub spec fn are_stops(accounts: [Account], stops: [Account]) -> Bool {
-  stops.size <= accounts.size and every i in 0..stops.size {
-    stops[i].claimed == accounts[i].claimed and stops[i].paid >= accounts[i].paid
-  }
-}
-
 pub spec fn sum_claimed(accounts: [Account]) -> Int { accounts.sum(account => account.claimed) }
 
 pub spec fn sum_paid(accounts: [Account]) -> Int { accounts.sum(account => account.paid) }

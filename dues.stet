@@ -18,7 +18,7 @@ import ./proofs/top_ups
 import ./refusal { Refusal }
 import ./round_promises { due, stopped_cost, stopped_top_up, total_due }
 import ./rounding { whole_cost, whole_top_up }
-import ./rounds { depths, depths_of, floors, floors_of }
+import ./rounds { depths, depths_of, floors, floors_of, paid_mark, starts_of }
 import ./rules { Formula, Rule, Shape }
 import ./stops { are_stops, room_below_half, scaled_cost_up_to, sum_room, top_up_to, total_room }
 
@@ -75,7 +75,8 @@ fn solve(accounts: [Account], dues: [Int], new_money: Int, rule: Rule) -> Formul
   (shape, level): (Shape, Level) = match rule {
     :equal_awards => (:capped_award, gains(accounts, stops, 1).level(new_money))
     :equal_losses => (:capped_loss, losses(accounts, stops, 1).level(missing))
-    :proportional => (:proportion, lineup.level(accounts, stops, new_money))
+    :proportional =>
+      (:proportion, lineup.level(accounts.map(paid_mark), stops.map(paid_mark), new_money))
     :contested_garment => {
       // As in an exact round, the level is only past half of the total if it has to be.
       first_halves = gains(accounts, stops, 2)

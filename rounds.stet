@@ -12,7 +12,7 @@ import ./band { Band }
 import ./fraction { Fraction, Ratio, ratio }
 import ./halves { Parts, from_parts, in_parts }
 import ./ladder { Ladder, Level, held }
-import ./lineup { Lineup, lack }
+import ./lineup { Lineup, Mark, lack }
 import ./promises { whole }
 import ./proofs/scaled
 import ./proofs/top_ups { cost_of, excess, excess_keeps_order, same_comparison, sums_compare }
@@ -74,7 +74,7 @@ fn break_evens(accounts: [Account], rule: Rule) -> List<Fraction> {
       accounts.map(account => even_in_losses(ladder, 1, owed, account))
     }
     :proportional => {
-      line = Lineup.new(accounts)
+      line = Lineup.new(accounts.map(paid_mark))
       accounts.map(account => even_in_proportion(line, account))
     }
     :contested_garment => {
@@ -112,10 +112,10 @@ fn even_in_losses(ladder: Ladder, parts: Parts, owed: i128, account: Account) ->
 fn even_in_proportion(line: Lineup, account: Account) -> Fraction {
   claim account.claimed == 0
     or result.value()
-      .equals(ratio(lack(line.accounts, account.paid, account.claimed), account.claimed))
+      .equals(ratio(lack(line.marks, account.paid, account.claimed), account.claimed))
 
   if account.claimed == 0 { return Fraction.from_int(0) }
-  fraction.reduced(line.scaled_amount_at(account), Integer.from_int(account.claimed))
+  fraction.reduced(line.scaled_amount_at(paid_mark(account)), Integer.from_int(account.claimed))
 }
 
 // A claim that's exactly half paid only moves on once losses are equalized.
@@ -151,7 +151,7 @@ pub fn solve(accounts: [Account], new_money: Int, rule: Rule) -> Formula fails R
     _ if missing <= 0 => (:in_full, Level { top: Integer.from_int(0), bottom: one })
     :equal_awards => (:capped_award, gains(accounts, 1).level(new_money))
     :equal_losses => (:capped_loss, losses(accounts, 1).level(Integer.from_i128(missing), one))
-    :proportional => (:proportion, lineup.level(accounts, [], new_money))
+    :proportional => (:proportion, lineup.level(accounts.map(paid_mark), [], new_money))
     :contested_garment => {
       // Money that just fills the half claims can stand for a range of supplies. The level is the
       // lowest of them, so it isn't past half of the total, and ties go to the larger claim.
@@ -206,6 +206,10 @@ fn losses(accounts: [Account], parts: Parts) -> Ladder {
 
   proof vessels_add_up(accounts, parts)
   Ladder.new(depths(accounts, parts))
+}
+
+pub fn paid_mark(account: Account) -> Mark {
+  Mark { claimed: account.claimed, units: account.paid }
 }
 
 // Returns how much of each claim's vessel is filled by what has been paid.

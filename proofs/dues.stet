@@ -56,10 +56,10 @@ proof fn level_takes_the_money(
   missing = sum_owed(accounts) - sum_owed(stops) - new_money
   parts = if formula.shape is :half_capped_award | :half_capped_loss { 2 } else { 1 }
 
-  require stops.size == accounts.size, account.are_stops(accounts, stops)
+  require stops.size == accounts.size, claims_of(stops) == claims_of(accounts)
   require match formula.shape {
     :in_full => false
-    :proportion => room(accounts, stops, top, bottom) == new_money * bottom
+    :proportion => room(starts_of(accounts), starts_of(stops), top, bottom) == new_money * bottom
     :capped_award => gains_hold(accounts, stops, 1, top, bottom) == new_money * bottom
     :half_capped_award => gains_hold(accounts, stops, 2, top, bottom) == 2 * new_money * bottom
     :capped_loss => losses_hold(accounts, stops, 1, top, bottom) == missing * bottom
@@ -82,7 +82,9 @@ proof fn vessels_add_up(accounts: [Account], stops: [Account], parts: Int) {
   lost = depths_of(accounts, parts).sum() - depths_of(stops, parts).sum()
   dues = sum_owed(accounts) - sum_owed(stops)
 
-  require stops.size == accounts.size, account.are_stops(accounts, stops), parts == 1 or parts == 2
+  require stops.size == accounts.size,
+    claims_of(stops) == claims_of(accounts),
+    parts == 1 or parts == 2
 
   claim gained == if parts == 1 { dues } else { short_of_half(accounts) - short_of_half(stops) }
   claim lost == if parts == 1 { dues } else { 2 * dues - gained }

@@ -10,6 +10,10 @@ pub spec fn depths_of(accounts: [Account], parts: Int) -> [Int] {
   accounts.map(account => min(account.owed() * parts, account.claimed))
 }
 
+pub spec fn starts_of(accounts: [Account]) -> [Mark] {
+  accounts.map(account => Mark { claimed: account.claimed, units: account.paid })
+}
+
 // What the accounts are paid if awards are capped at top / bottom, times bottom and parts.
 spec fn gained(accounts: [Account], parts: Int, top: Int, bottom: Int) -> Int {
   accounts.sum(
@@ -46,7 +50,9 @@ proof fn level_takes_the_money(formula: Formula, accounts: [Account], new_money:
   ceilings = held(claims_of(accounts), top, bottom)
 
   require (formula.shape == :in_full) == (missing <= 0)
-  require if formula.shape == :proportion { lack(accounts, top, bottom) == new_money * bottom }
+  require if formula.shape == :proportion {
+    lack(starts_of(accounts), top, bottom) == new_money * bottom
+  }
 
   require if formula.shape == :capped_award {
     ceilings - held(floors_of(accounts, 1), top, bottom) == new_money * bottom
@@ -115,7 +121,7 @@ pub proof fn cost_by_shape(formula: Formula, accounts: [Account]) {
 
   claim scaled_cost(formula, accounts) == match formula.shape {
     :in_full => sum_owed(accounts) * bottom
-    :proportion => lack(accounts, top, bottom)
+    :proportion => lack(starts_of(accounts), top, bottom)
     :capped_award => gained(accounts, 1, top, bottom)
     :half_capped_award => gained(accounts, 2, top, bottom)
     :capped_loss => recovered(accounts, 1, top, bottom)
