@@ -8,7 +8,7 @@ import ./ladder { Ladder, Level, held }
 // which floor goes with which ceiling.
 pub type Band { pub readonly floors: Ladder, pub readonly ceilings: Ladder }
 
-// Each floor has to be no higher than its ceiling.
+// Each floor has to be no higher than its ceiling. With no floors at all, each vessel starts at 0.
 pub fn Band.new(floors: [Int], ceilings: [Int]) -> Band {
   proved require every floor in floors { floor >= 0 }
   proved require every ceiling in ceilings { ceiling >= 0 }
@@ -43,6 +43,11 @@ pub fn Band.level(self, amount: i128) -> Level {
 
   if amount == 0 {
     return Level { top: Integer.from_int(0), bottom: Integer.from_int(1) }
+  }
+
+  // Without floors it's just a ladder, which finds its level in fewer steps.
+  if @floors.rungs.is_empty() {
+    return @ceilings.level(Integer.from_i128(amount), Integer.from_int(1))
   }
 
   var low = 0, high = Int.max_value()

@@ -24,6 +24,13 @@ test "where no vessel is filling, the level is the lowest that takes the amount"
   expect level_text(band, 2) == "10"
 }
 
+test "without floors, the level is where it would be with floors of 0" (sizes: [u8; 4], cut: u8) {
+  ceilings = sizes.map(size => Int(size))
+  amount = ceilings.sum() * cut / 255
+  expect level_text(Band.new([], ceilings), amount)
+    == level_text(Band.new([0; 4], ceilings), amount)
+}
+
 test "the amount at a height is what the vessels hold" (ends: List<(u8, u8)>, height: u8) {
   floors = ends.map(((a, b)) => Int(min(a, b)))
   ceilings = ends.map(((a, b)) => Int(max(a, b)))

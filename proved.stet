@@ -28,6 +28,7 @@ import ./shortfall {
   divide_with_limit, pay_round, pay_round_whole, waits,
 }
 import ./small_claims { raise_the_others, set_aside }
+import ./topping_up
 
 pub proof fn more_supply_never_lowers_an_award(claims: [Int], less: Int, more: Int, rule: Rule) {
   require less <= more
@@ -145,7 +146,7 @@ pub proof fn a_round_tops_everyone_up_to_one_supply(
   if schedule.awards_at(supply) returns awards
       and pay_round(claims, paid, new_money, rule) returns payments
       and open_accounts(claims, paid) returns accounts
-      and rounds.solve(accounts, new_money, rule) returns round {
+      and topping_up.solve(accounts, [], new_money, rule) returns round {
     a_formula_explains(schedule, supply)
     prove every formula: Formula {
       if explains(formula, schedule, supply.value(), awards) { go_by(paid, awards, payments) }
@@ -173,8 +174,8 @@ pub proof fn more_new_money_never_lowers_a_payment(
   if pay_round(claims, paid, less, rule) returns before
       and pay_round(claims, paid, more, rule) returns after
       and open_accounts(claims, paid) returns accounts
-      and rounds.solve(accounts, less, rule) returns first
-      and rounds.solve(accounts, more, rule) returns second {
+      and topping_up.solve(accounts, [], less, rule) returns first
+      and topping_up.solve(accounts, [], more, rule) returns second {
     scaling_keeps_order(
       account.payable(accounts, less),
       account.payable(accounts, more),
@@ -201,7 +202,7 @@ pub proof fn a_payment_starts_when_the_wait_is_over(
   if pay_round(claims, paid, new_money, rule) returns payments
       and waits(claims, paid, rule) returns amounts
       and open_accounts(claims, paid) returns accounts
-      and rounds.solve(accounts, new_money, rule) returns formula
+      and topping_up.solve(accounts, [], new_money, rule) returns formula
       and amounts[claimant] is some(wait) {
     payable = whole(account.payable(accounts, new_money))
     rounds.cost_shows_the_wait(formula, rule, accounts, amounts, claimant, payable)
@@ -568,7 +569,7 @@ pub proof fn the_others_get_a_small_claim_or_their_share_of_one_supply(
       and others.awards_at(level) returns shares
       and set_aside(claims, supply, limit) returns rest
       and raise_the_others(claims, limit, rest.supply) returns some(start)
-      and rounds.solve(start.accounts, start.left, rule) returns round {
+      and topping_up.solve(start.accounts, [], start.left, rule) returns round {
     a_formula_explains(others, level)
     prove every formula: Formula {
       if explains(formula, others, level.value(), shares) {
@@ -694,7 +695,7 @@ pub proof fn a_limit_without_small_claims_changes_nothing(
     if divide_with_limit(claims, supply, limit, rule) returns same
         and set_aside(claims, supply, limit) returns rest
         and raise_the_others(claims, limit, rest.supply) returns some(start)
-        and rounds.solve(start.accounts, start.left, rule) returns formula {
+        and topping_up.solve(start.accounts, [], start.left, rule) returns formula {
       rounding.first_top_ups_are_awards(formula, claims, start.accounts)
       formulas.awards_follow(formula, rule, claims, same)
       growth.awards_grow(rule, claims, whole(supply), whole(supply), same, awards)
@@ -749,8 +750,8 @@ pub proof fn more_supply_never_lowers_an_award_with_a_limit(
       and set_aside(claims, more, limit) returns more_rest
       and raise_the_others(claims, limit, less_rest.supply) returns some(a)
       and raise_the_others(claims, limit, more_rest.supply) returns some(b)
-      and rounds.solve(a.accounts, a.left, rule) returns first
-      and rounds.solve(b.accounts, b.left, rule) returns second {
+      and topping_up.solve(a.accounts, [], a.left, rule) returns first
+      and topping_up.solve(b.accounts, [], b.left, rule) returns second {
     prove a.accounts == b.accounts
     scaling_keeps_order(
       account.payable(a.accounts, a.left),

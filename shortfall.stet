@@ -124,7 +124,7 @@ pub fn divide_whole_with_limit(claims: [Int], supply: Int, limit: Int, rule: Rul
   awards = start.whole_awards(rule)
   proof small_claims.whole_awards_keep_the_promises(claims, supply, limit, start, rule, awards)
   prove if divide_with_limit(claims, supply, limit, rule) returns exact {
-    start.awards(rule) returns same and same == exact
+    start.awards(rule) == exact
   }
 
   awards

@@ -3,7 +3,7 @@
 
 part proofs/small_claims
 
-import ./account { Account, payable, scaled_cost, short_of_half, sum_claimed, sum_paid }
+import ./account { Account, payable, scaled_cost, short_of_half, sum_claimed, sum_paid, total_owed }
 import ./fraction { Fraction, Ratio, ratio }
 import ./limit_promises {
   falls_short, least_award, least_total, place, raised, raised_total, small_total,
@@ -15,8 +15,8 @@ import ./proofs/top_ups { cost_of }
 import ./refusal { Refusal }
 import ./round_promises { compare_alike }
 import ./rounding
-import ./rounds
 import ./rules { Formula, Rule }
+import ./topping_up
 
 // What's left once the small claims are paid. A small claim keeps its position as a claim of 0,
 // which gets nothing and makes no difference to the others.
@@ -48,7 +48,7 @@ pub fn set_aside(claims: [Int], supply: Int, limit: Int) -> Rest fails Refusal {
 }
 
 // The least that each claim may receive, as its amount paid, and the supply that's left after that.
-pub data Start { accounts: List<Account>, left: Int }
+pub data Start { accounts: List<Account>, left: Int } where left >= 0
 
 // `left` is what's left once the small claims are paid. Returns none if that isn't enough.
 pub fn raise_the_others(claims: [Int], limit: Int, left: Int) -> Start? {
@@ -67,24 +67,31 @@ pub fn raise_the_others(claims: [Int], limit: Int, left: Int) -> Start? {
   Start { accounts, left: Int(left - cost) }
 }
 
-pub fn Start.awards(self, rule: Rule) -> List<Fraction> fails Refusal {
-  claim fails == (@left < 0)
-  claim if succeeds and rounds.solve(@accounts, @left, rule) returns formula {
+pub fn Start.awards(self, rule: Rule) -> List<Fraction> {
+  claim if topping_up.solve(@accounts, [], @left, rule) returns formula {
     are_totals(formula, @accounts, result)
   }
 
-  formula = rounds.solve(@accounts, @left, rule)
+  formula = topping_up.solve(@accounts, [], @left, rule)
   @accounts.map(account => topped_up(formula, account))
 }
 
-pub fn Start.whole_awards(self, rule: Rule) -> List<Int> fails Refusal {
-  claim fails == (@left < 0)
-  claim if succeeds and rounds.rounded_payments(@accounts, @left, rule) returns units {
-    are_added(@accounts, units, result)
+pub fn Start.whole_awards(self, rule: Rule) -> List<Int> {
+  claim if @whole_top_ups(rule) returns units { are_added(@accounts, units, result) }
+
+  units = @whole_top_ups(rule)
+  List.filled_by(units.size, i => @accounts[i].paid + units[i])
+}
+
+// Returns the exact top-ups, each rounded up or down.
+pub fn Start.whole_top_ups(self, rule: Rule) -> List<Int> {
+  claim result.sum() == payable(@accounts, @left)
+  claim if topping_up.solve(@accounts, [], @left, rule) returns formula {
+    rounding.are_rounded(formula, @accounts, [], result)
   }
 
-  units = rounds.rounded_payments(@accounts, @left, rule)
-  List.filled_by(units.size, i => @accounts[i].paid + units[i])
+  formula = topping_up.solve(@accounts, [], @left, rule)
+  rounding.round(formula, @accounts, [], Int(min(i128(@left), total_owed(@accounts))))
 }
 
 fn topped_up(formula: Formula, account: Account) -> Fraction {

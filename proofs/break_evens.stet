@@ -47,7 +47,7 @@ proof fn break_even_by_rule(accounts: [Account], rule: Rule, mine: Account) {
   claim break_even(accounts, rule, mine).top == match rule {
     :equal_awards => gained(accounts, 1, mine.paid, 1)
     :equal_losses => recovered(accounts, 1, mine.owed(), 1)
-    :proportional => lack(starts_of(accounts), mine.paid, mine.claimed)
+    :proportional => lack(marks_of(accounts), mine.paid, mine.claimed)
     :contested_garment if is_in_first_half(mine) => gained(accounts, 2, 2 * mine.paid, 1)
     :contested_garment => recovered(accounts, 2, 2 * mine.owed(), 1)
   }

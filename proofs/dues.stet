@@ -25,74 +25,6 @@ proof fn top_ups_add_up(division: Formula, accounts: [Account]) {
   if accounts.size > 0 { top_ups_add_up(division, accounts[..accounts.size - 1]) }
 }
 
-spec fn gains_hold(
-  accounts: [Account],
-  stops: [Account],
-  parts: Int,
-  top: Int,
-  bottom: Int,
-) -> Int {
-  held(floors_of(stops, parts), top, bottom) - held(floors_of(accounts, parts), top, bottom)
-}
-
-spec fn losses_hold(
-  accounts: [Account],
-  stops: [Account],
-  parts: Int,
-  top: Int,
-  bottom: Int,
-) -> Int {
-  held(depths_of(accounts, parts), top, bottom) - held(depths_of(stops, parts), top, bottom)
-}
-
-proof fn level_takes_the_money(
-  formula: Formula,
-  accounts: [Account],
-  stops: [Account],
-  new_money: Int,
-) {
-  top = formula.level.top.value()
-  bottom = formula.level.bottom.value()
-  missing = sum_owed(accounts) - sum_owed(stops) - new_money
-  parts = if formula.shape is :half_capped_award | :half_capped_loss { 2 } else { 1 }
-
-  require stops.size == accounts.size, claims_of(stops) == claims_of(accounts)
-  require match formula.shape {
-    :in_full => false
-    :proportion => room(starts_of(accounts), starts_of(stops), top, bottom) == new_money * bottom
-    :capped_award => gains_hold(accounts, stops, 1, top, bottom) == new_money * bottom
-    :half_capped_award => gains_hold(accounts, stops, 2, top, bottom) == 2 * new_money * bottom
-    :capped_loss => losses_hold(accounts, stops, 1, top, bottom) == missing * bottom
-    :half_capped_loss => losses_hold(accounts, stops, 2, top, bottom) == 2 * missing * bottom
-  }
-
-  claim scaled_cost(formula, accounts) - scaled_cost(formula, stops) == new_money * formula.scale()
-
-  prove claims_of(stops) == claims_of(accounts)
-  rounds.cost_by_shape(formula, accounts)
-  rounds.cost_by_shape(formula, stops)
-  rounds.bands_hold(accounts, parts, top, bottom)
-  rounds.bands_hold(stops, parts, top, bottom)
-  rounds.depths_hold(accounts, parts, top, bottom)
-  rounds.depths_hold(stops, parts, top, bottom)
-}
-
-proof fn vessels_add_up(accounts: [Account], stops: [Account], parts: Int) {
-  gained = floors_of(stops, parts).sum() - floors_of(accounts, parts).sum()
-  lost = depths_of(accounts, parts).sum() - depths_of(stops, parts).sum()
-  dues = sum_owed(accounts) - sum_owed(stops)
-
-  require stops.size == accounts.size,
-    claims_of(stops) == claims_of(accounts),
-    parts == 1 or parts == 2
-
-  claim gained == if parts == 1 { dues } else { short_of_half(accounts) - short_of_half(stops) }
-  claim lost == if parts == 1 { dues } else { 2 * dues - gained }
-
-  rounds.vessels_add_up(accounts, parts)
-  rounds.vessels_add_up(stops, parts)
-}
-
 pub proof fn payments_keep_the_promises(
   claims: [Int],
   paid: [Int],

@@ -64,7 +64,7 @@ pub proof fn awards_keep_the_promises(
 
   require is_start(claims, supply, limit, start), limit >= 0
 
-  claim if rounds.solve(accounts, start.left, rule) returns formula
+  claim if topping_up.solve(accounts, [], start.left, rule) returns formula
       and are_totals(formula, accounts, awards) {
     limit_promises.pay_small_claims(claims, limit, awards)
       and promises.add_up(claims, whole(supply), awards)
@@ -72,7 +72,7 @@ pub proof fn awards_keep_the_promises(
       and promises.keep_order(claims, awards)
   }
 
-  if rounds.solve(accounts, start.left, rule) returns formula
+  if topping_up.solve(accounts, [], start.left, rule) returns formula
       and are_totals(formula, accounts, awards) {
     start_adds_up(claims, supply, limit, start)
     totals_add_up(formula, accounts, awards)
@@ -166,8 +166,8 @@ pub proof fn whole_awards_keep_the_promises(
 
   require is_start(claims, supply, limit, start), limit >= 0
 
-  claim if rounds.solve(accounts, start.left, rule) returns _
-      and rounds.rounded_payments(accounts, start.left, rule) returns units
+  claim if topping_up.solve(accounts, [], start.left, rule) returns _
+      and start.whole_top_ups(rule) returns units
       and are_added(accounts, units, awards) {
     limit_promises.whole_pay_small_claims(claims, limit, awards)
       and awards.sum() == min(supply, claims.sum())
@@ -178,8 +178,8 @@ pub proof fn whole_awards_keep_the_promises(
       }
   }
 
-  if rounds.solve(accounts, start.left, rule) returns formula
-      and rounds.rounded_payments(accounts, start.left, rule) returns units
+  if topping_up.solve(accounts, [], start.left, rule) returns formula
+      and start.whole_top_ups(rule) returns units
       and are_added(accounts, units, awards) {
     start_adds_up(claims, supply, limit, start)
     start_is_in_order(claims, supply, limit, start)
