@@ -11,8 +11,8 @@ import ./promises { whole }
 import ./proofs/scaled
 import ./proofs/top_ups { same_comparison, sums_compare }
 import ./round_promises { least_award }
-import ./rounds { peg_scale }
 import ./rules { Formula, Rule }
+import ./waiting { peg_scale }
 
 pub fn new_money(accounts: [Account], rule: Rule) -> Fraction {
   claim result.value().top >= 0

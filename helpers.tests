@@ -35,3 +35,9 @@ pub fn totals_after_rounds(claims: [Int], amounts: [Int], rule: Rule) -> List<Li
 
   totals
 }
+
+pub fn waits_text(claims: [Int], paid: [Int], rule: Rule) -> Text {
+  shortfall.waits(claims, paid, rule)
+    .map(wait => wait.map(amount => "{amount}") else "none")
+    .join(", ")
+}

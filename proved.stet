@@ -20,7 +20,6 @@ import ./round_promises {
   are_rounded, cost, cover, go_by, is_nothing, stopped_cost, stopped_top_ups, total_due,
 }
 import ./rounding
-import ./rounds
 import ./rules { Formula }
 import ./schedule { a_formula_explains, award_is_on_its_line, explains, line_from }
 import ./shortfall {
@@ -29,6 +28,7 @@ import ./shortfall {
 }
 import ./small_claims { raise_the_others, set_aside }
 import ./topping_up
+import ./waiting
 
 pub proof fn more_supply_never_lowers_an_award(claims: [Int], less: Int, more: Int, rule: Rule) {
   require less <= more
@@ -205,7 +205,7 @@ pub proof fn a_payment_starts_when_the_wait_is_over(
       and topping_up.solve(accounts, [], new_money, rule) returns formula
       and amounts[claimant] is some(wait) {
     payable = whole(account.payable(accounts, new_money))
-    rounds.cost_shows_the_wait(formula, rule, accounts, amounts, claimant, payable)
+    waiting.cost_shows_the_wait(formula, rule, accounts, amounts, claimant, payable)
     scaled.is_transitive(payable, whole(new_money), wait.value())
     top_ups.same_comparison(
       payments[claimant].value(),
@@ -242,7 +242,7 @@ pub proof fn a_wait_is_exact(schedule: Schedule, paid: [Int], claimant: Int, sup
       }
     } by {
       top_ups.same_cost(formula, claims, paid, accounts, awards)
-      rounds.cost_shows_the_wait(formula, rule, accounts, amounts, claimant, cost(paid, awards))
+      waiting.cost_shows_the_wait(formula, rule, accounts, amounts, claimant, cost(paid, awards))
       top_ups.same_comparison(
         award,
         formula.value(claims[claimant]),

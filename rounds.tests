@@ -1,16 +1,10 @@
-import ./helpers { Amount, from_pairs, over, totals_after_rounds }
+import ./helpers { Amount, from_pairs, over, totals_after_rounds, waits_text }
 import ./model
 import ./round_model { Fund, World }
 import ./shortfall { divide, divide_whole, pay_round, pay_round_whole }
 
 fn exact(claims: [Int], paid: [Int], new_money: Int, rule: Rule) -> Text {
   "{pay_round(claims, paid, new_money, rule)}"
-}
-
-fn waits_text(claims: [Int], paid: [Int], rule: Rule) -> Text {
-  shortfall.waits(claims, paid, rule)
-    .map(wait => wait.map(amount => "{amount}") else "none")
-    .join(", ")
 }
 
 // The package doesn't return a round's level, so this is the model's.
@@ -105,12 +99,6 @@ test "with nothing paid, a round is a division" {
   expect pay_round_whole(claims, paid, 200, :equal_losses) == [0, 50, 150]
   expect waits_text(claims, paid, :equal_losses) == "300, 100, 0"
   expect shortfall.catch_up(claims, paid, :equal_losses) == over(0, 1)
-}
-
-test "a claim that's half paid is caught up with long before its wait ends" {
-  (claims, paid) = ([2, 10], [1, 0])
-  expect shortfall.catch_up(claims, paid, :contested_garment) == over(1, 1)
-  expect waits_text(claims, paid, :contested_garment) == "9, 0"
 }
 
 test "two empty lists are valid" {
@@ -215,12 +203,6 @@ test "amounts paid can be as large as claims" {
   most = Int.max_value()
   paid = [most, most - 1, most / 2 + 1, most / 2, each(0, most - 2)]
   expect_sound([most; 5], paid, each(1, most - 1, most), each(Rule.all))
-}
-
-test "a wait can be more than an Int holds" {
-  most = Int.max_value()
-  expect waits_text([most; 4], [most - 1, 0, 0, 0], each(Rule.all))
-    == "27670116110564327418, 0, 0, 0"
 }
 
 test "a first round is a division at any size" (sizes: List<Amount>, supply: Amount, rule: Rule) {

@@ -21,6 +21,7 @@ import ./rules
 import ./schedule
 import ./small_claims
 import ./stages
+import ./waiting
 
 pub type Comparison = comparison.Comparison
 pub type Fraction = fraction.Fraction
@@ -200,7 +201,7 @@ pub fn waits(claims: [Int], paid: [Int], rule: Rule) -> List<Fraction?> fails Re
       and every i in 0..claims.size { (result[i] is none) == (paid[i] == claims[i]) }
   }
 
-  rounds.waits(open_accounts(claims, paid), rule)
+  waiting.waits(open_accounts(claims, paid), rule)
 }
 
 // Returns the least new money at which one division of all the money, old and new, awards everyone

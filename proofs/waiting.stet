@@ -1,8 +1,8 @@
-// Why a break-even is the new money at which an award passes what's been paid. Pegging one claim's
+// Why a wait is the new money at which an award passes what's been paid. Pegging one claim's
 // award to what it has been paid fixes every other award, and a formula is past that point for all
 // of them or for none.
 
-part of rounds
+part of waiting
 
 pub spec fn peg_scale(rule: Rule, mine: Account) -> Int {
   match rule {
@@ -18,7 +18,7 @@ spec fn pegged(rule: Rule, mine: Account, claimed: Int) -> Ratio {
     :equal_awards => min(claimed, mine.paid)
     :equal_losses => claimed - min(claimed, mine.owed())
     :proportional => claimed * mine.paid
-    :contested_garment if is_in_first_half(mine) => min(claimed, 2 * mine.paid)
+    :contested_garment if mine.paid < mine.owed() => min(claimed, 2 * mine.paid)
     :contested_garment => 2 * claimed - min(claimed, 2 * mine.owed())
   }
 
@@ -29,32 +29,20 @@ spec fn pegged_top_up(rule: Rule, mine: Account, other: Account) -> Int {
   excess(pegged(rule, mine, other.claimed), other.paid).top
 }
 
-spec fn break_even(accounts: [Account], rule: Rule, mine: Account) -> Ratio {
+spec fn wait_of(accounts: [Account], rule: Rule, mine: Account) -> Ratio {
   ratio(accounts.sum(other => pegged_top_up(rule, mine, other)), peg_scale(rule, mine))
 }
 
-pub spec fn are_waits(accounts: [Account], rule: Rule, amounts: [Fraction?]) -> Bool {
-  amounts.size == accounts.size and every i in 0..accounts.size {
-    if amounts[i] is some(wait) {
-      accounts[i].owed() > 0 and wait.value().equals(break_even(accounts, rule, accounts[i]))
-    } else {
-      accounts[i].owed() == 0
-    }
-  }
-}
-
-proof fn break_even_by_rule(accounts: [Account], rule: Rule, mine: Account) {
-  claim break_even(accounts, rule, mine).top == match rule {
+proof fn wait_by_rule(accounts: [Account], rule: Rule, mine: Account) {
+  claim wait_of(accounts, rule, mine).top == match rule {
     :equal_awards => gained(accounts, 1, mine.paid, 1)
     :equal_losses => recovered(accounts, 1, mine.owed(), 1)
     :proportional => lack(marks_of(accounts), mine.paid, mine.claimed)
-    :contested_garment if is_in_first_half(mine) => gained(accounts, 2, 2 * mine.paid, 1)
+    :contested_garment if mine.paid < mine.owed() => gained(accounts, 2, 2 * mine.paid, 1)
     :contested_garment => recovered(accounts, 2, 2 * mine.owed(), 1)
   }
 
-  if accounts.size > 0 {
-    break_even_by_rule(accounts[..accounts.size - 1], rule, mine)
-  }
+  if accounts.size > 0 { wait_by_rule(accounts[..accounts.size - 1], rule, mine) }
 }
 
 // Whether my award has passed what I've been paid.
@@ -86,16 +74,16 @@ proof fn awards_pass_together(formula: Formula, rule: Rule, mine: Account, claim
 }
 
 proof fn cost_shows_who_is_past(formula: Formula, rule: Rule, accounts: [Account], mine: Account) {
-  even = break_even(accounts, rule, mine)
+  wait = wait_of(accounts, rule, mine)
   cost = cost_of(formula, accounts)
 
   require accounts.has(mine), formula.suits(rule), mine.owed() > 0
 
-  claim is_past(formula, mine) == not cost.is_at_most(even)
+  claim is_past(formula, mine) == not cost.is_at_most(wait)
 
   if is_past(formula, mine) {
     prove every other in accounts {
-      pegged_top_up(rule, mine, other) * cost.bottom <= other.scaled_top_up(formula) * even.bottom
+      pegged_top_up(rule, mine, other) * cost.bottom <= other.scaled_top_up(formula) * wait.bottom
     } by {
       awards_pass_together(formula, rule, mine, other.claimed)
       excess_keeps_order(
@@ -109,14 +97,14 @@ proof fn cost_shows_who_is_past(formula: Formula, rule: Rule, accounts: [Account
     sums_compare(
       accounts,
       other => pegged_top_up(rule, mine, other),
-      even.bottom,
+      wait.bottom,
       other => other.scaled_top_up(formula),
       cost.bottom,
       mine,
     )
   } else {
     prove every other in accounts {
-      other.scaled_top_up(formula) * even.bottom <= pegged_top_up(rule, mine, other) * cost.bottom
+      other.scaled_top_up(formula) * wait.bottom <= pegged_top_up(rule, mine, other) * cost.bottom
     } by {
       awards_pass_together(formula, rule, mine, other.claimed)
       excess_keeps_order(
@@ -131,7 +119,7 @@ proof fn cost_shows_who_is_past(formula: Formula, rule: Rule, accounts: [Account
       other => other.scaled_top_up(formula),
       cost.bottom,
       other => pegged_top_up(rule, mine, other),
-      even.bottom,
+      wait.bottom,
       mine,
     )
   }
@@ -162,7 +150,7 @@ pub proof fn cost_shows_the_wait(
 // Paying all that's owed takes more than anyone's wait.
 proof fn a_wait_ends_in_time(accounts: [Account], rule: Rule, mine: Account) {
   require accounts.has(mine), mine.owed() > 0
-  claim not whole(sum_owed(accounts)).is_at_most(break_even(accounts, rule, mine))
+  claim not whole(sum_owed(accounts)).is_at_most(wait_of(accounts, rule, mine))
 
   scale = peg_scale(rule, mine)
 
