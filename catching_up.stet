@@ -10,7 +10,7 @@ import ./ladder { Ladder, held }
 import ./promises { whole }
 import ./proofs/scaled
 import ./proofs/top_ups { same_comparison, sums_compare }
-import ./round_promises { least_award }
+import ./round_promises { needed_award }
 import ./rules { Formula, Rule }
 import ./waiting { peg_scale }
 

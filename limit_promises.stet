@@ -126,16 +126,6 @@ pub spec fn equalizes_losses(rule: Rule, claims: [Int], supply: Int, limit: Int)
   rule == :equal_losses or (rule == :contested_garment and 2 * supply > halves)
 }
 
-// Whether the claims that aren't small get these shares, in order.
-pub spec fn pay_the_others<T: Exact>(claims: [Int], limit: Int, shares: [T], awards: [T]) -> Bool {
-  awards.size == claims.size and every i in 0..claims.size {
-    if claims[i] > limit {
-      place(claims, limit, i) < shares.size
-        and identical(awards[i], shares[place(claims, limit, i)])
-    }
-  }
-}
-
 // Whether the claim at this position isn't small, and its share is less than one that is.
 pub spec fn is_short(claims: [Int], limit: Int, shares: [Ratio], at: Int) -> Bool {
   0 <= at < claims.size

@@ -185,7 +185,7 @@ pub spec fn compare_alike(a: Ratio, b: Ratio, c: Ratio, d: Ratio) -> Bool {
 }
 
 // The award that someone needs for the fund to have caught up with them.
-pub spec fn least_award(rule: Rule, claimed: Int, paid: Int) -> Ratio {
+pub spec fn needed_award(rule: Rule, claimed: Int, paid: Int) -> Ratio {
   if rule == :contested_garment and 2 * paid == claimed + 1 {
     ratio(claimed, 2)
   } else {
@@ -195,6 +195,6 @@ pub spec fn least_award(rule: Rule, claimed: Int, paid: Int) -> Ratio {
 
 pub spec fn cover(rule: Rule, claims: [Int], paid: [Int], awards: [Fraction]) -> Bool {
   paid.size == claims.size and awards.size == claims.size and every i in 0..claims.size {
-    least_award(rule, claims[i], paid[i]).is_at_most(awards[i].value())
+    needed_award(rule, claims[i], paid[i]).is_at_most(awards[i].value())
   }
 }

@@ -14,7 +14,7 @@ import ./proofs/vessels { Line }
 import ./refusal { Refusal }
 import ./rounding
 import ./rules { Formula, Rule }
-import ./stages { Stage, due, stages_of }
+import ./stages { Stage, treatment_at, stages_of }
 
 // A claimant is named by the position of their claim, from 0.
 pub type Schedule { pub readonly claims: List<Int>, pub readonly rule: Rule, ladder: Ladder }
@@ -59,7 +59,7 @@ pub fn Schedule.award_at(self, claimant: Int, supply: Fraction) -> Fraction fail
   claim if succeeds and @awards_at(supply) returns awards { result == awards[claimant] }
   claim if succeeds {
     Share { claimed: @claims[claimant], award: result.value() }.treatment(@rule)
-      == due(@ladder.rungs, @rule, @claims[claimant], supply.value())
+      == treatment_at(@ladder.rungs, @rule, @claims[claimant], supply.value())
   }
 
   claim if succeeds {
@@ -70,7 +70,7 @@ pub fn Schedule.award_at(self, claimant: Int, supply: Fraction) -> Fraction fail
 
   formula = @formula_at(supply)
   award = formula.award(@claims[claimant])
-  proof treatments.award_shows_what_is_due(formula, @rule, @ladder.rungs, supply.value(), Share {
+  proof treatments.award_shows_its_treatment(formula, @rule, @ladder.rungs, supply.value(), Share {
     claimed: @claims[claimant],
     award: award.value(),
   })
@@ -120,7 +120,11 @@ pub fn Schedule.stages(self, claimant: Int) -> List<Stage> {
   claim promises.progress(result)
   claim every supply: Ratio {
     if supply.bottom > 0 {
-      promises.foretell(result, supply, due(@ladder.rungs, @rule, @claims[claimant], supply))
+      promises.foretell(
+        result,
+        supply,
+        treatment_at(@ladder.rungs, @rule, @claims[claimant], supply),
+      )
     }
   }
 
@@ -131,7 +135,7 @@ pub fn Schedule.stages(self, claimant: Int) -> List<Stage> {
   claim every supply: Ratio {
     if supply.bottom > 0 {
       promises.starts_a_stage(result, supply)
-        == stages.is_start(@ladder.rungs, @rule, @claims[claimant], supply)
+        == stages.is_stage_start(@ladder.rungs, @rule, @claims[claimant], supply)
     }
   }
 

@@ -88,6 +88,8 @@ pub fn divide_with_limit(claims: [Int], supply: Int, limit: Int, rule: Rule) -> 
 
   rest = small_claims.set_aside(claims, supply, limit)
   start = small_claims.raise_the_others(claims, limit, rest.supply) else {
+    // The refusal names the first claim that the rule alone would give less than a small one, and
+    // it takes a division by the rule alone to find that claim.
     shares = divide(rest.claims, rest.supply, rule)
     proof small_claims.someone_is_short(claims, supply, limit, rest, shares)
     fail :less_than_a_small_claim(small_claims.first_short(claims, limit, shares))
@@ -115,6 +117,8 @@ pub fn divide_whole_with_limit(claims: [Int], supply: Int, limit: Int, rule: Rul
 
   rest = small_claims.set_aside(claims, supply, limit)
   start = small_claims.raise_the_others(claims, limit, rest.supply) else {
+    // As above, this division only finds the claim to name. Here that goes by the whole shares,
+    // where a spare unit can lift a claim that's short of a small one by its exact share.
     units = divide_whole(rest.claims, rest.supply, rule)
     shares = units.map(Fraction.from_int)
     proof small_claims.whole_shares_add_up(units, shares)

@@ -34,7 +34,7 @@ pub fn stages_of(claims: Ladder, rule: Rule, claimed: Int) -> List<Stage> {
   claim promises.progress(result)
   claim every supply: Ratio {
     if supply.bottom > 0 {
-      promises.foretell(result, supply, due(claims.rungs, rule, claimed, supply))
+      promises.foretell(result, supply, treatment_at(claims.rungs, rule, claimed, supply))
     }
   }
 
@@ -44,7 +44,7 @@ pub fn stages_of(claims: Ladder, rule: Rule, claimed: Int) -> List<Stage> {
 
   claim every supply: Ratio {
     if supply.bottom > 0 {
-      promises.starts_a_stage(result, supply) == is_start(claims.rungs, rule, claimed, supply)
+      promises.starts_a_stage(result, supply) == is_stage_start(claims.rungs, rule, claimed, supply)
     }
   }
 
@@ -54,21 +54,21 @@ pub fn stages_of(claims: Ladder, rule: Rule, claimed: Int) -> List<Stage> {
   proof stages_progress(starts, stages)
   prove every supply: Ratio {
     if supply.bottom > 0 {
-      promises.foretell(stages, supply, due(claims.rungs, rule, claimed, supply))
+      promises.foretell(stages, supply, treatment_at(claims.rungs, rule, claimed, supply))
     }
   } by {
-    stages_foretell(starts, stages, supply, due(claims.rungs, rule, claimed, supply))
+    stages_foretell(starts, stages, supply, treatment_at(claims.rungs, rule, claimed, supply))
   }
 
   prove every k, stage in stages {
     opens(claims.rungs, rule, claimed, stage.from.value(), stage.treatment)
   } by {
-    due_in_halves(claims.rungs, rule, claimed, stage.from.value(), starts[k].halves)
+    treatment_in_halves(claims.rungs, rule, claimed, stage.from.value(), starts[k].halves)
   }
 
   prove every supply: Ratio {
     if supply.bottom > 0 {
-      promises.starts_a_stage(stages, supply) == is_start(claims.rungs, rule, claimed, supply)
+      promises.starts_a_stage(stages, supply) == is_stage_start(claims.rungs, rule, claimed, supply)
     }
   } by {
     stages_start_at_turns(starts, stages, supply)
@@ -110,7 +110,7 @@ fn all_starts(claims: Ladder, rule: Rule) -> List<i128> {
       if supply.bottom > 0 {
         has_halves(starts, supply)
           == (supply.top == 0
-            or any done in claims.rungs[..at] { is_start(claims.rungs, rule, done, supply) })
+            or any done in claims.rungs[..at] { is_stage_start(claims.rungs, rule, done, supply) })
       }
     }
 
@@ -134,7 +134,7 @@ fn turns(claims: Ladder, rule: Rule, claimed: Int) -> List<Turn> {
   claim turns_progress(result)
   claim every supply: Ratio {
     if supply.bottom > 0 {
-      turns_foretell(result, supply, due(claims.rungs, rule, claimed, supply))
+      turns_foretell(result, supply, treatment_at(claims.rungs, rule, claimed, supply))
     }
   }
 
@@ -145,7 +145,7 @@ fn turns(claims: Ladder, rule: Rule, claimed: Int) -> List<Turn> {
   claim every start in result { start.halves >= 0 }
   claim every supply: Ratio {
     if supply.bottom > 0 {
-      has_turn(result, supply) == is_start(claims.rungs, rule, claimed, supply)
+      has_turn(result, supply) == is_stage_start(claims.rungs, rule, claimed, supply)
     }
   }
 
@@ -189,8 +189,8 @@ fn from_halves(halves: i128) -> Fraction {
   fraction.reduced(Integer.from_i128(halves), Integer.from_int(2))
 }
 
-// The treatment that a claim is due at a supply. Proofs use it to link the stages to the awards.
-pub spec fn due(claims: [Int], rule: Rule, claimed: Int, supply: Ratio) -> Treatment {
+// The treatment that a claim gets at a supply. Proofs use it to link the stages to the awards.
+pub spec fn treatment_at(claims: [Int], rule: Rule, claimed: Int, supply: Ratio) -> Treatment {
   missing = claims.sum() * supply.bottom - supply.top
   filling = held(claims, claimed, 1) * supply.bottom
   if claimed == 0 or missing <= 0 { return :paid_in_full }
@@ -212,7 +212,7 @@ pub spec fn opens(
   supply: Ratio,
   treatment: Treatment,
 ) -> Bool {
-  now = due(claims, rule, claimed, supply)
+  now = treatment_at(claims, rule, claimed, supply)
   supply.top >= 0 and match treatment {
     :nothing | :equal_award | :proportion => supply.top == 0
     :half_claim | :paid_in_full => now == treatment
@@ -222,7 +222,7 @@ pub spec fn opens(
 
 // Whether one of a claim's stages starts at this supply. Proofs use it to link the stages to the
 // breakpoints.
-pub spec fn is_start(claims: [Int], rule: Rule, claimed: Int, supply: Ratio) -> Bool {
+pub spec fn is_stage_start(claims: [Int], rule: Rule, claimed: Int, supply: Ratio) -> Bool {
   missing = claims.sum() * supply.bottom - supply.top
   filling = held(claims, claimed, 1) * supply.bottom
   if supply.top == 0 or claimed == 0 { return supply.top == 0 }
@@ -235,5 +235,5 @@ pub spec fn is_start(claims: [Int], rule: Rule, claimed: Int, supply: Ratio) -> 
 }
 
 pub spec fn is_breakpoint(claims: [Int], rule: Rule, supply: Ratio) -> Bool {
-  supply.top == 0 or any claimed in claims { is_start(claims, rule, claimed, supply) }
+  supply.top == 0 or any claimed in claims { is_stage_start(claims, rule, claimed, supply) }
 }

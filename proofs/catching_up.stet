@@ -97,7 +97,7 @@ proof fn difference_is_least_enough(accounts: [Account], rule: Rule, most: Ratio
 }
 
 spec fn is_met(formula: Formula, rule: Rule, mine: Account) -> Bool {
-  least_award(rule, mine.claimed, mine.paid).is_at_most(formula.value(mine.claimed))
+  needed_award(rule, mine.claimed, mine.paid).is_at_most(formula.value(mine.claimed))
 }
 
 proof fn awards_pass_together(formula: Formula, rule: Rule, mine: Account, claimed: Int) {
@@ -134,7 +134,7 @@ proof fn my_peg_is_what_i_need(formula: Formula, rule: Rule, mine: Account) {
 
   award = formula.value(mine.claimed)
   peg = ratio(pegged(rule, mine, mine.claimed), scale_of(rule, mine))
-  same_comparison(least_award(rule, mine.claimed, mine.paid), peg, award, award)
+  same_comparison(needed_award(rule, mine.claimed, mine.paid), peg, award, award)
 }
 
 spec fn total_of(formula: Formula, accounts: [Account]) -> Ratio {
@@ -216,10 +216,10 @@ pub proof fn supply_shows_who_has_caught_up(
   total = total_of(formula, accounts)
   total_is_the_supply(total, supply, claims.sum())
   prove every i in 0..claims.size {
-    least_award(rule, claims[i], paid[i]).is_at_most(awards[i].value())
+    needed_award(rule, claims[i], paid[i]).is_at_most(awards[i].value())
       == pegged_supply(accounts, rule, accounts[i]).is_at_most(supply)
   } by {
-    need = least_award(rule, claims[i], paid[i])
+    need = needed_award(rule, claims[i], paid[i])
     same_comparison(need, need, awards[i].value(), formula.value(claims[i]))
     my_peg_is_what_i_need(formula, rule, accounts[i])
     total_shows_who_is_met(formula, rule, accounts, accounts[i])

@@ -48,9 +48,10 @@ proof fn compares_in_halves(start: Ratio, halves: Int, other: Ratio) {
   claim start.is_at_most(other) == (halves * other.bottom <= 2 * other.top)
 }
 
-proof fn due_in_halves(claims: [Int], rule: Rule, claimed: Int, supply: Ratio, halves: Int) {
+proof fn treatment_in_halves(claims: [Int], rule: Rule, claimed: Int, supply: Ratio, halves: Int) {
   require supply.bottom > 0, supply.equals(ratio(halves, 2))
-  claim due(claims, rule, claimed, supply) == due(claims, rule, claimed, ratio(halves, 2))
+  claim treatment_at(claims, rule, claimed, supply)
+    == treatment_at(claims, rule, claimed, ratio(halves, 2))
   claim (supply.top >= 0) == (halves >= 0) and (supply.top == 0) == (halves == 0)
 }
 

@@ -5,10 +5,10 @@ import ../fraction { Ratio }
 import ../ladder { held }
 import ../promises { Share, whole }
 import ../rules { Formula, Rule, total_by_shape }
-import ../stages { due }
+import ../stages { treatment_at }
 import ./scaled { same_landmarks, same_order }
 
-pub proof fn award_shows_what_is_due(
+pub proof fn award_shows_its_treatment(
   formula: Formula,
   rule: Rule,
   claims: [Int],
@@ -21,7 +21,7 @@ pub proof fn award_shows_what_is_due(
   require claims.has(part.claimed),
     part.award.bottom > 0,
     part.award.equals(formula.value(part.claimed))
-  claim part.treatment(rule) == due(claims, rule, part.claimed, supply)
+  claim part.treatment(rule) == treatment_at(claims, rule, part.claimed, supply)
 
   top = formula.level.top.value()
   bottom = formula.level.bottom.value()

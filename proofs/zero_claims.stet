@@ -3,7 +3,7 @@
 // leave just one way to divide a supply and one way to round it.
 
 import ../fraction { Fraction, Ratio, ratio }
-import ../limit_promises { others, pay_the_others, place }
+import ../limit_promises { others, place }
 import ../promises {
   Payment, Share, add_up, follow, is_rounding, share, spare_units_go_in_order, stay_within,
   take_turns, total, whole,
@@ -14,6 +14,16 @@ import ../small_claims { are_set_aside, places_line_up }
 import ./first_round
 import ./growth
 import ./scaled
+
+// Whether the claims that aren't small get these shares, in order.
+pub spec fn are_spread<T: Exact>(claims: [Int], limit: Int, shares: [T], awards: [T]) -> Bool {
+  awards.size == claims.size and every i in 0..claims.size {
+    if claims[i] > limit {
+      place(claims, limit, i) < shares.size
+        and identical(awards[i], shares[place(claims, limit, i)])
+    }
+  }
+}
 
 pub proof fn change_no_award(
   rule: Rule,
@@ -32,7 +42,7 @@ pub proof fn change_no_award(
     follow(rule, large, shares)
   require add_up(rest, whole(left), awards), stay_within(rest, awards), follow(rule, rest, awards)
 
-  claim pay_the_others(claims, limit, shares, awards)
+  claim are_spread(claims, limit, shares, awards)
 
   places_line_up(claims, limit)
   rest_adds_up(claims, limit, rest)
@@ -76,14 +86,14 @@ pub proof fn change_no_rounding(
   large = others(claims, limit)
 
   require are_set_aside(claims, limit, rest), stay_within(rest, awards)
-  require pay_the_others(claims, limit, shares, awards)
+  require are_spread(claims, limit, shares, awards)
   require spare_units_go_in_order(rule, large, left, shares, whole_shares)
   require spare_units_go_in_order(rule, rest, left, awards, whole_awards)
   require every i in 0..large.size { is_rounding(whole_shares[i], shares[i].value()) }
   require every i in 0..rest.size { is_rounding(whole_awards[i], awards[i].value()) }
   require whole_shares.sum() == min(left, large.sum()), whole_awards.sum() == min(left, rest.sum())
 
-  claim pay_the_others(claims, limit, whole_shares, whole_awards)
+  claim are_spread(claims, limit, whole_shares, whole_awards)
 
   places_line_up(claims, limit)
   rest_adds_up(claims, limit, rest)
@@ -116,7 +126,7 @@ spec fn payment(claims: [Int], exact: [Fraction], units: [Int], at: Int) -> Paym
 // The shares at the other claims' positions, with what `filler` has at those of the small ones.
 spec fn spread<T: Exact>(claims: [Int], limit: Int, shares: [T], filler: [T]) -> [T] {
   require shares.size == others(claims, limit).size, filler.size == claims.size
-  claim pay_the_others(claims, limit, shares, result)
+  claim are_spread(claims, limit, shares, result)
   claim every i in 0..claims.size {
     if claims[i] <= limit { identical(result[i], filler[i]) }
   }
@@ -138,7 +148,7 @@ proof fn rest_adds_up(claims: [Int], limit: Int, rest: [Int]) {
 }
 
 proof fn same_sum(claims: [Int], limit: Int, shares: [Int], awards: [Int]) {
-  require pay_the_others(claims, limit, shares, awards), shares.size == others(claims, limit).size
+  require are_spread(claims, limit, shares, awards), shares.size == others(claims, limit).size
   require every i in 0..claims.size {
     if claims[i] <= limit { awards[i] == 0 }
   }
@@ -152,7 +162,7 @@ proof fn same_sum(claims: [Int], limit: Int, shares: [Int], awards: [Int]) {
 }
 
 proof fn same_total(claims: [Int], limit: Int, shares: [Fraction], awards: [Fraction]) {
-  require pay_the_others(claims, limit, shares, awards), shares.size == others(claims, limit).size
+  require are_spread(claims, limit, shares, awards), shares.size == others(claims, limit).size
   require every i in 0..claims.size {
     if claims[i] <= limit { awards[i].value().top == 0 }
   }
