@@ -8,11 +8,11 @@ import ./fraction { Fraction, Ratio, ratio }
 import ./halves { from_parts, in_parts }
 import ./ladder { Ladder, held }
 import ./promises { whole }
+import ./proofs/pegs { Peg }
 import ./proofs/scaled
-import ./proofs/top_ups { same_comparison, sums_compare }
+import ./proofs/top_ups { same_comparison }
 import ./round_promises { needed_award }
 import ./rules { Formula, Rule }
-import ./waiting { peg_scale }
 
 pub fn new_money(accounts: [Account], rule: Rule) -> Fraction {
   claim result.value().top >= 0

@@ -10,8 +10,8 @@ import ./fraction { Fraction, Ratio, ratio }
 import ./halves { Parts, from_parts, in_parts }
 import ./lineup { Lineup, Mark, lack }
 import ./promises { whole }
-import ./proofs/scaled
-import ./proofs/top_ups { cost_of, excess, excess_keeps_order, sums_compare }
+import ./proofs/pegs { Peg }
+import ./proofs/top_ups { cost_of, sums_compare }
 import ./rules { Formula, Rule }
 import ./topping_up { gained, gains, losses, marks_of, paid_marks, recovered }
 

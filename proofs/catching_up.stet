@@ -1,45 +1,29 @@
 // Why a supply awards a claim what it needs exactly when it's at least the one that was found.
-// Pegging one claim's award fixes every other award, and a formula is past that point for all of
-// them or for none.
+// pegs.stet has the main argument.
 
 part of catching_up
 
-// What a claim is awarded, times the peg's scale, when my award first reaches what I need.
-spec fn pegged(rule: Rule, mine: Account, claimed: Int) -> Int {
-  match rule {
-    _ if mine.paid == 0 => 0
-    :equal_awards => min(claimed, mine.paid)
-    :equal_losses => claimed - min(claimed, mine.owed())
-    :proportional => claimed * mine.paid
-    :contested_garment if mine.paid - 1 <= mine.owed() =>
-      min(claimed, min(2 * mine.paid, mine.claimed))
-    :contested_garment => 2 * claimed - min(claimed, 2 * mine.owed())
-  }
-}
+spec fn peg_for(rule: Rule, mine: Account) -> Peg { Peg { purpose: :catch_up, rule, mine } }
 
-spec fn scale_of(rule: Rule, mine: Account) -> Int {
-  claim result > 0
-
-  if mine.paid == 0 { 1 } else { peg_scale(rule, mine) }
-}
-
+// The supply at which my award first reaches what I need.
 spec fn pegged_supply(accounts: [Account], rule: Rule, mine: Account) -> Ratio {
-  ratio(accounts.sum(other => pegged(rule, mine, other.claimed)), scale_of(rule, mine))
+  peg_for(rule, mine).money(accounts)
 }
 
 // The same, in terms of what a ladder holds.
 spec fn supply_from(claims: [Int], rule: Rule, mine: Account) -> Ratio {
+  peg = peg_for(rule, mine)
   top = match rule {
-    _ if mine.paid == 0 => 0
+    _ if peg.is_at_no_supply() => 0
     :equal_awards => held(claims, mine.paid, 1)
     :equal_losses => claims.sum() - held(claims, mine.owed(), 1)
     :proportional => claims.sum() * mine.paid
-    :contested_garment if mine.paid - 1 <= mine.owed() =>
+    :contested_garment if peg.is_in_first_half() =>
       held(claims, min(2 * mine.paid, mine.claimed), 1)
     :contested_garment => 2 * claims.sum() - held(claims, 2 * mine.owed(), 1)
   }
 
-  ratio(top, scale_of(rule, mine))
+  ratio(top, peg.scale())
 }
 
 proof fn supply_by_rule(accounts: [Account], rungs: [Int], rule: Rule, mine: Account) {
@@ -100,41 +84,14 @@ spec fn is_met(formula: Formula, rule: Rule, mine: Account) -> Bool {
   needed_award(rule, mine.claimed, mine.paid).is_at_most(formula.value(mine.claimed))
 }
 
-proof fn awards_pass_together(formula: Formula, rule: Rule, mine: Account, claimed: Int) {
-  peg = ratio(pegged(rule, mine, claimed), scale_of(rule, mine))
-
-  require formula.suits(rule), claimed >= 0
-
-  claim if is_met(formula, rule, mine) {
-    peg.is_at_most(formula.value(claimed))
-  } else {
-    formula.value(claimed).is_at_most(peg)
-  }
-
-  top = formula.level.top.value()
-  bottom = formula.level.bottom.value()
-  scaling_keeps_order(mine.paid, mine.claimed, bottom)
-  if rule == :proportional {
-    scaling_keeps_order(mine.paid * bottom, mine.claimed * top, claimed)
-  } else {
-    scaling_keeps_order(2 * mine.paid, mine.claimed, bottom)
-    scaling_keeps_order(2 * mine.paid, mine.claimed + 1, bottom)
-    scaled.smaller_scales(claimed, mine.paid, bottom)
-    scaled.smaller_scales(claimed, mine.owed(), bottom)
-    scaled.smaller_scales(claimed, 2 * mine.paid, bottom)
-    scaled.smaller_scales(claimed, 2 * mine.owed(), bottom)
-  }
-}
-
 proof fn my_peg_is_what_i_need(formula: Formula, rule: Rule, mine: Account) {
-  claim is_met(formula, rule, mine)
-    == ratio(pegged(rule, mine, mine.claimed), scale_of(rule, mine))
-      .is_at_most(formula.value(mine.claimed))
+  peg = peg_for(rule, mine)
+
+  claim is_met(formula, rule, mine) == peg.is_passed_by(formula)
   claim if formula.shape == :in_full { is_met(formula, rule, mine) }
 
-  award = formula.value(mine.claimed)
-  peg = ratio(pegged(rule, mine, mine.claimed), scale_of(rule, mine))
-  same_comparison(needed_award(rule, mine.claimed, mine.paid), peg, award, award)
+  (needed, award) = (needed_award(rule, mine.claimed, mine.paid), formula.value(mine.claimed))
+  same_comparison(needed, peg.award(mine.claimed), award, award)
 }
 
 spec fn total_of(formula: Formula, accounts: [Account]) -> Ratio {
@@ -146,39 +103,10 @@ proof fn total_shows_who_is_met(formula: Formula, rule: Rule, accounts: [Account
   claim is_met(formula, rule, mine)
     == pegged_supply(accounts, rule, mine).is_at_most(total_of(formula, accounts))
 
-  (scale, my_scale) = (formula.scale(), scale_of(rule, mine))
+  peg = peg_for(rule, mine)
   my_peg_is_what_i_need(formula, rule, mine)
-  if is_met(formula, rule, mine) {
-    prove every other in accounts {
-      pegged(rule, mine, other.claimed) * scale <= formula.scaled_award(other.claimed) * my_scale
-    } by {
-      awards_pass_together(formula, rule, mine, other.claimed)
-    }
-
-    sums_compare(
-      accounts,
-      other => pegged(rule, mine, other.claimed),
-      my_scale,
-      other => formula.scaled_award(other.claimed),
-      scale,
-      mine,
-    )
-  } else {
-    prove every other in accounts {
-      formula.scaled_award(other.claimed) * my_scale <= pegged(rule, mine, other.claimed) * scale
-    } by {
-      awards_pass_together(formula, rule, mine, other.claimed)
-    }
-
-    sums_compare(
-      accounts,
-      other => formula.scaled_award(other.claimed),
-      scale,
-      other => pegged(rule, mine, other.claimed),
-      my_scale,
-      mine,
-    )
-  }
+  pegs.money_shows_who_has_passed(formula, peg, accounts)
+  prove peg.money_for(formula, accounts) == total_of(formula, accounts)
 }
 
 proof fn awards_add_up(formula: Formula, claims: [Int], paid: [Int], accounts: [Account]) {
@@ -234,8 +162,8 @@ proof fn a_peg_is_within_a_unit(formula: Formula, mine: Account, claimed: Int) {
   require formula.suits(rule), claimed >= 0
   require (mine.paid - 1) * scale < formula.scaled_award(mine.claimed)
 
-  claim pegged(rule, mine, claimed) * scale
-    <= (formula.scaled_award(claimed) + scale) * scale_of(rule, mine)
+  claim peg_for(rule, mine).award(claimed).top * scale
+    <= (formula.scaled_award(claimed) + scale) * 2
 
   bottom = formula.level.bottom.value()
   scaling_keeps_order(2 * mine.paid, mine.claimed + 2, bottom)

@@ -3,7 +3,7 @@
 
 part of rounding
 
-// Whether the part stands for the amount top / scale, which is due to this claim.
+// Whether the part stands for the amount top / scale, for this claim.
 spec fn stands_for(formula: Formula, claimed: Int, top: Int, part: Part) -> Bool {
   part.units * formula.scale() + part.remainder == top
     and 0 <= part.remainder < formula.scale()
