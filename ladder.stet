@@ -19,7 +19,9 @@ pub fn Ladder.new(claims: [Int]) -> Ladder {
   claim is_permutation(result.rungs, claims)
 
   rungs = claims.sorted()
-  var running: List<i128> = [0], total: i128 = 0
+  var running = List<i128>(), total: i128 = 0
+  running.reserve(rungs.size + 1)
+  running.push(0)
   for at, rung in rungs {
     invariant total == rungs[..at].sum() and running.size == at + 1
 

@@ -12,7 +12,7 @@ import ./ladder { Level, held }
 import ./lineup { Mark, lack }
 import ./proofs/scaled
 import ./rules { Formula, Rule, Shape }
-import ./stops { are_stops, room_below_half, scaled_cost_up_to, stop_for, sum_room, total_room }
+import ./stops { are_stops, room_below_half, scaled_cost_up_to, sum_room, total_room }
 
 // Returns a formula whose top-ups add up to the money, or to all that there's room for if that's
 // less. No top-up goes past its stop. For no stops, pass `[]`.
@@ -57,9 +57,14 @@ pub fn gains(accounts: [Account], stops: [Int], parts: Parts) -> Band {
   }
 
   floors = accounts.map(account => in_parts(account.paid, parts, account.claimed))
-  ceilings = List.filled_by(accounts.size, i => {
-    in_parts(accounts[i].paid + stop_for(accounts, stops, i), parts, accounts[i].claimed)
-  })
+  ceilings = if stops.is_empty() {
+    accounts.map(account => account.claimed)
+  } else {
+    List.filled_by(
+      stops.size,
+      i => in_parts(accounts[i].paid + stops[i], parts, accounts[i].claimed),
+    )
+  }
 
   prove floors == floors_of(accounts, parts) and ceilings == ceilings_of(accounts, stops, parts)
   Band.new(floors, ceilings)
