@@ -4,7 +4,9 @@
 part proofs/topping_up
 
 import big { Integer }
-import ./account { Account, claims_of, scaled_cost, short_of_half, sum_owed, sums_are_bounded }
+import ./account {
+  Account, claims_of, payable, scaled_cost, short_of_half, sum_owed, sums_are_bounded,
+}
 import ./band { Band }
 import ./fraction { Ratio }
 import ./halves { Parts, in_parts }
@@ -19,6 +21,9 @@ import ./stops { are_stops, room_below_half, scaled_cost_up_to, sum_room, total_
 pub fn solve(accounts: [Account], stops: [Int], money: Int, rule: Rule) -> Formula {
   proved require are_stops(accounts, stops), money >= 0
   claim takes_the_money(result, accounts, stops, money, rule) and result.scale() <= i128.max_value()
+  claim if stops.size == 0 {
+    scaled_cost(result, accounts) == payable(accounts, money) * result.scale()
+  }
 
   missing = total_room(accounts, stops) - money
   proof vessels_add_up(accounts, stops)
@@ -56,6 +61,12 @@ pub fn gains(accounts: [Account], stops: [Int], parts: Parts) -> Band {
     result.holds(top, bottom) == gains_hold(accounts, stops, parts, top, bottom)
   }
 
+  claim every height: Int {
+    stops.size > 0 or result.holds(height, 1) == gained(accounts, parts, height, 1)
+  } by {
+    bands_hold(accounts, parts, height, 1)
+  }
+
   floors = accounts.map(account => in_parts(account.paid, parts, account.claimed))
   ceilings = if stops.is_empty() {
     accounts.map(account => account.claimed)
@@ -78,6 +89,14 @@ pub fn losses(accounts: [Account], stops: [Int], parts: Parts) -> Band {
   claim every level: Level {
     (top, bottom) = (level.top.value(), level.bottom.value())
     result.holds(top, bottom) == losses_hold(accounts, stops, parts, top, bottom)
+  }
+
+  claim every height: Int {
+    stops.size > 0
+      or sum_owed(accounts) * parts - result.holds(height, 1)
+        == recovered(accounts, parts, height, 1)
+  } by {
+    depths_hold(accounts, parts, height, 1)
   }
 
   floors = List.filled_by(stops.size, i => {

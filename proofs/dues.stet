@@ -13,6 +13,8 @@ proof fn dues_add_up(division: Formula, accounts: [Account], new_money: Int, rul
   claim scaled_cost(division, accounts) >= payable(accounts, new_money) * division.scale()
 
   top_ups_add_up(division, accounts)
+  prove division.scaled_total(claims_of(accounts))
+    == (sum_paid(accounts) + payable(accounts, new_money)) * division.scale()
 }
 
 proof fn top_ups_add_up(division: Formula, accounts: [Account]) {
@@ -458,7 +460,8 @@ proof fn any_such_level_will_do(
   exact: [Ratio],
   units: [Int],
 ) {
-  require are_opened(claims, paid, accounts), are_stops(accounts, stops), exact.size == claims.size
+  require are_opened(claims, paid, accounts), are_stops(accounts, stops)
+  require exact.size == claims.size, stops.size == claims.size
   require formula.suits(rule), cost_up_to(formula, accounts, stops).equals(whole(new_money))
   require level.suits(rule), cost_up_to(level, accounts, stops).equals(whole(new_money))
   require rounding.are_rounded(level, accounts, stops, units)

@@ -77,6 +77,7 @@ pub proof fn awards_keep_the_promises(
     start_adds_up(claims, supply, limit, start)
     totals_add_up(formula, accounts, awards)
     scale = formula.scale()
+    prove scaled_cost(formula, accounts) == payable(accounts, start.left) * scale
     scaled.equals_is_transitive(
       total(awards),
       ratio(sum_paid(accounts) * scale + scaled_cost(formula, accounts), scale),

@@ -170,7 +170,7 @@ spec fn depths_match(accounts: [Account], parts: Int, top: Int, bottom: Int) -> 
     == recovered(accounts, parts, top, bottom)
 }
 
-pub proof fn bands_hold(accounts: [Account], parts: Int, top: Int, bottom: Int) {
+proof fn bands_hold(accounts: [Account], parts: Int, top: Int, bottom: Int) {
   require bottom > 0
   claim bands_match(accounts, parts, top, bottom)
 
@@ -181,7 +181,7 @@ pub proof fn bands_hold(accounts: [Account], parts: Int, top: Int, bottom: Int) 
   }
 }
 
-pub proof fn depths_hold(accounts: [Account], parts: Int, top: Int, bottom: Int) {
+proof fn depths_hold(accounts: [Account], parts: Int, top: Int, bottom: Int) {
   require bottom > 0
   claim depths_match(accounts, parts, top, bottom)
 

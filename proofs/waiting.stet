@@ -35,6 +35,8 @@ proof fn cost_shows_who_still_waits(
   pegs.a_wait_pegs_what_was_paid(peg)
   pegs.money_shows_who_has_passed(formula, peg, accounts)
   prove peg.money_for(formula, accounts) == cost_of(formula, accounts)
+  scaling_keeps_order(formula.scaled_award(mine.claimed), mine.paid * formula.scale(), peg.scale())
+  prove peg.is_passed_by(formula) == (mine.scaled_top_up(formula) > 0)
 }
 
 // `cost` is the formula's, however it's written.
