@@ -9,12 +9,12 @@ import ./account {
 }
 import ./fraction { Fraction, Ratio, ratio }
 import ./ladder { Ladder }
-import ./promises { Payment, whole }
+import ./promises { whole }
 import ./proofs/scaled
 import ./proofs/top_ups
 import ./refusal { Refusal }
 import ./round_promises { due, stopped_cost, stopped_top_up, total_due }
-import ./rounding { whole_cost, whole_top_up }
+import ./rounding { is_same, whole_cost, whole_top_up }
 import ./rules { Formula, Rule }
 import ./stops { are_stops, room_below_half, scaled_cost_up_to, sum_room, top_up_to, total_room }
 import ./topping_up { takes_the_money }

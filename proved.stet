@@ -39,7 +39,9 @@ import ./round_promises {
 }
 import ./rounding
 import ./rules { Formula }
-import ./schedule { a_formula_explains, award_is_on_its_line, explains, line_from }
+import ./schedule {
+  a_formula_explains, award_is_on_its_line, explains, explains_whole, line_from, unpaid_accounts,
+}
 import ./shortfall {
   Fraction, Ratio, Rule, Schedule, Stage, catch_up, divide, divide_whole, divide_whole_with_limit,
   divide_with_limit, pay_round, pay_round_whole, waits,

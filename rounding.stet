@@ -4,10 +4,11 @@
 
 part proofs/rounding
 
-import ./account { Account, are_top_ups, scaled_cost }
-import ./fraction { Fraction }
+import ./account { Account, are_top_ups, claims_of, scaled_cost }
+import ./fraction { Fraction, Ratio }
 import ./promises { Payment, whole }
 import ./proofs/scaled
+import ./round_promises
 import ./rules { Formula }
 import ./stops { are_stops, scaled_cost_up_to, stop_at, stop_for, top_up_to }
 

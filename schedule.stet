@@ -2,10 +2,11 @@
 
 part proofs/schedule
 
-import ./account
+import ./account { Account }
 import ./fraction { Fraction, Ratio }
 import ./ladder { Ladder }
 import ./promises { Share }
+import ./proofs/first_round
 import ./proofs/formulas
 import ./proofs/lines
 import ./proofs/scaled
@@ -14,7 +15,7 @@ import ./proofs/vessels { Line }
 import ./refusal { Refusal }
 import ./rounding
 import ./rules { Formula, Rule }
-import ./stages { Stage, treatment_at, stages_of }
+import ./stages { Stage, stages_of, treatment_at }
 
 // A claimant is named by the position of their claim, from 0.
 pub type Schedule { pub readonly claims: List<Int>, pub readonly rule: Rule, ladder: Ladder }
@@ -95,13 +96,19 @@ pub fn Schedule.whole_awards_at(self, supply: Int) -> List<Int> fails Refusal {
     promises.spare_units_go_in_order(@rule, @claims, supply, exact, result)
   }
 
+  claim if succeeds {
+    any formula: Formula { explains_whole(formula, self, supply, result) }
+  }
+
   formula = @formula_at(Fraction.from_int(supply))
   accounts = @claims.map(account.unpaid)
+  prove accounts == unpaid_accounts(self)
   proof rounding.first_top_ups_are_awards(formula, @claims, accounts)
   payable = Int(min(i128(supply), @ladder.total()))
   prove payable == min(supply, @claims.sum())
   prove formula.scaled_total(@claims) == payable * formula.scale()
   awards = rounding.round(formula, accounts, [], payable)
+  prove explains_whole(formula, self, supply, awards)
   proof rounding.first_awards_are_fair(formula, @claims, accounts, awards)
   proof if @awards_at(Fraction.from_int(supply)) returns exact {
     favors_smaller = promises.equalizes_losses(@rule, @claims, supply)

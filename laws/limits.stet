@@ -47,10 +47,13 @@ pub proof fn a_limit_without_small_claims_changes_nothing(
     divide_with_limit(claims, supply, limit, rule) == awards
   }
 
-  claim if divide_whole(claims, supply, rule) returns awards
-      and divide(claims, supply, rule) returns _
-      and divide_with_limit(claims, supply, limit, rule) returns _ {
+  claim if divide_whole(claims, supply, rule) returns awards {
     divide_whole_with_limit(claims, supply, limit, rule) == awards
+  }
+
+  if divide_whole(claims, supply, rule) returns _ {
+    small_claims.nobody_is_raised(rule, claims, supply, limit)
+    no_small_claim_changes_no_rounding(claims, supply, limit, rule)
   }
 
   if divide(claims, supply, rule) returns awards {
@@ -68,11 +71,6 @@ pub proof fn a_limit_without_small_claims_changes_nothing(
       }
 
       prove same == awards
-      if divide_whole(claims, supply, rule) returns rounded
-          and divide_whole_with_limit(claims, supply, limit, rule) returns units {
-        favors_smaller = promises.equalizes_losses(rule, claims, supply)
-        first_round.there_is_one_rounding(claims, awards, favors_smaller, units, rounded)
-      }
     }
   }
 }

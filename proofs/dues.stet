@@ -227,43 +227,6 @@ proof fn dues_are_the_same(
   }
 }
 
-// Whether `exact` is another way to write `same`, whose denominator is the scale.
-spec fn is_same(exact: Ratio, same: Ratio, scale: Int) -> Bool {
-  exact.bottom > 0 and same.bottom == scale and exact.equals(same)
-}
-
-proof fn rounding_carries_over(
-  claims: [Int],
-  exact: [Ratio],
-  same: [Ratio],
-  scale: Int,
-  units: [Int],
-  favors_smaller: Bool,
-) {
-  require scale > 0,
-    exact.size == claims.size,
-    round_promises.are_rounded(claims, same, units, favors_smaller)
-  require every i in 0..claims.size { is_same(exact[i], same[i], scale) }
-  claim round_promises.are_rounded(claims, exact, units, favors_smaller)
-
-  prove every i in 0..claims.size {
-    every j in 0..claims.size {
-      mine = Payment { claimant: i, claimed: claims[i], exact: exact[i], paid: units[i] }
-      theirs = Payment { claimant: j, claimed: claims[j], exact: exact[j], paid: units[j] }
-      mine.waits_its_turn(theirs, favors_smaller)
-    }
-  } by {
-    rounding.same_turns(
-      Payment { claimant: i, claimed: claims[i], exact: same[i], paid: units[i] },
-      Payment { claimant: i, claimed: claims[i], exact: exact[i], paid: units[i] },
-      Payment { claimant: j, claimed: claims[j], exact: same[j], paid: units[j] },
-      Payment { claimant: j, claimed: claims[j], exact: exact[j], paid: units[j] },
-      scale,
-      favors_smaller,
-    )
-  }
-}
-
 pub proof fn enough_is_rounded(
   division: Formula,
   claims: [Int],
@@ -288,38 +251,15 @@ pub proof fn enough_is_rounded(
 
   accounts_add_up(claims, paid, accounts)
   dues_are_the_same(division, claims, paid, accounts, awards)
-  top_ups_are_rounded(division, claims, paid, accounts, units, favors_smaller)
+  prove claims == claims_of(accounts)
+  rounding.top_ups_are_rounded(division, claims, accounts, units, favors_smaller)
   exact = round_promises.top_ups(paid, awards)
   same = accounts.map(account => account.top_up(division))
   prove every i in 0..claims.size { is_same(exact[i], same[i], division.scale()) } by {
     top_ups.same_top_up(division, accounts[i], awards[i])
   }
 
-  rounding_carries_over(claims, exact, same, division.scale(), units, favors_smaller)
-}
-
-proof fn top_ups_are_rounded(
-  formula: Formula,
-  claims: [Int],
-  paid: [Int],
-  accounts: [Account],
-  units: [Int],
-  favors_smaller: Bool,
-) {
-  require are_opened(claims, paid, accounts), rounding.are_rounded(formula, accounts, [], units)
-  require formula.shape == :in_full or favors_smaller == formula.caps_losses()
-  claim round_promises.are_rounded(
-    claims,
-    accounts.map(account => account.top_up(formula)),
-    units,
-    favors_smaller,
-  )
-
-  // Payments in full have no remainders, and so no ties.
-  prove every i in 0..claims.size {
-    formula.shape != :in_full
-      or not rounding.payment(formula, i, accounts[i], accounts[i].owed(), units[i]).is_rounded_up()
-  }
+  rounding.rounding_carries_over(claims, exact, same, division.scale(), units, favors_smaller)
 }
 
 // `formula` gives the shares of a level whose stopped top-ups add up to the new money.
@@ -478,7 +418,7 @@ proof fn any_such_level_will_do(
     stopped_cost_decides(rule, accounts, stops, level, formula, i)
   }
 
-  rounding_carries_over(claims, exact, same, level.scale(), units, level.caps_losses())
+  rounding.rounding_carries_over(claims, exact, same, level.scale(), units, level.caps_losses())
 }
 
 // As without stops, a formula that costs more tops everyone up at least as far.

@@ -65,3 +65,45 @@ proof fn a_whole_refusal_goes_by_the_rest(claims: [Int], supply: Int, limit: Int
     small_claims.someone_is_short(claims, supply, limit, rest, shares)
   }
 }
+
+// Both divisions round a formula's awards, and the two formulas cost the same.
+proof fn no_small_claim_changes_no_rounding(claims: [Int], supply: Int, limit: Int, rule: Rule) {
+  require limit >= 0, every claimed in claims { claimed == 0 or claimed > limit }
+  claim if divide_whole(claims, supply, rule) returns rounded
+      and divide_whole_with_limit(claims, supply, limit, rule) returns awards {
+    awards == rounded
+  }
+
+  small_claims.nobody_is_raised(rule, claims, supply, limit)
+  if divide_whole(claims, supply, rule) returns rounded
+      and divide_whole_with_limit(claims, supply, limit, rule) returns awards
+      and Schedule.new(claims, rule) returns schedule
+      and set_aside(claims, supply, limit) returns rest
+      and raise_the_others(claims, limit, rest.supply) returns some(start)
+      and start.whole_top_ups(rule) returns units
+      and topping_up.solve(start.accounts, [], start.left, rule) returns level {
+    accounts = start.accounts
+    favors_smaller = promises.equalizes_losses(rule, claims, supply)
+    prove every i, each in accounts { each.claimed == claims[i] and each.paid == 0 }
+    prove small_claims.are_added(accounts, units, awards)
+    prove awards == units
+    small_claims.start_adds_up(claims, supply, limit, start)
+    prove first_round.is_rounded_to(level, accounts, favors_smaller, units)
+    prove top_ups.cost_of(level, accounts).equals(whole(min(supply, claims.sum())))
+    prove accounts == unpaid_accounts(schedule)
+    prove any formula: Formula { explains_whole(formula, schedule, supply, rounded) }
+    prove every formula: Formula {
+      if explains_whole(formula, schedule, supply, rounded) { units == rounded }
+    } by {
+      rounding.first_top_ups_are_awards(formula, claims, accounts)
+      scaled.equals_is_transitive(
+        top_ups.cost_of(level, accounts),
+        whole(min(supply, claims.sum())),
+        top_ups.cost_of(formula, accounts),
+      )
+      first_round.the_same_cost_is_rounded_alike(
+        rule, accounts, favors_smaller, level, units, formula, rounded,
+      )
+    }
+  }
+}

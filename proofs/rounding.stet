@@ -420,3 +420,63 @@ pub proof fn first_top_ups_are_awards(formula: Formula, claims: [Int], accounts:
     first_top_ups_are_awards(formula, claims[..last], accounts[..last])
   }
 }
+
+// Whether `exact` is another way to write `same`, whose denominator is the scale.
+pub spec fn is_same(exact: Ratio, same: Ratio, scale: Int) -> Bool {
+  exact.bottom > 0 and same.bottom == scale and exact.equals(same)
+}
+
+pub proof fn rounding_carries_over(
+  claims: [Int],
+  exact: [Ratio],
+  same: [Ratio],
+  scale: Int,
+  units: [Int],
+  favors_smaller: Bool,
+) {
+  require scale > 0,
+    exact.size == claims.size,
+    round_promises.are_rounded(claims, same, units, favors_smaller)
+  require every i in 0..claims.size { is_same(exact[i], same[i], scale) }
+  claim round_promises.are_rounded(claims, exact, units, favors_smaller)
+
+  prove every i in 0..claims.size {
+    every j in 0..claims.size {
+      mine = Payment { claimant: i, claimed: claims[i], exact: exact[i], paid: units[i] }
+      theirs = Payment { claimant: j, claimed: claims[j], exact: exact[j], paid: units[j] }
+      mine.waits_its_turn(theirs, favors_smaller)
+    }
+  } by {
+    same_turns(
+      Payment { claimant: i, claimed: claims[i], exact: same[i], paid: units[i] },
+      Payment { claimant: i, claimed: claims[i], exact: exact[i], paid: units[i] },
+      Payment { claimant: j, claimed: claims[j], exact: same[j], paid: units[j] },
+      Payment { claimant: j, claimed: claims[j], exact: exact[j], paid: units[j] },
+      scale,
+      favors_smaller,
+    )
+  }
+}
+
+pub proof fn top_ups_are_rounded(
+  formula: Formula,
+  claims: [Int],
+  accounts: [Account],
+  units: [Int],
+  favors_smaller: Bool,
+) {
+  require claims == claims_of(accounts), are_rounded(formula, accounts, [], units)
+  require formula.shape == :in_full or favors_smaller == formula.caps_losses()
+  claim round_promises.are_rounded(
+    claims,
+    accounts.map(account => account.top_up(formula)),
+    units,
+    favors_smaller,
+  )
+
+  // Payments in full have no remainders, and so no ties.
+  prove every i in 0..claims.size {
+    formula.shape != :in_full
+      or not payment(formula, i, accounts[i], accounts[i].owed(), units[i]).is_rounded_up()
+  }
+}

@@ -84,3 +84,21 @@ pub proof fn a_formula_explains(schedule: Schedule, supply: Fraction) {
     prove explains(formula, schedule, supply.value(), awards)
   }
 }
+
+pub spec fn unpaid_accounts(schedule: Schedule) -> [Account] {
+  schedule.claims.map(claimed => Account { claimed, paid: 0 })
+}
+
+// Whether the schedule divides the supply by this formula, and these whole awards round it.
+pub spec fn explains_whole(
+  formula: Formula,
+  schedule: Schedule,
+  supply: Int,
+  awards: [Int],
+) -> Bool {
+  (claims, rule) = (schedule.claims, schedule.rule)
+  favors_smaller = promises.equalizes_losses(rule, claims, supply)
+  formula.suits(rule)
+    and formula.scaled_total(claims) == min(supply, claims.sum()) * formula.scale()
+    and first_round.is_rounded_to(formula, unpaid_accounts(schedule), favors_smaller, awards)
+}
