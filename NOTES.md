@@ -24,6 +24,7 @@ SPEC.md and README.md give the rest.
 ### Stages
 - Another claimant's change of treatment can alter how fast an award grows, but doesn't count as a change of this claimant's treatment.
 - A claim of 0 counts as paid in full at every supply, so it has no wait either.
+- At the very supply where a stage starts, the award is the whole claim for `paid_in_full`, half of the claim for `half_claim` and for the contested garment's `equal_loss`, and otherwise 0.
 - A stage that would have no length is left out. So a largest claim has no `nothing` or `half_claim` stage.
 - With no claims there are no awards, and the only breakpoint is 0.
 
