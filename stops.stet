@@ -5,6 +5,7 @@ import ./account { Account, scaled_cost, short_of_half, sum_owed, total_owed }
 import ./fraction { Ratio, ratio }
 import ./rules { Formula }
 
+// Returns the most that a top-up may pay the account at this position.
 pub fn stop_for(accounts: [Account], stops: [Int], at: Int) -> Int {
   proved require 0 <= at < accounts.size
   claim result == stop_at(accounts, stops, at)
@@ -46,6 +47,7 @@ pub spec fn sum_room(accounts: [Account], stops: [Int]) -> Int {
   if stops.size == 0 { sum_owed(accounts) } else { stops.sum() }
 }
 
+// The account's top-up to the formula's award, cut off at its stop.
 pub spec fn top_up_to(formula: Formula, account: Account, stop: Int) -> Ratio {
   claim if stop == account.owed() { result == account.top_up(formula) }
 

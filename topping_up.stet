@@ -4,11 +4,8 @@
 part proofs/topping_up
 
 import big { Integer }
-import ./account {
-  Account, claims_of, payable, scaled_cost, short_of_half, sum_owed, sums_are_bounded,
-}
+import ./account { Account, claims_of, payable, scaled_cost, short_of_half, sum_owed }
 import ./band { Band }
-import ./fraction { Ratio }
 import ./halves { Parts, in_parts }
 import ./ladder { Level, held }
 import ./lineup { Mark, lack }

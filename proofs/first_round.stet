@@ -1,5 +1,5 @@
 // Why a round with nothing paid is a division. Its top-ups are the awards, and the promises leave
-// just one way to round those.
+// just one way to round those. The same goes for a limit that makes no claim above 0 small.
 
 import ../account { Account, claims_of }
 import ../fraction { Fraction, Ratio }

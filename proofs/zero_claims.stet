@@ -2,11 +2,11 @@
 // others' shares, spread out with a 0 for each small claim, keep all of the promises, and those
 // leave just one way to divide a supply and one way to round it.
 
-import ../fraction { Fraction, Ratio, ratio }
+import ../fraction { Fraction }
 import ../limit_promises { others, place }
 import ../promises {
-  Payment, Share, add_up, follow, is_rounding, share, spare_units_go_in_order, stay_within,
-  take_turns, total, whole,
+  Payment, Share, add_up, follow, is_rounding, share, spare_units_go_in_order, stay_within, total,
+  whole,
 }
 import ../proved
 import ../rules { Rule }
