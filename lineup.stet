@@ -99,6 +99,8 @@ fn count_reached(starting: Lineup, stopping: Lineup, amount: Int, line: Lineup) 
 
   // The proof only needs to know about the two marks on either side of the cut.
   prove count == 0 or reaches(starting, stopping, amount, line.marks[count - 1])
+
+  // This is the one after it.
   prove count == line.marks.size or not reaches(starting, stopping, amount, line.marks[count])
   count
 }

@@ -60,8 +60,6 @@ pub fn gains(accounts: [Account], stops: [Int], parts: Parts) -> Band {
 
   claim every height: Int {
     stops.size > 0 or result.holds(height, 1) == gained(accounts, parts, height, 1)
-  } by {
-    bands_hold(accounts, parts, height, 1)
   }
 
   floors = accounts.map(account => in_parts(account.paid, parts, account.claimed))
@@ -102,7 +100,6 @@ pub fn losses(accounts: [Account], stops: [Int], parts: Parts) -> Band {
 
   ceilings = accounts.map(account => in_parts(account.owed(), parts, account.claimed))
   prove floors == depths_of(after_stops(accounts, stops), parts)
-  prove ceilings == depths_of(accounts, parts)
   Band.new(floors, ceilings)
 }
 

@@ -69,8 +69,6 @@ pub proof fn a_limit_without_small_claims_changes_nothing(
       prove every i in 0..claims.size { same[i] == awards[i] } by {
         fractions_are_equal_when_their_values_are(same[i], awards[i])
       }
-
-      prove same == awards
     }
   }
 }

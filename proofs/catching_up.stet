@@ -55,7 +55,6 @@ proof fn keeps_the_most(accounts: [Account], rule: Rule, at: Int, most: Ratio, n
 
   claim is_least_enough(accounts, rule, at + 1, greater)
 
-  scaled.is_transitive(whole(sum_paid(accounts)), most, next)
   prove every supply: Ratio {
     if supply.bottom > 0 {
       greater.is_at_most(supply) == is_enough(accounts, rule, at + 1, supply)

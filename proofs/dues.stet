@@ -84,7 +84,6 @@ proof fn dues_are_in_order(division: Formula, a: Account, b: Account) {
 
   scale = division.scale()
   rounding.awards_are_in_order(division, a.claimed, b.claimed)
-  scaling_keeps_order(a.paid + due_a, b.paid + due_b + 1, scale)
   scaling_keeps_order(b.owed() - due_b, a.owed() - due_a - 1, scale)
 }
 
@@ -339,15 +338,7 @@ proof fn same_stopped_top_up(
     formula.scale(),
   )
 
-  scale = formula.scale()
   top_ups.same_top_up(formula, account, share)
-  scaled.same_order(
-    round_promises.top_up(account.paid, share),
-    account.scaled_top_up(formula),
-    whole(stop),
-    stop * scale,
-    scale,
-  )
 }
 
 proof fn same_stopped_cost(

@@ -109,6 +109,8 @@ pub proof fn the_same_cost_is_rounded_alike(
   exact = accounts.map(account => account.top_up(one))
   same = accounts.map(account => account.top_up(other))
   rounding.top_ups_are_rounded(one, claims, accounts, a, favors_smaller)
+
+  // `b` rounds the other formula's top-ups, which are the same amounts over another denominator.
   rounding.top_ups_are_rounded(other, claims, accounts, b, favors_smaller)
   prove every i in 0..claims.size { is_same(exact[i], same[i], other.scale()) } by {
     cost_decides(rule, accounts, one, other, i)

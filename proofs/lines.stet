@@ -106,7 +106,6 @@ pub proof fn award_is_on_its_line(
     scaling_keeps_order(claimed, largest, level.bottom)
     award = gained(claimed, ratio(top, level.bottom), scale)
     gain_is_on_its_line(claims, claimed, from, to, scale, ratio(top, level.bottom))
-    prove line == gaining(claims, claimed, from, scale)
     prove formula.value(claimed) == award
   } else {
     // Full payment is the same as empty vessels of losses.

@@ -96,6 +96,8 @@ pub proof fn money_shows_who_has_passed(formula: Formula, peg: Peg, accounts: [A
   claim peg.is_passed_by(formula)
     == peg.is_passed(peg.money(accounts), peg.money_for(formula, accounts))
 
+  // Everyone's money is on the same side of the peg, and my own decides whether the sums can tie.
+  my_own_money_shows_it(formula, peg)
   if peg.is_passed_by(formula) {
     prove every other in accounts {
       peg.counted(other, peg.award(other.claimed)) * formula.scale()
@@ -105,7 +107,6 @@ pub proof fn money_shows_who_has_passed(formula: Formula, peg: Peg, accounts: [A
       excess_keeps_order(peg.award(other.claimed), formula.value(other.claimed), other.paid)
     }
 
-    my_own_money_shows_it(formula, peg)
     sums_compare(
       accounts,
       other => peg.counted(other, peg.award(other.claimed)),
@@ -123,7 +124,6 @@ pub proof fn money_shows_who_has_passed(formula: Formula, peg: Peg, accounts: [A
       excess_keeps_order(formula.value(other.claimed), peg.award(other.claimed), other.paid)
     }
 
-    my_own_money_shows_it(formula, peg)
     sums_compare(
       accounts,
       other => peg.counted(other, formula.value(other.claimed)),

@@ -57,8 +57,6 @@ proof fn splits_can_be_handed_out(
   remainders_make_the_spare_units(parts, payable - parts.sum(part => part.units), formula.scale())
   prove every i in 0..parts.size {
     parts[i].units >= 0 and (parts[i].remainder == 0 or parts[i].units < accounts[i].owed())
-  } by {
-    has_room_to_round_up(formula, accounts[i], stop_at(accounts, stops, i), parts[i])
   }
 }
 
@@ -169,8 +167,6 @@ proof fn rounding_is_fair(
     stop = stop_at(accounts, stops, i)
     0 <= awards[i] <= stop
       and promises.is_rounding(awards[i], top_up_to(formula, accounts[i], stop))
-  } by {
-    has_room_to_round_up(formula, accounts[i], stop_at(accounts, stops, i), parts[i])
   }
 
   claim keep_order(accounts, stops, awards)

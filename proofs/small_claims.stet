@@ -77,7 +77,6 @@ pub proof fn awards_keep_the_promises(
     start_adds_up(claims, supply, limit, start)
     totals_add_up(formula, accounts, awards)
     scale = formula.scale()
-    prove scaled_cost(formula, accounts) == payable(accounts, start.left) * scale
     scaled.equals_is_transitive(
       total(awards),
       ratio(sum_paid(accounts) * scale + scaled_cost(formula, accounts), scale),
@@ -127,10 +126,7 @@ proof fn total_is_within(formula: Formula, account: Account, award: Ratio) {
   claim Share { claimed: account.claimed, award }.is_within()
   claim account.owed() > 0 or award.equals(whole(account.claimed))
 
-  scale = formula.scale()
-  x = total_after(formula, account).top
-  scaling_keeps_order(account.paid, account.claimed, scale)
-  scaled.same_order(award, x, whole(account.claimed), account.claimed * scale, scale)
+  scaling_keeps_order(account.paid, account.claimed, formula.scale())
 }
 
 proof fn totals_are_in_order(formula: Formula, a: Account, to_a: Ratio, b: Account, to_b: Ratio) {

@@ -47,9 +47,6 @@ pub proof fn change_no_award(
   places_line_up(claims, limit)
   rest_adds_up(claims, limit, rest)
   same = spread(claims, limit, shares, awards)
-  prove every i in 0..claims.size {
-    if claims[i] <= limit { same[i].value().top == 0 }
-  }
 
   same_total(claims, limit, shares, same)
   scaled.equals_is_transitive(total(same), total(shares), whole(min(left, rest.sum())))
